@@ -1,5 +1,6 @@
 // The hull as a beam that floats. It's cut into nine sections of equal length, from the stern to
 // the bow, and has upright sides. Everything here is in whole numbers, so nothing is rounded.
+must not panic
 
 pub const section_count = 9
 pub const midship = 4

@@ -1,0 +1,126 @@
+// What a hull can bear, and whether she's sure to stay within that while ore and water are moving.
+must not panic
+
+import ./hull { Bulkhead, SectionId, Weights, section_count, sections }
+
+// The things that are measured, each of which has a limit in both directions.
+pub type Gauge = trim | bending(Bulkhead)
+
+pub const gauges: [Gauge; _] = [
+  :trim, :bending(1), :bending(2), :bending(3), :bending(4), :bending(5), :bending(6), :bending(7),
+  :bending(8),
+]
+
+pub fn Gauge.reading(self, weights: Weights) -> Int {
+  match self {
+    :trim => hull.trim(weights)
+    :bending(bulkhead) => hull.bending(weights, bulkhead)
+  }
+}
+
+type Effect = Int where -100_000 <= it <= 100_000
+
+fn Gauge.per_tonne(self, section: SectionId) -> Effect {
+  match self {
+    :trim => section - hull.midship
+    :bending(bulkhead) => hull.bending_per_tonne(bulkhead, section)
+  }
+}
+
+// The least and the most that each section can come to weigh, if nothing new is started. Belts and
+// pumps can stop at any time, so any weights between the two may really happen.
+pub data Outlook { lightest: Weights, heaviest: Weights }
+
+pub spec fn Outlook.includes(self, weights: Weights) -> Bool {
+  every section in 0..section_count { @lightest[section] <= weights[section] <= @heaviest[section] }
+}
+
+pub fn Outlook.highest(self, gauge: Gauge) -> Int {
+  sections.sum(section => {
+    effect = gauge.per_tonne(section)
+    max(@lightest[section] * effect, @heaviest[section] * effect)
+  })
+}
+
+pub fn Outlook.lowest(self, gauge: Gauge) -> Int {
+  sections.sum(section => {
+    effect = gauge.per_tonne(section)
+    min(@lightest[section] * effect, @heaviest[section] * effect)
+  })
+}
+
+// Both limits are in tonnes times sections.
+pub type Moment = Int where 1 <= it <= 1_000_000
+pub data Limits { bending: Moment, trim: Moment }
+
+pub fn Limits.on(self, gauge: Gauge) -> Int {
+  if gauge is :trim { @trim } else { @bending * hull.parts_per_moment }
+}
+
+// A reading as a share of its limit, so that she's safe from -1.0 to 1.0.
+pub fn Limits.share(self, gauge: Gauge, reading: Int) -> F64 { F64(reading) / F64(@on(gauge)) }
+
+// This is what it means for a ship to be safe.
+pub spec fn Limits.bear(self, weights: Weights) -> Bool {
+  -@trim <= hull.trim(weights) <= @trim and every bulkhead in 0..=section_count {
+    hull.bending(weights, bulkhead).abs() <= @bending * hull.parts_per_moment
+  }
+}
+
+pub fn Limits.allow(self, outlook: Outlook) -> Bool {
+  gauges.all(gauge => -@on(gauge) <= outlook.lowest(gauge) and outlook.highest(gauge) <= @on(gauge))
+}
+
+// If an outlook is allowed, she's safe at every weight in it.
+pub proof fn allowed_is_safe(limits: Limits, outlook: Outlook, weights: Weights) {
+  require limits.allow(outlook) and outlook.includes(weights)
+  claim limits.bear(weights)
+
+  prove every gauge in gauges {
+    outlook.lowest(gauge) <= gauge.reading(weights) <= outlook.highest(gauge)
+  } by {
+    reading_is_bounded(outlook, weights, gauge)
+  }
+
+  hull.floats_at_rest(weights)
+}
+
+// An outlook that's allowed stays so as ore lands and pumps run, since those only narrow it.
+pub proof fn narrower_is_allowed(limits: Limits, wide: Outlook, narrow: Outlook) {
+  require wide.includes(narrow.lightest) and wide.includes(narrow.heaviest)
+  claim if limits.allow(wide) { limits.allow(narrow) }
+
+  prove every gauge in gauges {
+    wide.lowest(gauge) <= narrow.lowest(gauge) and narrow.highest(gauge) <= wide.highest(gauge)
+  } by {
+    bounds_narrow(wide, narrow, gauge)
+  }
+}
+
+proof fn reading_is_bounded(outlook: Outlook, weights: Weights, gauge: Gauge) {
+  require outlook.includes(weights)
+  claim outlook.lowest(gauge) <= gauge.reading(weights) <= outlook.highest(gauge)
+
+  exact_outlook(weights, gauge)
+  bounds_narrow(outlook, Outlook { lightest: weights, heaviest: weights }, gauge)
+}
+
+proof fn exact_outlook(weights: Weights, gauge: Gauge) {
+  spec exact = Outlook { lightest: weights, heaviest: weights }
+  claim exact.lowest(gauge) == gauge.reading(weights) == exact.highest(gauge)
+
+  if gauge is :bending(bulkhead) { hull.bending_adds_up(weights, bulkhead) }
+}
+
+proof fn bounds_narrow(wide: Outlook, narrow: Outlook, gauge: Gauge) {
+  require wide.includes(narrow.lightest) and wide.includes(narrow.heaviest)
+  claim wide.lowest(gauge) <= narrow.lowest(gauge) and narrow.highest(gauge) <= wide.highest(gauge)
+
+  prove every section in sections {
+    effect = gauge.per_tonne(section)
+    low = min(wide.lightest[section] * effect, wide.heaviest[section] * effect)
+    high = max(wide.lightest[section] * effect, wide.heaviest[section] * effect)
+    low <= narrow.lightest[section] * effect <= high
+      and low <= narrow.heaviest[section] * effect <= high
+  }
+}
