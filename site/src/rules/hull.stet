@@ -11,7 +11,7 @@ pub const sections: [SectionId; section_count] = [0, 1, 2, 3, 4, 5, 6, 7, 8]
 // Bulkhead n stands between sections n - 1 and n. The first and the last are the ends of the ship.
 pub type Bulkhead = Int where 0 <= it <= section_count
 
-pub type Tonnes = Int where 0 <= it <= 100_000
+pub type Tonnes = Int where 0 <= it <= 300_000
 pub type Weights = [Tonnes; section_count]
 
 // The ends are a third as broad as the rest, so the water holds them up less.

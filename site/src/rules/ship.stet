@@ -1,0 +1,236 @@
+// A ship, with what's aboard her and what she's been promised. Other modules can only change her
+// through these methods, so the rules here hold whatever they do.
+must not panic
+
+import arrays
+import ./hull { SectionId, Tonnes, Weights, section_count, sections }
+import ./limits { Limits, Outlook }
+import ./ore { Grains, Mix, Ore }
+
+pub const hold_capacity = 2700
+pub const tank_capacity = 2400
+pub const pump_tonnes_per_step = 3
+
+// Every section has a ballast tank, and all but the two ends have a hold.
+pub type HoldId = Int where 1 <= it <= 7
+pub const holds: [HoldId; _] = [1, 2, 3, 4, 5, 6, 7]
+
+pub type Steel = Int where 0 <= it <= 10_000
+pub type Ballast = Int where 0 <= it <= tank_capacity
+
+// `expected` is the ore that's on its way here, and `ballast_goal` is where the pump will stop.
+pub data Section {
+  steel: Steel,
+  ballast: Ballast,
+  ballast_goal: Ballast,
+  cargo: Mix = Mix(),
+  expected: Mix = Mix(),
+}
+
+pub fn Section.room(self) -> Int { hold_capacity - @cargo.grains() - @expected.grains() }
+
+pub fn Section.is_pumping(self) -> Bool { @ballast != @ballast_goal }
+
+pub fn Section.weight(self) -> Int { @steel + @cargo.tonnes() + @ballast }
+
+// Its weight once the belts have emptied and its pump has stopped.
+pub fn Section.forecast(self) -> Int {
+  @steel + @cargo.tonnes() + @expected.tonnes() + @ballast_goal
+}
+
+fn Section.lightest(self) -> Int { @steel + @cargo.tonnes() + min(@ballast, @ballast_goal) }
+
+fn Section.heaviest(self) -> Int {
+  @steel + @cargo.tonnes() + @expected.tonnes() + max(@ballast, @ballast_goal)
+}
+
+fn Section.pump(edit self) {
+  claim identical(self, Section { ..old self, ballast: @ballast })
+  claim old @lightest() <= @lightest() and @heaviest() <= old @heaviest()
+
+  @ballast += (@ballast_goal - @ballast).clamp(-pump_tonnes_per_step, pump_tonnes_per_step)
+}
+
+type Sections = [Section; section_count]
+
+fn weigh(parts: Sections, weight: fn(Section) -> Tonnes) -> Weights { arrays.map(parts, weight) }
+
+fn outlook_of(parts: Sections) -> Outlook {
+  claim every section in 0..section_count {
+    result.lightest[section] == parts[section].lightest()
+      and result.heaviest[section] == parts[section].heaviest()
+  }
+
+  Outlook {
+    lightest: weigh(parts, part => part.lightest()),
+    heaviest: weigh(parts, part => part.heaviest()),
+  }
+}
+
+// The planner is refused anything unsafe. A person isn't.
+pub type Author = planner | hand
+
+// `is_overruled` is whether a person has ever started something that the planner would have
+// refused.
+pub type Ship {
+  pub readonly limits: Limits,
+  pub readonly parts: Sections,
+  pub readonly is_overruled: Bool = false,
+}
+  claim every section in 0..section_count { @parts[section].room() >= 0 }
+  claim @is_overruled or @limits.allow(outlook_of(@parts))
+
+// A ship arrives with every tank full. It's none if that's more than she can bear.
+pub fn Ship.in_ballast(steel: [Steel; section_count], limits: Limits) -> Ship? {
+  parts: Sections = arrays.map(steel, tonnes => Section {
+    steel: tonnes,
+    ballast: tank_capacity,
+    ballast_goal: tank_capacity,
+  })
+
+  if not limits.allow(outlook_of(parts)) { return none }
+  Ship { limits, parts }
+}
+
+pub fn Ship.weights(self) -> Weights { weigh(@parts, part => part.weight()) }
+
+pub fn Ship.forecast(self) -> Weights { weigh(@parts, part => part.forecast()) }
+
+pub fn Ship.outlook(self) -> Outlook { outlook_of(@parts) }
+
+pub fn Ship.is_secure(self) -> Bool { @limits.allow(@outlook()) }
+
+pub fn Ship.weight(self) -> Int { hull.total(@weights()) }
+pub fn Ship.steel(self) -> Int { sections.sum(section => @parts[section].steel) }
+pub fn Ship.cargo(self) -> Int { sections.sum(section => @parts[section].cargo.tonnes()) }
+pub fn Ship.ballast(self) -> Int { sections.sum(section => @parts[section].ballast) }
+
+pub fn Ship.aboard(self, ore: Ore) -> Int { sections.sum(section => @parts[section].cargo.of(ore)) }
+
+// ## Ore
+
+// Promises her some ore, and returns false if it's refused.
+pub fn Ship.expect_ore(edit self, hold: HoldId, ore: Ore, grains: Grains, author: Author) -> Bool {
+  claim if not result { identical(self, old self) }
+  claim if result { @differs_by(old self, hold, ore, expected: grains, cargo: 0) }
+  claim if result and author is :planner { @is_secure() }
+  claim if author is :planner { @is_overruled == old @is_overruled }
+
+  if grains > @parts[hold].room() { return false }
+  var parts = @parts
+  parts[hold].expected.add(ore, grains)
+  is_safe = @limits.allow(outlook_of(parts))
+  if author is :planner and not is_safe { return false }
+  @parts = parts
+  @is_overruled = @is_overruled or not is_safe
+  true
+}
+
+// Takes aboard some of the ore that was promised.
+pub fn Ship.receive(edit self, hold: HoldId, ore: Ore, grains: Grains) {
+  require grains <= @parts[hold].expected.of(ore)
+  claim @differs_by(old self, hold, ore, expected: -grains, cargo: grains)
+  claim @weight() == old @weight() + grains * ore.tonnes
+  claim @is_overruled == old @is_overruled
+
+  spec before = outlook_of(@parts)
+  @parts[hold].expected.add(ore, -grains)
+  @parts[hold].cargo.add(ore, grains)
+  proof limits.narrower_is_allowed(@limits, before, outlook_of(@parts))
+}
+
+// Forgets some of the ore that was promised.
+pub fn Ship.call_off(edit self, hold: HoldId, ore: Ore, grains: Grains) {
+  require grains <= @parts[hold].expected.of(ore)
+  claim @differs_by(old self, hold, ore, expected: -grains, cargo: 0)
+  claim @is_overruled == old @is_overruled
+
+  spec before = outlook_of(@parts)
+  @parts[hold].expected.add(ore, -grains)
+  proof limits.narrower_is_allowed(@limits, before, outlook_of(@parts))
+}
+
+// Whether one ore in one hold has changed by these amounts, and no other ore has.
+pub spec fn Ship.differs_by(
+  self,
+  before: Ship,
+  hold: HoldId,
+  ore: Ore,
+  expected: Int,
+  cargo: Int,
+) -> Bool {
+  @limits == before.limits and every section in 0..section_count {
+    every kind: Ore {
+      (now, then) = (@parts[section], before.parts[section])
+      is_changed = section == hold and kind == ore
+      now.expected.of(kind) == then.expected.of(kind) + (if is_changed { expected } else { 0 })
+        and now.cargo.of(kind) == then.cargo.of(kind) + (if is_changed { cargo } else { 0 })
+    }
+  }
+}
+
+// ## Ballast
+
+// Has a pump fill or empty its tank to `goal`, and returns false if that's refused. Once a person
+// has put her in danger, the planner may pump as it sees fit to get her out.
+pub fn Ship.set_pump(edit self, section: SectionId, goal: Ballast, author: Author) -> Bool {
+  claim @has_same_ore(old self)
+  claim if result { @parts[section].ballast_goal == goal } else { identical(self, old self) }
+  claim if author is :planner { @is_overruled == old @is_overruled }
+
+  var parts = @parts
+  parts[section].ballast_goal = goal
+  is_safe = @limits.allow(outlook_of(parts))
+  if author is :planner and not is_safe and @is_secure() { return false }
+  @parts = parts
+  @is_overruled = @is_overruled or not is_safe
+  true
+}
+
+// Runs one section's pump for a step.
+pub fn Ship.pump(edit self, section: SectionId) {
+  claim @has_same_ore(old self)
+  claim @weight() - old @weight() == @parts[section].ballast - old @parts[section].ballast
+  claim @is_overruled == old @is_overruled
+
+  spec before = outlook_of(@parts)
+  @parts[section].pump()
+  proof limits.narrower_is_allowed(@limits, before, outlook_of(@parts))
+}
+
+pub spec fn Ship.has_same_ore(self, before: Ship) -> Bool {
+  @limits == before.limits and every section in 0..section_count {
+    (now, then) = (@parts[section], before.parts[section])
+    now.cargo == then.cargo and now.expected == then.expected
+  }
+}
+
+// ## What follows for every ship
+
+// Her weight is exactly her hull, her cargo and her ballast.
+pub proof fn weight_adds_up(ship: Ship) {
+  claim ship.weight() == ship.steel() + ship.cargo() + ship.ballast()
+  claim ship.cargo() == Ore.all.sum(ore => ship.aboard(ore) * ore.tonnes)
+}
+
+// A secure ship is within her limits now, and will be once the belts have emptied, whether or not
+// the pumps have done their part by then.
+pub proof fn secure_is_safe(ship: Ship) {
+  require ship.is_secure()
+
+  spec unpumped = weigh(ship.parts, part => part.weight() + part.expected.tonnes())
+  claim ship.limits.bear(ship.weights())
+  claim ship.limits.bear(ship.forecast())
+  claim ship.limits.bear(unpumped)
+
+  limits.allowed_is_safe(ship.limits, ship.outlook(), ship.weights())
+  limits.allowed_is_safe(ship.limits, ship.outlook(), ship.forecast())
+  limits.allowed_is_safe(ship.limits, ship.outlook(), unpumped)
+}
+
+// Only a person can ever take her past a limit.
+pub proof fn only_a_hand_harms_her(ship: Ship) {
+  claim ship.is_overruled or ship.limits.bear(ship.weights())
+
+  if not ship.is_overruled { secure_is_safe(ship) }
+}

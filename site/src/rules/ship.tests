@@ -1,0 +1,59 @@
+import ./fleet { Vessel }
+
+test "a ship arrives in ballast, with empty holds" {
+  ship = Vessel.marigold.ship()
+  expect (ship.steel(), ship.cargo(), ship.ballast()) == (25_900, 0, 21_600)
+  expect ship.weight() == 47_500
+  expect Vessel.all.all(vessel => vessel.ship().is_secure())
+}
+
+test "a hull that can't bear her own ballast never arrives" {
+  expect Ship.in_ballast([3000; 9], Limits { bending: 1000, trim: 1000 }) is none
+}
+
+test "ore weighs on her when it lands, and not when it's promised" {
+  var ship = Vessel.marigold.ship()
+  expect ship.expect_ore(4, :hematite, 100, :planner)
+  expect ship.weight() == 47_500 and ship.forecast()[4] == 3200 + 2400 + 700
+
+  ship.receive(4, :hematite, 30)
+  ship.call_off(4, :hematite, 70)
+  expect ship.weight() == 47_710 and ship.forecast() == ship.weights()
+}
+
+test "the planner is refused a pour that's only unsafe with the ore that's already coming" {
+  var ship = Vessel.marigold.ship()
+  expect ship.expect_ore(4, :hematite, 1200, :planner)
+  expect not ship.expect_ore(4, :hematite, 1200, :planner)
+  expect not ship.is_overruled
+
+  expect ship.expect_ore(4, :hematite, 1200, :hand)
+  expect ship.is_overruled and not ship.is_secure()
+}
+
+test "nobody can overfill a hold" {
+  var ship = Vessel.marigold.ship()
+  expect ship.expect_ore(3, :limonite, hold_capacity, :hand)
+  expect not ship.expect_ore(3, :azurite, 1, :hand)
+}
+
+test "a pump stops at its goal" {
+  var ship = Vessel.marigold.ship()
+  expect ship.set_pump(0, 2393, :planner)
+  var levels = List<Int>()
+  for _ in 0..4 {
+    ship.pump(0)
+    levels.push(ship.parts[0].ballast)
+  }
+
+  expect levels == [2397, 2394, 2393, 2393]
+}
+
+test "the planner is refused pumping that would hog her, until she's in danger anyway" {
+  var ship = Vessel.marigold.ship()
+  expect ship.set_pump(4, 0, :planner)
+  expect not ship.set_pump(3, 0, :planner)
+
+  expect ship.set_pump(5, 0, :hand)
+  expect ship.set_pump(0, 2300, :planner) and not ship.is_secure()
+}
