@@ -107,12 +107,17 @@ pub fn Ship.ballast(self) -> Int { sections.sum(section => @parts[section].balla
 
 pub fn Ship.aboard(self, ore: Ore) -> Int { sections.sum(section => @parts[section].cargo.of(ore)) }
 
+pub fn Ship.is_empty(self) -> Bool {
+  @parts.all(part => part.cargo.grains() == 0 and part.expected.grains() == 0)
+}
+
 // ## Ore
 
 // Promises her some ore, and returns false if it's refused.
 pub fn Ship.expect_ore(edit self, hold: HoldId, ore: Ore, grains: Grains, author: Author) -> Bool {
   claim if not result { identical(self, old self) }
   claim if result { @differs_by(old self, hold, ore, expected: grains, cargo: 0) }
+  claim every kind: Ore { @aboard(kind) == old @aboard(kind) }
   claim if result and author is :planner { @is_secure() }
   claim if author is :planner { @is_overruled == old @is_overruled }
 
@@ -130,6 +135,10 @@ pub fn Ship.expect_ore(edit self, hold: HoldId, ore: Ore, grains: Grains, author
 pub fn Ship.receive(edit self, hold: HoldId, ore: Ore, grains: Grains) {
   require grains <= @parts[hold].expected.of(ore)
   claim @differs_by(old self, hold, ore, expected: -grains, cargo: grains)
+  claim every kind: Ore {
+    @aboard(kind) == old @aboard(kind) + (if kind == ore { grains } else { 0 })
+  }
+
   claim @weight() == old @weight() + grains * ore.tonnes
   claim @is_overruled == old @is_overruled
 
@@ -143,6 +152,7 @@ pub fn Ship.receive(edit self, hold: HoldId, ore: Ore, grains: Grains) {
 pub fn Ship.call_off(edit self, hold: HoldId, ore: Ore, grains: Grains) {
   require grains <= @parts[hold].expected.of(ore)
   claim @differs_by(old self, hold, ore, expected: -grains, cargo: 0)
+  claim every kind: Ore { @aboard(kind) == old @aboard(kind) }
   claim @is_overruled == old @is_overruled
 
   spec before = outlook_of(@parts)

@@ -1,0 +1,135 @@
+// Where every grain is, from the time that a ship berths until she sails. Other modules decide when
+// grains move, but can only move them through these methods.
+import ./hull { SectionId }
+import ./ore { Grains, Mix, Ore }
+import ./ship { Author, Ballast, HoldId, Ship }
+
+// Each pile has this many grains when a ship berths.
+pub const stock = 6000
+
+pub const belt_count = 3
+pub type BeltId = Int where 0 <= it < belt_count
+
+// A run of one ore to one hold. `opened_at` is how far its belt had run when the pile's gate
+// opened.
+pub data Route { ore: Ore, belt: BeltId, hold: HoldId, opened_at: Int, author: Author }
+
+// Of a pour's grains, some are still waiting in the pile, some are riding the belt, and the rest
+// have landed.
+pub data Pour { route: Route, waiting: Grains, riding: Grains = 0, landed: Grains = 0 }
+
+pub type Terminal {
+  pub readonly piles: Mix,
+  pub readonly pours: List<Pour>,
+  pub readonly ship: Ship,
+}
+  // Every grain is in a pile, on a belt or in a hold.
+  claim every ore: Ore {
+    @piles.of(ore) + riding(@pours, ore) + @ship.aboard(ore) == stock
+  }
+  // What each hold expects is just what the pours have yet to bring it.
+  claim every section in 0..hull.section_count {
+    every ore: Ore {
+      @ship.parts[section].expected.of(ore) == bound_for(@pours, section, ore)
+    }
+  }
+
+pub spec fn riding(pours: [Pour], ore: Ore) -> Int {
+  pours.sum(pour => if pour.route.ore == ore { pour.riding } else { 0 })
+}
+
+spec fn bound_for(pours: [Pour], section: Int, ore: Ore) -> Int {
+  pours.sum(pour => if pour.route.ore == ore and pour.route.hold == section {
+    pour.waiting + pour.riding
+  } else {
+    0
+  })
+}
+
+pub fn Terminal.new(take ship: Ship) -> Terminal {
+  require ship.is_empty()
+
+  Terminal { piles: Mix(stock, stock, stock, stock), pours: [], ship }
+}
+
+// How many grains of an ore have left their pile, or are about to.
+pub fn Terminal.committed(self, ore: Ore) -> Int {
+  @ship.aboard(ore) + hull.sections.sum(section => @ship.parts[section].expected.of(ore))
+}
+
+// Returns false if the pile is too small, or the ship refuses.
+pub fn Terminal.start_pour(edit self, route: Route, grains: Grains) -> Bool {
+  claim if result {
+    @pours == old @pours + [Pour { route, waiting: grains }]
+  } else {
+    identical(self, old self)
+  }
+
+  claim if result and route.author is :planner { @ship.is_secure() }
+  claim if route.author is :planner { @ship.is_overruled == old @ship.is_overruled }
+
+  if grains > stock - @committed(route.ore) { return false }
+  if not @ship.expect_ore(route.hold, route.ore, grains, route.author) { return false }
+  @pours.push(Pour { route, waiting: grains })
+  true
+}
+
+// Lets up to `most` of a pour's grains out of the pile, onto the belt.
+pub fn Terminal.release(edit self, index: Size, most: Grains) {
+  claim identical(@ship, old @ship)
+
+  edit pour = @pours[index]
+  grains = min(most, pour.waiting)
+  pour.waiting -= grains
+  pour.riding += grains
+  @piles.add(pour.route.ore, -grains)
+}
+
+// Tips up to `most` of a pour's grains off the belt, into the hold, and returns how many.
+pub fn Terminal.land(edit self, index: Size, most: Grains) -> Grains {
+  claim @ship.is_overruled == old @ship.is_overruled
+
+  edit pour = @pours[index]
+  grains = min(most, pour.riding)
+  pour.riding -= grains
+  pour.landed += grains
+  @ship.receive(pour.route.hold, pour.route.ore, grains)
+  grains
+}
+
+// Shuts a pour's gate early. What's already on the belt still arrives.
+pub fn Terminal.cut_short(edit self, index: Size) {
+  claim @ship.is_overruled == old @ship.is_overruled
+
+  edit pour = @pours[index]
+  @ship.call_off(pour.route.hold, pour.route.ore, pour.waiting)
+  pour.waiting = 0
+}
+
+pub fn Terminal.forget_finished(edit self) {
+  claim identical(@ship, old @ship)
+
+  @pours.retain(pour => pour.waiting + pour.riding > 0)
+}
+
+pub fn Terminal.set_pump(edit self, section: SectionId, goal: Ballast, author: Author) -> Bool {
+  claim @pours == old @pours
+  claim if author is :planner { @ship.is_overruled == old @ship.is_overruled }
+
+  @ship.set_pump(section, goal, author)
+}
+
+pub fn Terminal.pump(edit self, section: SectionId) {
+  claim @ship.is_overruled == old @ship.is_overruled
+
+  @ship.pump(section)
+}
+
+// The ship weighs her hull, her ballast, and all the ore that's in neither a pile nor on a belt.
+pub proof fn weight_is_accounted_for(terminal: Terminal) {
+  spec cargo =
+    Ore.all.sum(ore => (stock - terminal.piles.of(ore) - riding(terminal.pours, ore)) * ore.tonnes)
+  claim terminal.ship.weight() == terminal.ship.steel() + cargo + terminal.ship.ballast()
+
+  ship.weight_adds_up(terminal.ship)
+}
