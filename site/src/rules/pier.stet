@@ -1,0 +1,127 @@
+// The machinery that loads one ship. It carries out pours and pumping, but doesn't choose them.
+import ./belt { Belt, grains_per_step }
+import ./hull { SectionId }
+import ./ore { Grains, Mix, Ore }
+import ./ship { Author, Ballast, HoldId, Ship }
+import ./terminal { BeltId, Pour, Route, Terminal, belt_count }
+
+pub type Belts = [Belt; belt_count]
+
+// `order` is the cargo that the ship came for.
+pub type Pier {
+  pub readonly terminal: Terminal,
+  pub readonly belts: Belts,
+  pub readonly order: Mix,
+}
+
+// Some grains that have just left a belt, and are now in a hold.
+pub data Landing { route: Route, grains: Grains }
+
+pub fn Pier.new(take ship: Ship, order: Mix, belts: Belts) -> Pier {
+  Pier { terminal: Terminal(ship), belts, order }
+}
+
+// How many more grains of an ore the order needs, beyond those that are on their way.
+pub fn Pier.wanted(self, ore: Ore) -> Int { @order.of(ore) - @terminal.committed(ore) }
+
+// The pour that will reach a belt's loader first.
+pub fn Pier.first_pour(self, id: BeltId) -> Pour? {
+  @terminal.pours.first_where(pour => pour.route.belt == id)
+}
+
+// The pour that still has ore to put on a belt. There's at most one.
+pub fn Pier.open_pour(self, id: BeltId) -> Pour? {
+  @terminal.pours.first_where(pour => pour.route.belt == id and pour.waiting > 0)
+}
+
+pub fn Pier.is_free(self, id: BeltId) -> Bool { @belts[id].is_running and @open_pour(id) is none }
+
+pub fn Pier.is_still(self) -> Bool {
+  @terminal.pours.is_empty() and not @terminal.ship.parts.any(part => part.is_pumping())
+}
+
+// How many grains a belt could take to a hold, if it's asked for `most`.
+pub fn Pier.pourable(self, id: BeltId, hold: HoldId, most: Grains) -> Grains {
+  min(most, min(@wanted(@belts[id].ore), @terminal.ship.parts[hold].room()))
+}
+
+// The route that a belt's next pour would take to a hold, at the earliest time that it could.
+pub fn Pier.route(self, id: BeltId, hold: HoldId, author: Author) -> Route {
+  ahead = @terminal.pours.last_where(pour => pour.route.belt == id)
+  opened_at = @belts[id].earliest_opening(hold, ahead)
+  Route { ore: @belts[id].ore, belt: id, hold, opened_at, author }
+}
+
+// Starts a pour of up to `most` grains, and returns false if it can't.
+pub fn Pier.pour(edit self, id: BeltId, hold: HoldId, most: Grains, author: Author) -> Bool {
+  claim if not result { identical(self, old self) }
+  claim if result and author is :planner { @terminal.ship.is_secure() }
+  claim if author is :planner { @is_overruled() == old @is_overruled() }
+
+  grains = @pourable(id, hold, most)
+  @is_free(id) and grains > 0 and @terminal.start_pour(@route(id, hold, author), grains)
+}
+
+pub fn Pier.set_pump(edit self, section: SectionId, goal: Ballast, author: Author) -> Bool {
+  claim @terminal.pours == old @terminal.pours
+  claim if author is :planner { @is_overruled() == old @is_overruled() }
+
+  @terminal.set_pump(section, goal, author)
+}
+
+pub spec fn Pier.is_overruled(self) -> Bool { @terminal.ship.is_overruled }
+
+// Stops any more ore from falling on a belt.
+pub fn Pier.shut_gate(edit self, id: BeltId) {
+  claim @is_overruled() == old @is_overruled()
+
+  index = @terminal.pours.find_where(pour => pour.route.belt == id and pour.waiting > 0) else return
+  @terminal.cut_short(index)
+  @terminal.forget_finished()
+}
+
+pub fn Pier.connect(edit self, id: BeltId, ore: Ore) {
+  claim @is_overruled() == old @is_overruled()
+
+  if @belts[id].ore != ore { @shut_gate(id) }
+  @belts[id].ore = ore
+}
+
+// A belt that's stopped keeps its ore where it lies.
+pub fn Pier.set_running(edit self, id: BeltId, is_running: Bool) {
+  claim identical(@terminal, old @terminal)
+
+  @belts[id].is_running = is_running
+}
+
+pub fn Pier.step(edit self) -> List<Landing> {
+  claim @is_overruled() == old @is_overruled()
+
+  for id in 0..belt_count {
+    if @belts[id].is_running { @belts[id].advance(@first_pour(id)?.route.hold) }
+  }
+
+  for section in hull.sections {
+    if @terminal.ship.parts[section].is_pumping() { @terminal.pump(section) }
+  }
+
+  @move_ore()
+}
+
+fn Pier.move_ore(edit self) -> List<Landing> {
+  claim @is_overruled() == old @is_overruled()
+
+  var landings = List<Landing>()
+  for index in 0..@terminal.pours.size {
+    route = @terminal.pours[index].route
+    carrier = @belts[route.belt]
+    if not carrier.is_running { continue }
+    if carrier.has_opened(route) { @terminal.release(index, grains_per_step) }
+    if carrier.has_arrived(route) {
+      landings.push(Landing { route, grains: @terminal.land(index, grains_per_step) })
+    }
+  }
+
+  @terminal.forget_finished()
+  landings
+}
