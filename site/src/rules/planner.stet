@@ -1,0 +1,116 @@
+// The planner, which chooses the next pours and the next pumping. It only ranks its choices and
+// offers them best first. The ship turns down any that's unsafe.
+import ./hull { SectionId, Weights }
+import ./limits { Limits }
+import ./ore { Grains }
+import ./pier { Pier }
+import ./ship { Ballast, HoldId, Ship }
+import ./terminal { BeltId }
+
+// A small pour is only tried when every large one has been refused.
+const pour_sizes: [Grains; _] = [360, 120]
+
+const pump_batch = 800
+const most_pumps = 2
+
+// These weigh the planner's other cares against strain.
+const cost_per_step_waited = 0.0012
+const cost_of_full_hold = 0.5
+const cost_per_spare_tonne = 0.0006
+const least_gain_from_pumping = 0.12
+
+// ## Pours
+
+// Starts the best pour that's safe on a belt, if there is one.
+pub fn plan_pour(edit pier: Pier, id: BeltId) {
+  // No pour is started that would leave her past a limit once the belts have emptied.
+  claim identical(pier, old pier) or pier.terminal.ship.is_secure()
+  claim identical(pier, old pier) or pier.terminal.ship.limits.bear(pier.terminal.ship.forecast())
+  claim pier.is_overruled() == old pier.is_overruled()
+
+  if not pier.is_free(id) { return }
+  for grains in pour_sizes {
+    for hold in ranked_holds(pier, id, grains) {
+      if pier.pour(id, hold, grains, :planner) {
+        proof ship.secure_is_safe(pier.terminal.ship)
+        return
+      }
+    }
+  }
+}
+
+fn ranked_holds(pier: Pier, id: BeltId, grains: Grains) -> List<HoldId> {
+  open = ship.holds.filter(hold => pier.pourable(id, hold, grains) > 0)
+  cheapest_first(open.map(hold => (hold, cost_of_pour(pier, id, hold, grains))))
+}
+
+fn cost_of_pour(pier: Pier, id: BeltId, hold: HoldId, grains: Grains) -> F64 {
+  (loaded, route) = (pier.terminal.ship, pier.route(id, hold, :planner))
+  var weights = loaded.forecast()
+  weights[hold] += pier.pourable(id, hold, grains) * route.ore.tonnes
+
+  waiting = F64(route.opened_at - pier.belts[id].run)
+  fullness = 1.0 - F64(loaded.parts[hold].room()) / F64(ship.hold_capacity)
+  unease(loaded.limits, weights) + waiting * cost_per_step_waited + fullness * cost_of_full_hold
+}
+
+// ## Ballast
+
+data Pumping { section: SectionId, goal: Ballast }
+
+// Starts the pump that would do the most good, if any would.
+pub fn plan_pumping(edit pier: Pier) {
+  claim pier.terminal.pours == old pier.terminal.pours
+  claim pier.is_overruled() == old pier.is_overruled()
+
+  if pier.terminal.ship.parts.count(part => part.is_pumping()) >= most_pumps { return }
+  for choice in ranked_pumping(pier.terminal.ship, ballast_allowance(pier)) {
+    if pier.set_pump(choice.section, choice.goal, :planner) { return }
+  }
+}
+
+// She sheds ballast as cargo takes its place, and should be dry a little before the last pour.
+fn ballast_allowance(pier: Pier) -> Int {
+  (full, ordered) = (ship.tank_capacity * hull.section_count, pier.order.grains())
+  committed = ordered - ore.Ore.all.sum(kind => pier.wanted(kind))
+  max(full - full * committed * 6 / (max(ordered, 1) * 5), 0)
+}
+
+fn ranked_pumping(loaded: Ship, allowance: Int) -> List<Pumping> {
+  worthwhile = cost_of_pumping(loaded, allowance, 0, 0) - least_gain_from_pumping
+  var choices = List<(Pumping, F64)>()
+  for section, part in loaded.parts {
+    if part.is_pumping() { continue }
+    for batch in [-pump_batch, pump_batch] {
+      goal = (part.ballast + batch).clamp(0, ship.tank_capacity)
+      cost = cost_of_pumping(loaded, allowance, section, goal - part.ballast)
+      if cost < worthwhile { choices.push((Pumping { section, goal }, cost)) }
+    }
+  }
+
+  cheapest_first(choices)
+}
+
+fn cost_of_pumping(loaded: Ship, allowance: Int, section: SectionId, change: Int) -> F64 {
+  var weights = loaded.forecast()
+  weights[section] += change
+  spare = max(loaded.parts.sum(part => part.ballast_goal) + change - allowance, 0)
+  unease(loaded.limits, weights) + F64(spare) * cost_per_spare_tonne
+}
+
+// ## Ranking
+
+// How uncomfortable a load is. It climbs steeply near a limit, so that it then outweighs all else.
+fn unease(borne: Limits, weights: Weights) -> F64 {
+  var total = 0.0
+  for gauge in limits.gauges {
+    square = borne.share(gauge, gauge.reading(weights)).powi(2)
+    total += square * 0.25 + square.powi(4) * 3.0
+  }
+
+  total
+}
+
+fn cheapest_first<T: Copy>(choices: [(T, F64)]) -> List<T> {
+  choices.sorted_by(((_, cost)) => cost).map(((choice, _)) => choice)
+}
