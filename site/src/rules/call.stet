@@ -1,0 +1,170 @@
+// One ship's call at the pier, during which the planner and a person share the machinery.
+import ./fleet { Vessel }
+import ./hull { SectionId }
+import ./ore { Ore }
+import ./pier { Belts, Landing, Pier }
+import ./planner
+import ./ship { HoldId, Ship }
+import ./strain { Condition, Strain }
+import ./terminal { BeltId, belt_count }
+
+pub const steps_per_second = 60
+pub const hand_pour_grains = 540
+
+const planning_interval = 15
+
+// The planner switches a belt whose ore is finished, but gives a person time to do it first.
+const switching_patience = 4 * steps_per_second
+
+// If the planner can do nothing for this long, she sails without the rest of her order.
+const sailing_patience = 12 * steps_per_second
+
+// `requests` are the holds that a person has asked to pour into, which are waiting for a belt.
+// `spent_steps` is how long each belt has had no ore left to carry.
+pub type Call {
+  pub readonly vessel: Vessel,
+  pub readonly pier: Pier,
+  pub readonly requests: List<HoldId> = [],
+  pub readonly peak: Strain = Strain {},
+  pub readonly condition: Condition = :sound,
+  pub readonly steps: Int = 0,
+  pub readonly is_closing: Bool = false,
+  spent_steps: [Int; belt_count] = [0; belt_count],
+  stuck_steps: Int = 0,
+}
+
+pub fn Call.new(vessel: Vessel, belts: Belts) -> Call {
+  Call { vessel, pier: Pier(vessel.ship(), vessel.order, belts) }
+}
+
+pub fn Call.ship(self) -> read Ship { @pier.terminal.ship }
+
+pub fn Call.strain(self) -> Strain { Strain.of(@ship().limits, @ship().weights()) }
+
+pub fn Call.is_filled(self) -> Bool {
+  Ore.all.all(ore => @ship().aboard(ore) == @pier.order.of(ore))
+}
+
+pub fn Call.is_over(self) -> Bool { @is_closing and @pier.is_still() }
+
+// ## What a person can do
+
+pub fn Call.connect(edit self, id: BeltId, ore: Ore) {
+  claim @pier.is_overruled() == old @pier.is_overruled()
+
+  @pier.connect(id, ore)
+}
+
+pub fn Call.switch_belt(edit self, id: BeltId) {
+  claim @pier.is_overruled() == old @pier.is_overruled()
+
+  if not @is_closing { @pier.set_running(id, not @pier.belts[id].is_running) }
+}
+
+// Asks for a pour that nothing checks against her limits.
+pub fn Call.request_pour(edit self, hold: HoldId) {
+  asked = @requests.count(other => other == hold) * hand_pour_grains
+  if not @is_closing and asked < @ship().parts[hold].room() { @requests.push(hold) }
+}
+
+// Stops a tank's pump if it's running. Otherwise it empties the tank if that's mostly full, or
+// else fills it.
+pub fn Call.switch_pump(edit self, section: SectionId) {
+  if @is_closing { return }
+  part = @ship().parts[section]
+  goal = if part.is_pumping() {
+    part.ballast
+  } else if part.ballast * 2 > ship.tank_capacity {
+    0
+  } else {
+    ship.tank_capacity
+  }
+
+  _ = @pier.set_pump(section, goal, :hand)
+}
+
+// Shuts the gates and stops the pumps. She can't leave until the belts have run empty.
+pub fn Call.close(edit self) {
+  claim @pier.is_overruled() == old @pier.is_overruled()
+  claim @requests.is_empty()
+
+  @is_closing = true
+  @requests.clear()
+  for id in 0..belt_count {
+    @pier.shut_gate(id)
+    @pier.set_running(id, true)
+  }
+
+  for section in hull.sections {
+    _ = @pier.set_pump(section, @ship().parts[section].ballast, :planner)
+  }
+}
+
+// ## Time
+
+pub fn Call.step(edit self, is_planning: Bool) -> List<Landing> {
+  // Left to itself, the planner never overrules her limits.
+  claim if old @requests.is_empty() { @pier.is_overruled() == old @pier.is_overruled() }
+
+  if not @requests.is_empty() { @serve_requests() }
+  if @steps % planning_interval == 0 and not @is_closing {
+    if is_planning { @plan() }
+    if @is_done(is_planning) { @close() }
+  }
+
+  @steps += 1
+  landings = @pier.step()
+  @survey()
+  landings
+}
+
+// A person's pour takes a belt away from the planner, but waits behind their own.
+fn Call.serve_requests(edit self) {
+  for id in 0..belt_count {
+    hold = @requests.first() else return
+    open = @pier.open_pour(id)
+    has_ore = open is not none or @pier.wanted(@pier.belts[id].ore) > 0
+    if @pier.belts[id].is_running and has_ore and open?.route.author != :hand {
+      @pier.shut_gate(id)
+      _ = @pier.pour(id, hold, hand_pour_grains, :hand)
+      _ = @requests.remove(0)
+    }
+  }
+}
+
+fn Call.plan(edit self) {
+  claim @pier.is_overruled() == old @pier.is_overruled()
+
+  planner.plan_pumping(edit @pier)
+  for id in 0..belt_count {
+    @switch_if_spent(id)
+    planner.plan_pour(edit @pier, id)
+  }
+
+  is_stuck = @pier.is_still() and @pier.belts.all(carrier => carrier.is_running)
+  @stuck_steps = if is_stuck { @stuck_steps + planning_interval } else { 0 }
+}
+
+fn Call.switch_if_spent(edit self, id: BeltId) {
+  claim @pier.is_overruled() == old @pier.is_overruled()
+
+  is_spent = @pier.is_free(id) and @pier.wanted(@pier.belts[id].ore) == 0
+  @spent_steps[id] = if is_spent { @spent_steps[id] + planning_interval } else { 0 }
+  if @spent_steps[id] < switching_patience { return }
+  most_wanted = Ore.all.max_by(ore => @pier.wanted(ore)) else return
+  if @pier.wanted(most_wanted) > 0 { @pier.connect(id, most_wanted) }
+}
+
+fn Call.is_done(self, is_planning: Bool) -> Bool {
+  @pier.is_still() and (@is_filled() or (is_planning and @stuck_steps >= sailing_patience))
+}
+
+// Damage is never undone, and a wreck takes no more ore than is already on the belts.
+fn Call.survey(edit self) {
+  claim @pier.is_overruled() == old @pier.is_overruled()
+
+  @peak = @peak.peak(@strain())
+  if @condition.is_wrecked { return }
+  @condition = @peak.condition()
+  if @condition.is_wrecked { @close() }
+}

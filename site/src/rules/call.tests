@@ -1,0 +1,130 @@
+fn sample_call(vessel: Vessel = :marigold) -> Call { Call(vessel, pier.sample_pier().belts) }
+
+fn run(edit call: Call, seconds: Int, is_planning: Bool = true) {
+  for _ in 0..seconds * steps_per_second {
+    if not call.is_over() { _ = call.step(is_planning) }
+  }
+}
+
+test "the planner fills every ship's order unharmed, and pumps out most of her ballast" {
+  var call = sample_call(Vessel.all[each(0..Vessel.all.size)])
+  run(edit call, 100)
+  expect call.is_over() and call.is_filled() and call.condition == :sound
+  expect call.ship().ballast() <= 2400
+}
+
+test "filling the middle hold first breaks her" {
+  var call = sample_call()
+  for id in 0..belt_count { call.connect(id, :hematite) }
+  for _ in 0..5 { call.request_pour(4) }
+  run(edit call, 30, is_planning: false)
+  expect call.condition == :broken and call.strain().bending > 1.3 and call.is_over()
+}
+
+test "filling the after holds first tips her" {
+  var call = sample_call()
+  for hold in [2, 2, 2, 3, 2, 3, 2, 1, 1, 1] { call.request_pour(hold) }
+  run(edit call, 40, is_planning: false)
+  expect call.condition == :tipped and call.strain().trim < -2.2
+}
+
+test "a strained ship stays so, though the planner pumps her level again" {
+  var call = sample_call()
+  for _ in 0..2 { call.request_pour(1) }
+  run(edit call, 15, is_planning: false)
+  expect call.condition == :strained
+
+  run(edit call, 120)
+  expect call.is_filled() and call.condition == :strained and call.strain().condition() == :sound
+}
+
+test "a person's pour takes the planner's belt at once" {
+  var call = sample_call()
+  run(edit call, 1)
+  call.request_pour(6)
+  _ = call.step(true)
+  expect call.requests.is_empty()
+  expect call.pier.open_pour(0).map(pour => (pour.route.hold, pour.route.author)) == (6, :hand)
+}
+
+test "no more pours are queued for a hold than it has room for" {
+  var call = sample_call()
+  for _ in 0..9 { call.request_pour(2) }
+  expect call.requests == [2, 2, 2, 2, 2]
+}
+
+test "a tank's pump is started, stopped and reversed by hand" {
+  var call = sample_call()
+  call.switch_pump(8)
+  run(edit call, 10, is_planning: false)
+  call.switch_pump(8)
+  run(edit call, 5, is_planning: false)
+  expect call.ship().parts[8].ballast == 600
+
+  call.switch_pump(8)
+  run(edit call, 15, is_planning: false)
+  expect call.ship().parts[8].ballast == 2400
+}
+
+test "she waits for as long as the belts are stopped" {
+  var call = sample_call()
+  for id in 0..belt_count { call.switch_belt(id) }
+  run(edit call, 90)
+  expect not call.is_closing and call.ship().cargo() == 0
+}
+
+test "closing early runs the belts empty, even one that was stopped" {
+  var call = sample_call()
+  run(edit call, 2)
+  call.switch_belt(0)
+  call.close()
+  run(edit call, 20)
+  expect call.is_over() and not call.is_filled()
+  expect Ore.all.all(ore => call.pier.terminal.piles.of(ore) + call.ship().aboard(ore) == 6000)
+}
+
+type Seconds = Int where 0 <= it <= 6
+type Switching = connect(BeltId, Ore) | switch_belt(BeltId) | wait(Seconds)
+type Meddling = switching(Switching) | pour(HoldId) | pump(SectionId)
+
+fn apply(edit call: Call, switching: Switching) {
+  match switching {
+    :connect(id, ore) => call.connect(id, ore)
+    :switch_belt(id) => call.switch_belt(id)
+    :wait(seconds) => run(edit call, seconds)
+  }
+}
+
+fn finish(edit call: Call) {
+  for id in 0..belt_count {
+    if not call.pier.belts[id].is_running { call.switch_belt(id) }
+  }
+
+  run(edit call, 300)
+}
+
+test "however the belts are switched, she ends up full and sound" (
+  vessel: Vessel,
+  moves: [Switching; 20],
+) {
+  set_time_limit(120s)
+  var call = sample_call(vessel)
+  for move in moves { apply(edit call, move) }
+  finish(edit call)
+  expect call.is_over() and call.is_filled() and call.condition == :sound
+}
+
+test "whatever a person does, the call comes to an end" (vessel: Vessel, moves: [Meddling; 20]) {
+  set_time_limit(120s)
+  var call = sample_call(vessel)
+  for move in moves {
+    match move {
+      :switching(switching) => apply(edit call, switching)
+      :pour(hold) => call.request_pour(hold)
+      :pump(section) => call.switch_pump(section)
+    }
+  }
+
+  finish(edit call)
+  expect call.is_over()
+}
