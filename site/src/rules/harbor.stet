@@ -1,0 +1,66 @@
+// The harbor, where one ship follows another for ever.
+import ./belt { Belt }
+import ./call { Call, steps_per_second }
+import ./pier { Belts, Landing }
+
+// A ship takes this long to come in, and as long to go. She lies still for a while first, so that a
+// person can see how she came out.
+pub const passage_steps = 7 * steps_per_second
+pub const farewell_steps = 3 * steps_per_second
+
+// The numbers are how many steps are left.
+pub type Phase = arriving(Int) | loading | casting_off(Int) | leaving(Int)
+
+// `fastest_steps` only counts ships that left full and sound.
+pub data Tally { sound: Int = 0, harmed: Int = 0, fastest_steps: Int? = none }
+
+pub type Harbor {
+  pub call: Call,
+  pub is_planning: Bool = true,
+  pub readonly phase: Phase = :loading,
+  pub readonly tally: Tally = Tally {},
+}
+
+// The first ship is already at the pier.
+pub fn Harbor.new() -> Harbor {
+  belts: Belts = [
+    Belt { ore: :hematite, loader: belt.loader_place(2) },
+    Belt { ore: :limonite, loader: belt.loader_place(4) },
+    Belt { ore: :azurite, loader: belt.loader_place(6) },
+  ]
+
+  Harbor { call: Call(:marigold, belts) }
+}
+
+pub fn Harbor.step(edit self) -> List<Landing> {
+  match @phase {
+    :loading if not @call.is_over() => return @call.step(@is_planning)
+    :loading => {
+      @tally.add(@call)
+      @phase = :casting_off(farewell_steps)
+    }
+    :casting_off(0) => @phase = :leaving(passage_steps)
+    :casting_off(left) => @phase = :casting_off(left - 1)
+    :leaving(0) => {
+      @call = Call(@call.vessel.next(), @call.pier.belts)
+      @phase = :arriving(passage_steps)
+    }
+    :leaving(left) => @phase = :leaving(left - 1)
+    :arriving(0) => @phase = :loading
+    :arriving(left) => @phase = :arriving(left - 1)
+  }
+
+  []
+}
+
+fn Tally.add(edit self, call: Call) {
+  if call.condition != :sound {
+    @harmed += 1
+    return
+  }
+
+  @sound += 1
+  if call.is_filled() {
+    @fastest_steps = min(@fastest_steps else call.steps, call.steps)
+  }
+}

@@ -1,0 +1,30 @@
+fn run(edit harbor: Harbor, seconds: Int) {
+  for _ in 0..seconds * steps_per_second { _ = harbor.step() }
+}
+
+test "left alone, the harbor loads ship after ship and harms none" {
+  var harbor = Harbor()
+  run(edit harbor, 30 * 60)
+  expect harbor.tally.sound >= 18 and harbor.tally.harmed == 0
+  expect harbor.tally.fastest_steps is some(steps) and steps < 75 * steps_per_second
+}
+
+test "the next ship finds full piles, and the switches as they were left" {
+  var harbor = Harbor()
+  harbor.call.connect(2, :malachite)
+  run(edit harbor, 2)
+  harbor.call.close()
+  while harbor.phase is not :arriving(_) { _ = harbor.step() }
+  expect harbor.call.vessel == :petrel and harbor.call.ship().is_empty()
+  expect harbor.call.pier.terminal.piles.grains() == 24_000
+  expect harbor.call.pier.belts[2].ore == :malachite
+  expect harbor.tally == Tally { sound: 1, harmed: 0, fastest_steps: none }
+}
+
+test "a wreck is counted as harmed, and makes way for the next ship" {
+  var harbor = Harbor()
+  harbor.is_planning = false
+  for _ in 0..5 { harbor.call.request_pour(1) }
+  run(edit harbor, 45)
+  expect harbor.tally == Tally { harmed: 1 } and harbor.call.vessel == :petrel
+}
