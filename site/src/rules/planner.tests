@@ -1,5 +1,3 @@
-import ./fleet { Vessel }
-
 test "a hogging ship's first pour goes near her middle" {
   var loading = pier.sample_pier()
   plan_pour(edit loading, 1)

@@ -1,0 +1,61 @@
+import test_tabs { BrowserTab, TestColor, css, open_blank_tab, open_tab, wait }
+import ./scene/stage
+
+with test_tabs
+
+// The GPU is drawn in software, so these tabs only draw when a test looks.
+fn open_with_gpu() -> BrowserTab {
+  tab = open_blank_tab()
+  tab.add_gpu()
+  tab.resize(960, 660)
+  tab.visit("/")
+  tab.set_gpu_drawing(false)
+  look_after(tab, 100ms)
+  tab
+}
+
+fn look_after(tab: BrowserTab, time: Duration) {
+  tab.set_frame_rate(4)
+  wait(time)
+  tab.set_frame_rate(60)
+  wait(250ms)
+  tab.set_gpu_drawing(true)
+  wait(34ms)
+  tab.set_gpu_drawing(false)
+}
+
+// The color that was last drawn at a place in the world.
+fn seen(tab: BrowserTab, x: F64, y: F64) -> TestColor {
+  box = tab.bounding_box(css("#stage"))
+  scale = box.width / F64(stage.size.x)
+  (across, down) = (x - F64(stage.top_left.x), y - F64(stage.top_left.y))
+  tab.color_at(css("canvas"), box.x + across * scale, box.y + down * scale)
+}
+
+fn brightness(color: TestColor) -> Int { color.r + color.g + color.b }
+
+test "there's an evening sky over a green sea, and then night falls" {
+  set_time_limit(120s)
+  tab = open_with_gpu()
+  (sky, sea) = (seen(tab, 128, -18), seen(tab, 128, 8))
+  expect sky.r > 200 and sky.r > sky.b + 40
+  expect sea.g > sea.r + 30 and sea.b > sea.r + 30
+
+  look_after(tab, 90s)
+  expect brightness(seen(tab, 128, -18)) < brightness(sky) / 2
+  expect tab.browser_messages().is_empty()
+}
+
+test "the picture comes back after the GPU is lost" {
+  set_time_limit(120s)
+  tab = open_with_gpu()
+  tab.lose_gpu(missing_for: 3s)
+  look_after(tab, 7s)
+  expect seen(tab, 128, -18).r > 200 and tab.count(css(".alert")) == 0
+}
+
+test "a browser with no GPU is told why there's no picture" {
+  tab = open_tab("/")
+  wait(100ms)
+  expect tab.is_visible("This page needs WebGPU to draw the harbor.")
+}

@@ -1,0 +1,70 @@
+// The page's state. It runs the harbor 60 steps a second, and draws it on each frame.
+import browser
+import gpu
+import graphics
+import page
+import shading { Camera2d, vec2 }
+import ../rules/call { steps_per_second }
+import ../rules/harbor { Harbor }
+import ../scene/scene { Scene }
+import ../scene/stage { Area }
+
+// The first screen starts this far in, so that ore is already flowing.
+const head_start_steps = 19 * steps_per_second
+
+// A hidden tab gets no frames, so the time that one frame can make up is limited.
+const longest_frame_seconds = 0.25
+
+pub var harbor = Harbor()
+pub var has_gpu: Bool? = none
+
+// A browser may take its GPU away, as after a long sleep, and then have none for a while. The scene
+// keeps nothing there, so it carries on from where it was.
+task find_gpu {
+  loop {
+    @has_gpu = await gpu.start()
+    if @has_gpu == true {
+      await gpu.lost()
+      @has_gpu = none
+    }
+
+    await sleep(2s)
+  }
+}
+
+pub fn play(canvas: HTMLCanvasElement) {
+  var scene = Scene()
+  for _ in 0..head_start_steps { step(edit scene) }
+
+  // Starting between two steps stops a frame's jitter from doubling one step and skipping another.
+  var last_frame = await Window.next_frame(), steps_due = 0.25
+  loop {
+    now = await Window.next_frame()
+    steps_due += min((now - last_frame) / 1000.0, longest_frame_seconds) * steps_per_second
+    last_frame = now
+    while steps_due >= 1.0 {
+      step(edit scene)
+      steps_due -= 1.0
+    }
+
+    if @has_gpu == true and camera() is some(camera) {
+      graphics.resize_to_display(canvas, most_pixels: 3_000_000)
+      scene.draw(canvas, camera)
+    }
+  }
+}
+
+fn step(edit scene: Scene) {
+  _ = @harbor.step()
+  scene.step()
+}
+
+// The canvas fills the window, and the page's layout says where in it the stage goes.
+fn camera() -> Camera2d? {
+  stage.camera((try area_of("canvas")).size, try area_of("#stage"))
+}
+
+fn area_of(selector: Str) -> Area? {
+  box = try page.rect(selector)
+  Area { top_left: vec2(F32(box.x), F32(box.y)), size: vec2(F32(box.width), F32(box.height)) }
+}
