@@ -1,4 +1,5 @@
 import test_tabs { BrowserTab, TestColor, css, open_blank_tab, open_tab, wait }
+import ./rules/ore { Ore }
 import ./scene/stage
 
 with test_tabs
@@ -58,4 +59,24 @@ test "a browser with no GPU is told why there's no picture" {
   tab = open_tab("/")
   wait(100ms)
   expect tab.is_visible("This page needs WebGPU to draw the harbor.")
+}
+
+// Which ore a color looks like, whatever the light.
+fn ore_of(color: TestColor) -> Ore? {
+  (r, g, b) = (color.r, color.g, color.b)
+  if r > 80 and r * 2 > g * 5 and r * 2 > b * 5 { return :hematite }
+  if r > 90 and g > b * 2 and r > g { return :limonite }
+  if g > 70 and g > r * 2 and g * 4 > b * 5 { return :malachite }
+  if b > 100 and b * 2 > g * 3 and b > r * 2 { return :azurite }
+  none
+}
+
+test "each pile has its ore's color, and shrinks as it's used" {
+  set_time_limit(120s)
+  tab = open_with_gpu()
+  expect [-72.0, -24.0, 24.0, 72.0].filter_map(x => ore_of(seen(tab, x, -67))) == Ore.all
+  expect ore_of(seen(tab, -72, -75)) == :hematite
+
+  look_after(tab, 40s)
+  expect ore_of(seen(tab, -72, -75)) is none and ore_of(seen(tab, -72, -67)) == :hematite
 }

@@ -56,7 +56,7 @@ pub fn play(canvas: HTMLCanvasElement) {
 
 fn step(edit scene: Scene) {
   _ = @harbor.step()
-  scene.step()
+  scene.step(@harbor)
 }
 
 // The canvas fills the window, and the page's layout says where in it the stage goes.

@@ -3,16 +3,33 @@ import browser
 import graphics { Frame, RenderPass }
 import shading { Camera2d, black }
 import ../rules/call { steps_per_second }
+import ../rules/harbor { Harbor }
+import ../rules/ore { Ore }
+import ../rules/terminal
 import ./light { Light }
+import ./pieces { Piece }
+import ./piles { Pile }
 import ./sea
+import ./trestle
 
-pub type Scene { steps: Int = 0 }
+const restocking_per_step: F32 = 13
 
-pub fn Scene.new() -> Scene { Scene {} }
+// `stocks` trails the grains in each pile, so that the piles grow back gradually between ships.
+pub type Scene { steps: Int = 0, steelwork: List<Piece>, stocks: [F32; 4] }
+
+pub fn Scene.new() -> Scene {
+  Scene { steelwork: trestle.build(), stocks: [F32(terminal.stock); 4] }
+}
 
 fn Scene.time(self) -> F32 { F32(@steps) / steps_per_second }
 
-pub fn Scene.step(edit self) { @steps += 1 }
+pub fn Scene.step(edit self, harbor: Harbor) {
+  @steps += 1
+  for ore in Ore.all {
+    grains = F32(harbor.call.pier.terminal.piles.of(ore))
+    @stocks[Int(ore)] = min(@stocks[Int(ore)] + restocking_per_step, grains)
+  }
+}
 
 pub fn Scene.draw(self, canvas: HTMLCanvasElement, camera: Camera2d) {
   frame = Frame.new(canvas)
@@ -20,6 +37,16 @@ pub fn Scene.draw(self, canvas: HTMLCanvasElement, camera: Camera2d) {
   frame.render_to_screen(black, (edit pass) => {
     pass.camera = camera
     pass.fill(pixel => sea.backdrop(pixel.position_2d(), light))
+    @draw_pier(edit pass, light)
     pass.fill_with_alpha(:alpha, pixel => sea.veil(pixel.position_2d(), light))
   })
+}
+
+fn Scene.draw_pier(self, edit pass: RenderPass, light: Light) {
+  piles.draw(edit pass, Ore.all.map(ore => Pile.of(ore, @stocks[Int(ore)])), light)
+  pieces.draw(edit pass, @steelwork, light)
+
+  var machinery = List<Piece>()
+  trestle.add_lamps(edit machinery, light)
+  pieces.draw(edit pass, machinery, light)
 }

@@ -1,6 +1,9 @@
 // Where everything stands. The picture and the page's controls are both placed by this file. x runs
 // right from the middle of the berth, and y runs down from the waterline.
 import shading { Camera2d, Vec2, vec2 }
+import ../rules/hull
+import ../rules/ore { Ore }
+import ../rules/terminal { BeltId }
 
 // This much of the world is always in view. The stage's aspect ratio in style.css has to match.
 pub const top_left = vec2(-132, -84)
@@ -16,3 +19,30 @@ pub fn camera(window: Vec2, shown: Area) -> Camera2d {
   units_per_pixel = size.x / max(shown.size.x, 1)
   Camera2d { top_left: top_left - shown.top_left * units_per_pixel, size: window * units_per_pixel }
 }
+
+// ## The pier
+
+// The piles stand on a high deck. The belts run left under it, turn, and run back over the ship.
+pub const deck_y: F32 = -64
+pub const turn_center = vec2(-112, -45)
+pub const yard_end_x: F32 = 80
+pub const pier_end_x: F32 = 88
+
+pub fn pile_x(ore: Ore) -> F32 { F32(Int(ore)) * 48 - 72 }
+
+pub fn turn_radius(belt: BeltId) -> F32 { 14 - F32(belt) * 5 }
+pub fn yard_y(belt: BeltId) -> F32 { turn_center.y - turn_radius(belt) }
+pub fn pier_y(belt: BeltId) -> F32 { turn_center.y + turn_radius(belt) }
+
+// Where a pile's chute crosses a belt.
+pub fn switch_at(ore: Ore, belt: BeltId) -> Vec2 { vec2(pile_x(ore), yard_y(belt)) }
+
+// ## The ship
+
+pub const section_length: F32 = 24
+
+// The middle of a section. It may be fractional, for a place between two.
+pub fn section_x(section: F32) -> F32 { (section - hull.midship) * section_length }
+
+// Each loader keeps to its own part of a hatch, so that they can share one.
+pub fn spout_x(belt: BeltId, section: F32) -> F32 { section_x(section) + (F32(belt) - 1) * 4.6 }
