@@ -80,3 +80,25 @@ test "each pile has its ore's color, and shrinks as it's used" {
   look_after(tab, 40s)
   expect ore_of(seen(tab, -72, -75)) is none and ore_of(seen(tab, -72, -67)) == :hematite
 }
+
+// The ores that show between two places, in the order of their piles.
+fn ores_between(tab: BrowserTab, from: (F64, F64), to: (F64, F64)) -> List<Ore> {
+  found = List.filled_by(12, k => {
+    part = F64(k) / 11.0
+    ore_of(seen(tab, from.0 + (to.0 - from.0) * part, from.1 + (to.1 - from.1) * part))
+  })
+
+  Ore.all.filter(ore => found.has(ore))
+}
+
+test "each belt carries its own pile's ore, to a loader that pours it" {
+  set_time_limit(120s)
+  tab = open_with_gpu()
+  expect ores_between(tab, (-110, -59), (-75, -59)) == [:hematite]
+  expect ores_between(tab, (-50, -36), (15, -36)) == [:limonite]
+  expect ores_between(tab, (-40, -41), (70, -41)) == [:azurite]
+
+  // The top loader is over hold 7, and its spout hangs down past the other two belts.
+  expect ore_of(seen(tab, 76.6, -33.5)) == :azurite
+  expect ore_of(seen(tab, 52.6, -33.5)) is none
+}

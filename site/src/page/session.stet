@@ -49,7 +49,7 @@ pub fn play(canvas: HTMLCanvasElement) {
 
     if @has_gpu == true and camera() is some(camera) {
       graphics.resize_to_display(canvas, most_pixels: 3_000_000)
-      scene.draw(canvas, camera)
+      scene.draw(@harbor, canvas, camera)
     }
   }
 }

@@ -5,8 +5,12 @@ import shading { Camera2d, black }
 import ../rules/call { steps_per_second }
 import ../rules/harbor { Harbor }
 import ../rules/ore { Ore }
+import ../rules/pier { Pier }
 import ../rules/terminal
+import ./conveyors
+import ./grains
 import ./light { Light }
+import ./loaders
 import ./pieces { Piece }
 import ./piles { Pile }
 import ./sea
@@ -18,7 +22,7 @@ const restocking_per_step: F32 = 13
 pub type Scene { steps: Int = 0, steelwork: List<Piece>, stocks: [F32; 4] }
 
 pub fn Scene.new() -> Scene {
-  Scene { steelwork: trestle.build(), stocks: [F32(terminal.stock); 4] }
+  Scene { steelwork: trestle.build() + conveyors.build(), stocks: [F32(terminal.stock); 4] }
 }
 
 fn Scene.time(self) -> F32 { F32(@steps) / steps_per_second }
@@ -31,22 +35,26 @@ pub fn Scene.step(edit self, harbor: Harbor) {
   }
 }
 
-pub fn Scene.draw(self, canvas: HTMLCanvasElement, camera: Camera2d) {
+pub fn Scene.draw(self, harbor: Harbor, canvas: HTMLCanvasElement, camera: Camera2d) {
   frame = Frame.new(canvas)
   light = Light.at(@time(), camera.size.y / F32(frame.height))
   frame.render_to_screen(black, (edit pass) => {
     pass.camera = camera
     pass.fill(pixel => sea.backdrop(pixel.position_2d(), light))
-    @draw_pier(edit pass, light)
+    @draw_pier(edit pass, harbor.call.pier, light)
     pass.fill_with_alpha(:alpha, pixel => sea.veil(pixel.position_2d(), light))
   })
 }
 
-fn Scene.draw_pier(self, edit pass: RenderPass, light: Light) {
+fn Scene.draw_pier(self, edit pass: RenderPass, pier: Pier, light: Light) {
   piles.draw(edit pass, Ore.all.map(ore => Pile.of(ore, @stocks[Int(ore)])), light)
   pieces.draw(edit pass, @steelwork, light)
 
+  grains.draw(edit pass, conveyors.riding_grains(pier), light)
+
   var machinery = List<Piece>()
   trestle.add_lamps(edit machinery, light)
+  conveyors.add_moving_parts(edit machinery, pier)
+  loaders.add_all(edit machinery, pier)
   pieces.draw(edit pass, machinery, light)
 }

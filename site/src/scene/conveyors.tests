@@ -1,0 +1,21 @@
+import ../rules/harbor { Harbor }
+
+test "as many grains are drawn on the belts as are riding them" {
+  var busy = Harbor()
+  for _ in 0..40 {
+    for _ in 0..97 { _ = busy.step() }
+    loading = busy.call.pier
+    aboard = Ore.all.sum(ore => loading.terminal.ship.aboard(ore))
+    expect riding_grains(loading).size == 24_000 - loading.terminal.piles.grains() - aboard
+  }
+}
+
+test "a grain goes from its pile's gate to its hold without a jump" (ore: Ore, id: BeltId) {
+  route = Route { ore, belt: id, hold: each(1, 4, 7), opened_at: 0, author: :hand }
+  journey = belt.journey(ore, route.hold)
+  expect along(route, 0) == vec2(stage.pile_x(ore), -62)
+  expect (along(route, F32(journey)).x - stage.section_x(F32(route.hold))).abs() < 5
+  for step in 0..journey {
+    expect (along(route, F32(step + 1)) - along(route, F32(step))).length() < 0.9
+  }
+}

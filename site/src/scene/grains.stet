@@ -1,0 +1,34 @@
+// Single grains of ore. Each one that's on a belt or in a hold is drawn by itself.
+import gpu
+import graphics { RenderPass }
+import shading { Quad, Rgb, Rgba, Vec2, random, vec2 }
+import ../rules/ore { Ore }
+import ./light { Light }
+import ./piles { ore_color }
+
+pub data Grain { at: Vec2, color: Rgb }
+
+const radius: F32 = 0.29
+
+// `seed` picks the grain's shade, and a few glint.
+pub fn Grain.of(ore: Ore, at: Vec2, seed: Int) -> Grain {
+  chance = random(seed)
+  Grain { at, color: ore_color(ore) * (0.58 + chance * 0.62) + shading.gray(chance.powi(40) * 0.3) }
+}
+
+pub fn draw(edit pass: RenderPass, grains: [Grain], light: Light) {
+  pass.draw_quads(
+    gpu.Buffer.of(grains),
+    :alpha,
+    grain => quad_at(grain.at, light),
+    (pixel, grain) => grain.color_at(pixel.uv, light),
+  )
+}
+
+pub fn quad_at(at: Vec2, light: Light) -> Quad { Quad.square(at, radius + light.pixel / 2) }
+
+pub fn Grain.color_at(self, uv: Vec2, light: Light) -> Rgba {
+  offset = (uv * 2 - vec2(1, 1)) * (radius + light.pixel / 2)
+  shade = 1 - offset.y / radius * 0.2
+  (@color * light.ambient * shade).with_alpha(light.coverage(offset.length() - radius))
+}
