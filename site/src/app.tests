@@ -102,3 +102,18 @@ test "each belt carries its own pile's ore, to a loader that pours it" {
   expect ore_of(seen(tab, 76.6, -33.5)) == :azurite
   expect ore_of(seen(tab, 52.6, -33.5)) is none
 }
+
+fn is_sea(color: TestColor) -> Bool { color.r < 45 and color.g > color.r + 25 }
+fn is_ballast(color: TestColor) -> Bool { color.r < 100 and color.g > 130 and color.b > 150 }
+
+test "the ship settles as she's loaded, and her ballast is pumped out" {
+  set_time_limit(120s)
+  tab = open_with_gpu()
+  expect brightness(seen(tab, -99.6, -21)) > 500  // This is her white deckhouse.
+  expect is_ballast(seen(tab, -24, 7.5)) and is_sea(seen(tab, 95, 15))
+
+  look_after(tab, 46s)
+  bow = seen(tab, 95, 15)
+  expect bow.r > bow.g + 20  // This is her red bottom.
+  expect [8.0, 12.0, 14.0, 16.0].all(depth => not is_ballast(seen(tab, -24, depth)))
+}

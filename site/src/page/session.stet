@@ -33,7 +33,7 @@ task find_gpu {
 }
 
 pub fn play(canvas: HTMLCanvasElement) {
-  var scene = Scene()
+  var scene = Scene(@harbor)
   for _ in 0..head_start_steps { step(edit scene) }
 
   // Starting between two steps stops a frame's jitter from doubling one step and skipping another.

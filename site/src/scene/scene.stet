@@ -7,6 +7,7 @@ import ../rules/harbor { Harbor }
 import ../rules/ore { Ore }
 import ../rules/pier { Pier }
 import ../rules/terminal
+import ./berth { Berth }
 import ./conveyors
 import ./grains
 import ./light { Light }
@@ -19,16 +20,22 @@ import ./trestle
 const restocking_per_step: F32 = 13
 
 // `stocks` trails the grains in each pile, so that the piles grow back gradually between ships.
-pub type Scene { steps: Int = 0, steelwork: List<Piece>, stocks: [F32; 4] }
+pub type Scene { steps: Int = 0, steelwork: List<Piece>, stocks: [F32; 4], berth: Berth }
 
-pub fn Scene.new() -> Scene {
-  Scene { steelwork: trestle.build() + conveyors.build(), stocks: [F32(terminal.stock); 4] }
+pub fn Scene.new(harbor: Harbor) -> Scene {
+  Scene {
+    steelwork: trestle.build() + conveyors.build(),
+    stocks: [F32(terminal.stock); 4],
+    berth: Berth(harbor),
+  }
 }
 
 fn Scene.time(self) -> F32 { F32(@steps) / steps_per_second }
 
 pub fn Scene.step(edit self, harbor: Harbor) {
   @steps += 1
+  if @berth.vessel != harbor.call.vessel { @berth = Berth(harbor) }
+  @berth.step(harbor)
   for ore in Ore.all {
     grains = F32(harbor.call.pier.terminal.piles.of(ore))
     @stocks[Int(ore)] = min(@stocks[Int(ore)] + restocking_per_step, grains)
@@ -42,6 +49,7 @@ pub fn Scene.draw(self, harbor: Harbor, canvas: HTMLCanvasElement, camera: Camer
     pass.camera = camera
     pass.fill(pixel => sea.backdrop(pixel.position_2d(), light))
     @draw_pier(edit pass, harbor.call.pier, light)
+    @berth.draw(edit pass, harbor.call.ship(), light)
     pass.fill_with_alpha(:alpha, pixel => sea.veil(pixel.position_2d(), light))
   })
 }

@@ -1,8 +1,9 @@
 // Where everything stands. The picture and the page's controls are both placed by this file. x runs
 // right from the middle of the berth, and y runs down from the waterline.
 import shading { Camera2d, Vec2, vec2 }
-import ../rules/hull
+import ../rules/hull { SectionId, Weights }
 import ../rules/ore { Ore }
+import ../rules/ship { HoldId }
 import ../rules/terminal { BeltId }
 
 // This much of the world is always in view. The stage's aspect ratio in style.css has to match.
@@ -46,3 +47,40 @@ pub fn section_x(section: F32) -> F32 { (section - hull.midship) * section_lengt
 
 // Each loader keeps to its own part of a hatch, so that they can share one.
 pub fn spout_x(belt: BeltId, section: F32) -> F32 { section_x(section) + (F32(belt) - 1) * 4.6 }
+
+// Places aboard are measured from the middle of the keel, so the deck's y is negative.
+pub const ship_deck_y: F32 = -25
+pub const hold_size = vec2(22.32, 19.44)
+pub const hold_floor_y: F32 = -4.9
+
+pub fn hold_area(hold: HoldId) -> Area {
+  Area {
+    top_left: vec2(section_x(F32(hold)) - hold_size.x / 2, hold_floor_y - hold_size.y),
+    size: hold_size,
+  }
+}
+
+// The tanks are in her double bottom, but for those at the ends, where the hull curves away.
+pub fn tank_area(section: SectionId) -> Area {
+  if section == 0 {
+    return Area { top_left: vec2(-101, -17), size: vec2(15, 5.2) }
+  }
+
+  if section == hull.section_count - 1 {
+    return Area { top_left: vec2(86, -12), size: vec2(15, 5.2) }
+  }
+
+  Area {
+    top_left: vec2(section_x(F32(section)) - hold_size.x / 2, -4.2),
+    size: vec2(hold_size.x, 3.5),
+  }
+}
+
+// The water that a narrow section displaces for each unit that it sinks.
+const tonnes_per_draft: F32 = 262
+
+// How deep the keel lies at a section.
+pub fn draft(weights: Weights, section: SectionId) -> F32 {
+  F32(hull.buoyancy(weights, section)) / F32(hull.breadth(section) * hull.parts_per_tonne)
+    / tonnes_per_draft
+}

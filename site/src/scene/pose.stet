@@ -1,0 +1,57 @@
+// How the ship lies in the water. Her bending is drawn far larger than life.
+import math { pi }
+import shading { Vec2, abs, cos, direction, sin, vec2 }
+import ../rules/ship { Ship }
+import ../rules/strain
+import ./stage
+
+const half_length: F32 = 108
+const sag_at_limit: F32 = 3.2
+
+// `sag` bows her in one curve and `ripple` in two. `fold` is a sharp bend at `fold_x`, where her
+// back has broken. `offset` moves her off the berth.
+pub data Pose {
+  draft: F32,
+  tilt: F32,
+  sag: F32,
+  ripple: F32,
+  fold: F32 = 0,
+  fold_x: F32 = 0,
+  offset: Vec2 = Vec2.zero(),
+}
+
+pub Pose is vector
+
+pub fn Pose.at_rest(loaded: Ship) -> Pose {
+  weights = loaded.weights()
+  shares = strain.along_hull(loaded.limits, weights)
+  draft = stage.draft(weights, 4)
+  Pose {
+    draft,
+    tilt: (stage.draft(weights, 5) - draft) / stage.section_length,
+    sag: F32(shares[3] + shares[4] + shares[5] + shares[6]) / 3.7 * sag_at_limit,
+    ripple: F32(shares[6] + shares[7] - shares[2] - shares[3]) / 16 * sag_at_limit,
+  }
+}
+
+// The same pose, rocked a little by the swell.
+pub fn Pose.rocked(self, time: F32) -> Pose {
+  Pose { ..self, draft: @draft + sin(time * 0.8) * 0.12, tilt: @tilt + sin(time * 0.53) * 0.0012 }
+}
+
+// How far bending has moved this part of the hull down.
+fn Pose.droop(self, x: F32) -> F32 {
+  angle = x / half_length * pi
+  @sag * (cos(angle / 2) - 0.7)
+    + @ripple * sin(angle)
+    + @fold * (half_length / 2 - abs(x - @fold_x))
+}
+
+pub fn Pose.to_world(self, aboard: Vec2) -> Vec2 {
+  vec2(aboard.x, aboard.y + @droop(aboard.x)).rotate(direction(@tilt)) + vec2(0, @draft) + @offset
+}
+
+pub fn Pose.to_ship(self, at: Vec2) -> Vec2 {
+  bent = (at - vec2(0, @draft) - @offset).rotate(direction(-@tilt))
+  vec2(bent.x, bent.y - @droop(bent.x))
+}
