@@ -106,14 +106,16 @@ test "each belt carries its own pile's ore, to a loader that pours it" {
 fn is_sea(color: TestColor) -> Bool { color.r < 45 and color.g > color.r + 25 }
 fn is_ballast(color: TestColor) -> Bool { color.r < 100 and color.g > 130 and color.b > 150 }
 
-test "the ship settles as she's loaded, and her ballast is pumped out" {
+test "the ship settles as ore heaps up in her, and her ballast is pumped out" {
   set_time_limit(120s)
   tab = open_with_gpu()
   expect brightness(seen(tab, -99.6, -21)) > 500  // This is her white deckhouse.
+  expect ores_between(tab, (-80, -5), (80, -5)).is_empty()
   expect is_ballast(seen(tab, -24, 7.5)) and is_sea(seen(tab, 95, 15))
 
   look_after(tab, 46s)
   bow = seen(tab, 95, 15)
-  expect bow.r > bow.g + 20  // This is her red bottom.
+  expect bow.r > bow.g + 20                                 // This is her red bottom.
+  expect ores_between(tab, (-72, -5), (-72, 11)).size >= 2  // The first hold has layers.
   expect [8.0, 12.0, 14.0, 16.0].all(depth => not is_ballast(seen(tab, -24, depth)))
 }

@@ -55,8 +55,8 @@ pub fn play(canvas: HTMLCanvasElement) {
 }
 
 fn step(edit scene: Scene) {
-  _ = @harbor.step()
-  scene.step(@harbor)
+  landings = @harbor.step()
+  scene.step(@harbor, landings)
 }
 
 // The canvas fills the window, and the page's layout says where in it the stage goes.

@@ -2,15 +2,20 @@
 // smoothly.
 import arrays
 import graphics { RenderPass }
-import shading { Rgb, Vec2, mix, rgb, saturate, smoothstep, vec2 }
+import shading { Rgb, Vec2, mix, rgb, random, saturate, sin, smoothstep, vec2 }
 import ../rules/fleet { Vessel }
 import ../rules/harbor { Harbor, Phase, passage_steps }
+import ../rules/pier { Landing }
 import ../rules/ship { Ship }
 import ./fittings
+import ./grains { Grain }
+import ./heap { OreHeap }
 import ./light { Light }
+import ./loaders
 import ./pieces
 import ./plating { Plating }
 import ./pose { Pose }
+import ./stage
 
 table paint(vessel: Vessel) -> Rgb {
   :marigold => rgb(0.015, 0.07, 0.16)
@@ -26,17 +31,40 @@ const offing: F32 = 330
 // The share of the way to her resting pose that she settles in each step.
 const settling: F32 = 0.035
 
-pub type Berth { pub readonly vessel: Vessel, pub readonly pose: Pose, hatch_opening: F32 }
+pub type Berth {
+  pub readonly vessel: Vessel,
+  pub readonly pose: Pose,
+  hatch_opening: F32,
+  heaps: List<OreHeap>,
+  grains_dropped: Int = 0,
+}
 
 pub fn Berth.new(harbor: Harbor) -> Berth {
   pose = Pose { ..Pose.at_rest(harbor.call.ship()), offset: offset_in(harbor.phase) }
-  Berth { vessel: harbor.call.vessel, pose, hatch_opening: 0 }
+  heaps = ship.holds.map(hold => OreHeap(stage.hold_area(hold)))
+  Berth { vessel: harbor.call.vessel, pose, hatch_opening: 0, heaps }
 }
 
-pub fn Berth.step(edit self, harbor: Harbor) {
+pub fn Berth.step(edit self, harbor: Harbor, landings: [Landing]) {
   @pose += (Pose.at_rest(harbor.call.ship()) - @pose) * settling
   @pose.offset = offset_in(harbor.phase)
   @hatch_opening = saturate(@hatch_opening + (if harbor.phase is :loading { 0.01 } else { -0.01 }))
+  for landing in landings { @drop_from_spout(landing, harbor.call.steps) }
+  for edit heap in @heaps { heap.step() }
+}
+
+// The stream swings slowly from side to side, which spreads each layer.
+fn Berth.drop_from_spout(edit self, landing: Landing, steps: Int) {
+  route = landing.route
+  nozzle = @pose.to_ship(loaders.nozzle(route.belt, F32(route.hold)))
+  swing = sin(F32(steps) * 0.035 + F32(route.belt) * 2) * 0.045
+  for _ in 0..landing.grains {
+    seed = @grains_dropped * 3
+    (across, down) = (random(seed + 1) - 0.5, random(seed + 2))
+    grain = Grain.of(route.ore, nozzle + vec2(across, down * -0.4) * 1.2, seed)
+    @heaps[route.hold - 1].drop(grain, swing + across * 0.035)
+    @grains_dropped += 1
+  }
 }
 
 fn offset_in(phase: Phase) -> Vec2 {
@@ -55,4 +83,6 @@ pub fn Berth.draw(self, edit pass: RenderPass, loaded: Ship, light: Light) {
 
   levels = arrays.map(loaded.parts, part => F32(part.ballast) / ship.tank_capacity)
   Plating { pose, paint: paint(@vessel), levels }.draw(edit pass, light)
+  for heap in @heaps { grains.draw(edit pass, heap.resting, pose, light) }
+  grains.draw(edit pass, @heaps.flat_map(heap => heap.moving()), pose, light)
 }

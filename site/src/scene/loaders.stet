@@ -13,9 +13,7 @@ const dark = rgb(0.02, 0.022, 0.04)
 // The spouts all end at this height, which clears an empty ship's hatches.
 const nozzle_y: F32 = -25
 
-pub fn nozzle(id: BeltId, carrier: Belt) -> Vec2 {
-  vec2(stage.spout_x(id, F32(carrier.loader) / belt.loader_steps_per_hold), nozzle_y)
-}
+pub fn nozzle(id: BeltId, section: F32) -> Vec2 { vec2(stage.spout_x(id, section), nozzle_y) }
 
 // The highest loader is drawn last, since its spout passes in front of the others.
 pub fn add_all(edit parts: List<Piece>, pier: Pier) {
@@ -23,7 +21,8 @@ pub fn add_all(edit parts: List<Piece>, pier: Pier) {
     route = pier.first_pour(id)?.route
     is_pouring = carrier.is_running and route is some(next) and carrier.has_arrived(next)
     color = ore_color(route?.ore else carrier.ore)
-    top = vec2(nozzle(id, carrier).x, stage.pier_y(id))
+    section = F32(carrier.loader) / belt.loader_steps_per_hold
+    top = vec2(stage.spout_x(id, section), stage.pier_y(id))
     add_spout(edit parts, top, if is_pouring { color * 1.5 } else { dark })
     add_carriage(edit parts, top, color)
   }

@@ -22,6 +22,9 @@ pub data Pose {
 
 pub Pose is vector
 
+// In this pose, places aboard are the same as places in the world.
+pub const ashore = Pose { draft: 0, tilt: 0, sag: 0, ripple: 0 }
+
 pub fn Pose.at_rest(loaded: Ship) -> Pose {
   weights = loaded.weights()
   shares = strain.along_hull(loaded.limits, weights)

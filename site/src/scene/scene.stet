@@ -5,7 +5,7 @@ import shading { Camera2d, black }
 import ../rules/call { steps_per_second }
 import ../rules/harbor { Harbor }
 import ../rules/ore { Ore }
-import ../rules/pier { Pier }
+import ../rules/pier { Landing, Pier }
 import ../rules/terminal
 import ./berth { Berth }
 import ./conveyors
@@ -14,6 +14,7 @@ import ./light { Light }
 import ./loaders
 import ./pieces { Piece }
 import ./piles { Pile }
+import ./pose
 import ./sea
 import ./trestle
 
@@ -32,10 +33,10 @@ pub fn Scene.new(harbor: Harbor) -> Scene {
 
 fn Scene.time(self) -> F32 { F32(@steps) / steps_per_second }
 
-pub fn Scene.step(edit self, harbor: Harbor) {
+pub fn Scene.step(edit self, harbor: Harbor, landings: [Landing]) {
   @steps += 1
   if @berth.vessel != harbor.call.vessel { @berth = Berth(harbor) }
-  @berth.step(harbor)
+  @berth.step(harbor, landings)
   for ore in Ore.all {
     grains = F32(harbor.call.pier.terminal.piles.of(ore))
     @stocks[Int(ore)] = min(@stocks[Int(ore)] + restocking_per_step, grains)
@@ -58,7 +59,7 @@ fn Scene.draw_pier(self, edit pass: RenderPass, pier: Pier, light: Light) {
   piles.draw(edit pass, Ore.all.map(ore => Pile.of(ore, @stocks[Int(ore)])), light)
   pieces.draw(edit pass, @steelwork, light)
 
-  grains.draw(edit pass, conveyors.riding_grains(pier), light)
+  grains.draw(edit pass, conveyors.riding_grains(pier), pose.ashore, light)
 
   var machinery = List<Piece>()
   trestle.add_lamps(edit machinery, light)
