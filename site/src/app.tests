@@ -119,3 +119,17 @@ test "the ship settles as ore heaps up in her, and her ballast is pumped out" {
   expect ores_between(tab, (-72, -5), (-72, 11)).size >= 2  // The first hold has layers.
   expect [8.0, 12.0, 14.0, 16.0].all(depth => not is_ballast(seen(tab, -24, depth)))
 }
+
+// The brightest color on the ship's deck line, at some distance along her.
+fn deck_color(tab: BrowserTab, x: F64) -> TestColor {
+  List.filled_by(14, k => seen(tab, x, -19.0 + F64(k) * 0.3)).max_by(brightness) else TestColor {}
+}
+
+test "the next ship comes in hogging, and glows where she's bent most" {
+  set_time_limit(120s)
+  tab = open_with_gpu()
+  look_after(tab, 67s)
+  (middle, end) = (deck_color(tab, -6), deck_color(tab, -80))
+  expect middle.r > 240 and middle.r > middle.b + 60
+  expect end.r < 170
+}

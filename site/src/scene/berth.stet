@@ -3,13 +3,17 @@
 import arrays
 import graphics { RenderPass }
 import shading { Rgb, Vec2, mix, rgb, random, saturate, sin, smoothstep, vec2 }
+import ../rules/call { Call }
 import ../rules/fleet { Vessel }
 import ../rules/harbor { Harbor, Phase, passage_steps }
+import ../rules/hull
 import ../rules/pier { Landing }
 import ../rules/ship { Ship }
+import ../rules/strain
 import ./fittings
 import ./grains { Grain }
 import ./heap { OreHeap }
+import ./heat { Heat, Shares }
 import ./light { Light }
 import ./loaders
 import ./pieces
@@ -27,27 +31,32 @@ table paint(vessel: Vessel) -> Rgb {
 
 // She comes from this far to the left, and goes as far to the right.
 const offing: F32 = 330
+const seabed: F32 = 100
 
 // The share of the way to her resting pose that she settles in each step.
 const settling: F32 = 0.035
 
+// `scar` is the most that she has been bent, as a share of her limit, and `scar_x` is where.
 pub type Berth {
   pub readonly vessel: Vessel,
   pub readonly pose: Pose,
   hatch_opening: F32,
   heaps: List<OreHeap>,
   grains_dropped: Int = 0,
+  pub readonly scar: F32 = 0,
+  pub readonly scar_x: F32 = 0,
 }
 
 pub fn Berth.new(harbor: Harbor) -> Berth {
-  pose = Pose { ..Pose.at_rest(harbor.call.ship()), offset: offset_in(harbor.phase) }
+  pose = Pose { ..Pose.at_rest(harbor.call.ship()), offset: offset_of(harbor) }
   heaps = ship.holds.map(hold => OreHeap(stage.hold_area(hold)))
   Berth { vessel: harbor.call.vessel, pose, hatch_opening: 0, heaps }
 }
 
 pub fn Berth.step(edit self, harbor: Harbor, landings: [Landing]) {
-  @pose += (Pose.at_rest(harbor.call.ship()) - @pose) * settling
-  @pose.offset = offset_in(harbor.phase)
+  @note_scar(harbor.call)
+  @pose += (@resting_pose(harbor.call) - @pose) * settling
+  (@pose.offset, @pose.fold_x) = (offset_of(harbor), @scar_x)
   @hatch_opening = saturate(@hatch_opening + (if harbor.phase is :loading { 0.01 } else { -0.01 }))
   for landing in landings { @drop_from_spout(landing, harbor.call.steps) }
   for edit heap in @heaps { heap.step() }
@@ -67,10 +76,32 @@ fn Berth.drop_from_spout(edit self, landing: Landing, steps: Int) {
   }
 }
 
-fn offset_in(phase: Phase) -> Vec2 {
-  match phase {
-    :arriving(left) => vec2(-offing * (F32(left) / passage_steps).powi(2), 0)
-    :leaving(left) => vec2(offing * (1 - F32(left) / passage_steps).powi(2), 0)
+fn shares_of(loaded: Ship) -> Shares {
+  arrays.map(strain.along_hull(loaded.limits, loaded.weights()), share => F32(share))
+}
+
+// A crack stays where it began.
+fn Berth.note_scar(edit self, call: Call) {
+  if @scar <= 1 and call.peak.bending > 1.0 {
+    shares = shares_of(call.ship())
+    @scar_x = heat.bulkhead_x(hull.sections.max_by(bulkhead => shares[bulkhead].abs()) else 0)
+  }
+
+  @scar = F32(call.peak.bending)
+}
+
+fn Berth.resting_pose(self, call: Call) -> Pose {
+  pose = Pose.at_rest(call.ship())
+  if call.condition is not :broken { return pose }
+  Pose { ..pose, fold: shading.sign(pose.sag) * 0.075, draft: pose.draft + 3 }
+}
+
+// A wreck goes down at the berth, where any other ship sails away.
+fn offset_of(harbor: Harbor) -> Vec2 {
+  departure = if harbor.call.condition.is_wrecked { vec2(0, seabed) } else { vec2(offing, 0) }
+  match harbor.phase {
+    :arriving(left) => vec2(-offing, 0) * (F32(left) / passage_steps).powi(2)
+    :leaving(left) => departure * (1 - F32(left) / passage_steps).powi(2)
     :loading | :casting_off(_) => Vec2.zero()
   }
 }
@@ -85,4 +116,5 @@ pub fn Berth.draw(self, edit pass: RenderPass, loaded: Ship, light: Light) {
   Plating { pose, paint: paint(@vessel), levels }.draw(edit pass, light)
   for heap in @heaps { grains.draw(edit pass, heap.resting, pose, light) }
   grains.draw(edit pass, @heaps.flat_map(heap => heap.moving()), pose, light)
+  Heat { pose, shares: shares_of(loaded), scar: @scar, scar_x: @scar_x }.draw(edit pass, light)
 }

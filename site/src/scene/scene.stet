@@ -1,13 +1,14 @@
 // The picture of the harbor. It follows the rules, and never changes them.
 import browser
 import graphics { Frame, RenderPass }
-import shading { Camera2d, black }
+import shading { Camera2d, transparent }
 import ../rules/call { steps_per_second }
 import ../rules/harbor { Harbor }
 import ../rules/ore { Ore }
 import ../rules/pier { Landing, Pier }
 import ../rules/terminal
 import ./berth { Berth }
+import ./bloom
 import ./conveyors
 import ./grains
 import ./light { Light }
@@ -44,15 +45,17 @@ pub fn Scene.step(edit self, harbor: Harbor, landings: [Landing]) {
 }
 
 pub fn Scene.draw(self, harbor: Harbor, canvas: HTMLCanvasElement, camera: Camera2d) {
-  frame = Frame.new(canvas)
+  var frame = Frame.new(canvas)
   light = Light.at(@time(), camera.size.y / F32(frame.height))
-  frame.render_to_screen(black, (edit pass) => {
+  picture = frame.render_to_texture(frame.width, frame.height, transparent, (edit pass) => {
     pass.camera = camera
     pass.fill(pixel => sea.backdrop(pixel.position_2d(), light))
     @draw_pier(edit pass, harbor.call.pier, light)
     @berth.draw(edit pass, harbor.call.ship(), light)
     pass.fill_with_alpha(:alpha, pixel => sea.veil(pixel.position_2d(), light))
   })
+
+  bloom.show(frame, picture)
 }
 
 fn Scene.draw_pier(self, edit pass: RenderPass, pier: Pier, light: Light) {

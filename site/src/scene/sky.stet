@@ -36,6 +36,7 @@ fn sun_and_stars(at: Vec2, light: Light) -> Rgb {
   star_at = (cell + vec2(0.2, 0.2) + vec2(random(seed), random(seed + 7)) * 0.6) * 4
   brightness = random(seed + 13).powi(9) * (1 + sin(light.time * 2 + F32(seed % 100)) * 0.35)
   star = smoothstep(0.34, 0, (at - star_at).length()) * brightness * light.night
+    * smoothstep(-25, -80, at.y)
   (light.sun + light.sun.map(shading.sqrt)) * (disk * 1.6) + rgb(1.4, 1.5, 2) * star
 }
 
