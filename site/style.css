@@ -25,3 +25,8 @@ canvas { position: absolute; inset: 0; z-index: -1; width: 100%; height: 100%; }
   margin: auto;
   container-type: inline-size;
 }
+
+.ore-hematite { --ore: #f2543f; }
+.ore-limonite { --ore: #f3c24a; }
+.ore-malachite { --ore: #3cc48e; }
+.ore-azurite { --ore: #5f8df5; }

@@ -1,5 +1,7 @@
 // The page: a picture of the harbor, with its controls laid over it.
 import browser
+import widgets/tooltips
+import ./page/controls { Controls }
 import ./page/session
 
 view Page() {
@@ -10,10 +12,11 @@ view Page() {
       on.mount={await session.play(element)}
     ></canvas>
     <div class="berth">
-      <div id="stage"></div>
+      <div id="stage"><Controls/></div>
     </div>
     if session.has_gpu == false {
       <p class="alert" role="alert">"This page needs WebGPU to draw the harbor."</p>
     }
+    <tooltips.Tooltips/>
   </main>
 }

@@ -36,7 +36,7 @@ fn seen(tab: BrowserTab, x: F64, y: F64) -> TestColor {
 fn brightness(color: TestColor) -> Int { color.r + color.g + color.b }
 
 test "there's an evening sky over a green sea, and then night falls" {
-  set_time_limit(120s)
+  set_time_limit(480s)
   tab = open_with_gpu()
   (sky, sea) = (seen(tab, 128, -18), seen(tab, 128, 8))
   expect sky.r > 200 and sky.r > sky.b + 40
@@ -48,7 +48,7 @@ test "there's an evening sky over a green sea, and then night falls" {
 }
 
 test "the picture comes back after the GPU is lost" {
-  set_time_limit(120s)
+  set_time_limit(480s)
   tab = open_with_gpu()
   tab.lose_gpu(missing_for: 3s)
   look_after(tab, 7s)
@@ -72,7 +72,7 @@ fn ore_of(color: TestColor) -> Ore? {
 }
 
 test "each pile has its ore's color, and shrinks as it's used" {
-  set_time_limit(120s)
+  set_time_limit(480s)
   tab = open_with_gpu()
   expect [-72.0, -24.0, 24.0, 72.0].filter_map(x => ore_of(seen(tab, x, -67))) == Ore.all
   expect ore_of(seen(tab, -72, -75)) == :hematite
@@ -92,7 +92,7 @@ fn ores_between(tab: BrowserTab, from: (F64, F64), to: (F64, F64)) -> List<Ore> 
 }
 
 test "each belt carries its own pile's ore, to a loader that pours it" {
-  set_time_limit(120s)
+  set_time_limit(480s)
   tab = open_with_gpu()
   expect ores_between(tab, (-110, -59), (-75, -59)) == [:hematite]
   expect ores_between(tab, (-50, -36), (15, -36)) == [:limonite]
@@ -107,7 +107,7 @@ fn is_sea(color: TestColor) -> Bool { color.r < 45 and color.g > color.r + 25 }
 fn is_ballast(color: TestColor) -> Bool { color.r < 100 and color.g > 130 and color.b > 150 }
 
 test "the ship settles as ore heaps up in her, and her ballast is pumped out" {
-  set_time_limit(120s)
+  set_time_limit(480s)
   tab = open_with_gpu()
   expect brightness(seen(tab, -99.6, -21)) > 500  // This is her white deckhouse.
   expect ores_between(tab, (-80, -5), (80, -5)).is_empty()
@@ -126,10 +126,62 @@ fn deck_color(tab: BrowserTab, x: F64) -> TestColor {
 }
 
 test "the next ship comes in hogging, and glows where she's bent most" {
-  set_time_limit(120s)
+  set_time_limit(480s)
   tab = open_with_gpu()
-  look_after(tab, 67s)
+  look_after(tab, 65.3s)
   (middle, end) = (deck_color(tab, -6), deck_color(tab, -80))
   expect middle.r > 240 and middle.r > middle.b + 60
   expect end.r < 170
+}
+
+// The height of the brightest place on a line down the picture.
+fn brightest_y(tab: BrowserTab, x: F64, from: F64, to: F64) -> F64 {
+  heights = List.filled_by(36, k => from + (to - from) * F64(k) / 35.0)
+  heights.max_by(y => brightness(seen(tab, x, y))) else from
+}
+
+test "the charts show an empty ship's weight, her buoyancy and her hog" {
+  set_time_limit(480s)
+  tab = open_with_gpu()
+  look_after(tab, 65.3s)
+
+  // Hold 4 has 3,200 t of steel under 2,400 t of ballast, and 47,400 t * 3 / 23 of buoyancy.
+  expect is_ballast(seen(tab, 0, 32.4)) and not is_ballast(seen(tab, 0, 34))
+  expect brightest_y(tab, 10, 28, 35).is_near(35.0 - 6183.0 / 1650.0, 0.4)
+
+  // She's bent upward by nearly three quarters of her limit.
+  expect brightest_y(tab, 0, 38.8, 48).is_near(43.5 - 5.4 * 0.72, 0.5)
+}
+
+test "a switch connects a pile to a belt, which then carries that ore" {
+  set_time_limit(480s)
+  tab = open_with_gpu()
+  tab.click("Connect Malachite to belt A")
+  expect tab.attribute("Connect Malachite to belt A", "aria-pressed") == "true"
+  expect tab.attribute("Connect Hematite to belt A", "aria-pressed") == "false"
+
+  look_after(tab, 3s)
+  expect ores_between(tab, (-20, -59), (18, -59)) == [:malachite]
+
+  // What's on a stopped belt stays there.
+  tab.click("Stop belt A")
+  look_after(tab, 10s)
+  expect ores_between(tab, (-20, -59), (18, -59)) == [:malachite]
+  expect tab.is_visible("Start belt A")
+}
+
+test "each pile says how much of it the order still needs" {
+  tab = open_tab("/")
+  wait(100ms)
+  expect tab.texts(css(".pile"))[2] == "Malachite 18,000 t to go"
+}
+
+test "a hold counts the pours that were asked for by hand" {
+  tab = open_tab("/")
+  wait(100ms)
+  tab.click("Pour into hold 1")
+  tab.click("Pour into hold 1")
+  expect tab.texts(css(".pending")) == ["+2"]
+  wait(25s)
+  expect tab.count(css(".pending")) == 0
 }

@@ -6,6 +6,11 @@ import page
 import shading { Camera2d, vec2 }
 import ../rules/call { steps_per_second }
 import ../rules/harbor { Harbor }
+import ../rules/hull { SectionId }
+import ../rules/ore { Ore }
+import ../rules/ship { HoldId }
+import ../rules/terminal { BeltId }
+import ../scene/pose { Pose }
 import ../scene/scene { Scene }
 import ../scene/stage { Area }
 
@@ -17,6 +22,19 @@ const longest_frame_seconds = 0.25
 
 pub var harbor = Harbor()
 pub var has_gpu: Bool? = none
+
+// Whether there's a ship at the berth who's taking ore, and how she lies.
+pub live is_open = @harbor.phase is :loading and not @harbor.call.is_closing
+pub live pose = Pose.at_rest(@harbor.call.ship())
+
+// ## What a person can do
+
+pub fn connect(id: BeltId, ore: Ore) { @harbor.call.connect(id, ore) }
+pub fn switch_belt(id: BeltId) { @harbor.call.switch_belt(id) }
+pub fn request_pour(hold: HoldId) { @harbor.call.request_pour(hold) }
+pub fn switch_pump(section: SectionId) { @harbor.call.switch_pump(section) }
+
+// ## Running
 
 // A browser may take its GPU away, as after a long sleep, and then have none for a while. The scene
 // keeps nothing there, so it carries on from where it was.

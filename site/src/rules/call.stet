@@ -47,6 +47,13 @@ pub fn Call.is_filled(self) -> Bool {
 
 pub fn Call.is_over(self) -> Bool { @is_closing and @pier.is_still() }
 
+// How many of a person's pours into a hold are yet to finish.
+pub fn Call.hand_pours(self, hold: HoldId) -> Int {
+  started =
+    @pier.terminal.pours.count(pour => pour.route.hold == hold and pour.route.author is :hand)
+  started + @requests.count(other => other == hold)
+}
+
 // ## What a person can do
 
 pub fn Call.connect(edit self, id: BeltId, ore: Ore) {

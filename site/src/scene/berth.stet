@@ -13,7 +13,7 @@ import ../rules/strain
 import ./fittings
 import ./grains { Grain }
 import ./heap { OreHeap }
-import ./heat { Heat, Shares }
+import ./heat { Heat }
 import ./light { Light }
 import ./loaders
 import ./pieces
@@ -76,14 +76,10 @@ fn Berth.drop_from_spout(edit self, landing: Landing, steps: Int) {
   }
 }
 
-fn shares_of(loaded: Ship) -> Shares {
-  arrays.map(strain.along_hull(loaded.limits, loaded.weights()), share => F32(share))
-}
-
 // A crack stays where it began.
 fn Berth.note_scar(edit self, call: Call) {
   if @scar <= 1 and call.peak.bending > 1.0 {
-    shares = shares_of(call.ship())
+    shares = heat.shares_of(call.ship())
     @scar_x = heat.bulkhead_x(hull.sections.max_by(bulkhead => shares[bulkhead].abs()) else 0)
   }
 
@@ -106,6 +102,9 @@ fn offset_of(harbor: Harbor) -> Vec2 {
   }
 }
 
+// This is 1.0 while she's at the berth, and falls to 0.0 as she leaves it.
+pub fn Berth.presence(self) -> F32 { smoothstep(25, 0, @pose.offset.length()) }
+
 pub fn Berth.draw(self, edit pass: RenderPass, loaded: Ship, light: Light) {
   pose = @pose.rocked(light.time)
   parts =
@@ -116,5 +115,5 @@ pub fn Berth.draw(self, edit pass: RenderPass, loaded: Ship, light: Light) {
   Plating { pose, paint: paint(@vessel), levels }.draw(edit pass, light)
   for heap in @heaps { grains.draw(edit pass, heap.resting, pose, light) }
   grains.draw(edit pass, @heaps.flat_map(heap => heap.moving()), pose, light)
-  Heat { pose, shares: shares_of(loaded), scar: @scar, scar_x: @scar_x }.draw(edit pass, light)
+  Heat { pose, shares: heat.shares_of(loaded), scar: @scar, scar_x: @scar_x }.draw(edit pass, light)
 }

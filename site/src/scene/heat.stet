@@ -1,10 +1,12 @@
 // Strain, which glows through the ship's frame, and the cracks that too much of it leaves.
+import arrays
 import gpu
 import graphics { RenderPass }
 import shading {
   Rgb, Rgba, Vec2, abs, exp, fract, mix, noise, rgb, saturate, sin, smoothstep, vec2,
 }
 import ../rules/hull { section_count }
+import ../rules/ship { Ship }
 import ../rules/strain
 import ./light { Light }
 import ./plating
@@ -21,8 +23,8 @@ pub data Heat { pose: Pose, shares: Shares, scar: F32, scar_x: F32 }
 pub fn color(share: F32) -> Rgb {
   load = abs(share)
   rgb(0.1, 0.65, 0.8)
-    .mix(rgb(1, 0.55, 0.08), smoothstep(0.2, 0.5, load))
-    .mix(rgb(1, 0.09, 0.03), smoothstep(0.65, 1, load))
+    .mix(rgb(1, 0.42, 0.05), smoothstep(0.2, 0.5, load))
+    .mix(rgb(1, 0.06, 0.025), smoothstep(0.5, 1, load))
 }
 
 pub fn bulkhead_x(bulkhead: Int) -> F32 { stage.section_x(F32(bulkhead) - 0.5) }
@@ -36,10 +38,14 @@ pub fn Heat.draw(self, edit pass: RenderPass, light: Light) {
   )
 }
 
-fn Heat.share_at(self, x: F32) -> F32 {
+pub fn shares_of(loaded: Ship) -> Shares {
+  arrays.map(strain.along_hull(loaded.limits, loaded.weights()), share => F32(share))
+}
+
+pub fn share_at(shares: Shares, x: F32) -> F32 {
   along = shading.clamp(x / section_length + 4.5, 0, 8.999)
   bulkhead = along.to_int_clamped(0, section_count - 1)
-  mix(@shares[bulkhead], @shares[bulkhead + 1], fract(along))
+  mix(shares[bulkhead], shares[bulkhead + 1], fract(along))
 }
 
 fn Heat.color_at(self, place: Vec2, light: Light) -> Rgba? {
@@ -47,9 +53,9 @@ fn Heat.color_at(self, place: Vec2, light: Light) -> Rgba? {
   inside = light.coverage(plating.outline_distance(at))
   if inside == 0 { return none }
 
-  load = abs(@share_at(at.x))
+  load = abs(share_at(@shares, at.x))
   throb = 1 + smoothstep(0.9, 1.1, load) * (0.8 + sin(light.time * 7) * 0.5)
-  glow = color(load) * (frame_at(at, load, light) * (load * 0.9 + load * load * 2.6) * throb)
+  glow = color(load) * (frame_at(at, load, light) * (load * 2 + load * load * 1.4) * throb)
 
   (gap, rim) = @crack_at(at, light)
   ((glow + rgb(6, 1.6, 0.3) * rim) * (inside * (1 - gap))).with_alpha(gap * inside)
@@ -66,7 +72,7 @@ fn frame_at(at: Vec2, load: F32, light: Light) -> F32 {
 
   girders = light.coverage(to_girder - 0.36)
   bulkheads = light.coverage(to_bulkhead - 0.4) * (0.15 + from_middle * from_middle * 0.7)
-  braces = light.coverage(to_brace - 0.11) * smoothstep(0.75 - load * 0.9, 1.5, from_middle) * 0.5
+  braces = light.coverage(to_brace - 0.11) * smoothstep(0.45 - load * 0.8, 1.4, from_middle) * 0.5
   max(max(girders, bulkheads), braces) + exp(to_girder * -0.6) * 0.05
 }
 

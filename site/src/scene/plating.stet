@@ -11,8 +11,8 @@ import ./pose { Pose }
 import ./stage { Area, ship_deck_y }
 
 const antifouling = rgb(0.3, 0.035, 0.03)
-const frame_steel = rgb(0.1, 0.12, 0.16)
-const ballast_water = rgb(0.06, 0.5, 0.72)
+const frame_steel = rgb(0.055, 0.07, 0.1)
+pub const ballast_water = rgb(0.06, 0.5, 0.72)
 
 // The paint changes color at the depth that she should be loaded to.
 const load_line_y: F32 = -18

@@ -9,6 +9,7 @@ import ../rules/pier { Landing, Pier }
 import ../rules/terminal
 import ./berth { Berth }
 import ./bloom
+import ./chart
 import ./conveyors
 import ./grains
 import ./light { Light }
@@ -53,6 +54,7 @@ pub fn Scene.draw(self, harbor: Harbor, canvas: HTMLCanvasElement, camera: Camer
     @draw_pier(edit pass, harbor.call.pier, light)
     @berth.draw(edit pass, harbor.call.ship(), light)
     pass.fill_with_alpha(:alpha, pixel => sea.veil(pixel.position_2d(), light))
+    chart.draw(edit pass, harbor.call.ship(), @berth.presence(), light)
   })
 
   bloom.show(frame, picture)

@@ -84,3 +84,12 @@ pub fn draft(weights: Weights, section: SectionId) -> F32 {
   F32(hull.buoyancy(weights, section)) / F32(hull.breadth(section) * hull.parts_per_tonne)
     / tonnes_per_draft
 }
+
+// ## The charts
+
+// These are the heights of their axes.
+pub const load_chart_y: F32 = 35
+pub const bending_chart_y: F32 = 43.5
+
+// How far the bending limits lie from their axis.
+pub const limit_height: F32 = 5.4

@@ -1,0 +1,56 @@
+/* Sizes are in cqw, so that they grow with the stage. One unit of the world is about 0.38cqw. */
+.spot { position: absolute; display: grid; font-size: max(10px, 0.85cqw); line-height: 1.2; }
+.spot p { margin: 0; align-self: center; pointer-events: none; }
+
+.spot button {
+  display: flex;
+  align-items: center;
+  justify-content: center;
+  min-width: 0;
+  min-height: 0;
+  padding: 0;
+  background: none;
+  color: white;
+  font: inherit;
+  font-weight: 700;
+  cursor: pointer;
+}
+
+.spot :global(svg) { width: 1.1em; height: 1.1em; }
+
+.pile { text-align: center; white-space: nowrap; text-shadow: 0 1px 4px #000c; }
+.pile.done { opacity: 0.65; }
+
+.switch::before {
+  content: "";
+  box-sizing: border-box;
+  width: 1.25cqw;
+  height: 1.25cqw;
+  border: max(2px, 0.14cqw) solid var(--ore);
+  border-radius: 50%;
+  opacity: 0.85;
+  transition: scale 0.15s, opacity 0.15s;
+}
+
+.switch:hover::before { scale: 1.3; opacity: 1; }
+
+.switch[aria-pressed="true"]::before {
+  scale: 1.25;
+  opacity: 1;
+  border-color: white;
+  background: var(--ore);
+  box-shadow: 0 0 0.7cqw 0.1cqw var(--ore);
+}
+
+.spot .lever { gap: 0.3em; border-radius: 1em; background: #161a2b; box-shadow: inset 0 0 0 1px #fff4; }
+.spot .lever:hover { background: #323a5a; }
+.spot .lever.stopped { background: #ffb347; color: #221400; }
+
+.spot .hold { align-items: start; justify-content: space-between; padding: 0.5em 0.6em; color: #fff9; }
+.spot .hold, .spot .tank { border-radius: 0.3cqw; }
+.spot .hold:hover, .spot .tank:hover { background: #fff1; box-shadow: inset 0 0 0 2px #fffb; }
+.pending { padding: 0 0.45em; border-radius: 1em; background: white; color: #111; }
+
+.legend { color: #9db6c8; font-size: max(9px, 0.76cqw); }
+.legend.end { text-align: right; }
+.legend.limit { color: #f0857a; }

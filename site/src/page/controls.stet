@@ -1,0 +1,142 @@
+// The buttons and labels that lie over the picture.
+import icons { Icon }
+import shading { Vec2, vec2 }
+import ../rules/hull { SectionId }
+import ../rules/ore { Ore }
+import ../rules/ship { HoldId }
+import ../rules/terminal { BeltId, belt_count }
+import ../scene/stage { Area }
+import ./session
+import ./wording { belt_name, tank_name, tonnes }
+
+pub view Controls() {
+  for ore in Ore.all { <PileLabel ore={ore}/> }
+  for id in 0..belt_count {
+    for ore in Ore.all { <Switch ore={ore} id={id}/> }
+    <BeltButton id={id}/>
+  }
+  if session.is_open {
+    for hold in ship.holds { <HoldButton hold={hold}/> }
+    for section in hull.sections { <TankButton section={section}/> }
+  }
+  <ChartLabels/>
+}
+
+// Puts its children over a part of the world.
+view Spot(center: Vec2, size: Vec2, children: view()) {
+  live corner = (center - size / 2 - stage.top_left) / stage.size * 100
+  live extent = size / stage.size * 100
+
+  <div
+    class="spot"
+    style.left="{@corner.x.round_to(2)}%"
+    style.top="{@corner.y.round_to(2)}%"
+    style.width="{@extent.x.round_to(2)}%"
+    style.height="{@extent.y.round_to(2)}%"
+  >
+    children()
+  </div>
+}
+
+view PileLabel(ore: Ore) {
+  live wanted = session.harbor.call.pier.wanted(ore) * ore.tonnes
+
+  <Spot center={vec2(stage.pile_x(ore), stage.deck_y - 18.4)} size={vec2(44, 3)}>
+    <p class="pile" class.done={@wanted == 0}>
+      <b>{ore.label}</b>
+      if @wanted > 0 { " {tonnes(@wanted)} to go" } else { " done" }
+    </p>
+  </Spot>
+}
+
+view Switch(ore: Ore, id: BeltId) {
+  live name = "Connect {ore.label} to belt {belt_name(id)}"
+
+  <Spot center={stage.switch_at(ore, id)} size={vec2(9, 5)}>
+    <button
+      class="plain switch ore-{ore.name}"
+      aria-label={@name}
+      data-tip={@name}
+      aria-pressed={session.harbor.call.pier.belts[id].ore == ore}
+      on.click={session.connect(id, ore)}
+    ></button>
+  </Spot>
+}
+
+view BeltButton(id: BeltId) {
+  live is_running = session.harbor.call.pier.belts[id].is_running
+  live name = "{if @is_running { "Stop" } else { "Start" }} belt {belt_name(id)}"
+
+  <Spot center={vec2(stage.yard_end_x + 7.4, stage.yard_y(id))} size={vec2(9.6, 4.4)}>
+    <button
+      class="plain lever"
+      class.stopped={not @is_running}
+      aria-label={@name}
+      data-tip={@name}
+      disabled={session.harbor.call.is_closing}
+      on.click={session.switch_belt(id)}
+    >
+      {belt_name(id)}
+      <Icon name={if @is_running { icons.pause } else { icons.play }}/>
+    </button>
+  </Spot>
+}
+
+// A place aboard, which goes up and down with the ship.
+fn afloat(area: Area) -> Vec2 { session.pose.to_world(area.center()) }
+
+view HoldButton(hold: HoldId) {
+  live pending = session.harbor.call.hand_pours(hold)
+
+  <Spot center={afloat(stage.hold_area(hold))} size={stage.hold_size}>
+    <button
+      class="plain hold"
+      aria-label="Pour into hold {hold}"
+      data-tip="Pour here by hand, safe or not"
+      data-tip-keys="{hold}"
+      on.click={session.request_pour(hold)}
+    >
+      "{hold}"
+      if @pending > 0 { <span class="pending">"+{@pending}"</span> }
+    </button>
+  </Spot>
+}
+
+view TankButton(section: SectionId) {
+  live part = session.harbor.call.ship().parts[section]
+  live area = stage.tank_area(section)
+
+  <Spot center={afloat(@area) + vec2(0, 0.6)} size={@area.size + vec2(0, 2)}>
+    <button
+      class="plain tank"
+      aria-label="Pump {tank_name(section)}"
+      data-tip="Start or stop this ballast pump"
+      on.click={session.switch_pump(section)}
+    >
+      if @part.is_pumping() {
+        <Icon
+          name={
+            if @part.ballast_goal > @part.ballast { icons.chevrons_up } else { icons.chevrons_down }
+          }
+        />
+      }
+    </button>
+  </Spot>
+}
+
+view ChartLabels() {
+  <Spot center={vec2(-120.5, stage.load_chart_y - 2.4)} size={vec2(22, 6)}>
+    <p class="legend end">"Weight, against the line of buoyancy"</p>
+  </Spot>
+  <Spot center={vec2(-120.5, stage.bending_chart_y)} size={vec2(22, 6)}>
+    <p class="legend end">"Bending, and what it may come to"</p>
+  </Spot>
+  for (words, offset) in [("Hog limit", F32(-1)), ("Sag limit", F32(1))] key words {
+    <Spot
+      center={vec2(120.5, stage.bending_chart_y + offset * stage.limit_height)}
+      size={vec2(22, 3)}
+    >
+      <p class="legend limit">{words}</p>
+    </Spot>
+  }
+}
