@@ -2,6 +2,7 @@
 import browser
 import widgets/tooltips
 import ./page/controls { Controls }
+import ./page/readouts { Gauges, Heading, Plans }
 import ./page/session
 
 view Page() {
@@ -11,9 +12,14 @@ view Page() {
       aria-label="A long ship at an ore pier, cut open to show her holds. Belts carry colored ore from four piles to three loaders above her."
       on.mount={await session.play(element)}
     ></canvas>
+    <header>
+      <Heading/>
+      <Gauges/>
+    </header>
     <div class="berth">
       <div id="stage"><Controls/></div>
     </div>
+    <Plans/>
     if session.has_gpu == false {
       <p class="alert" role="alert">"This page needs WebGPU to draw the harbor."</p>
     }

@@ -185,3 +185,16 @@ test "a hold counts the pours that were asked for by hand" {
   wait(25s)
   expect tab.count(css(".pending")) == 0
 }
+
+// The numbers in some text, such as "25,900 hull + 80 cargo".
+fn numbers_in(text: Str) -> List<Int> {
+  text.replace(",", "").split(' ').list().filter_map(word => word.to_int())
+}
+
+test "the weight that's shown is her hull, her cargo and her ballast" {
+  tab = open_tab("/")
+  wait(100ms)
+  [total, parts] = tab.texts(css(".weight dd")).map(numbers_in) else panic("there are two lines")
+  expect parts.size == 3 and parts[0] == 25_900 and parts[1] > 10_000
+  expect total == [parts.sum()]
+}

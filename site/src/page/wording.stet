@@ -1,5 +1,9 @@
-// What the page calls things.
+// What the page calls things, and how it tells what's going on.
+import ../rules/call { Call, steps_per_second }
+import ../rules/harbor { Harbor, Tally }
 import ../rules/hull { SectionId }
+import ../rules/ore { Ore }
+import ../rules/ship { Ship }
 import ../rules/terminal { BeltId }
 
 pub fn belt_name(id: BeltId) -> Str { ["A", "B", "C"][id] }
@@ -13,3 +17,71 @@ pub fn tank_name(section: SectionId) -> Text {
 }
 
 pub fn tonnes(weight: Int) -> Text { "{weight.with_commas()} t" }
+
+pub fn clock(steps: Int) -> Text {
+  seconds = steps / steps_per_second
+  "{seconds / 60}:{(seconds % 60).zero_pad(2)}"
+}
+
+// It's rounded up, so that a ship that's past a limit never reads 100%.
+fn percent(share: F64) -> Text { "{(share.abs() * 100.0).ceil().to_fixed(0)}%" }
+
+pub fn bending(share: F64) -> Text { "{percent(share)} {if share > 0.0 { "sag" } else { "hog" }}" }
+
+pub fn trim(share: F64) -> Text {
+  if share == 0.0 { return "Level" }
+  "{percent(share)} {if share > 0.0 { "bow" } else { "stern" }} down"
+}
+
+pub fn weight_parts(loaded: Ship) -> Text {
+  "{loaded.steel().with_commas()} hull + {loaded.cargo().with_commas()} cargo + {loaded.ballast().with_commas()} ballast"
+}
+
+// What the ship is doing.
+pub fn status(harbor: Harbor) -> Text {
+  call = harbor.call
+  if call.condition is :broken { return "Her back is broken" }
+  if call.condition is :tipped { return "She has tipped too far" }
+  match harbor.phase {
+    :arriving(_) => "Coming in"
+    :loading if call.is_closing => "Running the belts empty"
+    :loading =>
+      "{call.ship().cargo() * 100 / call.pier.order.tonnes()}% loaded in {clock(call.steps)}"
+    :casting_off(_) | :leaving(_) => "Sailing"
+  }
+}
+
+pub fn tally(ships: Tally) -> Text {
+  fastest = ships.fastest_steps.map(steps => ", fastest {clock(steps)}") else ""
+  "{ships.sound} sound, {ships.harmed} harmed{fastest}"
+}
+
+// What a belt is doing, or why it's idle.
+pub fn belt_plan(harbor: Harbor, id: BeltId) -> Text {
+  (call, carrier) = (harbor.call, harbor.call.pier.belts[id])
+  if not carrier.is_running { return "Stopped" }
+  if call.pier.open_pour(id) is some(pour) {
+    weight = (pour.waiting + pour.riding + pour.landed) * pour.route.ore.tonnes
+    by = if pour.route.author is :hand { ", by hand" } else { "" }
+    return "{tonnes(weight)} to hold {pour.route.hold}{by}"
+  }
+
+  if harbor.phase is not :loading or call.is_closing { return "Gate shut" }
+  if call.pier.wanted(carrier.ore) == 0 { return spent_plan(call) }
+  if not harbor.is_planning { return "Press a hold to pour" }
+  if call.ship().is_secure() { "Waiting for a safe pour" } else { "Held: she could pass a limit" }
+}
+
+fn spent_plan(call: Call) -> Text {
+  if Ore.all.any(ore => call.pier.wanted(ore) > 0) { "Done. Connect another pile" } else { "Done" }
+}
+
+pub fn pump_plan(loaded: Ship) -> Text {
+  var jobs = List<Text>()
+  for section, part in loaded.parts {
+    verb = if part.ballast_goal > part.ballast { "filling" } else { "draining" }
+    if part.is_pumping() { jobs.push("{verb} {tank_name(section)}") }
+  }
+
+  if jobs.is_empty() { "idle" } else { jobs.join(", ") }
+}

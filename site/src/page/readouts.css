@@ -1,0 +1,63 @@
+hgroup { flex: 1 1 15rem; }
+h1 { margin: 0; font: italic 600 1.35rem/1.15 Georgia, "Times New Roman", serif; }
+hgroup p { margin: 0; color: inherit; font-size: 0.85rem; line-height: 1.3; }
+hgroup .tally { font-size: 0.72rem; opacity: 0.75; }
+
+.gauges { display: flex; gap: 0.4rem 1.4rem; flex-wrap: wrap; margin: 0; line-height: 1.25; }
+.gauges dt { color: inherit; font-size: 0.68rem; letter-spacing: 0.08em; text-transform: uppercase; opacity: 0.75; }
+.gauges dd { margin: 0; font-weight: 600; white-space: nowrap; }
+.gauges .parts { font-size: 0.72rem; font-weight: 400; opacity: 0.8; }
+.gauge { width: 8.6rem; }
+.gauge.over { color: #ff9a8c; }
+.weight { width: 16rem; }
+
+.gauges .scale {
+  position: relative;
+  height: 5px;
+  margin-top: 5px;
+  border-radius: 3px;
+  background: linear-gradient(90deg, #f43 10%, #fa4 10%, #5cd 42% 58%, #fa4 90%, #f43 90%);
+}
+
+.scale span {
+  position: absolute;
+  top: -3px;
+  width: 4px;
+  height: 11px;
+  margin-left: -2px;
+  border-radius: 2px;
+  background: white;
+  box-shadow: 0 0 0 1.5px #0009;
+}
+
+footer {
+  grid-area: footer;
+  display: grid;
+  grid-template-columns: repeat(4, minmax(0, 1fr));
+  gap: 0.4rem;
+  padding: 0.2rem 1rem 0.7rem;
+}
+
+.plan {
+  margin: 0;
+  padding: 0.35rem 0.7rem;
+  overflow: hidden;
+  border-left: 3px solid var(--ore);
+  border-radius: 4px;
+  background: #ffffff0f;
+  font-size: 0.82rem;
+  white-space: nowrap;
+  text-overflow: ellipsis;
+}
+
+.plan b { margin-right: 0.3em; color: var(--ore); }
+.pumps { --ore: #58c4e0; }
+
+@media (max-width: 1100px) {
+  .plan b { display: block; }
+  .plan { padding-block: 0.2rem; font-size: 0.76rem; }
+}
+
+@media (max-width: 640px) {
+  footer { grid-template-columns: repeat(2, minmax(0, 1fr)); }
+}
