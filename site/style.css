@@ -41,3 +41,5 @@ canvas { position: absolute; inset: 0; z-index: -1; width: 100%; height: 100%; }
   background: linear-gradient(#070b1ca0, #070b1c00);
   text-shadow: 0 1px 3px #0008;
 }
+
+.toasts { --toasts-inset: auto 1rem 4rem auto; }

@@ -1,12 +1,14 @@
 // The page: a picture of the harbor, with its controls laid over it.
 import browser
+import widgets/toasts
 import widgets/tooltips
 import ./page/controls { Controls }
 import ./page/readouts { Gauges, Heading, Plans }
 import ./page/session
+import ./page/toolbar
 
 view Page() {
-  <main class="harbor dark">
+  <main class="harbor dark" on.keydown={toolbar.press(event)}>
     <canvas
       role="img"
       aria-label="A long ship at an ore pier, cut open to show her holds. Belts carry colored ore from four piles to three loaders above her."
@@ -15,6 +17,7 @@ view Page() {
     <header>
       <Heading/>
       <Gauges/>
+      <toolbar.Toolbar/>
     </header>
     <div class="berth">
       <div id="stage"><Controls/></div>
@@ -23,6 +26,7 @@ view Page() {
     if session.has_gpu == false {
       <p class="alert" role="alert">"This page needs WebGPU to draw the harbor."</p>
     }
+    <toasts.ToastList/>
     <tooltips.Tooltips/>
   </main>
 }

@@ -1,4 +1,4 @@
-import test_tabs { BrowserTab, TestColor, css, open_blank_tab, open_tab, wait }
+import test_tabs { BrowserTab, TestColor, becomes_true, css, open_blank_tab, open_tab, wait }
 import ./rules/ore { Ore }
 import ./scene/stage
 
@@ -198,3 +198,73 @@ test "the weight that's shown is her hull, her cargo and her ballast" {
   expect parts.size == 3 and parts[0] == 25_900 and parts[1] > 10_000
   expect total == [parts.sum()]
 }
+
+fn status(tab: BrowserTab) -> Text { tab.texts(css(".vessel")).join("") }
+
+fn open_plain() -> BrowserTab {
+  tab = open_tab("/")
+  tab.set_frame_rate(4)
+  wait(600ms)
+  tab
+}
+
+test "time can be stopped, and run at three times the pace" {
+  tab = open_plain()
+  tab.click("Pause")
+  wait(5s)
+  expect status(tab).ends_with("loaded in 0:19")
+
+  tab.press("p")
+  tab.click("Run fast")
+  wait(2s)
+  expect status(tab).ends_with("loaded in 0:25")
+}
+
+test "a ship that's left to the planner sails full and sound" {
+  tab = open_plain()
+  expect becomes_true(60s, () => status(tab) == "Marigold · Sailing")
+  expect tab.has_text(css(".toast"), "Marigold sails full and sound after 1:")
+  expect tab.has_text(css(".tally"), "1 sound, 0 harmed, fastest 1:")
+  expect tab.texts(css(".pile")).all(label => label.ends_with(" done"))
+  expect numbers_in(tab.texts(css(".weight .parts"))[0])[1] == 79_900
+}
+
+test "with the planner off, the belts wait for a person" {
+  tab = open_plain()
+  tab.click("Planner")
+  wait(20s)
+  expect tab.texts(css(".plan"))[0] == "A · Hematite Press a hold to pour"
+
+  tab.press("3")
+  tab.click("Pump tank 1")
+  tab.press("b")
+  wait(500ms)
+  expect tab.texts(css(".plan")) == [
+    "A · Hematite 3,780 t to hold 3, by hand",
+    "B · Limonite Stopped",
+    "C · Azurite Press a hold to pour",
+    "Pumps draining tank 1",
+  ]
+}
+
+test "a ship can be sent off short, once the belts have run empty" {
+  tab = open_plain()
+  tab.click("Send her off")
+  expect status(tab) == "Marigold · Running the belts empty" and tab.is_disabled("Send her off")
+  expect becomes_true(15s, () => tab.has_text(css("body"), "of the 79,900 t she came for."))
+  expect becomes_true(15s, () => status(tab) == "Storm Petrel · Coming in")
+}
+
+test "the hint goes once it's followed, and the help opens and closes" {
+  tab = open_plain()
+  expect tab.count(css(".hint")) == 1
+  tab.click("Connect Azurite to belt B")
+  expect tab.count(css(".hint")) == 0
+
+  tab.press("?")
+  expect tab.is_visible("How to load her")
+  tab.click("Back to the pier")
+  expect not tab.is_visible("How to load her")
+}
+
+test "pressing things at random does no harm to the page" { open_plain().run_random_steps(30) }

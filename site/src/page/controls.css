@@ -54,3 +54,5 @@
 .legend { color: #9db6c8; font-size: max(9px, 0.76cqw); }
 .legend.end { text-align: right; }
 .legend.limit { color: #f0857a; }
+
+.hint { color: #d5ecf5; font-size: 1.2em; text-align: center; }

@@ -20,6 +20,13 @@ pub view Controls() {
     for section in hull.sections { <TankButton section={section}/> }
   }
   <ChartLabels/>
+  if not session.has_played {
+    <Spot center={vec2(0, 23)} size={vec2(200, 4)}>
+      <p class="hint">
+        "Press a ring to connect a pile to a belt, or press a hold to pour by hand."
+      </p>
+    </Spot>
+  }
 }
 
 // Puts its children over a part of the world.

@@ -1,4 +1,4 @@
-hgroup { flex: 1 1 15rem; }
+hgroup { flex: 1 1 12rem; min-width: 0; white-space: nowrap; }
 h1 { margin: 0; font: italic 600 1.35rem/1.15 Georgia, "Times New Roman", serif; }
 hgroup p { margin: 0; color: inherit; font-size: 0.85rem; line-height: 1.3; }
 hgroup .tally { font-size: 0.72rem; opacity: 0.75; }

@@ -4,6 +4,7 @@ import gpu
 import graphics
 import page
 import shading { Camera2d, vec2 }
+import widgets/toasts
 import ../rules/call { steps_per_second }
 import ../rules/harbor { Harbor }
 import ../rules/hull { SectionId }
@@ -13,6 +14,7 @@ import ../rules/terminal { BeltId }
 import ../scene/pose { Pose }
 import ../scene/scene { Scene }
 import ../scene/stage { Area }
+import ./wording
 
 // The first screen starts this far in, so that ore is already flowing.
 const head_start_steps = 19 * steps_per_second
@@ -22,6 +24,11 @@ const longest_frame_seconds = 0.25
 
 pub var harbor = Harbor()
 pub var has_gpu: Bool? = none
+pub var has_played = false
+pub var is_paused = false
+pub var is_hurrying = false
+
+live speed = if @is_paused { 0.0 } else if @is_hurrying { 3.0 } else { 1.0 }
 
 // Whether there's a ship at the berth who's taking ore, and how she lies.
 pub live is_open = @harbor.phase is :loading and not @harbor.call.is_closing
@@ -29,10 +36,25 @@ pub live pose = Pose.at_rest(@harbor.call.ship())
 
 // ## What a person can do
 
-pub fn connect(id: BeltId, ore: Ore) { @harbor.call.connect(id, ore) }
+pub fn connect(id: BeltId, ore: Ore) {
+  @has_played = true
+  @harbor.call.connect(id, ore)
+}
+
+pub fn request_pour(hold: HoldId) {
+  @has_played = true
+  if @is_open { @harbor.call.request_pour(hold) }
+}
+
 pub fn switch_belt(id: BeltId) { @harbor.call.switch_belt(id) }
-pub fn request_pour(hold: HoldId) { @harbor.call.request_pour(hold) }
 pub fn switch_pump(section: SectionId) { @harbor.call.switch_pump(section) }
+pub fn switch_planner() { @harbor.is_planning = not @harbor.is_planning }
+pub fn switch_pause() { @is_paused = not @is_paused }
+pub fn switch_hurry() { @is_hurrying = not @is_hurrying }
+
+pub fn send_off() {
+  if @is_open { @harbor.call.close() }
+}
 
 // ## Running
 
@@ -58,7 +80,7 @@ pub fn play(canvas: HTMLCanvasElement) {
   var last_frame = await Window.next_frame(), steps_due = 0.25
   loop {
     now = await Window.next_frame()
-    steps_due += min((now - last_frame) / 1000.0, longest_frame_seconds) * steps_per_second
+    steps_due += min((now - last_frame) / 1000.0, longest_frame_seconds) * @speed * steps_per_second
     last_frame = now
     while steps_due >= 1.0 {
       step(edit scene)
@@ -73,8 +95,13 @@ pub fn play(canvas: HTMLCanvasElement) {
 }
 
 fn step(edit scene: Scene) {
+  was_loading = @harbor.phase is :loading
   landings = @harbor.step()
   scene.step(@harbor, landings)
+  if was_loading and @harbor.phase is not :loading {
+    kind: toasts.Kind = if @harbor.call.condition is :sound { :success } else { :warning }
+    toasts.show(wording.verdict(@harbor.call), kind: kind, duration: 9s)
+  }
 }
 
 // The canvas fills the window, and the page's layout says where in it the stage goes.

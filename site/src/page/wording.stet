@@ -51,6 +51,21 @@ pub fn status(harbor: Harbor) -> Text {
   }
 }
 
+// How a call came out.
+pub fn verdict(call: Call) -> Text {
+  (name, cargo) = (call.vessel.title, tonnes(call.ship().cargo()))
+  peaks =
+    "Her bending reached {percent(call.peak.bending)}, and her trim {percent(call.peak.trim)}."
+  match call.condition {
+    :broken => "{name} broke her back at the pier. {peaks}"
+    :tipped => "{name} tipped too far, and went down. {peaks}"
+    :strained => "{name} sails damaged, with {cargo}. {peaks}"
+    :sound if call.is_filled() => "{name} sails full and sound after {clock(call.steps)}. {peaks}"
+    :sound =>
+      "{name} sails sound, with {cargo} of the {tonnes(call.pier.order.tonnes())} she came for."
+  }
+}
+
 pub fn tally(ships: Tally) -> Text {
   fastest = ships.fastest_steps.map(steps => ", fastest {clock(steps)}") else ""
   "{ships.sound} sound, {ships.harmed} harmed{fastest}"

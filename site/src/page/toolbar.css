@@ -1,0 +1,8 @@
+.tools { display: flex; align-items: center; gap: 0.1rem; }
+.tools label { display: flex; align-items: center; gap: 0.45rem; margin-right: 0.5rem; color: inherit; }
+.tools button { color: inherit; }
+.tools button[aria-pressed="true"] { background: #ffb347; color: #221400; }
+
+.help { width: min(40rem, 100vw - 2rem); font-size: 0.92rem; text-shadow: none; }
+.help ul { display: grid; gap: 0.35rem; padding-left: 1.2rem; }
+.help :global(dl.shortcuts) { font-size: 0.82rem; }

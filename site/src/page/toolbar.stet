@@ -1,0 +1,125 @@
+// The toolbar, the keyboard's shortcuts and the help.
+import icons { Icon }
+import widgets/dialog
+import widgets/shortcuts { Command }
+import ../rules/ship { HoldId }
+import ../rules/terminal { BeltId }
+import ./session
+
+type Action = pour(HoldId) | switch_belt(BeltId) | switch_planner | pause | hurry | send_off | help
+
+const general: List<Command<Action>> = [
+  Command { id: :switch_belt(0), label: "Stop or start belt A", keys: "a" },
+  Command { id: :switch_belt(1), label: "Stop or start belt B", keys: "b" },
+  Command { id: :switch_belt(2), label: "Stop or start belt C", keys: "c" },
+  Command { id: :switch_planner, label: "Turn the planner off or on", keys: "m" },
+  Command { id: :pause, label: "Pause", keys: "p" },
+  Command { id: :hurry, label: "Run fast", keys: "f" },
+  Command { id: :send_off, label: "Send her off", keys: "s" },
+  Command { id: :help, label: "Help", keys: "?" },
+]
+
+const pouring: List<Command<Action>> = ship.holds.map(hold => Command {
+  id: Action.pour(hold),
+  label: "Pour into hold {hold}",
+  keys: "{hold}",
+})
+
+var listener = shortcuts.Listener()
+var shows_help = false
+
+pub fn press(event: KeyEvent) {
+  match @listener.press(event, general + pouring) else return {
+    :pour(hold) => session.request_pour(hold)
+    :switch_belt(id) => session.switch_belt(id)
+    :switch_planner => session.switch_planner()
+    :pause => session.switch_pause()
+    :hurry => session.switch_hurry()
+    :send_off => session.send_off()
+    :help => @shows_help = true
+  }
+}
+
+pub view Toolbar() {
+  <div class="tools">
+    <label data-tip="Without it, every pour and pump is yours" data-tip-keys="M">
+      <input
+        type="checkbox"
+        role="switch"
+        checked={session.harbor.is_planning}
+        on.change={session.switch_planner()}
+      />
+      "Planner"
+    </label>
+    <button
+      class="ghost icon"
+      aria-label="Pause"
+      data-tip="Pause"
+      data-tip-keys="P"
+      aria-pressed={session.is_paused}
+      on.click={session.switch_pause()}
+    >
+      <Icon name={if session.is_paused { icons.play } else { icons.pause }}/>
+    </button>
+    <button
+      class="ghost icon"
+      aria-label="Run fast"
+      data-tip="Run fast"
+      data-tip-keys="F"
+      aria-pressed={session.is_hurrying}
+      on.click={session.switch_hurry()}
+    >
+      <Icon name={icons.fast_forward}/>
+    </button>
+    <button
+      class="ghost icon"
+      aria-label="Send her off"
+      data-tip="Send her off as she is"
+      data-tip-keys="S"
+      disabled={not session.is_open}
+      on.click={session.send_off()}
+    >
+      <Icon name={icons.ship}/>
+    </button>
+    <button
+      class="ghost icon"
+      aria-label="Help"
+      data-tip="Help"
+      data-tip-keys="?"
+      on.click={@shows_help = true}
+    >
+      <Icon name={icons.circle_question_mark}/>
+    </button>
+  </div>
+  if @shows_help { <Help on.close={@shows_help = false}/> }
+}
+
+view Help(on.close) {
+  <dialog.Dialog class="help" aria-label="How to load her" on.close={on.close()}>
+    <h2>"How to load her"</h2>
+    <p>
+      "Wherever a ship weighs more than the water lifts, or less, she bends. Past her limit she cracks, and not far past it her back breaks."
+    </p>
+    <ul>
+      <li>
+        <b>"Rings"</b>
+        " connect a pile to a belt and its loader. Switch them to paint the layers, and to keep all three belts busy."
+      </li>
+      <li>
+        <b>"The planner"</b>
+        " picks the holds and pumps the ballast. It only pours what's safe once the belts have emptied."
+      </li>
+      <li>
+        <b>"A hold or a tank"</b>
+        " pours or pumps by hand when you press it, safe or not. The keys 1 to 7 pour too."
+      </li>
+      <li>
+        <b>"The shaded band"</b>
+        " on the lower chart is all that the ore and water in motion could do to her. Keep it between the red lines."
+      </li>
+    </ul>
+    <p>"Turn the planner off, and try to beat its time."</p>
+    <shortcuts.Sheet commands={general}/>
+    <footer><button class="primary" on.click={on.close()}>"Back to the pier"</button></footer>
+  </dialog.Dialog>
+}
