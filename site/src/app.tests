@@ -268,3 +268,27 @@ test "the hint goes once it's followed, and the help opens and closes" {
 }
 
 test "pressing things at random does no harm to the page" { open_plain().run_random_steps(30) }
+
+test "too much ore amidships breaks her back, and she goes down" {
+  set_time_limit(480s)
+  tab = open_with_gpu()
+  tab.click("Planner")
+  for _ in 0..5 {
+    tab.click("Pour into hold 4")
+    tab.click("Pour into hold 5")
+  }
+
+  look_after(tab, 23s)
+  expect status(tab) == "Marigold · Her back is broken"
+  expect tab.texts(css(".gauge.over dt")) == ["Bending"]
+
+  // Her middle has folded down to here, and the crack burns across it.
+  expect is_sea(seen(tab, -80, 19)) and not is_sea(seen(tab, 0, 19))
+  expect List
+    .filled_by(16, k => seen(tab, 9.0 + F64(k) * 0.4, 14))
+    .any(color => color.r > 250 and color.g > 220)
+
+  look_after(tab, 9s)
+  expect tab.has_text(css(".toast"), "Marigold broke her back at the pier.")
+  expect is_sea(seen(tab, 0, 8))
+}

@@ -19,8 +19,8 @@ pub view Controls() {
     for hold in ship.holds { <HoldButton hold={hold}/> }
     for section in hull.sections { <TankButton section={section}/> }
   }
-  <ChartLabels/>
-  if not session.has_played {
+  if session.harbor.phase is :loading | :casting_off(_) { <ChartLabels/> }
+  if session.is_open and not session.has_played {
     <Spot center={vec2(0, 23)} size={vec2(200, 4)}>
       <p class="hint">
         "Press a ring to connect a pile to a belt, or press a hold to pour by hand."

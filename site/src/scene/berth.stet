@@ -8,7 +8,7 @@ import ../rules/fleet { Vessel }
 import ../rules/harbor { Harbor, Phase, passage_steps }
 import ../rules/hull
 import ../rules/pier { Landing }
-import ../rules/ship { Ship }
+import ../rules/ship { HoldId, Ship }
 import ../rules/strain
 import ./fittings
 import ./grains { Grain }
@@ -100,6 +100,11 @@ fn offset_of(harbor: Harbor) -> Vec2 {
     :leaving(left) => departure * (1 - F32(left) / passage_steps).powi(2)
     :loading | :casting_off(_) => Vec2.zero()
   }
+}
+
+// The place in the world where a hold's heap has reached, at some distance along her.
+pub fn Berth.surface_under(self, hold: HoldId, x: F32) -> Vec2 {
+  @pose.to_world(@heaps[hold - 1].surface_at(x))
 }
 
 // This is 1.0 while she's at the berth, and falls to 0.0 as she leaves it.

@@ -3,7 +3,7 @@
 import arrays
 import gpu
 import graphics { RenderPass }
-import shading { Quad, Rgb, Rgba, Vec2, abs, fract, gray, rgb, step, vec2 }
+import shading { Quad, Rgb, Rgba, Vec2, abs, fract, gray, rgb, step, tanh, vec2 }
 import ../rules/hull { SectionId, Weights }
 import ../rules/ore { Ore }
 import ../rules/ship { Section, Ship }
@@ -90,10 +90,16 @@ fn Curves.of(loaded: Ship) -> Curves {
   }
 }
 
+// The scale is squeezed beyond the limits, so that no curve runs off the chart.
+fn height_of(share: F32) -> F32 {
+  within = share.clamp(-1, 1)
+  (within + tanh((share - within) * 2.5) * 0.4) * limit_height
+}
+
 // A sag is drawn downward, the way that the hull goes. The color is premultiplied.
 fn Curves.color_at(self, at: Vec2, light: Light) -> Rgba {
   now = share_at(@now, at.x)
-  (top, bottom) = (share_at(@lowest, at.x) * limit_height, share_at(@highest, at.x) * limit_height)
+  (top, bottom) = (height_of(share_at(@lowest, at.x)), height_of(share_at(@highest, at.x)))
   outside_band = max(top - at.y, at.y - bottom)
 
   axis = gray(0.05) * light.coverage(abs(at.y) - 0.08)
@@ -101,7 +107,6 @@ fn Curves.color_at(self, at: Vec2, light: Light) -> Rgba {
     * (light.coverage(abs(abs(at.y) - limit_height) - 0.12) * step(0.4, fract(at.x / 3)) * 0.7)
   band = heat.color(at.y / limit_height)
     * (light.coverage(outside_band) * 0.13 + light.coverage(abs(outside_band) - 0.06) * 0.25)
-  line =
-    (heat.color(now) + gray(0.1)) * (light.coverage(abs(at.y - now * limit_height) - 0.28) * 1.2)
+  line = (heat.color(now) + gray(0.1)) * (light.coverage(abs(at.y - height_of(now)) - 0.28) * 1.2)
   (axis + limits + band + line).with_alpha(0)
 }

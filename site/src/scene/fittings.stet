@@ -12,6 +12,7 @@ const dark = rgb(0.02, 0.024, 0.04)
 const bronze = rgb(0.6, 0.36, 0.1)
 
 pub const funnel_top = vec2(-104, -36)
+pub const screw_hub = vec2(-101.5, -4.4)
 
 // `opening` runs from 0.0 to 1.0 as the hatches open. `screw_angle` is how far the propeller has
 // turned.
@@ -71,7 +72,7 @@ fn add_mast(edit parts: List<Piece>, foot: Vec2, height: F32, light: Light) {
 }
 
 fn add_stern_gear(edit parts: List<Piece>, screw_angle: F32) {
-  (hub, blade) = (vec2(-101.5, -4.4), vec2(0, 3.4 * cos(screw_angle)))
+  (hub, blade) = (screw_hub, vec2(0, 3.4 * cos(screw_angle)))
   parts.push(bar(hub, hub + vec2(7, -0.6), 1.5, rgb(0.16, 0.02, 0.02)))
   parts.push(bar(hub - blade, hub + blade, 1.2, bronze))
   parts.push(box(vec2(-107.6, -11), vec2(-103.8, -1), rgb(0.2, 0.025, 0.022), corner: 0.8))

@@ -53,12 +53,12 @@ fn Heat.color_at(self, place: Vec2, light: Light) -> Rgba? {
   inside = light.coverage(plating.outline_distance(at))
   if inside == 0 { return none }
 
-  load = abs(share_at(@shares, at.x))
-  throb = 1 + smoothstep(0.9, 1.1, load) * (0.8 + sin(light.time * 7) * 0.5)
+  load = min(abs(share_at(@shares, at.x)), 1.1)
+  throb = 1 + smoothstep(0.9, 1.1, load) * (0.35 + sin(light.time * 7) * 0.3)
   glow = color(load) * (frame_at(at, load, light) * (load * 2 + load * load * 1.4) * throb)
 
   (gap, rim) = @crack_at(at, light)
-  ((glow + rgb(6, 1.6, 0.3) * rim) * (inside * (1 - gap))).with_alpha(gap * inside)
+  ((glow + rgb(3.5, 0.9, 0.15) * rim) * (inside * (1 - gap))).with_alpha(gap * inside)
 }
 
 // How much of the frame's glow shows here. A bent beam is strained most along its top and bottom,

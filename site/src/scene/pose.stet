@@ -8,6 +8,9 @@ import ./stage
 const half_length: F32 = 108
 const sag_at_limit: F32 = 3.2
 
+// Past this share of her limit, she folds and curves no further.
+const most_sag = F32(strain.breaking_share)
+
 // `sag` bows her in one curve and `ripple` in two. `fold` is a sharp bend at `fold_x`, where her
 // back has broken. `offset` moves her off the berth.
 pub data Pose {
@@ -29,10 +32,11 @@ pub fn Pose.at_rest(loaded: Ship) -> Pose {
   weights = loaded.weights()
   shares = strain.along_hull(loaded.limits, weights)
   draft = stage.draft(weights, 4)
+  sag = F32(shares[3] + shares[4] + shares[5] + shares[6]) / 3.7
   Pose {
     draft,
     tilt: (stage.draft(weights, 5) - draft) / stage.section_length,
-    sag: F32(shares[3] + shares[4] + shares[5] + shares[6]) / 3.7 * sag_at_limit,
+    sag: sag.clamp(-most_sag, most_sag) * sag_at_limit,
     ripple: F32(shares[6] + shares[7] - shares[2] - shares[3]) / 16 * sag_at_limit,
   }
 }

@@ -11,9 +11,11 @@ import ./berth { Berth }
 import ./bloom
 import ./chart
 import ./conveyors
+import ./effects
 import ./grains
 import ./light { Light }
 import ./loaders
+import ./motes { Motes }
 import ./pieces { Piece }
 import ./piles { Pile }
 import ./pose
@@ -23,7 +25,13 @@ import ./trestle
 const restocking_per_step: F32 = 13
 
 // `stocks` trails the grains in each pile, so that the piles grow back gradually between ships.
-pub type Scene { steps: Int = 0, steelwork: List<Piece>, stocks: [F32; 4], berth: Berth }
+pub type Scene {
+  steps: Int = 0,
+  steelwork: List<Piece>,
+  stocks: [F32; 4],
+  berth: Berth,
+  motes: Motes = Motes(),
+}
 
 pub fn Scene.new(harbor: Harbor) -> Scene {
   Scene {
@@ -39,6 +47,8 @@ pub fn Scene.step(edit self, harbor: Harbor, landings: [Landing]) {
   @steps += 1
   if @berth.vessel != harbor.call.vessel { @berth = Berth(harbor) }
   @berth.step(harbor, landings)
+  effects.add_all(edit @motes, @berth, harbor, landings)
+  @motes.step()
   for ore in Ore.all {
     grains = F32(harbor.call.pier.terminal.piles.of(ore))
     @stocks[Int(ore)] = min(@stocks[Int(ore)] + restocking_per_step, grains)
@@ -53,6 +63,7 @@ pub fn Scene.draw(self, harbor: Harbor, canvas: HTMLCanvasElement, camera: Camer
     pass.fill(pixel => sea.backdrop(pixel.position_2d(), light))
     @draw_pier(edit pass, harbor.call.pier, light)
     @berth.draw(edit pass, harbor.call.ship(), light)
+    @motes.draw(edit pass, light)
     pass.fill_with_alpha(:alpha, pixel => sea.veil(pixel.position_2d(), light))
     chart.draw(edit pass, harbor.call.ship(), @berth.presence(), light)
   })
