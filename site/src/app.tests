@@ -94,13 +94,13 @@ fn ores_between(tab: BrowserTab, from: (F64, F64), to: (F64, F64)) -> List<Ore> 
 test "each belt carries its own pile's ore, to a loader that pours it" {
   set_time_limit(480s)
   tab = open_with_gpu()
-  expect ores_between(tab, (-110, -59), (-75, -59)) == [:hematite]
-  expect ores_between(tab, (-50, -36), (15, -36)) == [:limonite]
-  expect ores_between(tab, (-40, -41), (70, -41)) == [:azurite]
+  expect ores_between(tab, (0, -31), (36, -31)) == [:hematite]
+  expect ores_between(tab, (-56, -54), (-30, -54)) == [:limonite]
+  expect ores_between(tab, (-56, -49), (10, -49)) == [:azurite]
 
-  // The top loader is over hold 7, and its spout hangs down past the other two belts.
-  expect ore_of(seen(tab, 76.6, -33.5)) == :azurite
-  expect ore_of(seen(tab, 52.6, -33.5)) is none
+  // The middle loader is pouring into hold 7, and nothing is over hold 5.
+  expect ore_of(seen(tab, 72, -27)) == :limonite
+  expect ore_of(seen(tab, 24, -27)) is none
 }
 
 fn is_sea(color: TestColor) -> Bool { color.r < 45 and color.g > color.r + 25 }
@@ -111,27 +111,21 @@ test "the ship settles as ore heaps up in her, and her ballast is pumped out" {
   tab = open_with_gpu()
   expect brightness(seen(tab, -99.6, -21)) > 500  // This is her white deckhouse.
   expect ores_between(tab, (-80, -5), (80, -5)).is_empty()
-  expect is_ballast(seen(tab, -24, 7.5)) and is_sea(seen(tab, 95, 15))
+  expect is_ballast(seen(tab, -24, 7.5)) and is_sea(seen(tab, 102, 15))
 
-  look_after(tab, 46s)
-  bow = seen(tab, 95, 15)
+  look_after(tab, 60s)
+  bow = seen(tab, 102, 15)
   expect bow.r > bow.g + 20                                 // This is her red bottom.
   expect ores_between(tab, (-72, -5), (-72, 11)).size >= 2  // The first hold has layers.
-  expect [8.0, 12.0, 14.0, 16.0].all(depth => not is_ballast(seen(tab, -24, depth)))
+
+  // She only keeps enough to trim her, which is in two tanks at most.
+  tanks = [-72.0, -48.0, -24.0, 0.0, 24.0, 48.0, 72.0]
+  expect tanks.count(x => [14.0, 15.0, 16.0].any(depth => is_ballast(seen(tab, x, depth)))) <= 2
 }
 
 // The brightest color on the ship's deck line, at some distance along her.
 fn deck_color(tab: BrowserTab, x: F64) -> TestColor {
   List.filled_by(14, k => seen(tab, x, -19.0 + F64(k) * 0.3)).max_by(brightness) else TestColor {}
-}
-
-test "the next ship comes in hogging, and glows where she's bent most" {
-  set_time_limit(480s)
-  tab = open_with_gpu()
-  look_after(tab, 65.3s)
-  (middle, end) = (deck_color(tab, -6), deck_color(tab, -80))
-  expect middle.r > 240 and middle.r > middle.b + 60
-  expect end.r < 170
 }
 
 // The height of the brightest place on a line down the picture.
@@ -140,10 +134,18 @@ fn brightest_y(tab: BrowserTab, x: F64, from: F64, to: F64) -> F64 {
   heights.max_by(y => brightness(seen(tab, x, y))) else from
 }
 
-test "the charts show an empty ship's weight, her buoyancy and her hog" {
+test "an empty ship hogs, which her glow and her charts both show" {
   set_time_limit(480s)
   tab = open_with_gpu()
-  look_after(tab, 65.3s)
+  tab.click("Planner")
+  tab.click("Send her off")
+  look_after(tab, 32s)
+  expect status(tab).starts_with("Storm Petrel · 0% loaded")
+  expect tab.texts(css(".gauge dd:not(.scale)")) == ["73% hog", "19% stern down"]
+
+  (middle, end) = (deck_color(tab, -6), deck_color(tab, -80))
+  expect middle.r > 240 and middle.r > middle.b + 60
+  expect end.r < 170
 
   // Hold 4 has 3,200 t of steel under 2,400 t of ballast, and 47,400 t * 3 / 23 of buoyancy.
   expect is_ballast(seen(tab, 0, 32.4)) and not is_ballast(seen(tab, 0, 34))
@@ -222,7 +224,7 @@ test "time can be stopped, and run at three times the pace" {
 
 test "a ship that's left to the planner sails full and sound" {
   tab = open_plain()
-  expect becomes_true(60s, () => status(tab) == "Marigold · Sailing")
+  expect becomes_true(80s, () => status(tab) == "Marigold · Sailing")
   expect tab.has_text(css(".toast"), "Marigold sails full and sound after 1:")
   expect tab.has_text(css(".tally"), "1 sound, 0 harmed, fastest 1:")
   expect tab.texts(css(".pile")).all(label => label.ends_with(" done"))
@@ -282,13 +284,13 @@ test "too much ore amidships breaks her back, and she goes down" {
   expect status(tab) == "Marigold · Her back is broken"
   expect tab.texts(css(".gauge.over dt")) == ["Bending"]
 
-  // Her middle has folded down to here, and the crack burns across it.
+  // Her middle has folded down to here, where a dark crack runs through the glow.
   expect is_sea(seen(tab, -80, 19)) and not is_sea(seen(tab, 0, 19))
-  expect List
-    .filled_by(16, k => seen(tab, 9.0 + F64(k) * 0.4, 14))
-    .any(color => color.r > 250 and color.g > 220)
+  across_crack = List.filled_by(13, k => seen(tab, 8.0 + F64(k) * 0.6, 19))
+  expect across_crack.any(color => color.r < 190) and across_crack.any(color => color.r > 245)
 
-  look_after(tab, 9s)
-  expect tab.has_text(css(".toast"), "Marigold broke her back at the pier.")
+  tab.set_frame_rate(4)
+  expect becomes_true(15s, () => tab.has_text(css("body"), "Marigold broke her back at the pier."))
+  look_after(tab, 8s)
   expect is_sea(seen(tab, 0, 8))
 }

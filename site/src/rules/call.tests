@@ -6,11 +6,12 @@ fn run(edit call: Call, seconds: Int, is_planning: Bool = true) {
   }
 }
 
-test "the planner fills every ship's order unharmed, and pumps out most of her ballast" {
+test "the planner fills every ship's order, and leaves her level and mostly dry" {
   var call = sample_call(Vessel.all[each(0..Vessel.all.size)])
   run(edit call, 100)
   expect call.is_over() and call.is_filled() and call.condition == :sound
   expect call.ship().ballast() <= 2400
+  expect call.strain().trim.abs() < 0.35 and call.strain().bending.abs() < 0.65
 }
 
 test "filling the middle hold first breaks her" {

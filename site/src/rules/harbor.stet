@@ -1,6 +1,7 @@
 // The harbor, where one ship follows another for ever.
 import ./belt { Belt }
 import ./call { Call, steps_per_second }
+import ./ore { Ore }
 import ./pier { Belts, Landing }
 
 // A ship takes this long to come in, and as long to go. She lies still for a while first, so that a
@@ -32,6 +33,14 @@ pub fn Harbor.new() -> Harbor {
   Harbor { call: Call(:marigold, belts) }
 }
 
+// A call often ends with every belt on the last pile, so the next starts with one for each.
+fn next_call(last: Call) -> Call {
+  vessel = last.vessel.next()
+  var belts = last.pier.belts
+  for id in 0..belts.size { belts[id].ore = Ore.all[(Int(vessel) + id) % Ore.all.size] }
+  Call(vessel, belts)
+}
+
 pub fn Harbor.step(edit self) -> List<Landing> {
   match @phase {
     :loading if not @call.is_over() => return @call.step(@is_planning)
@@ -42,7 +51,7 @@ pub fn Harbor.step(edit self) -> List<Landing> {
     :casting_off(0) => @phase = :leaving(passage_steps)
     :casting_off(left) => @phase = :casting_off(left - 1)
     :leaving(0) => {
-      @call = Call(@call.vessel.next(), @call.pier.belts)
+      @call = next_call(@call)
       @phase = :arriving(passage_steps)
     }
     :leaving(left) => @phase = :leaving(left - 1)

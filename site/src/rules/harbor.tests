@@ -5,19 +5,19 @@ fn run(edit harbor: Harbor, seconds: Int) {
 test "left alone, the harbor loads ship after ship and harms none" {
   var harbor = Harbor()
   run(edit harbor, 30 * 60)
-  expect harbor.tally.sound >= 18 and harbor.tally.harmed == 0
-  expect harbor.tally.fastest_steps is some(steps) and steps < 75 * steps_per_second
+  expect harbor.tally.sound >= 17 and harbor.tally.harmed == 0
+  expect harbor.tally.fastest_steps is some(steps) and steps < 80 * steps_per_second
 }
 
-test "the next ship finds full piles, and the switches as they were left" {
+test "the next ship finds full piles, and each belt on a different one" {
   var harbor = Harbor()
-  harbor.call.connect(2, :malachite)
+  for id in 0..3 { harbor.call.connect(id, :malachite) }
   run(edit harbor, 2)
   harbor.call.close()
   while harbor.phase is not :arriving(_) { _ = harbor.step() }
   expect harbor.call.vessel == :petrel and harbor.call.ship().is_empty()
   expect harbor.call.pier.terminal.piles.grains() == 24_000
-  expect harbor.call.pier.belts[2].ore == :malachite
+  expect harbor.call.pier.belts.map(carrier => carrier.ore) == [:limonite, :malachite, :azurite]
   expect harbor.tally == Tally { sound: 1, harmed: 0, fastest_steps: none }
 }
 

@@ -2,7 +2,7 @@
 // offers them best first. The ship turns down any that's unsafe.
 import ./hull { SectionId, Weights }
 import ./limits { Limits }
-import ./ore { Grains }
+import ./ore { Grains, Ore }
 import ./pier { Pier }
 import ./ship { Ballast, HoldId, Ship }
 import ./terminal { BeltId }
@@ -13,11 +13,15 @@ const pour_sizes: [Grains; _] = [360, 120]
 const pump_batch = 800
 const most_pumps = 2
 
-// These weigh the planner's other cares against strain.
+// She may keep this much to the end, to trim her with.
+const trimming_ballast = 1600
+
+// These weigh the planner's other cares against strain. It dislikes keeping a belt waiting, adding
+// to an ore that a hold already has, and carrying more ballast than she needs.
 const cost_per_step_waited = 0.0012
-const cost_of_full_hold = 0.5
+const cost_of_same_ore = 2.0
 const cost_per_spare_tonne = 0.0006
-const least_gain_from_pumping = 0.12
+const least_gain_from_pumping = 0.06
 
 // ## Pours
 
@@ -45,13 +49,29 @@ fn ranked_holds(pier: Pier, id: BeltId, grains: Grains) -> List<HoldId> {
 }
 
 fn cost_of_pour(pier: Pier, id: BeltId, hold: HoldId, grains: Grains) -> F64 {
-  (loaded, route) = (pier.terminal.ship, pier.route(id, hold, :planner))
-  var weights = loaded.forecast()
-  weights[hold] += pier.pourable(id, hold, grains) * route.ore.tonnes
-
+  (part, route) = (pier.terminal.ship.parts[hold], pier.route(id, hold, :planner))
   waiting = F64(route.opened_at - pier.belts[id].run)
-  fullness = 1.0 - F64(loaded.parts[hold].room()) / F64(ship.hold_capacity)
-  unease(loaded.limits, weights) + waiting * cost_per_step_waited + fullness * cost_of_full_hold
+  sameness = F64(part.cargo.of(route.ore) + part.expected.of(route.ore)) / F64(ship.hold_capacity)
+  tonnes = pier.pourable(id, hold, grains) * route.ore.tonnes
+  unease_after_pour(pier, hold, tonnes)
+    + waiting * cost_per_step_waited
+    + sameness * cost_of_same_ore
+}
+
+// She has to be comfortable with the ballast that she has, and also without it. The second matters
+// more as the end comes near.
+fn unease_after_pour(pier: Pier, hold: HoldId, tonnes: Int) -> F64 {
+  loaded = pier.terminal.ship
+  var wet = loaded.forecast()
+  wet[hold] += tonnes
+  var dry = copy wet
+  for section, part in loaded.parts { dry[section] -= part.ballast_goal }
+  unease(loaded.limits, wet) + unease(loaded.limits, dry) * progress(pier) * 2.0
+}
+
+// The share of the order that's aboard or on its way.
+fn progress(pier: Pier) -> F64 {
+  1.0 - F64(Ore.all.sum(ore => pier.wanted(ore))) / F64(max(pier.order.grains(), 1))
 }
 
 // ## Ballast
@@ -69,11 +89,11 @@ pub fn plan_pumping(edit pier: Pier) {
   }
 }
 
-// She sheds ballast as cargo takes its place, and should be dry a little before the last pour.
+// She sheds ballast as cargo takes its place, and should be nearly dry a little before the last
+// pour.
 fn ballast_allowance(pier: Pier) -> Int {
-  (full, ordered) = (ship.tank_capacity * hull.section_count, pier.order.grains())
-  committed = ordered - ore.Ore.all.sum(kind => pier.wanted(kind))
-  max(full - full * committed * 6 / (max(ordered, 1) * 5), 0)
+  full = F64(ship.tank_capacity * hull.section_count)
+  (full * (1.0 - progress(pier) * 1.2)).to_int_clamped(low: trimming_ballast)
 }
 
 fn ranked_pumping(loaded: Ship, allowance: Int) -> List<Pumping> {
@@ -105,7 +125,10 @@ fn unease(borne: Limits, weights: Weights) -> F64 {
   var total = 0.0
   for gauge in limits.gauges {
     square = borne.share(gauge, gauge.reading(weights)).powi(2)
-    total += square * 0.25 + square.powi(4) * 3.0
+
+    // Eight gauges measure bending, so the one for trim has to count for more.
+    emphasis = if gauge is :trim { 1.0 } else { 0.25 }
+    total += square * emphasis + square.powi(4) * 3.0
   }
 
   total
