@@ -44,6 +44,8 @@ test "there's an evening sky over a green sea, and then night falls" {
 
   look_after(tab, 90s)
   expect brightness(seen(tab, 128, -18)) < brightness(sky) / 2
+  (lit, unlit) = (seen(tab, 97.5, -73), seen(tab, 110, -78))
+  expect lit.r > lit.b and lit.r > unlit.r + 40  // The last tower's lamps are on.
   expect tab.browser_messages().is_empty()
 }
 

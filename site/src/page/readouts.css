@@ -16,7 +16,7 @@ hgroup .tally { font-size: 0.72rem; opacity: 0.75; }
   height: 5px;
   margin-top: 5px;
   border-radius: 3px;
-  background: linear-gradient(90deg, #f43 10%, #fa4 10%, #5cd 42% 58%, #fa4 90%, #f43 90%);
+  background: linear-gradient(90deg, #f43 10%, #fa4 10% 28%, #bd5 37%, #5cd 45% 55%, #bd5 63%, #fa4 72% 90%, #f43 90%);
 }
 
 .scale span {

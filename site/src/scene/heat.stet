@@ -19,11 +19,12 @@ pub type Shares = [F32; section_count + 1]
 // `scar` is the most that she has ever been bent, and `scar_x` is where.
 pub data Heat { pose: Pose, shares: Shares, scar: F32, scar_x: F32 }
 
-// The color for a share of the limit, from a cool blue through amber to red at the limit itself.
+// The color for a share of the limit, from blue through green and amber to red at the limit itself.
 pub fn color(share: F32) -> Rgb {
   load = abs(share)
   rgb(0.1, 0.65, 0.8)
-    .mix(rgb(1, 0.42, 0.05), smoothstep(0.2, 0.5, load))
+    .mix(rgb(0.55, 0.85, 0.12), smoothstep(0.15, 0.33, load))
+    .mix(rgb(1, 0.42, 0.05), smoothstep(0.3, 0.52, load))
     .mix(rgb(1, 0.06, 0.025), smoothstep(0.5, 1, load))
 }
 

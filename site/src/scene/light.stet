@@ -2,10 +2,10 @@
 import math { tau }
 import shading { Rgb, Vec2, direction, rgb, smoothstep, vec2 }
 
-const day_seconds: F32 = 300
+const day_seconds: F32 = 380
 
 // The first thing that a visitor sees is a low evening sun.
-const first_hour: F32 = 2.12
+const first_hour: F32 = 2.15
 
 pub const horizon_y: F32 = -7
 pub const lamplight = rgb(1, 0.72, 0.4)
@@ -17,6 +17,7 @@ pub data Light {
   pixel: F32,
   night: F32,
   sun_at: Vec2,
+  moon_at: Vec2,
   sun: Rgb,
   zenith: Rgb,
   horizon: Rgb,
@@ -29,7 +30,7 @@ Palette is vector
 
 const noon = Palette {
   sun: rgb(1, 0.9, 0.7),
-  zenith: rgb(0.04, 0.17, 0.42),
+  zenith: rgb(0.025, 0.2, 0.36),
   horizon: rgb(0.5, 0.66, 0.72),
   ambient: rgb(1.1, 1.08, 1.02),
 }
@@ -45,18 +46,19 @@ const midnight = Palette {
   sun: rgb(0, 0, 0),
   zenith: rgb(0.002, 0.005, 0.02),
   horizon: rgb(0.02, 0.04, 0.1),
-  ambient: rgb(0.62, 0.62, 0.72),
+  ambient: rgb(0.86, 0.76, 0.7),
 }
 
 pub fn Light.at(time: F32, pixel: F32) -> Light {
   orbit = direction(first_hour + time / day_seconds * tau)
-  (day, night) = (smoothstep(0.55, 1, orbit.y), smoothstep(0.05, -0.6, orbit.y))
+  (day, night) = (smoothstep(0.55, 1, orbit.y), smoothstep(0, -0.75, orbit.y))
   colors = dusk + (noon - dusk) * day + (midnight - dusk) * night
   Light {
     time,
     pixel,
     night,
     sun_at: vec2(orbit.x * -132, horizon_y - orbit.y * orbit.y.abs() * 80),
+    moon_at: vec2(orbit.x * 30 + 112, horizon_y + orbit.y * 62),
     sun: colors.sun,
     zenith: colors.zenith,
     horizon: colors.horizon,

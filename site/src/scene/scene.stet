@@ -12,7 +12,9 @@ import ./bloom
 import ./chart
 import ./conveyors
 import ./effects
+import ./floodlights
 import ./grains
+import ./gulls
 import ./light { Light }
 import ./loaders
 import ./motes { Motes }
@@ -73,6 +75,7 @@ pub fn Scene.draw(self, harbor: Harbor, canvas: HTMLCanvasElement, camera: Camer
 
 fn Scene.draw_pier(self, edit pass: RenderPass, pier: Pier, light: Light) {
   piles.draw(edit pass, Ore.all.map(ore => Pile.of(ore, @stocks[Int(ore)])), light)
+  floodlights.draw(edit pass, trestle.cones(), light)
   pieces.draw(edit pass, @steelwork, light)
 
   grains.draw(edit pass, conveyors.riding_grains(pier), pose.ashore, light)
@@ -81,5 +84,6 @@ fn Scene.draw_pier(self, edit pass: RenderPass, pier: Pier, light: Light) {
   trestle.add_lamps(edit machinery, light)
   conveyors.add_moving_parts(edit machinery, pier)
   loaders.add_all(edit machinery, pier)
+  gulls.add_flock(edit machinery, light)
   pieces.draw(edit pass, machinery, light)
 }

@@ -4,7 +4,7 @@ import ./light { Light, horizon_y }
 
 pub fn color_at(at: Vec2, light: Light) -> Rgb {
   clear = glow(at, light)
-  var color = clear + sun_and_stars(at, light)
+  var color = clear + sun_and_stars(at, light) + moon(at, light)
   color = color.mix(cloud_color(at, light), cloud_cover(at, light))
 
   // Each range is nearer than the last, and so lower and less hazy.
@@ -34,10 +34,17 @@ fn sun_and_stars(at: Vec2, light: Light) -> Rgb {
   cell = (at / 4).map(shading.floor)
   seed = (cell.x * 57 + cell.y * 1013).to_int_clamped(-1_000_000, 1_000_000)
   star_at = (cell + vec2(0.2, 0.2) + vec2(random(seed), random(seed + 7)) * 0.6) * 4
-  brightness = random(seed + 13).powi(9) * (1 + sin(light.time * 2 + F32(seed % 100)) * 0.35)
+  brightness = random(seed + 13).powi(16) * (1 + sin(light.time * 2 + F32(seed % 100)) * 0.35)
   star = smoothstep(0.34, 0, (at - star_at).length()) * brightness * light.night
     * smoothstep(-25, -80, at.y)
   (light.sun + light.sun.map(shading.sqrt)) * (disk * 1.6) + rgb(1.4, 1.5, 2) * star
+}
+
+// It's a disk with a second one bitten out of it.
+fn moon(at: Vec2, light: Light) -> Rgb {
+  from_moon = at - light.moon_at
+  crescent = light.coverage(max(from_moon.length() - 4, 3.7 - (from_moon - vec2(1.9, -1)).length()))
+  rgb(1, 1.05, 1.2) * ((crescent * 1.5 + exp(from_moon.length() / -11) * 0.09) * light.night)
 }
 
 fn cloud_cover(at: Vec2, light: Light) -> F32 {

@@ -1,5 +1,6 @@
 // The pier's steelwork, none of which moves.
 import shading { Vec2, rgb, vec2 }
+import ./floodlights { Cone }
 import ./light { Light, lamplight }
 import ./pieces { Piece, bar, box, disk }
 import ./stage { deck_y }
@@ -15,6 +16,7 @@ const first_tower = -5
 const last_tower = 2
 const deck_end_x: F32 = 104
 const footing_y: F32 = -5
+const low_lamp_y: F32 = -28.5
 
 pub fn build() -> List<Piece> {
   var parts = List<Piece>()
@@ -51,12 +53,32 @@ fn add_deck(edit parts: List<Piece>) {
 
 fn lamp_at(tower_x: F32) -> Vec2 { vec2(tower_x, deck_y - 13) }
 
-// A lamp on a mast over each tower, which burns brighter after dark.
+// Each tower has a pair of lamps over it and one halfway down, and there's a string of bulbs along
+// the deck. They all burn brighter after dark.
 pub fn add_lamps(edit parts: List<Piece>, light: Light) {
   for tower in first_tower..=last_tower {
+    x = F32(tower) * tower_spacing
     for side in [F32(-1), 1] {
-      at = lamp_at(F32(tower) * tower_spacing) + vec2(side, 0.2)
-      parts.push(disk(at, 0.45, lamplight).shining(1.5 + light.night * 9))
+      parts.push(disk(lamp_at(x) + vec2(side, 0.2), 0.45, lamplight).shining(1.5 + light.night * 6))
+    }
+
+    parts.push(disk(vec2(x, low_lamp_y), 0.6, lamplight).shining(0.3 + light.night * 4))
+    for along in [F32(-42), -32, -16, -6] {
+      parts.push(
+        disk(vec2(x + along, deck_y + 1.3), 0.28, lamplight).shining(0.3 + light.night * 4)
+      )
     }
   }
+}
+
+// Each tower's lamps light the deck, and another lights the water at its foot.
+pub fn cones() -> List<Cone> {
+  var lit = List<Cone>()
+  for tower in first_tower..=last_tower {
+    x = F32(tower) * tower_spacing
+    lit.push(Cone { lamp: lamp_at(x), length: 24, spread: 56 })
+    lit.push(Cone { lamp: vec2(x, low_lamp_y), length: 40, spread: 44 })
+  }
+
+  lit
 }
