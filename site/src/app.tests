@@ -296,3 +296,14 @@ test "too much ore amidships breaks her back, and she goes down" {
   look_after(tab, 8s)
   expect is_sea(seen(tab, 0, 8))
 }
+
+test "on a phone the stage scrolls, and nothing else runs off the screen" {
+  tab = open_blank_tab()
+  tab.resize(390, 800)
+  tab.visit("/")
+  expect tab.overflows_horizontally(css(".berth"))
+  for part in [".gauges", ".tools", ".hint", "footer"] {
+    box = tab.bounding_box(css(part))
+    expect box.x + box.width <= 390.0 and box.y + box.height <= 800.0
+  }
+}

@@ -18,8 +18,8 @@
 
 .spot :global(svg) { width: 1.1em; height: 1.1em; }
 
-.pile { text-align: center; white-space: nowrap; text-shadow: 0 1px 4px #000c; }
-.pile.done { opacity: 0.65; }
+.spot .pile { justify-self: center; padding: 0.15em 0.7em; border-radius: 1em; background: #0a0e2099; white-space: nowrap; }
+.pile.done { color: #b4bdd0; }
 
 .switch::before {
   content: "";
@@ -56,3 +56,9 @@
 .legend.limit { color: #f0857a; }
 
 .hint { color: #d5ecf5; font-size: 1.2em; text-align: center; }
+.narrow { display: none; }
+
+@media (max-width: 700px) {
+  .spot .hint { width: 65vw; font-size: 1em; text-align: left; }
+  .narrow { display: inline; }
+}

@@ -23,6 +23,7 @@ pub view Controls() {
   if session.is_open and not session.has_played {
     <Spot center={vec2(0, 23)} size={vec2(200, 4)}>
       <p class="hint">
+        <span class="narrow">"Swipe along her. "</span>
         "Press a ring to connect a pile to a belt, or press a hold to pour by hand."
       </p>
     </Spot>
@@ -46,7 +47,7 @@ view Spot(center: Vec2, size: Vec2, children: view()) {
 }
 
 view PileLabel(ore: Ore) {
-  live wanted = session.harbor.call.pier.wanted(ore) * ore.tonnes
+  live wanted = session.harbor.call.pier.undrawn(ore) * ore.tonnes
 
   <Spot center={vec2(stage.pile_x(ore), stage.deck_y - 18.4)} size={vec2(44, 3)}>
     <p class="pile" class.done={@wanted == 0}>

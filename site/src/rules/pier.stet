@@ -24,6 +24,11 @@ pub fn Pier.new(take ship: Ship, order: Mix, belts: Belts) -> Pier {
 // How many more grains of an ore the order needs, beyond those that are on their way.
 pub fn Pier.wanted(self, ore: Ore) -> Int { @order.of(ore) - @terminal.committed(ore) }
 
+// How many grains of an ore the order needs that are still in their pile.
+pub fn Pier.undrawn(self, ore: Ore) -> Int {
+  @order.of(ore) - (terminal.stock - @terminal.piles.of(ore))
+}
+
 // The pour that will reach a belt's loader first.
 pub fn Pier.first_pour(self, id: BeltId) -> Pour? {
   @terminal.pours.first_where(pour => pour.route.belt == id)

@@ -22,7 +22,7 @@ test "ore takes the whole journey to reach its hold" {
   run(edit pier, 284)
   expect pier.terminal.piles.of(:hematite) == 5900 and pier.terminal.ship.cargo() == 0
   run(edit pier, 1)
-  expect pier.terminal.ship.aboard(:hematite) == 2
+  expect pier.terminal.ship.aboard(:hematite) == 2 and pier.undrawn(:hematite) == 4200
   run(edit pier, 49)
   expect pier.terminal.ship.aboard(:hematite) == 100 and pier.is_still()
 }
