@@ -50,6 +50,8 @@ fn lever(bulkhead: Bulkhead, section: SectionId) -> Int { max(2 * (bulkhead - se
 // The moment that bends the hull at a bulkhead, in parts. It's positive if she sags in the middle,
 // and negative if she hogs.
 pub fn bending(weights: Weights, bulkhead: Bulkhead) -> Int {
+  claim never panics
+
   sections.sum(
     section => (buoyancy(weights, section) - weights[section] * parts_per_tonne)
       * lever(bulkhead, section)

@@ -82,6 +82,8 @@ pub type Ship {
 
 // A ship arrives with every tank full. It's none if that's more than she can bear.
 pub fn Ship.in_ballast(steel: [Steel; section_count], limits: Limits) -> Ship? {
+  claim if result is some(ship) { not ship.is_overruled }
+
   parts: Sections = arrays.map(steel, tonnes => Section {
     steel: tonnes,
     ballast: tank_capacity,
@@ -119,6 +121,7 @@ pub fn Ship.expect_ore(edit self, hold: HoldId, ore: Ore, grains: Grains, author
   claim if result { @differs_by(old self, hold, ore, expected: grains, cargo: 0) }
   claim every kind: Ore { @aboard(kind) == old @aboard(kind) }
   claim if result and author is :planner { @is_secure() }
+  claim if result { @is_overruled == (old @is_overruled or not @is_secure()) }
   claim if author is :planner { @is_overruled == old @is_overruled }
 
   if grains > @parts[hold].room() { return false }
@@ -186,6 +189,7 @@ pub spec fn Ship.differs_by(
 pub fn Ship.set_pump(edit self, section: SectionId, goal: Ballast, author: Author) -> Bool {
   claim @has_same_ore(old self)
   claim if result { @parts[section].ballast_goal == goal } else { identical(self, old self) }
+  claim if result { @is_overruled == (old @is_overruled or not @is_secure()) }
   claim if author is :planner { @is_overruled == old @is_overruled }
 
   var parts = @parts
