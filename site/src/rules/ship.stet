@@ -2,7 +2,6 @@
 // through these methods, so the rules here hold whatever they do.
 must not panic
 
-import arrays
 import ./hull { SectionId, Tonnes, Weights, section_count, sections }
 import ./limits { Limits, Outlook }
 import ./ore { Grains, Mix, Ore }
@@ -53,7 +52,13 @@ fn Section.pump(edit self) {
 
 type Sections = [Section; section_count]
 
-fn weigh(parts: Sections, weight: fn(Section) -> Tonnes) -> Weights { arrays.map(parts, weight) }
+fn weigh(parts: Sections, weight: fn(Section) -> Tonnes) -> Weights {
+  claim every section in 0..section_count { result[section] == weight(parts[section]) }
+
+  var weights: Weights = [0; section_count]
+  for section in 0..section_count { weights[section] = weight(parts[section]) }
+  weights
+}
 
 fn outlook_of(parts: Sections) -> Outlook {
   claim every section in 0..section_count {
@@ -84,12 +89,9 @@ pub type Ship {
 pub fn Ship.in_ballast(steel: [Steel; section_count], limits: Limits) -> Ship? {
   claim if result is some(ship) { not ship.is_overruled }
 
-  parts: Sections = arrays.map(steel, tonnes => Section {
-    steel: tonnes,
-    ballast: tank_capacity,
-    ballast_goal: tank_capacity,
-  })
-
+  var parts: Sections =
+    [Section { steel: 0, ballast: tank_capacity, ballast_goal: tank_capacity }; section_count]
+  for section in 0..section_count { parts[section].steel = steel[section] }
   if not limits.allow(outlook_of(parts)) { return none }
   Ship { limits, parts }
 }

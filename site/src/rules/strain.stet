@@ -1,5 +1,4 @@
 // How near a load is to a ship's limits, and what that does to her.
-import arrays
 import ./hull { Weights }
 import ./limits { Limits }
 
@@ -15,11 +14,6 @@ pub fn Strain.of(borne: Limits, weights: Weights) -> Strain {
   }
 
   Strain { bending, trim: borne.share(:trim, hull.trim(weights)) }
-}
-
-// The bending at each bulkhead, from the stern to the bow.
-pub fn along_hull(borne: Limits, weights: Weights) -> [F64; hull.section_count + 1] {
-  arrays.filled_by(bulkhead => borne.share(:bending(bulkhead), hull.bending(weights, bulkhead)))
 }
 
 // The greater of each, without its sign.

@@ -1,6 +1,5 @@
 // The ship that's at the berth, as she's seen. She trails the rules a little, so that she moves
 // smoothly.
-import arrays
 import graphics { RenderPass }
 import shading { Rgb, Vec2, mix, rgb, random, saturate, sin, smoothstep, vec2 }
 import ../rules/call { Call }
@@ -116,7 +115,8 @@ pub fn Berth.draw(self, edit pass: RenderPass, loaded: Ship, light: Light) {
     fittings.build(paint(@vessel), smoothstep(0, 1, @hatch_opening), pose.offset.x * 0.7, light)
   pieces.draw(edit pass, parts.map(part => fittings.placed(part, pose)), light)
 
-  levels = arrays.map(loaded.parts, part => F32(part.ballast) / ship.tank_capacity)
+  var levels = [F32(0); hull.section_count]
+  for section, part in loaded.parts { levels[section] = F32(part.ballast) / ship.tank_capacity }
   Plating { pose, paint: paint(@vessel), levels }.draw(edit pass, light)
   for heap in @heaps { grains.draw(edit pass, heap.resting, pose, light) }
   grains.draw(edit pass, @heaps.flat_map(heap => heap.moving()), pose, light)

@@ -1,6 +1,5 @@
 // The two charts that hang in the water, each lined up with the hull above it. One compares weight
 // with buoyancy, and the other shows the bending that comes of their difference.
-import arrays
 import gpu
 import graphics { RenderPass }
 import shading { Quad, Rgb, Rgba, Vec2, abs, fract, gray, rgb, step, tanh, vec2 }
@@ -85,8 +84,8 @@ fn Curves.of(loaded: Ship) -> Curves {
   (borne, outlook) = (loaded.limits, loaded.outlook())
   Curves {
     now: heat.shares_of(loaded),
-    lowest: arrays.filled_by(at => F32(borne.share(:bending(at), outlook.lowest(:bending(at))))),
-    highest: arrays.filled_by(at => F32(borne.share(:bending(at), outlook.highest(:bending(at))))),
+    lowest: heat.shares_by(borne, gauge => outlook.lowest(gauge)),
+    highest: heat.shares_by(borne, gauge => outlook.highest(gauge)),
   }
 }
 

@@ -1,11 +1,11 @@
 // Strain, which glows through the ship's frame, and the cracks that too much of it leaves.
-import arrays
 import gpu
 import graphics { RenderPass }
 import shading {
   Rgb, Rgba, Vec2, abs, exp, fract, mix, noise, rgb, saturate, sin, smoothstep, vec2,
 }
 import ../rules/hull { section_count }
+import ../rules/limits { Gauge, Limits }
 import ../rules/ship { Ship }
 import ../rules/strain
 import ./light { Light }
@@ -39,8 +39,19 @@ pub fn Heat.draw(self, edit pass: RenderPass, light: Light) {
   )
 }
 
+// Takes a reading at each bulkhead.
+pub fn shares_by(borne: Limits, reading: fn(Gauge) -> Int) -> Shares {
+  var shares: Shares = [0; section_count + 1]
+  for bulkhead in 0..=section_count {
+    shares[bulkhead] = F32(borne.share(:bending(bulkhead), reading(:bending(bulkhead))))
+  }
+
+  shares
+}
+
 pub fn shares_of(loaded: Ship) -> Shares {
-  arrays.map(strain.along_hull(loaded.limits, loaded.weights()), share => F32(share))
+  weights = loaded.weights()
+  shares_by(loaded.limits, gauge => gauge.reading(weights))
 }
 
 pub fn share_at(shares: Shares, x: F32) -> F32 {

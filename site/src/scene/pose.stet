@@ -3,6 +3,7 @@ import math { pi }
 import shading { Vec2, abs, cos, direction, sin, vec2 }
 import ../rules/ship { Ship }
 import ../rules/strain
+import ./heat
 import ./stage
 
 const half_length: F32 = 108
@@ -30,14 +31,16 @@ pub const ashore = Pose { draft: 0, tilt: 0, sag: 0, ripple: 0 }
 
 pub fn Pose.at_rest(loaded: Ship) -> Pose {
   weights = loaded.weights()
-  shares = strain.along_hull(loaded.limits, weights)
+  shares = heat.shares_of(loaded)
   draft = stage.draft(weights, 4)
-  sag = F32(shares[3] + shares[4] + shares[5] + shares[6]) / 3.7
+
+  // The bulkheads amidships say how she sags, and the difference fore and aft how she ripples.
+  sag = (shares[3] + shares[4] + shares[5] + shares[6]) / 3.7
   Pose {
     draft,
     tilt: (stage.draft(weights, 5) - draft) / stage.section_length,
     sag: sag.clamp(-most_sag, most_sag) * sag_at_limit,
-    ripple: F32(shares[6] + shares[7] - shares[2] - shares[3]) / 16 * sag_at_limit,
+    ripple: (shares[6] + shares[7] - shares[2] - shares[3]) / 16 * sag_at_limit,
   }
 }
 
