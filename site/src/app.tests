@@ -103,6 +103,9 @@ test "each belt carries its own pile's ore, to a loader that pours it" {
   // The middle loader is pouring into hold 7, and nothing is over hold 5.
   expect ore_of(seen(tab, 72, -27)) == :limonite
   expect ore_of(seen(tab, 24, -27)) is none
+
+  // Its stream falls through the empty top of the hold.
+  expect [-12.0, -10.0, -8.0, -6.0].any(y => ores_between(tab, (70, y), (73, y)) == [:limonite])
 }
 
 fn is_sea(color: TestColor) -> Bool { color.r < 45 and color.g > color.r + 25 }
@@ -305,5 +308,31 @@ test "on a phone the stage scrolls, and nothing else runs off the screen" {
   for part in [".gauges", ".tools", ".hint", "footer"] {
     box = tab.bounding_box(css(part))
     expect box.x + box.width <= 390.0 and box.y + box.height <= 800.0
+  }
+}
+
+test "a running pump blows bubbles, and ore on the belts shades the bending chart" {
+  set_time_limit(480s)
+  tab = open_with_gpu()
+  expect tab.texts(css(".pumps")) == ["Pumps draining tank 6, draining the bow tank"]
+  expect [13.0, 14.0, 15.0, 16.0].any(y => seen(tab, 48, y).r > 70)
+  expect [13.0, 14.0, 15.0, 16.0].all(y => is_sea(seen(tab, 0, y)))
+
+  // She could yet hog a little amidships, but hardly at all by the stern.
+  expect brightness(seen(tab, 12, 42.7)) > brightness(seen(tab, -100, 42.5)) + 60
+}
+
+test "each control lies over the thing that it works" {
+  tab = open_plain()
+  stage_box = tab.bounding_box(css("#stage"))
+  scale = stage_box.width / 264.0
+  for (name, x, y) in [
+    ("Connect Malachite to belt C", 24.0, -49.0),
+    ("Pour into hold 7", 72.0, -5.0),
+    ("Pump tank 2", -48.0, 7.5),
+  ] {
+    box = tab.bounding_box(name)
+    expect ((box.x + box.width / 2.0 - stage_box.x) / scale - 132.0).is_near(x, 1.0)
+    expect ((box.y + box.height / 2.0 - stage_box.y) / scale - 84.0).is_near(y, 1.0)
   }
 }
