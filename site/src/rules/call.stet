@@ -54,6 +54,9 @@ pub fn Call.hand_pours(self, hold: HoldId) -> Int {
   started + @requests.count(other => other == hold)
 }
 
+// Whether nobody has overruled her limits, or is waiting to.
+pub spec fn Call.is_left_alone(self) -> Bool { @requests.is_empty() and not @pier.is_overruled() }
+
 // ## What a person can do
 
 pub fn Call.connect(edit self, id: BeltId, ore: Ore) {
@@ -112,6 +115,7 @@ pub fn Call.close(edit self) {
 pub fn Call.step(edit self, is_planning: Bool) -> List<Landing> {
   // Left to itself, the planner never overrules her limits.
   claim if old @requests.is_empty() { @pier.is_overruled() == old @pier.is_overruled() }
+  claim if old @requests.is_empty() { @requests.is_empty() }
 
   if not @requests.is_empty() { @serve_requests() }
   if @steps % planning_interval == 0 and not @is_closing {

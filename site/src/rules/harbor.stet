@@ -42,6 +42,9 @@ fn next_call(last: Call) -> Call {
 }
 
 pub fn Harbor.step(edit self) -> List<Landing> {
+  // A harbor that's left alone never takes a ship past a limit, from one ship to the next.
+  claim if old @call.is_left_alone() { @call.is_left_alone() }
+
   match @phase {
     :loading if not @call.is_over() => return @call.step(@is_planning)
     :loading => {
