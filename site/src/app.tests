@@ -188,7 +188,7 @@ test "a hold counts the pours that were asked for by hand" {
   wait(100ms)
   tab.click("Pour into hold 1")
   tab.click("Pour into hold 1")
-  expect tab.texts(css(".pending")) == ["+2"]
+  expect tab.texts(css(".pending")) == ["+2"] and tab.has_text("Pour into hold 1", "+2")
   wait(25s)
   expect tab.count(css(".pending")) == 0
 }
