@@ -43,3 +43,6 @@ canvas { position: absolute; inset: 0; z-index: -1; width: 100%; height: 100%; }
 }
 
 .toasts { --toasts-inset: auto 1rem 4rem auto; }
+
+/* A ring's tooltip covers the ring below it, so a press has to go through. */
+.floating-panel { pointer-events: none; }

@@ -336,3 +336,16 @@ test "each control lies over the thing that it works" {
     expect ((box.y + box.height / 2.0 - stage_box.y) / scale - 84.0).is_near(y, 1.0)
   }
 }
+
+test "a ring can be pressed through its neighbor's tooltip" {
+  tab = open_plain()
+  below = tab.bounding_box("Connect Azurite to belt B")
+  tab.hover("Connect Azurite to belt A")
+  wait(1s)
+  expect tab.bounding_box(css(".floating-panel")).overlaps(below)
+
+  tab.point_at(css(".harbor"), below.x + below.width / 2.0, below.y + below.height / 2.0)
+  tab.pointer_down()
+  tab.pointer_up()
+  expect tab.attribute("Connect Azurite to belt B", "aria-pressed") == "true"
+}
