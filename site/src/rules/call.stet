@@ -32,6 +32,11 @@ pub type Call {
   spent_steps: [Int; belt_count] = [0; belt_count],
   stuck_steps: Int = 0,
 }
+  // Her hull never changes, and only time moves any ore or water.
+  claim every method {
+    @vessel == old @vessel and @ship().has_same_hull(old @ship())
+  }
+  claim every method except [step] { @ship().has_same_load(old @ship()) }
 
 pub fn Call.new(vessel: Vessel, belts: Belts) -> Call {
   Call { vessel, pier: Pier(vessel.ship(), vessel.order, belts) }
@@ -96,7 +101,7 @@ pub fn Call.switch_pump(edit self, section: SectionId) {
 // Shuts the gates and stops the pumps. She can't leave until the belts have run empty.
 pub fn Call.close(edit self) {
   claim @pier.is_overruled() == old @pier.is_overruled()
-  claim @requests.is_empty()
+  claim @is_closing and @requests.is_empty()
 
   @is_closing = true
   @requests.clear()
@@ -116,6 +121,14 @@ pub fn Call.step(edit self, is_planning: Bool) -> List<Landing> {
   // Left to itself, the planner never overrules her limits.
   claim if old @requests.is_empty() { @pier.is_overruled() == old @pier.is_overruled() }
   claim if old @requests.is_empty() { @requests.is_empty() }
+
+  // Ballast only moves as its pump takes it. Closing stops the pumps, which hides where they were
+  // going, but not how fast.
+  claim every section in 0..hull.section_count {
+    (now, then) = (@ship().parts[section], old @ship().parts[section])
+    (now.ballast - then.ballast).abs() <= ship.pump_tonnes_per_step
+      and (@is_closing or now.ballast == ship.pumped(then.ballast, now.ballast_goal))
+  }
 
   if not @requests.is_empty() { @serve_requests() }
   if @steps % planning_interval == 0 and not @is_closing {
@@ -172,6 +185,7 @@ fn Call.is_done(self, is_planning: Bool) -> Bool {
 
 // Damage is never undone, and a wreck takes no more ore than is already on the belts.
 fn Call.survey(edit self) {
+  claim @is_closing or identical(@pier, old @pier)
   claim @pier.is_overruled() == old @pier.is_overruled()
 
   @peak = @peak.peak(@strain())

@@ -13,6 +13,10 @@ pub type Pier {
   pub readonly belts: Belts,
   pub readonly order: Mix,
 }
+  claim every method { @terminal.ship.has_same_hull(old @terminal.ship) }
+  claim every method except [step] { @terminal.ship.has_same_ballast(old @terminal.ship) }
+  claim every method except [set_pump] { @terminal.ship.has_same_pumps(old @terminal.ship) }
+  claim every method except [step, move_ore] { @terminal.ship.has_same_cargo(old @terminal.ship) }
 
 // Some grains that have just left a belt, and are now in a hold.
 pub data Landing { route: Route, grains: Grains }
@@ -69,6 +73,12 @@ pub fn Pier.pour(edit self, id: BeltId, hold: HoldId, most: Grains, author: Auth
 
 pub fn Pier.set_pump(edit self, section: SectionId, goal: Ballast, author: Author) -> Bool {
   claim @terminal.pours == old @terminal.pours
+  claim if result {
+    @terminal.ship.has_one_pump_set(old @terminal.ship, section, goal)
+  } else {
+    identical(self, old self)
+  }
+
   claim if author is :planner { @is_overruled() == old @is_overruled() }
 
   @terminal.set_pump(section, goal, author)
@@ -100,6 +110,12 @@ pub fn Pier.set_running(edit self, id: BeltId, is_running: Bool) {
 }
 
 pub fn Pier.step(edit self) -> List<Landing> {
+  // Each pump runs for just one step.
+  claim every section in 0..hull.section_count {
+    then = old @terminal.ship.parts[section]
+    @terminal.ship.parts[section].ballast == ship.pumped(then.ballast, then.ballast_goal)
+  }
+
   claim @is_overruled() == old @is_overruled()
 
   for id in 0..belt_count {

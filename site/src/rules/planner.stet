@@ -31,6 +31,7 @@ pub fn plan_pour(edit pier: Pier, id: BeltId) {
   claim identical(pier, old pier) or pier.terminal.ship.is_secure()
   claim identical(pier, old pier) or pier.terminal.ship.limits.bear(pier.terminal.ship.forecast())
   claim pier.is_overruled() == old pier.is_overruled()
+  claim pier.terminal.ship.has_same_load(old pier.terminal.ship)
 
   if not pier.is_free(id) { return }
   for grains in pour_sizes {
@@ -82,6 +83,7 @@ data Pumping { section: SectionId, goal: Ballast }
 pub fn plan_pumping(edit pier: Pier) {
   claim pier.terminal.pours == old pier.terminal.pours
   claim pier.is_overruled() == old pier.is_overruled()
+  claim pier.terminal.ship.has_same_load(old pier.terminal.ship)
 
   if pier.terminal.ship.parts.count(part => part.is_pumping()) >= most_pumps { return }
   for choice in ranked_pumping(pier.terminal.ship, ballast_allowance(pier)) {

@@ -43,8 +43,18 @@ fn Section.heaviest(self) -> Int {
   @steel + @cargo.tonnes() + @expected.tonnes() + max(@ballast, @ballast_goal)
 }
 
+// What a tank holds after one step of its pump.
+pub spec fn pumped(ballast: Int, goal: Int) -> Int {
+  if ballast < goal {
+    min(ballast + pump_tonnes_per_step, goal)
+  } else {
+    max(ballast - pump_tonnes_per_step, goal)
+  }
+}
+
 fn Section.pump(edit self) {
   claim identical(self, Section { ..old self, ballast: @ballast })
+  claim @ballast == pumped(old @ballast, @ballast_goal)
   claim old @lightest() <= @lightest() and @heaviest() <= old @heaviest()
 
   @ballast += (@ballast_goal - @ballast).clamp(-pump_tonnes_per_step, pump_tonnes_per_step)
@@ -84,10 +94,20 @@ pub type Ship {
 }
   claim every section in 0..section_count { @parts[section].room() >= 0 }
   claim @is_overruled or @limits.allow(outlook_of(@parts))
+  // Her hull never changes. Only a pump moves ballast, and only ore that lands adds cargo.
+  claim every method { @has_same_hull(old self) }
+  claim every method except [pump] { @has_same_ballast(old self) }
+  claim every method except [set_pump] { @has_same_pumps(old self) }
+  claim every method except [receive] { @has_same_cargo(old self) }
 
 // A ship arrives with every tank full. It's none if that's more than she can bear.
 pub fn Ship.in_ballast(steel: [Steel; section_count], limits: Limits) -> Ship? {
-  claim if result is some(ship) { not ship.is_overruled }
+  claim if result is some(ship) { not ship.is_overruled and ship.limits == limits }
+  claim if result is some(ship) {
+    every section, part in ship.parts {
+      part == Section { steel: steel[section], ballast: tank_capacity, ballast_goal: tank_capacity }
+    }
+  }
 
   var parts: Sections =
     [Section { steel: 0, ballast: tank_capacity, ballast_goal: tank_capacity }; section_count]
@@ -174,7 +194,7 @@ pub spec fn Ship.differs_by(
   expected: Int,
   cargo: Int,
 ) -> Bool {
-  @limits == before.limits and every section in 0..section_count {
+  every section in 0..section_count {
     every kind: Ore {
       (now, then) = (@parts[section], before.parts[section])
       is_changed = section == hold and kind == ore
@@ -190,7 +210,7 @@ pub spec fn Ship.differs_by(
 // has put her in danger, the planner may pump as it sees fit to get her out.
 pub fn Ship.set_pump(edit self, section: SectionId, goal: Ballast, author: Author) -> Bool {
   claim @has_same_ore(old self)
-  claim if result { @parts[section].ballast_goal == goal } else { identical(self, old self) }
+  claim if result { @has_one_pump_set(old self, section, goal) } else { identical(self, old self) }
   claim if result { @is_overruled == (old @is_overruled or not @is_secure()) }
   claim if author is :planner { @is_overruled == old @is_overruled }
 
@@ -206,6 +226,7 @@ pub fn Ship.set_pump(edit self, section: SectionId, goal: Ballast, author: Autho
 // Runs one section's pump for a step.
 pub fn Ship.pump(edit self, section: SectionId) {
   claim @has_same_ore(old self)
+  claim @has_one_tank_pumped(old self, section)
   claim @weight() - old @weight() == @parts[section].ballast - old @parts[section].ballast
   claim @is_overruled == old @is_overruled
 
@@ -214,8 +235,50 @@ pub fn Ship.pump(edit self, section: SectionId) {
   proof limits.narrower_is_allowed(@limits, before, outlook_of(@parts))
 }
 
+pub spec fn Ship.has_one_pump_set(self, before: Ship, section: SectionId, goal: Int) -> Bool {
+  every other in 0..section_count {
+    @parts[other].ballast_goal
+      == if other == section { goal } else { before.parts[other].ballast_goal }
+  }
+}
+
+pub spec fn Ship.has_one_tank_pumped(self, before: Ship, section: SectionId) -> Bool {
+  every other in 0..section_count {
+    then = before.parts[other]
+    @parts[other].ballast
+      == if other == section { pumped(then.ballast, then.ballast_goal) } else { then.ballast }
+  }
+}
+
+// ## What a change leaves alone
+
+pub spec fn Ship.has_same_hull(self, before: Ship) -> Bool {
+  @limits == before.limits
+    and every section in 0..section_count { @parts[section].steel == before.parts[section].steel }
+}
+
+pub spec fn Ship.has_same_ballast(self, before: Ship) -> Bool {
+  every section in 0..section_count { @parts[section].ballast == before.parts[section].ballast }
+}
+
+pub spec fn Ship.has_same_pumps(self, before: Ship) -> Bool {
+  every section in 0..section_count {
+    @parts[section].ballast_goal == before.parts[section].ballast_goal
+  }
+}
+
+pub spec fn Ship.has_same_cargo(self, before: Ship) -> Bool {
+  every section in 0..section_count { @parts[section].cargo == before.parts[section].cargo }
+}
+
+// Nothing that she weighs has changed, though pours and pumps may have been started or stopped.
+pub spec fn Ship.has_same_load(self, before: Ship) -> Bool {
+  @has_same_hull(before) and @has_same_cargo(before) and @has_same_ballast(before)
+}
+
+// This counts the ore that's promised, as well as her cargo.
 pub spec fn Ship.has_same_ore(self, before: Ship) -> Bool {
-  @limits == before.limits and every section in 0..section_count {
+  every section in 0..section_count {
     (now, then) = (@parts[section], before.parts[section])
     now.cargo == then.cargo and now.expected == then.expected
   }

@@ -33,6 +33,10 @@ pub type Terminal {
       @ship.parts[section].expected.of(ore) == bound_for(@pours, section, ore)
     }
   }
+  claim every method { @ship.has_same_hull(old @ship) }
+  claim every method except [pump] { @ship.has_same_ballast(old @ship) }
+  claim every method except [set_pump] { @ship.has_same_pumps(old @ship) }
+  claim every method except [land] { @ship.has_same_cargo(old @ship) }
 
 pub spec fn riding(pours: [Pour], ore: Ore) -> Int {
   pours.sum(pour => if pour.route.ore == ore { pour.riding } else { 0 })
@@ -114,12 +118,19 @@ pub fn Terminal.forget_finished(edit self) {
 
 pub fn Terminal.set_pump(edit self, section: SectionId, goal: Ballast, author: Author) -> Bool {
   claim @pours == old @pours
+  claim if result {
+    @ship.has_one_pump_set(old @ship, section, goal)
+  } else {
+    identical(self, old self)
+  }
+
   claim if author is :planner { @ship.is_overruled == old @ship.is_overruled }
 
   @ship.set_pump(section, goal, author)
 }
 
 pub fn Terminal.pump(edit self, section: SectionId) {
+  claim @ship.has_one_tank_pumped(old @ship, section)
   claim @ship.is_overruled == old @ship.is_overruled
 
   @ship.pump(section)
