@@ -37,6 +37,8 @@ pub type Call {
     @vessel == old @vessel and @ship().has_same_hull(old @ship())
   }
   claim every method except [step] { @ship().has_same_load(old @ship()) }
+  // Only a pump or a pour by hand can put her in danger.
+  claim every method except [switch_pump, serve_requests, step] { @pier.is_as_safe_as(old @pier) }
 
 pub fn Call.new(vessel: Vessel, belts: Belts) -> Call {
   Call { vessel, pier: Pier(vessel.ship(), vessel.order, belts) }
@@ -64,15 +66,9 @@ pub spec fn Call.is_left_alone(self) -> Bool { @requests.is_empty() and not @pie
 
 // ## What a person can do
 
-pub fn Call.connect(edit self, id: BeltId, ore: Ore) {
-  claim @pier.is_overruled() == old @pier.is_overruled()
-
-  @pier.connect(id, ore)
-}
+pub fn Call.connect(edit self, id: BeltId, ore: Ore) { @pier.connect(id, ore) }
 
 pub fn Call.switch_belt(edit self, id: BeltId) {
-  claim @pier.is_overruled() == old @pier.is_overruled()
-
   if not @is_closing { @pier.set_running(id, not @pier.belts[id].is_running) }
 }
 
@@ -100,7 +96,6 @@ pub fn Call.switch_pump(edit self, section: SectionId) {
 
 // Shuts the gates and stops the pumps. She can't leave until the belts have run empty.
 pub fn Call.close(edit self) {
-  claim @pier.is_overruled() == old @pier.is_overruled()
   claim @is_closing and @requests.is_empty()
 
   @is_closing = true
@@ -118,8 +113,8 @@ pub fn Call.close(edit self) {
 // ## Time
 
 pub fn Call.step(edit self, is_planning: Bool) -> List<Landing> {
-  // Left to itself, the planner never overrules her limits.
-  claim if old @requests.is_empty() { @pier.is_overruled() == old @pier.is_overruled() }
+  // Left to itself, the planner never puts her in danger.
+  claim if old @requests.is_empty() { @pier.is_as_safe_as(old @pier) }
   claim if old @requests.is_empty() { @requests.is_empty() }
 
   // Ballast only moves as its pump takes it. Closing stops the pumps, which hides where they were
@@ -157,8 +152,6 @@ fn Call.serve_requests(edit self) {
 }
 
 fn Call.plan(edit self) {
-  claim @pier.is_overruled() == old @pier.is_overruled()
-
   planner.plan_pumping(edit @pier)
   for id in 0..belt_count {
     @switch_if_spent(id)
@@ -170,8 +163,6 @@ fn Call.plan(edit self) {
 }
 
 fn Call.switch_if_spent(edit self, id: BeltId) {
-  claim @pier.is_overruled() == old @pier.is_overruled()
-
   is_spent = @pier.is_free(id) and @pier.wanted(@pier.belts[id].ore) == 0
   @spent_steps[id] = if is_spent { @spent_steps[id] + planning_interval } else { 0 }
   if @spent_steps[id] < switching_patience { return }
@@ -186,7 +177,6 @@ fn Call.is_done(self, is_planning: Bool) -> Bool {
 // Damage is never undone, and a wreck takes no more ore than is already on the belts.
 fn Call.survey(edit self) {
   claim @is_closing or identical(@pier, old @pier)
-  claim @pier.is_overruled() == old @pier.is_overruled()
 
   @peak = @peak.peak(@strain())
   if @condition.is_wrecked { return }

@@ -17,6 +17,7 @@ pub type Pier {
   claim every method except [step] { @terminal.ship.has_same_ballast(old @terminal.ship) }
   claim every method except [set_pump] { @terminal.ship.has_same_pumps(old @terminal.ship) }
   claim every method except [step, move_ore] { @terminal.ship.has_same_cargo(old @terminal.ship) }
+  claim every method except [pour, set_pump] { @is_as_safe_as(old self) }
 
 // Some grains that have just left a belt, and are now in a hold.
 pub data Landing { route: Route, grains: Grains }
@@ -65,7 +66,7 @@ pub fn Pier.route(self, id: BeltId, hold: HoldId, author: Author) -> Route {
 pub fn Pier.pour(edit self, id: BeltId, hold: HoldId, most: Grains, author: Author) -> Bool {
   claim if not result { identical(self, old self) }
   claim if result and author is :planner { @terminal.ship.is_secure() }
-  claim if author is :planner { @is_overruled() == old @is_overruled() }
+  claim if author is :planner { @is_as_safe_as(old self) }
 
   grains = @pourable(id, hold, most)
   @is_free(id) and grains > 0 and @terminal.start_pour(@route(id, hold, author), grains)
@@ -79,25 +80,25 @@ pub fn Pier.set_pump(edit self, section: SectionId, goal: Ballast, author: Autho
     identical(self, old self)
   }
 
-  claim if author is :planner { @is_overruled() == old @is_overruled() }
+  claim if author is :planner { @is_as_safe_as(old self) }
 
   @terminal.set_pump(section, goal, author)
 }
 
 pub spec fn Pier.is_overruled(self) -> Bool { @terminal.ship.is_overruled }
 
+pub spec fn Pier.is_as_safe_as(self, before: Pier) -> Bool {
+  @terminal.ship.is_as_safe_as(before.terminal.ship)
+}
+
 // Stops any more ore from falling on a belt.
 pub fn Pier.shut_gate(edit self, id: BeltId) {
-  claim @is_overruled() == old @is_overruled()
-
   index = @terminal.pours.find_where(pour => pour.route.belt == id and pour.waiting > 0) else return
   @terminal.cut_short(index)
   @terminal.forget_finished()
 }
 
 pub fn Pier.connect(edit self, id: BeltId, ore: Ore) {
-  claim @is_overruled() == old @is_overruled()
-
   if @belts[id].ore != ore { @shut_gate(id) }
   @belts[id].ore = ore
 }
@@ -116,8 +117,6 @@ pub fn Pier.step(edit self) -> List<Landing> {
     @terminal.ship.parts[section].ballast == ship.pumped(then.ballast, then.ballast_goal)
   }
 
-  claim @is_overruled() == old @is_overruled()
-
   for id in 0..belt_count {
     if @belts[id].is_running { @belts[id].advance(@first_pour(id)?.route.hold) }
   }
@@ -130,8 +129,6 @@ pub fn Pier.step(edit self) -> List<Landing> {
 }
 
 fn Pier.move_ore(edit self) -> List<Landing> {
-  claim @is_overruled() == old @is_overruled()
-
   var landings = List<Landing>()
   for index in 0..@terminal.pours.size {
     route = @terminal.pours[index].route

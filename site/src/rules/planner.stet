@@ -30,7 +30,7 @@ pub fn plan_pour(edit pier: Pier, id: BeltId) {
   // No pour is started that would leave her past a limit once the belts have emptied.
   claim identical(pier, old pier) or pier.terminal.ship.is_secure()
   claim identical(pier, old pier) or pier.terminal.ship.limits.bear(pier.terminal.ship.forecast())
-  claim pier.is_overruled() == old pier.is_overruled()
+  claim pier.is_as_safe_as(old pier)
   claim pier.terminal.ship.has_same_load(old pier.terminal.ship)
 
   if not pier.is_free(id) { return }
@@ -82,7 +82,7 @@ data Pumping { section: SectionId, goal: Ballast }
 // Starts the pump that would do the most good, if any would.
 pub fn plan_pumping(edit pier: Pier) {
   claim pier.terminal.pours == old pier.terminal.pours
-  claim pier.is_overruled() == old pier.is_overruled()
+  claim pier.is_as_safe_as(old pier)
   claim pier.terminal.ship.has_same_load(old pier.terminal.ship)
 
   if pier.terminal.ship.parts.count(part => part.is_pumping()) >= most_pumps { return }

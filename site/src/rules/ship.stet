@@ -99,6 +99,8 @@ pub type Ship {
   claim every method except [pump] { @has_same_ballast(old self) }
   claim every method except [set_pump] { @has_same_pumps(old self) }
   claim every method except [receive] { @has_same_cargo(old self) }
+  // Only starting a pour or a pump can put her in danger.
+  claim every method except [expect_ore, set_pump] { @is_as_safe_as(old self) }
 
 // A ship arrives with every tank full. It's none if that's more than she can bear.
 pub fn Ship.in_ballast(steel: [Steel; section_count], limits: Limits) -> Ship? {
@@ -144,7 +146,7 @@ pub fn Ship.expect_ore(edit self, hold: HoldId, ore: Ore, grains: Grains, author
   claim every kind: Ore { @aboard(kind) == old @aboard(kind) }
   claim if result and author is :planner { @is_secure() }
   claim if result { @is_overruled == (old @is_overruled or not @is_secure()) }
-  claim if author is :planner { @is_overruled == old @is_overruled }
+  claim if author is :planner { @is_as_safe_as(old self) }
 
   if grains > @parts[hold].room() { return false }
   var parts = @parts
@@ -165,7 +167,6 @@ pub fn Ship.receive(edit self, hold: HoldId, ore: Ore, grains: Grains) {
   }
 
   claim @weight() == old @weight() + grains * ore.tonnes
-  claim @is_overruled == old @is_overruled
 
   spec before = outlook_of(@parts)
   @parts[hold].expected.add(ore, -grains)
@@ -178,7 +179,6 @@ pub fn Ship.call_off(edit self, hold: HoldId, ore: Ore, grains: Grains) {
   require grains <= @parts[hold].expected.of(ore)
   claim @differs_by(old self, hold, ore, expected: -grains, cargo: 0)
   claim every kind: Ore { @aboard(kind) == old @aboard(kind) }
-  claim @is_overruled == old @is_overruled
 
   spec before = outlook_of(@parts)
   @parts[hold].expected.add(ore, -grains)
@@ -212,7 +212,7 @@ pub fn Ship.set_pump(edit self, section: SectionId, goal: Ballast, author: Autho
   claim @has_same_ore(old self)
   claim if result { @has_one_pump_set(old self, section, goal) } else { identical(self, old self) }
   claim if result { @is_overruled == (old @is_overruled or not @is_secure()) }
-  claim if author is :planner { @is_overruled == old @is_overruled }
+  claim if author is :planner { @is_as_safe_as(old self) }
 
   var parts = @parts
   parts[section].ballast_goal = goal
@@ -228,7 +228,6 @@ pub fn Ship.pump(edit self, section: SectionId) {
   claim @has_same_ore(old self)
   claim @has_one_tank_pumped(old self, section)
   claim @weight() - old @weight() == @parts[section].ballast - old @parts[section].ballast
-  claim @is_overruled == old @is_overruled
 
   spec before = outlook_of(@parts)
   @parts[section].pump()
@@ -251,6 +250,12 @@ pub spec fn Ship.has_one_tank_pumped(self, before: Ship, section: SectionId) -> 
 }
 
 // ## What a change leaves alone
+
+// Nobody has overruled her since, and if she was secure she still is. The second part matters for a
+// ship that was overruled earlier, and has been brought back.
+pub spec fn Ship.is_as_safe_as(self, before: Ship) -> Bool {
+  @is_overruled == before.is_overruled and (@is_secure() or not before.is_secure())
+}
 
 pub spec fn Ship.has_same_hull(self, before: Ship) -> Bool {
   @limits == before.limits

@@ -57,3 +57,12 @@ test "the planner is refused pumping that would hog her, until she's in danger a
   expect ship.set_pump(5, 0, :hand)
   expect ship.set_pump(0, 2300, :planner) and not ship.is_secure()
 }
+
+test "a ship that was overruled and is secure again is refused unsafe pumping as before" {
+  var ship = Vessel.marigold.ship()
+  expect ship.set_pump(4, 0, :planner)
+  expect ship.set_pump(3, 0, :hand) and not ship.is_secure()
+  expect ship.set_pump(3, tank_capacity, :hand) and ship.is_secure() and ship.is_overruled
+
+  expect not ship.set_pump(3, 0, :planner) and ship.is_secure()
+}

@@ -37,6 +37,7 @@ pub type Terminal {
   claim every method except [pump] { @ship.has_same_ballast(old @ship) }
   claim every method except [set_pump] { @ship.has_same_pumps(old @ship) }
   claim every method except [land] { @ship.has_same_cargo(old @ship) }
+  claim every method except [start_pour, set_pump] { @ship.is_as_safe_as(old @ship) }
 
 pub spec fn riding(pours: [Pour], ore: Ore) -> Int {
   pours.sum(pour => if pour.route.ore == ore { pour.riding } else { 0 })
@@ -70,7 +71,7 @@ pub fn Terminal.start_pour(edit self, route: Route, grains: Grains) -> Bool {
   }
 
   claim if result and route.author is :planner { @ship.is_secure() }
-  claim if route.author is :planner { @ship.is_overruled == old @ship.is_overruled }
+  claim if route.author is :planner { @ship.is_as_safe_as(old @ship) }
 
   if grains > stock - @committed(route.ore) { return false }
   if not @ship.expect_ore(route.hold, route.ore, grains, route.author) { return false }
@@ -91,8 +92,6 @@ pub fn Terminal.release(edit self, index: Size, most: Grains) {
 
 // Tips up to `most` of a pour's grains off the belt, into the hold, and returns how many.
 pub fn Terminal.land(edit self, index: Size, most: Grains) -> Grains {
-  claim @ship.is_overruled == old @ship.is_overruled
-
   edit pour = @pours[index]
   grains = min(most, pour.riding)
   pour.riding -= grains
@@ -103,8 +102,6 @@ pub fn Terminal.land(edit self, index: Size, most: Grains) -> Grains {
 
 // Shuts a pour's gate early. What's already on the belt still arrives.
 pub fn Terminal.cut_short(edit self, index: Size) {
-  claim @ship.is_overruled == old @ship.is_overruled
-
   edit pour = @pours[index]
   @ship.call_off(pour.route.hold, pour.route.ore, pour.waiting)
   pour.waiting = 0
@@ -124,14 +121,13 @@ pub fn Terminal.set_pump(edit self, section: SectionId, goal: Ballast, author: A
     identical(self, old self)
   }
 
-  claim if author is :planner { @ship.is_overruled == old @ship.is_overruled }
+  claim if author is :planner { @ship.is_as_safe_as(old @ship) }
 
   @ship.set_pump(section, goal, author)
 }
 
 pub fn Terminal.pump(edit self, section: SectionId) {
   claim @ship.has_one_tank_pumped(old @ship, section)
-  claim @ship.is_overruled == old @ship.is_overruled
 
   @ship.pump(section)
 }
