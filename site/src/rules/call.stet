@@ -64,6 +64,14 @@ pub fn Call.hand_pours(self, hold: HoldId) -> Int {
 // Whether nobody has overruled her limits, or is waiting to.
 pub spec fn Call.is_left_alone(self) -> Bool { @requests.is_empty() and not @pier.is_overruled() }
 
+// Whether a pour was started by hand that left her in danger. Each pour is judged as it starts,
+// since the next one may shut a gate and so make her secure again.
+pub spec fn poured_unsafely() -> Bool {
+  any Pier.pour(after, _, _, _, author) returned true {
+    author is :hand and not after.terminal.ship.is_secure()
+  }
+}
+
 // ## What a person can do
 
 pub fn Call.connect(edit self, id: BeltId, ore: Ore) { @pier.connect(id, ore) }
@@ -81,6 +89,9 @@ pub fn Call.request_pour(edit self, hold: HoldId) {
 // Stops a tank's pump if it's running. Otherwise it empties the tank if that's mostly full, or
 // else fills it.
 pub fn Call.switch_pump(edit self, section: SectionId) {
+  claim @ship().is_overruled_just_if_unsafe(old @ship())
+  claim if old @ship().parts[section].is_pumping() { @pier.is_as_safe_as(old @pier) }
+
   if @is_closing { return }
   part = @ship().parts[section]
   goal = if part.is_pumping() {
@@ -97,6 +108,7 @@ pub fn Call.switch_pump(edit self, section: SectionId) {
 // Shuts the gates and stops the pumps. She can't leave until the belts have run empty.
 pub fn Call.close(edit self) {
   claim @is_closing and @requests.is_empty()
+  claim every section in 0..hull.section_count { not @ship().parts[section].is_pumping() }
 
   @is_closing = true
   @requests.clear()
@@ -116,6 +128,9 @@ pub fn Call.step(edit self, is_planning: Bool) -> List<Landing> {
   // Left to itself, the planner never puts her in danger.
   claim if old @requests.is_empty() { @pier.is_as_safe_as(old @pier) }
   claim if old @requests.is_empty() { @requests.is_empty() }
+
+  // Nor does a pour by hand, if it's one that the planner could have started.
+  claim if poured_unsafely() { @pier.is_overruled() } else { @pier.is_as_safe_as(old @pier) }
 
   // Ballast only moves as its pump takes it. Closing stops the pumps, which hides where they were
   // going, but not how fast.
@@ -139,6 +154,8 @@ pub fn Call.step(edit self, is_planning: Bool) -> List<Landing> {
 
 // A person's pour takes a belt away from the planner, but waits behind their own.
 fn Call.serve_requests(edit self) {
+  claim if poured_unsafely() { @pier.is_overruled() } else { @pier.is_as_safe_as(old @pier) }
+
   for id in 0..belt_count {
     hold = @requests.first() else return
     open = @pier.open_pour(id)
@@ -152,6 +169,8 @@ fn Call.serve_requests(edit self) {
 }
 
 fn Call.plan(edit self) {
+  claim not poured_unsafely()
+
   planner.plan_pumping(edit @pier)
   for id in 0..belt_count {
     @switch_if_spent(id)

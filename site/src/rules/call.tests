@@ -129,3 +129,12 @@ test "whatever a person does, the call comes to an end" (vessel: Vessel, moves: 
   finish(edit call)
   expect call.is_over()
 }
+
+test "a pour and a pump by hand that are safe don't overrule her" {
+  var call = sample_call()
+  call.request_pour(4)
+  call.switch_pump(0)
+  run(edit call, 20, is_planning: false)
+  expect call.ship().aboard(:hematite) == 540 and call.ship().parts[0].ballast == 0
+  expect not call.ship().is_overruled and call.condition == :sound
+}

@@ -66,6 +66,7 @@ pub fn Pier.route(self, id: BeltId, hold: HoldId, author: Author) -> Route {
 pub fn Pier.pour(edit self, id: BeltId, hold: HoldId, most: Grains, author: Author) -> Bool {
   claim if not result { identical(self, old self) }
   claim if result and author is :planner { @terminal.ship.is_secure() }
+  claim @terminal.ship.is_overruled_just_if_unsafe(old @terminal.ship)
   claim if author is :planner { @is_as_safe_as(old self) }
 
   grains = @pourable(id, hold, most)
@@ -80,7 +81,9 @@ pub fn Pier.set_pump(edit self, section: SectionId, goal: Ballast, author: Autho
     identical(self, old self)
   }
 
+  claim @terminal.ship.is_overruled_just_if_unsafe(old @terminal.ship)
   claim if author is :planner { @is_as_safe_as(old self) }
+  claim if goal == old @terminal.ship.parts[section].ballast { result and @is_as_safe_as(old self) }
 
   @terminal.set_pump(section, goal, author)
 }

@@ -32,6 +32,7 @@ pub fn plan_pour(edit pier: Pier, id: BeltId) {
   claim identical(pier, old pier) or pier.terminal.ship.limits.bear(pier.terminal.ship.forecast())
   claim pier.is_as_safe_as(old pier)
   claim pier.terminal.ship.has_same_load(old pier.terminal.ship)
+  claim before Pier.pour(_, _, _, _, author) { author is :planner }
 
   if not pier.is_free(id) { return }
   for grains in pour_sizes {

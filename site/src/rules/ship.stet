@@ -145,8 +145,14 @@ pub fn Ship.expect_ore(edit self, hold: HoldId, ore: Ore, grains: Grains, author
   claim if result { @differs_by(old self, hold, ore, expected: grains, cargo: 0) }
   claim every kind: Ore { @aboard(kind) == old @aboard(kind) }
   claim if result and author is :planner { @is_secure() }
-  claim if result { @is_overruled == (old @is_overruled or not @is_secure()) }
+  claim @is_overruled_just_if_unsafe(old self)
   claim if author is :planner { @is_as_safe_as(old self) }
+
+  // Anyone is refused what won't fit. Only the planner is refused anything else, and only what
+  // would overrule her if a person started it.
+  spec is_harmless = old @is_secure_with_ore(hold, ore, grains)
+  claim result == (grains <= old @parts[hold].room() and (is_harmless or author is :hand))
+  claim if result { @is_secure() == is_harmless }
 
   if grains > @parts[hold].room() { return false }
   var parts = @parts
@@ -185,6 +191,13 @@ pub fn Ship.call_off(edit self, hold: HoldId, ore: Ore, grains: Grains) {
   proof limits.narrower_is_allowed(@limits, before, outlook_of(@parts))
 }
 
+// Whether she'd be secure with this ore on its way too.
+pub spec fn Ship.is_secure_with_ore(self, hold: HoldId, ore: Ore, grains: Grains) -> Bool {
+  var outlook = @outlook()
+  outlook.heaviest[hold] += grains * ore.tonnes
+  @limits.allow(outlook)
+}
+
 // Whether one ore in one hold has changed by these amounts, and no other ore has.
 pub spec fn Ship.differs_by(
   self,
@@ -211,11 +224,22 @@ pub spec fn Ship.differs_by(
 pub fn Ship.set_pump(edit self, section: SectionId, goal: Ballast, author: Author) -> Bool {
   claim @has_same_ore(old self)
   claim if result { @has_one_pump_set(old self, section, goal) } else { identical(self, old self) }
-  claim if result { @is_overruled == (old @is_overruled or not @is_secure()) }
+  claim @is_overruled_just_if_unsafe(old self)
   claim if author is :planner { @is_as_safe_as(old self) }
+
+  spec is_harmless = old @is_secure_with_pump(section, goal)
+  claim result == (is_harmless or author is :hand or not old @is_secure())
+  claim if result { @is_secure() == is_harmless }
+
+  // A pump can always be stopped, and that's never unsafe.
+  claim if goal == old @parts[section].ballast { result and @is_as_safe_as(old self) }
 
   var parts = @parts
   parts[section].ballast_goal = goal
+  proof if goal == @parts[section].ballast {
+    limits.narrower_is_allowed(@limits, outlook_of(@parts), outlook_of(parts))
+  }
+
   is_safe = @limits.allow(outlook_of(parts))
   if author is :planner and not is_safe and @is_secure() { return false }
   @parts = parts
@@ -232,6 +256,16 @@ pub fn Ship.pump(edit self, section: SectionId) {
   spec before = outlook_of(@parts)
   @parts[section].pump()
   proof limits.narrower_is_allowed(@limits, before, outlook_of(@parts))
+}
+
+// Whether she'd be secure with a pump set to this goal.
+pub spec fn Ship.is_secure_with_pump(self, section: SectionId, goal: Ballast) -> Bool {
+  part = @parts[section]
+  dry = part.steel + part.cargo.tonnes()
+  var outlook = @outlook()
+  outlook.lightest[section] = dry + min(part.ballast, goal)
+  outlook.heaviest[section] = dry + part.expected.tonnes() + max(part.ballast, goal)
+  @limits.allow(outlook)
 }
 
 pub spec fn Ship.has_one_pump_set(self, before: Ship, section: SectionId, goal: Int) -> Bool {
@@ -255,6 +289,11 @@ pub spec fn Ship.has_one_tank_pumped(self, before: Ship, section: SectionId) -> 
 // ship that was overruled earlier, and has been brought back.
 pub spec fn Ship.is_as_safe_as(self, before: Ship) -> Bool {
   @is_overruled == before.is_overruled and (@is_secure() or not before.is_secure())
+}
+
+// What was just started has overruled her if it left her in danger, and not otherwise.
+pub spec fn Ship.is_overruled_just_if_unsafe(self, before: Ship) -> Bool {
+  @is_overruled == (before.is_overruled or not @is_secure())
 }
 
 pub spec fn Ship.has_same_hull(self, before: Ship) -> Bool {

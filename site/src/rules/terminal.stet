@@ -71,6 +71,7 @@ pub fn Terminal.start_pour(edit self, route: Route, grains: Grains) -> Bool {
   }
 
   claim if result and route.author is :planner { @ship.is_secure() }
+  claim @ship.is_overruled_just_if_unsafe(old @ship)
   claim if route.author is :planner { @ship.is_as_safe_as(old @ship) }
 
   if grains > stock - @committed(route.ore) { return false }
@@ -121,7 +122,9 @@ pub fn Terminal.set_pump(edit self, section: SectionId, goal: Ballast, author: A
     identical(self, old self)
   }
 
+  claim @ship.is_overruled_just_if_unsafe(old @ship)
   claim if author is :planner { @ship.is_as_safe_as(old @ship) }
+  claim if goal == old @ship.parts[section].ballast { result and @ship.is_as_safe_as(old @ship) }
 
   @ship.set_pump(section, goal, author)
 }
