@@ -58,7 +58,18 @@ pub fn Limits.on(self, gauge: Gauge) -> Int {
 }
 
 // A reading as a share of its limit, so that she's safe from -1.0 to 1.0.
-pub fn Limits.share(self, gauge: Gauge, reading: Int) -> F64 { F64(reading) / F64(@on(gauge)) }
+pub fn Limits.share(self, gauge: Gauge, reading: Int) -> F64 {
+  // Rounding never moves a reading to the other side of its limit.
+  claim (result.abs() <= 1.0) == (reading.abs() <= @on(gauge))
+  claim (result > 0.0) == (reading > 0)
+  claim (result < 0.0) == (reading < 0)
+  claim result.abs() >= 0.0  // It's never NaN.
+
+  // The prover allows for rounding, so it has to be shown that there's none at the limit itself.
+  prove if reading == -@on(gauge) { F64(reading) == -F64(@on(gauge)) }
+  prove if reading == -@on(gauge) { F64(reading) / F64(@on(gauge)) == -1.0 }
+  F64(reading) / F64(@on(gauge))
+}
 
 // This is what it means for a ship to be safe.
 pub spec fn Limits.bear(self, weights: Weights) -> Bool {
