@@ -1,6 +1,6 @@
 // One ship's call at the pier, during which the planner and a person share the machinery.
 import ./fleet { Vessel }
-import ./hull { SectionId }
+import ./hull { SectionId, Weights }
 import ./ore { Ore }
 import ./pier { Belts, Landing, Pier }
 import ./planner
@@ -20,7 +20,8 @@ const switching_patience = 4 * steps_per_second
 const sailing_patience = 12 * steps_per_second
 
 // `requests` are the holds that a person has asked to pour into, which are waiting for a belt.
-// `spent_steps` is how long each belt has had no ore left to carry.
+// `spent_steps` is how long each belt has had no ore left to carry. `loads` is what she weighed
+// when she berthed and after each step since, which only the claims keep.
 pub type Call {
   pub readonly vessel: Vessel,
   pub readonly pier: Pier,
@@ -29,24 +30,43 @@ pub type Call {
   pub readonly condition: Condition = :sound,
   pub readonly steps: Int = 0,
   pub readonly is_closing: Bool = false,
+  pub readonly loads: ProofOnly<List<Weights>>,
   spent_steps: [Int; belt_count] = [0; belt_count],
   stuck_steps: Int = 0,
 }
-  // Her hull never changes, and only time moves any ore or water.
+  // She's called sound exactly when she has always been within her limits.
+  claim (@condition == :sound) == every load in @loads { @ship().limits.bear(load) }
+  claim @loads.last() == @ship().weights()
+  // Nothing but a person's overruling can harm her.
+  claim @condition == :sound or @ship().is_overruled
+  // The peaks that are reported agree with her condition.
+  claim @peak.bending >= 0.0 and @peak.trim >= 0.0
+  claim @condition.is_wrecked or @condition == @peak.condition()
+  // Her hull never changes, and only time moves any ore or water, or does any damage.
   claim every method {
     @vessel == old @vessel and @ship().has_same_hull(old @ship())
   }
-  claim every method except [step] { @ship().has_same_load(old @ship()) }
+  claim every method except [step, advance] {
+    @ship().has_same_load(old @ship()) and @loads == old @loads and @condition == old @condition
+  }
   // Only a pump or a pour by hand can put her in danger.
   claim every method except [switch_pump, serve_requests, step] { @pier.is_as_safe_as(old @pier) }
 
 pub fn Call.new(vessel: Vessel, belts: Belts) -> Call {
-  Call { vessel, pier: Pier(vessel.ship(), vessel.order, belts) }
+  claim result.is_left_alone() and result.loads == [result.ship().weights()]
+
+  berthed = Pier(vessel.ship(), vessel.order, belts)
+  proof ship.only_a_hand_harms_her(berthed.terminal.ship)
+  Call { vessel, pier: berthed, loads: proof_only([berthed.terminal.ship.weights()]) }
 }
 
 pub fn Call.ship(self) -> read Ship { @pier.terminal.ship }
 
-pub fn Call.strain(self) -> Strain { Strain.of(@ship().limits, @ship().weights()) }
+pub fn Call.strain(self) -> Strain {
+  claim identical(result, Strain.of(@ship().limits, @ship().weights()))
+
+  Strain.of(@ship().limits, @ship().weights())
+}
 
 pub fn Call.is_filled(self) -> Bool {
   Ore.all.all(ore => @ship().aboard(ore) == @pier.order.of(ore))
@@ -132,6 +152,10 @@ pub fn Call.step(edit self, is_planning: Bool) -> List<Landing> {
   // Nor does a pour by hand, if it's one that the planner could have started.
   claim if poured_unsafely() { @pier.is_overruled() } else { @pier.is_as_safe_as(old @pier) }
 
+  // Each step is surveyed, and she's left as bad as it found her or as she already was.
+  claim @loads == old @loads + [@ship().weights()]
+  claim @condition == (old @condition).after(@strain().condition())
+
   // Ballast only moves as its pump takes it. Closing stops the pumps, which hides where they were
   // going, but not how fast.
   claim every section in 0..hull.section_count {
@@ -146,10 +170,7 @@ pub fn Call.step(edit self, is_planning: Bool) -> List<Landing> {
     if @is_done(is_planning) { @close() }
   }
 
-  @steps += 1
-  landings = @pier.step()
-  @survey()
-  landings
+  @advance()
 }
 
 // A person's pour takes a belt away from the planner, but waits behind their own.
@@ -193,12 +214,26 @@ fn Call.is_done(self, is_planning: Bool) -> Bool {
   @pier.is_still() and (@is_filled() or (is_planning and @stuck_steps >= sailing_patience))
 }
 
-// Damage is never undone, and a wreck takes no more ore than is already on the belts.
-fn Call.survey(edit self) {
-  claim @is_closing or identical(@pier, old @pier)
+// Runs the machinery for a step, and surveys her. Damage is never undone, and a wreck takes no more
+// ore than is already on the belts.
+fn Call.advance(edit self) -> List<Landing> {
+  claim @loads == old @loads + [@ship().weights()]
+  claim @condition == (old @condition).after(@strain().condition())
+  claim if old @requests.is_empty() { @requests.is_empty() }
+  claim every section in 0..hull.section_count {
+    (now, then) = (@ship().parts[section], old @ship().parts[section])
+    now.ballast == ship.pumped(then.ballast, then.ballast_goal)
+      and (@is_closing or now.ballast_goal == then.ballast_goal)
+  }
 
-  @peak = @peak.peak(@strain())
-  if @condition.is_wrecked { return }
+  @steps += 1
+  landings = @pier.step()
+  loaded = @pier.terminal.ship
+  proof ship.only_a_hand_harms_her(loaded)
+  @loads = proof_only(@loads + [loaded.weights()])
+  @peak = @peak.peak(Strain.of(loaded.limits, loaded.weights()))
+  if @condition.is_wrecked { return landings }
   @condition = @peak.condition()
   if @condition.is_wrecked { @close() }
+  landings
 }

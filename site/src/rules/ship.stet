@@ -317,7 +317,10 @@ pub spec fn Ship.has_same_cargo(self, before: Ship) -> Bool {
 
 // Nothing that she weighs has changed, though pours and pumps may have been started or stopped.
 pub spec fn Ship.has_same_load(self, before: Ship) -> Bool {
-  @has_same_hull(before) and @has_same_cargo(before) and @has_same_ballast(before)
+  @has_same_hull(before)
+    and @has_same_cargo(before)
+    and @has_same_ballast(before)
+    and @weights() == before.weights()
 }
 
 // This counts the ore that's promised, as well as her cargo.

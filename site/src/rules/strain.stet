@@ -1,4 +1,6 @@
 // How near a load is to a ship's limits, and what that does to her.
+must not panic
+
 import ./hull { Bulkhead, Weights, section_count }
 import ./limits { Gauge, Limits }
 
@@ -14,6 +16,8 @@ pub fn Strain.of(borne: Limits, weights: Weights) -> Strain {
 
   claim (result.trim.abs() <= 1.0) == (hull.trim(weights).abs() <= borne.trim)
   claim (result.condition() == :sound) == borne.bear(weights)
+  claim result.is_measured()
+  claim never panics
 
   // They show the worst bulkhead, and each sign is the reading's own.
   claim every bulkhead in 1..section_count {
@@ -48,8 +52,17 @@ spec fn bending_share(borne: Limits, weights: Weights, bulkhead: Bulkhead) -> F6
   borne.share(:bending(bulkhead), hull.bending(weights, bulkhead))
 }
 
+// Whether neither share is NaN, which would pass for sound.
+pub spec fn Strain.is_measured(self) -> Bool { @bending.abs() >= 0.0 and @trim.abs() >= 0.0 }
+
 // The greater of each, without its sign.
 pub fn Strain.peak(self, other: Strain) -> Strain {
+  claim if @is_measured() and other.is_measured() {
+    result.bending >= 0.0
+      and result.trim >= 0.0
+      and (@condition().is_wrecked or result.condition() == @condition().after(other.condition()))
+  }
+
   Strain {
     bending: max(@bending.abs(), other.bending.abs()),
     trim: max(@trim.abs(), other.trim.abs()),
@@ -61,6 +74,11 @@ pub table Condition | is_wrecked: Bool {
   strained          | false
   tipped            | true
   broken            | true
+}
+
+// A wreck stays as she is. Any other ship takes the worse of the two.
+pub spec fn Condition.after(self, found: Condition) -> Condition {
+  if @is_wrecked or found == :sound { self } else { found }
 }
 
 pub const breaking_share = 1.3
