@@ -6,6 +6,11 @@ import ./page/controls { Controls }
 import ./page/readouts { Gauges, Heading, Plans }
 import ./page/session
 import ./page/toolbar
+import ./rules/call { Call }
+
+// Nothing is poured or pumped by hand unless a person presses a hold, its key or a tank.
+claim never uses Call.request_pour except [controls.HoldButton, toolbar.press]
+claim never uses Call.switch_pump except [controls.TankButton]
 
 view Page() {
   <main class="harbor dark" on.keydown={toolbar.press(event)}>

@@ -12,6 +12,8 @@ pub const farewell_steps = 3 * steps_per_second
 // The numbers are how many steps are left.
 pub type Phase = arriving(Int) | loading | casting_off(Int) | leaving(Int)
 
+pub spec fn Phase.is_counted(self) -> Bool { self is :casting_off(_) | :leaving(_) }
+
 // `fastest_steps` only counts ships that left full and sound.
 pub data Tally { sound: Int = 0, harmed: Int = 0, fastest_steps: Int? = none }
 
@@ -43,7 +45,31 @@ fn next_call(last: Call) -> Call {
 
 pub fn Harbor.step(edit self) -> List<Landing> {
   // A harbor that's left alone never takes a ship past a limit, from one ship to the next.
-  claim if old @call.is_left_alone() { @call.is_left_alone() }
+  claim if old @call.is_left_alone() {
+    @call.is_left_alone() and @tally.harmed == old @tally.harmed
+  }
+
+  // Until the next ship takes her place, she keeps her hull and her record, and only an unsafe pour
+  // by hand can put her in danger.
+  spec is_same_ship = old @phase != :leaving(0)
+  claim if is_same_ship { @call.ship().has_same_hull(old @call.ship()) }
+  claim if is_same_ship {
+    identical(@call, old @call) or @call.loads == old @call.loads + [@call.ship().weights()]
+  }
+
+  claim if is_same_ship and not call.poured_unsafely() { @call.pier.is_as_safe_as(old @call.pier) }
+  claim if old @phase != :loading and is_same_ship { identical(@call, old @call) }
+
+  // Each ship is counted once, as she casts off, and as sound only if she never passed a limit.
+  spec casts_off = old @phase == :loading and old @call.is_over()
+  spec was_borne = every load in old @call.loads { old @call.ship().limits.bear(load) }
+  claim @tally.sound == old @tally.sound + (if casts_off and was_borne { 1 } else { 0 })
+  claim @tally.harmed == old @tally.harmed + (if casts_off and not was_borne { 1 } else { 0 })
+  claim if is_same_ship {
+    @phase.is_counted() == (old @phase.is_counted() or casts_off)
+  } else {
+    not @phase.is_counted()
+  }
 
   match @phase {
     :loading if not @call.is_over() => return @call.step(@is_planning)
