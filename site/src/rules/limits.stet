@@ -96,6 +96,26 @@ pub proof fn allowed_is_safe(limits: Limits, outlook: Outlook, weights: Weights)
   hull.floats_at_rest(weights)
 }
 
+// Nothing is refused for no reason. An outlook is only refused if one of its bounds is past a
+// limit, and each bound is the reading at some weights that it includes.
+pub proof fn refused_is_unsafe(limits: Limits, outlook: Outlook) {
+  require outlook.includes(outlook.lightest)
+  claim limits.allow(outlook) or any gauge in gauges {
+    outlook.highest(gauge) > limits.on(gauge) or outlook.lowest(gauge) < -limits.on(gauge)
+  }
+
+  claim every gauge in gauges {
+    (up, down) = (outlook.worst(gauge, true), outlook.worst(gauge, false))
+    outlook.includes(up)
+      and gauge.reading(up) == outlook.highest(gauge)
+      and outlook.includes(down)
+      and gauge.reading(down) == outlook.lowest(gauge)
+  } by {
+    bound_is_reached(outlook, gauge, true)
+    bound_is_reached(outlook, gauge, false)
+  }
+}
+
 // An outlook that's allowed stays so as ore lands and pumps run, since those only narrow it.
 pub proof fn narrower_is_allowed(limits: Limits, wide: Outlook, narrow: Outlook) {
   require wide.includes(narrow.lightest) and wide.includes(narrow.heaviest)
@@ -133,5 +153,40 @@ proof fn bounds_narrow(wide: Outlook, narrow: Outlook, gauge: Gauge) {
     high = max(wide.lightest[section] * effect, wide.heaviest[section] * effect)
     low <= narrow.lightest[section] * effect <= high
       and low <= narrow.heaviest[section] * effect <= high
+  }
+}
+
+// The weights in an outlook that push a gauge furthest up, or else furthest down.
+spec fn Outlook.worst(self, gauge: Gauge, is_up: Bool) -> Weights {
+  claim every section in 0..section_count {
+    result[section]
+      == if (gauge.per_tonne(section) > 0) == is_up {
+        @heaviest[section]
+      } else {
+        @lightest[section]
+      }
+  }
+
+  var weights = @lightest
+  for section in 0..section_count {
+    if (gauge.per_tonne(section) > 0) == is_up { weights[section] = @heaviest[section] }
+  }
+
+  weights
+}
+
+proof fn bound_is_reached(outlook: Outlook, gauge: Gauge, is_up: Bool) {
+  require outlook.includes(outlook.lightest)
+
+  spec worst = outlook.worst(gauge, is_up)
+  claim outlook.includes(worst)
+  claim if is_up { gauge.reading(worst) == outlook.highest(gauge) }
+  claim if not is_up { gauge.reading(worst) == outlook.lowest(gauge) }
+
+  exact_outlook(worst, gauge)
+  prove every section in sections {
+    effect = gauge.per_tonne(section)
+    (light, heavy) = (outlook.lightest[section] * effect, outlook.heaviest[section] * effect)
+    worst[section] * effect == if is_up { max(light, heavy) } else { min(light, heavy) }
   }
 }

@@ -1,8 +1,9 @@
 // Where every grain is, from the time that a ship berths until she sails. Other modules decide when
 // grains move, but can only move them through these methods.
-import ./hull { SectionId }
+import ./hull { SectionId, Weights }
 import ./ore { Grains, Mix, Ore }
 import ./ship { Author, Ballast, HoldId, Ship }
+import ./limits
 
 // Each pile has this many grains when a ship berths.
 pub const stock = 6000
@@ -142,4 +143,27 @@ pub proof fn weight_is_accounted_for(terminal: Terminal) {
   claim terminal.ship.weight() == terminal.ship.steel() + cargo + terminal.ship.ballast()
 
   ship.weight_adds_up(terminal.ship)
+}
+
+// This says what "once the belts have emptied" means by the pours themselves, and not by the ship's
+// own forecast. Each tank may be anywhere on the way to its goal.
+pub proof fn secure_is_safe_once_emptied(terminal: Terminal, weights: Weights) {
+  require terminal.ship.is_secure()
+  require every section, part in terminal.ship.parts {
+    cargo = Ore.all.sum(
+      ore => (part.cargo.of(ore) + bound_for(terminal.pours, section, ore)) * ore.tonnes
+    )
+    water = weights[section] - part.steel - cargo
+    min(part.ballast, part.ballast_goal) <= water <= max(part.ballast, part.ballast_goal)
+  }
+
+  claim terminal.ship.limits.bear(weights)
+
+  limits.allowed_is_safe(terminal.ship.limits, terminal.ship.outlook(), weights)
+}
+
+// No hold is given more than 2,700 grains, counting those that the pours have yet to bring.
+pub proof fn no_hold_overflows(terminal: Terminal, hold: HoldId) {
+  spec part = terminal.ship.parts[hold]
+  claim Ore.all.sum(ore => part.cargo.of(ore) + bound_for(terminal.pours, hold, ore)) <= 2700
 }
