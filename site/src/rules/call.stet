@@ -49,6 +49,10 @@ pub type Call {
   claim every method except [step, advance] {
     @ship().has_same_load(old @ship()) and @loads == old @loads and @condition == old @condition
   }
+  // Once she's closing, nobody can start anything or stop a belt.
+  claim every pub method except [connect, close, step] {
+    if old @is_closing { identical(self, old self) }
+  }
   // Only a pump or a pour by hand can put her in danger.
   claim every method except [switch_pump, serve_requests, step] { @pier.is_as_safe_as(old @pier) }
 

@@ -138,3 +138,48 @@ test "a pour and a pump by hand that are safe don't overrule her" {
   expect call.ship().aboard(:hematite) == 540 and call.ship().parts[0].ballast == 0
   expect not call.ship().is_overruled and call.condition == :sound
 }
+
+test "a wreck takes just the ore that was on the belts, whatever is pressed" {
+  var call = sample_call()
+  for hold in [1, 2, 3] {
+    for _ in 0..5 { call.request_pour(hold) }
+  }
+
+  var was_pouring = false
+  while not call.condition.is_wrecked {
+    was_pouring = call.pier.terminal.pours.any(pour => pour.waiting > 100)
+    _ = call.step(false)
+  }
+
+  expect was_pouring
+  piles = call.pier.terminal.piles
+
+  call.request_pour(2)
+  call.switch_pump(0)
+  call.switch_belt(0)
+  run(edit call, 30)
+  expect call.is_over() and call.pier.terminal.piles == piles and call.ship().ballast() == 21_600
+}
+
+test "she's only full once she has all of every ore" {
+  var call = sample_call()
+  while call.ship().aboard(:azurite) < 2900 { _ = call.step(true) }
+  expect call.ship().aboard(:malachite) < 3600 and not call.is_filled()
+}
+
+test "the planner gives a person four seconds to switch a belt whose ore is finished" {
+  var call = sample_call()
+  while not (call.pier.is_free(2) and call.pier.wanted(:azurite) == 0) { _ = call.step(true) }
+  run(edit call, 3)
+  expect call.pier.belts[2].ore == :azurite
+  run(edit call, 2)
+  expect call.pier.belts[2].ore != :azurite
+}
+
+test "if a person leaves the planner no safe pour, she sails short" {
+  var call = sample_call()
+  for _ in 0..4 { call.request_pour(1) }
+  run(edit call, 45)
+  expect call.is_over() and not call.is_filled() and call.condition == :strained
+  expect call.ship().aboard(:malachite) == 0 and not call.ship().is_secure()
+}

@@ -18,6 +18,10 @@ const trim_limit = 22_000
 pub fn Vessel.next(self) -> Vessel { Vessel.all[(Int(self) + 1) % Vessel.all.size] }
 
 pub fn Vessel.ship(self) -> Ship {
+  claim result.limits == Limits { bending: @strength, trim: trim_limit }
+  claim result.parts[0].steel == @stern and result.parts[8].steel == @bow
+  claim every hold in ship.holds { result.parts[hold].steel == hold_steel }
+
   var steel: [Steel; 9] = [hold_steel; 9]
   (steel[0], steel[8]) = (@stern, @bow)
   Ship.in_ballast(steel, Limits { bending: @strength, trim: trim_limit })

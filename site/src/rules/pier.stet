@@ -64,6 +64,18 @@ pub fn Pier.route(self, id: BeltId, hold: HoldId, author: Author) -> Route {
 
 // Starts a pour of up to `most` grains, and returns false if it can't.
 pub fn Pier.pour(edit self, id: BeltId, hold: HoldId, most: Grains, author: Author) -> Bool {
+  // A free belt takes as much as is asked for, ordered and has room, unless the planner is refused.
+  spec ore = old @belts[id].ore
+  spec poured = min(most, min(old @wanted(ore), old @terminal.ship.parts[hold].room()))
+  claim result
+    == (old @is_free(id)
+      and poured > 0
+      and (author is :hand or old @terminal.ship.is_secure_with_ore(hold, ore, poured)))
+  claim if result {
+    @terminal.pours
+      == old @terminal.pours + [Pour { route: old @route(id, hold, author), waiting: poured }]
+  }
+
   claim if not result { identical(self, old self) }
   claim if result and author is :planner { @terminal.ship.is_secure() }
   claim @terminal.ship.is_overruled_just_if_unsafe(old @terminal.ship)

@@ -71,6 +71,11 @@ pub fn Terminal.start_pour(edit self, route: Route, grains: Grains) -> Bool {
     identical(self, old self)
   }
 
+  claim result
+    == (grains <= stock - old @committed(route.ore)
+      and grains <= old @ship.parts[route.hold].room()
+      and (route.author is :hand or old @ship.is_secure_with_ore(route.hold, route.ore, grains)))
+
   claim if result and route.author is :planner { @ship.is_secure() }
   claim @ship.is_overruled_just_if_unsafe(old @ship)
   claim if route.author is :planner { @ship.is_as_safe_as(old @ship) }
