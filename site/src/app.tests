@@ -236,6 +236,26 @@ test "a ship that's left to the planner sails full and sound" {
   expect numbers_in(tab.texts(css(".weight .parts"))[0])[1] == 79_900
 }
 
+test "each gauge turns red just when it reads over 100%, and she's then counted as harmed" {
+  (gauge, keys) = each(("Trim", "11111222"), ("Bending", "45454545"))
+  tab = open_plain()
+  tab.click("Planner")
+  for key in keys.chars { tab.press("{key}") }
+  var were_red = Set<Text>()
+  for _ in 0..80 {
+    wait(250ms)
+    percents =
+      tab.texts(css(".gauge dd:not(.scale)")).map(words => words.cut('%').0.to_int() else 0)
+    red = tab.texts(css(".gauge.over dt"))
+    expect (red.has("Bending"), red.has("Trim")) == (percents[0] > 100, percents[1] > 100)
+    for name in red { were_red.add(name) }
+  }
+
+  expect were_red == Set.of([Text(gauge)])
+  if not tab.is_disabled("Send her off") { tab.click("Send her off") }
+  expect becomes_true(15s, () => tab.has_text(css(".tally"), "0 sound, 1 harmed"))
+}
+
 test "with the planner off, the belts wait for a person" {
   tab = open_plain()
   tab.click("Planner")

@@ -1,3 +1,5 @@
+import ../rules/ship
+
 fn run(edit busy: Harbor, seconds: Int) {
   for _ in 0..seconds * steps_per_second { _ = busy.step() }
 }
@@ -38,4 +40,29 @@ test "the pumps say which way each is running" {
   busy.call.switch_pump(3)
   busy.call.switch_pump(8)
   expect pump_plan(busy.call.ship()) == "filling tank 3, draining the bow tank"
+}
+
+// A harbor whose ship has just cast off, after these pours by hand and no others.
+fn after_pours(holds: [ship.HoldId]) -> Harbor {
+  var busy = Harbor()
+  busy.is_planning = false
+  for hold in holds { busy.call.request_pour(hold) }
+  run(edit busy, 12)
+  while not (busy.call.requests.is_empty() and busy.call.pier.is_still()) { _ = busy.step() }
+  busy.call.close()
+  while busy.phase is :loading { _ = busy.step() }
+  busy
+}
+
+test "a ship that passed a limit is said to be damaged, with her worst figures" {
+  // Hold 1 takes 540 grains at 7 t and 540 at 4 t, three sections aft of midship. With the 2,000
+  // that her heavier stern adds, that's 19,820 of her trim limit of 22,000.
+  expect verdict(after_pours([1, 1]).call)
+    == "Marigold sails damaged, with 5,940 t. Her bending reached 114%, and her trim 91%."
+}
+
+test "a ship that tips too far is said to have gone down" {
+  tipped = after_pours([2, 2, 2, 3, 2, 3, 2, 1, 1, 1])
+  expect status(tipped) == "She has tipped too far"
+  expect verdict(tipped.call).starts_with("Marigold tipped too far, and went down.")
 }

@@ -9,3 +9,23 @@ test "each hold shows as many grains as the rules have put in it" {
     }
   }
 }
+
+test "she cracks where she first passes her bending limit, and the crack never heals" {
+  var busy = Harbor(), berth = Berth(busy), first_x: F32? = none
+  busy.is_planning = false
+  for _ in 0..2 { busy.call.request_pour(1) }
+  for step in 0..60 * 60 {
+    busy.is_planning = step > 15 * 60
+    landings = busy.step()
+    berth.step(busy, landings)
+    if first_x is none and busy.call.strain().bending.abs() > 1.0 {
+      weights = busy.call.ship().weights()
+      worst = hull.sections.max_by(bulkhead => hull.bending(weights, bulkhead).abs()) else 0
+      first_x = heat.bulkhead_x(worst)
+    }
+
+    expect (berth.scar > 1) == (first_x is not none) and berth.scar_x == (first_x else 0)
+  }
+
+  expect first_x is some(x) and x < 0 and busy.call.strain().bending.abs() < 1.0
+}
