@@ -223,6 +223,7 @@ pub spec fn Ship.differs_by(
 // has put her in danger, the planner may pump as it sees fit to get her out.
 pub fn Ship.set_pump(edit self, section: SectionId, goal: Ballast, author: Author) -> Bool {
   claim @has_same_ore(old self)
+  claim every kind: Ore { @aboard(kind) == old @aboard(kind) }
   claim if result { @has_one_pump_set(old self, section, goal) } else { identical(self, old self) }
   claim @is_overruled_just_if_unsafe(old self)
   claim if author is :planner { @is_as_safe_as(old self) }
@@ -250,6 +251,7 @@ pub fn Ship.set_pump(edit self, section: SectionId, goal: Ballast, author: Autho
 // Runs one section's pump for a step.
 pub fn Ship.pump(edit self, section: SectionId) {
   claim @has_same_ore(old self)
+  claim every kind: Ore { @aboard(kind) == old @aboard(kind) }
   claim @has_one_tank_pumped(old self, section)
   claim @weight() - old @weight() == @parts[section].ballast - old @parts[section].ballast
 
