@@ -183,3 +183,27 @@ test "if a person leaves the planner no safe pour, she sails short" {
   expect call.is_over() and not call.is_filled() and call.condition == :strained
   expect call.ship().aboard(:malachite) == 0 and not call.ship().is_secure()
 }
+
+// Presses a hold, and stops every belt some seconds later.
+fn think_better_of(edit call: Call, hold: HoldId, presses: Int, seconds: Int) {
+  for _ in 0..presses { call.request_pour(hold) }
+  run(edit call, seconds)
+  for id in 0..belt_count { call.switch_belt(id) }
+}
+
+test "the planner doesn't tip her to balance ore that a person has stopped on the belts" {
+  var call = sample_call(:ferrous)
+  run(edit call, 19)
+  think_better_of(edit call, hold: 1, presses: 3, seconds: 1)
+  expect not call.ship().is_secure()
+
+  run(edit call, 60)
+  expect call.condition == :sound
+}
+
+test "the planner doesn't break a ship that a person's pours would only have strained" {
+  var call = sample_call(:patience)
+  think_better_of(edit call, hold: 4, presses: 5, seconds: 5)
+  run(edit call, 60)
+  expect call.condition == :strained
+}
