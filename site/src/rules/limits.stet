@@ -82,6 +82,15 @@ pub fn Limits.allow(self, outlook: Outlook) -> Bool {
   gauges.all(gauge => -@on(gauge) <= outlook.lowest(gauge) and outlook.highest(gauge) <= @on(gauge))
 }
 
+// Whether each gauge stays within its limits in the `later` outlook, or else goes no further past
+// them than it already could.
+pub fn Limits.allow_change(self, earlier: Outlook, later: Outlook) -> Bool {
+  gauges.all(
+    gauge => min(-@on(gauge), earlier.lowest(gauge)) <= later.lowest(gauge)
+      and later.highest(gauge) <= max(@on(gauge), earlier.highest(gauge))
+  )
+}
+
 // If an outlook is allowed, she's safe at every weight in it.
 pub proof fn allowed_is_safe(limits: Limits, outlook: Outlook, weights: Weights) {
   require limits.allow(outlook) and outlook.includes(weights)
@@ -116,10 +125,11 @@ pub proof fn refused_is_unsafe(limits: Limits, outlook: Outlook) {
   }
 }
 
-// An outlook that's allowed stays so as ore lands and pumps run, since those only narrow it.
+// Ore that lands and pumps that run only narrow an outlook, which never adds to her danger.
 pub proof fn narrower_is_allowed(limits: Limits, wide: Outlook, narrow: Outlook) {
   require wide.includes(narrow.lightest) and wide.includes(narrow.heaviest)
   claim if limits.allow(wide) { limits.allow(narrow) }
+  claim limits.allow_change(wide, narrow)
 
   prove every gauge in gauges {
     wide.lowest(gauge) <= narrow.lowest(gauge) and narrow.highest(gauge) <= wide.highest(gauge)

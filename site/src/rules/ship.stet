@@ -287,10 +287,12 @@ pub spec fn Ship.has_one_tank_pumped(self, before: Ship, section: SectionId) -> 
 
 // ## What a change leaves alone
 
-// Nobody has overruled her since, and if she was secure she still is. The second part matters for a
-// ship that was overruled earlier, and has been brought back.
+// Nobody has overruled her since. If she was secure she still is, and if she wasn't, she's in no
+// new or greater danger.
 pub spec fn Ship.is_as_safe_as(self, before: Ship) -> Bool {
-  @is_overruled == before.is_overruled and (@is_secure() or not before.is_secure())
+  @is_overruled == before.is_overruled
+    and (@is_secure() or not before.is_secure())
+    and @limits.allow_change(before.outlook(), @outlook())
 }
 
 // What was just started has overruled her if it left her in danger, and not otherwise.
