@@ -201,9 +201,9 @@ test "the planner doesn't tip her to balance ore that a person has stopped on th
   expect call.condition == :sound
 }
 
-test "the planner doesn't break a ship that a person's pours would only have strained" {
+test "the planner doesn't break an empty ship to make ready for ore that never lands" {
   var call = sample_call(:patience)
   think_better_of(edit call, hold: 4, presses: 5, seconds: 5)
   run(edit call, 60)
-  expect call.condition == :strained
+  expect call.ship().cargo() == 0 and call.condition == :sound
 }

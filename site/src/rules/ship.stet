@@ -220,7 +220,8 @@ pub spec fn Ship.differs_by(
 // ## Ballast
 
 // Has a pump fill or empty its tank to `goal`, and returns false if that's refused. Once a person
-// has put her in danger, the planner may pump as it sees fit to get her out.
+// has put her in danger, the planner may still pump to get her out, but only if that adds no
+// danger. It can't count on the ore that's coming, since a person may stop the belts.
 pub fn Ship.set_pump(edit self, section: SectionId, goal: Ballast, author: Author) -> Bool {
   claim @has_same_ore(old self)
   claim every kind: Ore { @aboard(kind) == old @aboard(kind) }
@@ -228,9 +229,10 @@ pub fn Ship.set_pump(edit self, section: SectionId, goal: Ballast, author: Autho
   claim @is_overruled_just_if_unsafe(old self)
   claim if author is :planner { @is_as_safe_as(old self) }
 
-  spec is_harmless = old @is_secure_with_pump(section, goal)
-  claim result == (is_harmless or author is :hand or not old @is_secure())
-  claim if result { @is_secure() == is_harmless }
+  spec pumping = old @outlook_with_pump(section, goal)
+  claim result == (author is :hand or @limits.allow_change(old @outlook(), pumping))
+  claim if old @is_secure() { result == (author is :hand or @limits.allow(pumping)) }
+  claim if result { @is_secure() == @limits.allow(pumping) }
 
   // A pump can always be stopped, and that's never unsafe.
   claim if goal == old @parts[section].ballast { result and @is_as_safe_as(old self) }
@@ -241,10 +243,10 @@ pub fn Ship.set_pump(edit self, section: SectionId, goal: Ballast, author: Autho
     limits.narrower_is_allowed(@limits, outlook_of(@parts), outlook_of(parts))
   }
 
-  is_safe = @limits.allow(outlook_of(parts))
-  if author is :planner and not is_safe and @is_secure() { return false }
+  outlook = outlook_of(parts)
+  if author is :planner and not @limits.allow_change(@outlook(), outlook) { return false }
   @parts = parts
-  @is_overruled = @is_overruled or not is_safe
+  @is_overruled = @is_overruled or not @limits.allow(outlook)
   true
 }
 
@@ -260,14 +262,14 @@ pub fn Ship.pump(edit self, section: SectionId) {
   proof limits.narrower_is_allowed(@limits, before, outlook_of(@parts))
 }
 
-// Whether she'd be secure with a pump set to this goal.
-pub spec fn Ship.is_secure_with_pump(self, section: SectionId, goal: Ballast) -> Bool {
+// What her outlook would be with a pump set to this goal.
+pub spec fn Ship.outlook_with_pump(self, section: SectionId, goal: Ballast) -> Outlook {
   part = @parts[section]
   dry = part.steel + part.cargo.tonnes()
   var outlook = @outlook()
   outlook.lightest[section] = dry + min(part.ballast, goal)
   outlook.heaviest[section] = dry + part.expected.tonnes() + max(part.ballast, goal)
-  @limits.allow(outlook)
+  outlook
 }
 
 pub spec fn Ship.has_one_pump_set(self, before: Ship, section: SectionId, goal: Int) -> Bool {

@@ -49,12 +49,13 @@ test "a pump stops at its goal" {
   expect levels == [2397, 2394, 2393, 2393]
 }
 
-test "the planner is refused pumping that would hog her, until she's in danger anyway" {
+test "the planner is refused pumping that would hog her, and may ease a ship that's in danger" {
   var ship = Vessel.marigold.ship()
   expect ship.set_pump(4, 0, :planner)
   expect not ship.set_pump(3, 0, :planner)
 
   expect ship.set_pump(5, 0, :hand)
+  expect not ship.set_pump(3, 2300, :planner)
   expect ship.set_pump(0, 2300, :planner) and not ship.is_secure()
 }
 
