@@ -185,9 +185,15 @@ test "if a person leaves the planner no safe pour, she sails short" {
 }
 
 // Presses a hold, and stops every belt some seconds later.
-fn think_better_of(edit call: Call, hold: HoldId, presses: Int, seconds: Int) {
+fn think_better_of(
+  edit call: Call,
+  hold: HoldId,
+  presses: Int,
+  seconds: Int,
+  is_planning: Bool = true,
+) {
   for _ in 0..presses { call.request_pour(hold) }
-  run(edit call, seconds)
+  run(edit call, seconds, is_planning: is_planning)
   for id in 0..belt_count { call.switch_belt(id) }
 }
 
@@ -206,4 +212,19 @@ test "the planner doesn't break an empty ship to make ready for ore that never l
   think_better_of(edit call, hold: 4, presses: 5, seconds: 5)
   run(edit call, 60)
   expect call.ship().cargo() == 0 and call.condition == :sound
+}
+
+test "after a slip by hand, she's never further past a limit with the planner on than off" {
+  set_time_limit(120s)
+  var helped = sample_call(Vessel.all[each(0..Vessel.all.size)])
+  run(edit helped, each(0, 19))
+  (hold, seconds) = (each(1..=7), each(1, 3))
+  var alone = copy helped
+
+  think_better_of(edit helped, hold, 3, seconds)
+  think_better_of(edit alone, hold, 3, seconds, is_planning: false)
+  run(edit helped, 30)
+  run(edit alone, 30, is_planning: false)
+  expect helped.peak.bending <= max(alone.peak.bending, 1.0)
+  expect helped.peak.trim <= max(alone.peak.trim, 1.0)
 }
