@@ -193,6 +193,19 @@ test "a hold counts the pours that were asked for by hand" {
   expect tab.count(css(".pending")) == 0
 }
 
+// Holds a key down for long enough that the keyboard repeats it.
+fn hold_key(tab: BrowserTab, key: Str, repeats: Int) {
+  tab.key_down(key)
+  for _ in 0..repeats { tab.key_repeat(key) }
+  tab.key_up(key)
+}
+
+test "a hold's key that's held down pours just once" {
+  tab = open_plain()
+  hold_key(tab, "1", 6)
+  expect tab.texts(css(".pending")) == ["+1"]
+}
+
 // The numbers in some text, such as "25,900 hull + 80 cargo".
 fn numbers_in(text: Str) -> List<Int> {
   text.replace(",", "").split(' ').list().filter_map(word => word.to_int())
