@@ -206,6 +206,15 @@ test "a hold's key that's held down pours just once" {
   expect tab.texts(css(".pending")) == ["+1"]
 }
 
+test "any key that's held down does just what one press of it does" {
+  key = "{Char("abcdefghijklmnopqrstuvwxyz0123456789"[each(0..36)])}"
+  (tapped, held) = (open_tab("/"), open_tab("/", browser: "another"))
+  wait(100ms)
+  tapped.press(key)
+  hold_key(held, key, 1)
+  expect held.screen() == tapped.screen()
+}
+
 // The numbers in some text, such as "25,900 hull + 80 cargo".
 fn numbers_in(text: Str) -> List<Int> {
   text.replace(",", "").split(' ').list().filter_map(word => word.to_int())
