@@ -207,12 +207,15 @@ test "a hold's key that's held down pours just once" {
 }
 
 test "any key that's held down does just what one press of it does" {
-  key = "{Char("abcdefghijklmnopqrstuvwxyz0123456789"[each(0..36)])}"
   (tapped, held) = (open_tab("/"), open_tab("/", browser: "another"))
   wait(100ms)
-  tapped.press(key)
-  hold_key(held, key, 1)
-  expect held.screen() == tapped.screen()
+
+  // S comes last, since little else works once she has been sent off.
+  for key in "0123456789abcdefghijklmnopqrtuvwxyzs".chars {
+    tapped.press("{key}")
+    hold_key(held, "{key}", 1)
+    expect held.screen() == tapped.screen()
+  }
 }
 
 // The numbers in some text, such as "25,900 hull + 80 cargo".

@@ -29,6 +29,8 @@ var listener = shortcuts.Listener()
 var shows_help = false
 
 pub fn press(event: KeyEvent) {
+  // A key that's held down is still just one press.
+  if event.repeat { return }
   match @listener.press(event, general + pouring) else return {
     :pour(hold) => session.request_pour(hold)
     :switch_belt(id) => session.switch_belt(id)
