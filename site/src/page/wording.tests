@@ -1,3 +1,4 @@
+import ../rules/fleet { Vessel }
 import ../rules/ship
 
 fn run(edit busy: Harbor, seconds: Int) {
@@ -10,6 +11,11 @@ expect (trim(0.5), trim(-0.25), trim(0.0)) == ("50% bow down", "25% stern down",
 
 expect tally(Tally { sound: 2, harmed: 1, fastest_steps: 3660 })
   == "2 sound, 1 harmed, fastest 1:01"
+
+test "a ship at exactly 220% of her trim limit, who stays afloat, doesn't read 221%" {
+  share = Vessel.marigold.ship().limits.share(:trim, 48_400)
+  expect trim(share) == "220% bow down"
+}
 
 test "a belt says what it's pouring, or why it isn't" {
   var busy = Harbor()
