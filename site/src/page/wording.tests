@@ -1,4 +1,5 @@
 import ../rules/fleet { Vessel }
+import ../rules/limits { Gauge }
 import ../rules/ship
 
 fn run(edit busy: Harbor, seconds: Int) {
@@ -15,6 +16,17 @@ expect tally(Tally { sound: 2, harmed: 1, fastest_steps: 3660 })
 test "a ship at exactly 220% of her trim limit, who stays afloat, doesn't read 221%" {
   share = Vessel.marigold.ship().limits.share(:trim, 48_400)
   expect trim(share) == "220% bow down"
+}
+
+test "a gauge reads the least whole percentage that her reading doesn't pass" {
+  borne = Vessel.all[each(0..Vessel.all.size)].ship().limits
+  (gauge, sign) = (each(Gauge.trim, Gauge.bending(4)), each(1, -1))
+  for whole in 1..=400 {
+    exact = borne.on(gauge) * whole / 100
+    shown =
+      [exact - 1, exact, exact + 1].map(reading => percent(borne.share(gauge, reading * sign)))
+    expect shown == ["{whole}%", "{whole}%", "{whole + 1}%"]
+  }
 }
 
 test "a belt says what it's pouring, or why it isn't" {
