@@ -24,7 +24,12 @@ pub fn clock(steps: Int) -> Text {
 }
 
 // It's rounded up, so that a ship that's past a limit never reads 100%.
-fn percent(share: F64) -> Text { "{(share.abs() * 100.0).ceil().to_fixed(0)}%" }
+fn percent(share: F64) -> Text {
+  // 2.2 * 100.0 is a hair over 220, so the comparison is made between shares.
+  nearest = (share.abs() * 100.0).round()
+  whole = if share.abs() > nearest / 100.0 { nearest + 1.0 } else { nearest }
+  "{whole.to_fixed(0)}%"
+}
 
 pub fn bending(share: F64) -> Text { "{percent(share)} {if share > 0.0 { "sag" } else { "hog" }}" }
 
