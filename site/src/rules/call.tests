@@ -228,3 +228,24 @@ test "after a slip by hand, she's never further past a limit with the planner on
   expect helped.peak.bending <= max(alone.peak.bending, 1.0)
   expect helped.peak.trim <= max(alone.peak.trim, 1.0)
 }
+
+// A person has left the planner no safe pour, and it has waited for ten of its twelve seconds.
+fn stuck_call() -> Call {
+  var call = sample_call()
+  for _ in 0..4 { call.request_pour(1) }
+  run(edit call, 1)
+  while not call.pier.is_still() { _ = call.step(true) }
+  run(edit call, 10)
+  call
+}
+
+test "the planner finishes a ship that a person has taken over, leveled and handed back" {
+  var call = stuck_call()
+  for hold in [4, 5, 6, 3, 6, 5, 5, 6, 7, 7, 7, 7, 3, 4, 2, 4, 2] { call.request_pour(hold) }
+  for section in 2..hull.section_count { call.switch_pump(section) }
+  run(edit call, 60, is_planning: false)
+  expect call.ship().is_secure() and call.ship().aboard(:malachite) == 0 and not call.is_closing
+
+  run(edit call, 60)
+  expect call.is_filled()
+}
