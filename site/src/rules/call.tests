@@ -96,6 +96,14 @@ fn apply(edit call: Call, switching: Switching) {
   }
 }
 
+fn meddle(edit call: Call, meddling: Meddling) {
+  match meddling {
+    :switching(switching) => apply(edit call, switching)
+    :pour(hold) => call.request_pour(hold)
+    :pump(section) => call.switch_pump(section)
+  }
+}
+
 fn finish(edit call: Call) {
   for id in 0..belt_count {
     if not call.pier.belts[id].is_running { call.switch_belt(id) }
@@ -118,14 +126,7 @@ test "however the belts are switched, she ends up full and sound" (
 test "whatever a person does, the call comes to an end" (vessel: Vessel, moves: [Meddling; 20]) {
   set_time_limit(120s)
   var call = sample_call(vessel)
-  for move in moves {
-    match move {
-      :switching(switching) => apply(edit call, switching)
-      :pour(hold) => call.request_pour(hold)
-      :pump(section) => call.switch_pump(section)
-    }
-  }
-
+  for move in moves { meddle(edit call, move) }
   finish(edit call)
   expect call.is_over()
 }
@@ -248,4 +249,33 @@ test "the planner finishes a ship that a person has taken over, leveled and hand
 
   run(edit call, 60)
   expect call.is_filled()
+}
+
+type Turn = meddle(Meddling) | wait_without_planner(Seconds)
+
+test "the planner only gives up after twelve seconds on end of being on, with nothing moving" (
+  turns: [Turn; 6],
+) {
+  set_time_limit(120s)
+  var call = stuck_call(), idle_steps = 10 * steps_per_second
+  for turn in turns[..] + [Turn.meddle(:switching(:wait(6)))] {
+    (seconds, is_planning) = match turn {
+      :wait_without_planner(seconds) => (seconds, false)
+      :meddle(:switching(:wait(seconds))) => (seconds, true)
+      :meddle(meddling) => {
+        meddle(edit call, meddling)
+        (1, true)
+      }
+    }
+
+    for _ in 0..seconds * steps_per_second {
+      idle_steps = if is_planning and call.pier.is_still() { idle_steps + 1 } else { 0 }
+      _ = call.step(is_planning)
+      if not call.is_closing { continue }
+
+      // It only looks four times a second.
+      expect call.condition.is_wrecked or idle_steps >= 12 * steps_per_second - 15
+      return
+    }
+  }
 }
