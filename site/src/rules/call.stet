@@ -170,8 +170,8 @@ pub fn Call.step(edit self, is_planning: Bool) -> List<Landing> {
 
   if not @requests.is_empty() { @serve_requests() }
   if @steps % planning_interval == 0 and not @is_closing {
-    if is_planning { @plan() }
-    if @is_done(is_planning) { @close() }
+    if is_planning { @plan() } else { @forget_waits() }
+    if @is_done() { @close() }
   }
 
   @advance()
@@ -214,8 +214,14 @@ fn Call.switch_if_spent(edit self, id: BeltId) {
   if @pier.wanted(most_wanted) > 0 { @pier.connect(id, most_wanted) }
 }
 
-fn Call.is_done(self, is_planning: Bool) -> Bool {
-  @pier.is_still() and (@is_filled() or (is_planning and @stuck_steps >= sailing_patience))
+// A planner that's turned on again starts afresh, since a person may have changed anything.
+fn Call.forget_waits(edit self) {
+  @spent_steps = [0; belt_count]
+  @stuck_steps = 0
+}
+
+fn Call.is_done(self) -> Bool {
+  @pier.is_still() and (@is_filled() or @stuck_steps >= sailing_patience)
 }
 
 // Runs the machinery for a step, and surveys her. Damage is never undone, and a wreck takes no more

@@ -177,6 +177,15 @@ test "the planner gives a person four seconds to switch a belt whose ore is fini
   expect call.pier.belts[2].ore != :azurite
 }
 
+test "those four seconds start again when the planner is turned off and on" {
+  var call = sample_call()
+  while not (call.pier.is_free(2) and call.pier.wanted(:azurite) == 0) { _ = call.step(true) }
+  run(edit call, 3)
+  run(edit call, 1, is_planning: false)
+  run(edit call, 3)
+  expect call.pier.belts[2].ore == :azurite
+}
+
 test "if a person leaves the planner no safe pour, she sails short" {
   var call = sample_call()
   for _ in 0..4 { call.request_pour(1) }
