@@ -31,30 +31,27 @@ pub var is_hurrying = false
 live speed = if @is_paused { 0.0 } else if @is_hurrying { 3.0 } else { 1.0 }
 
 // Whether there's a ship at the berth who's taking ore, and how she lies.
-pub live is_open = @harbor.phase is :loading and not @harbor.call.is_closing
+pub live is_open = @harbor.is_open()
 pub live pose = Pose.at_rest(@harbor.call.ship())
 
 // ## What a person can do
 
 pub fn connect(id: BeltId, ore: Ore) {
   @has_played = true
-  @harbor.call.connect(id, ore)
+  @harbor.connect(id, ore)
 }
 
 pub fn request_pour(hold: HoldId) {
   @has_played = true
-  if @is_open { @harbor.call.request_pour(hold) }
+  @harbor.request_pour(hold)
 }
 
-pub fn switch_belt(id: BeltId) { @harbor.call.switch_belt(id) }
-pub fn switch_pump(section: SectionId) { @harbor.call.switch_pump(section) }
+pub fn switch_belt(id: BeltId) { @harbor.switch_belt(id) }
+pub fn switch_pump(section: SectionId) { @harbor.switch_pump(section) }
 pub fn switch_planner() { @harbor.is_planning = not @harbor.is_planning }
 pub fn switch_pause() { @is_paused = not @is_paused }
 pub fn switch_hurry() { @is_hurrying = not @is_hurrying }
-
-pub fn send_off() {
-  if @is_open { @harbor.call.close() }
-}
+pub fn send_off() { @harbor.send_off() }
 
 // ## Running
 

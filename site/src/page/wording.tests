@@ -34,17 +34,17 @@ test "a belt says what it's pouring, or why it isn't" {
   busy.is_planning = false
   expect belt_plan(busy, 0) == "Press a hold to pour"
 
-  busy.call.switch_belt(1)
-  busy.call.request_pour(1)
-  busy.call.request_pour(1)
+  busy.switch_belt(1)
+  busy.request_pour(1)
+  busy.request_pour(1)
   run(edit busy, 1)
   expect belt_plan(busy, 0) == "3,780 t to hold 1, by hand" and belt_plan(busy, 1) == "Stopped"
 
   busy.is_planning = true
-  busy.call.switch_belt(1)
+  busy.switch_belt(1)
   expect belt_plan(busy, 1) == "Held: she could pass a limit"
 
-  busy.call.close()
+  busy.send_off()
   expect belt_plan(busy, 0) == "Gate shut" and status(busy) == "Running the belts empty"
 }
 
@@ -53,10 +53,10 @@ test "the pumps say which way each is running" {
   busy.is_planning = false
   expect pump_plan(busy.call.ship()) == "idle"
 
-  busy.call.switch_pump(3)
+  busy.switch_pump(3)
   run(edit busy, 14)
-  busy.call.switch_pump(3)
-  busy.call.switch_pump(8)
+  busy.switch_pump(3)
+  busy.switch_pump(8)
   expect pump_plan(busy.call.ship()) == "filling tank 3, draining the bow tank"
 }
 
@@ -64,10 +64,10 @@ test "the pumps say which way each is running" {
 fn after_pours(holds: [ship.HoldId]) -> Harbor {
   var busy = Harbor()
   busy.is_planning = false
-  for hold in holds { busy.call.request_pour(hold) }
+  for hold in holds { busy.request_pour(hold) }
   run(edit busy, 12)
   while not (busy.call.requests.is_empty() and busy.call.pier.is_still()) { _ = busy.step() }
-  busy.call.close()
+  busy.send_off()
   while busy.phase is :loading { _ = busy.step() }
   busy
 }

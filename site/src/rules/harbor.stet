@@ -1,8 +1,11 @@
 // The harbor, where one ship follows another for ever.
 import ./belt { Belt }
 import ./call { Call, steps_per_second }
+import ./hull { SectionId }
 import ./ore { Ore }
 import ./pier { Belts, Landing }
+import ./ship { HoldId }
+import ./terminal { BeltId }
 
 // A ship takes this long to come in, and as long to go. She lies still for a while first, so that a
 // person can see how she came out.
@@ -18,11 +21,20 @@ pub spec fn Phase.is_counted(self) -> Bool { self is :casting_off(_) | :leaving(
 pub data Tally { sound: Int = 0, harmed: Int = 0, fastest_steps: Int? = none }
 
 pub type Harbor {
-  pub call: Call,
+  pub readonly call: Call,
   pub is_planning: Bool = true,
   pub readonly phase: Phase = :loading,
   pub readonly tally: Tally = Tally {},
 }
+  // Only time brings another ship, or changes her load, her record or the tally.
+  claim every method except [step] {
+    @phase == old @phase and @tally == old @tally and @call.loads == old @call.loads
+  }
+  claim every method except [step] {
+    @call.vessel == old @call.vessel and @call.ship().has_same_load(old @call.ship())
+  }
+  // Only a pump or a pour by hand can put her in danger.
+  claim every method except [switch_pump, step] { @call.pier.is_as_safe_as(old @call.pier) }
 
 // The first ship is already at the pier.
 pub fn Harbor.new() -> Harbor {
@@ -34,6 +46,28 @@ pub fn Harbor.new() -> Harbor {
 
   Harbor { call: Call(:marigold, belts) }
 }
+
+// ## What a person can do
+
+// Whether there's a ship at the berth who's taking ore.
+pub fn Harbor.is_open(self) -> Bool { @phase is :loading and not @call.is_closing }
+
+pub fn Harbor.connect(edit self, id: BeltId, ore: Ore) { @call.connect(id, ore) }
+pub fn Harbor.switch_belt(edit self, id: BeltId) { @call.switch_belt(id) }
+
+pub fn Harbor.request_pour(edit self, hold: HoldId) {
+  if @is_open() { @call.request_pour(hold) }
+}
+
+pub fn Harbor.switch_pump(edit self, section: SectionId) {
+  if @is_open() { @call.switch_pump(section) }
+}
+
+pub fn Harbor.send_off(edit self) {
+  if @is_open() { @call.close() }
+}
+
+// ## Time
 
 // A call often ends with every belt on the last pile, so the next starts with one for each.
 fn next_call(last: Call) -> Call {

@@ -11,9 +11,9 @@ test "left alone, the harbor loads ship after ship and harms none" {
 
 test "the next ship finds full piles, and each belt on a different one" {
   var harbor = Harbor()
-  for id in 0..3 { harbor.call.connect(id, :malachite) }
+  for id in 0..3 { harbor.connect(id, :malachite) }
   run(edit harbor, 2)
-  harbor.call.close()
+  harbor.send_off()
   while harbor.phase is not :arriving(_) { _ = harbor.step() }
   expect harbor.call.vessel == :petrel and harbor.call.ship().is_empty()
   expect harbor.call.pier.terminal.piles.grains() == 24_000
@@ -24,7 +24,18 @@ test "the next ship finds full piles, and each belt on a different one" {
 test "a wreck is counted as harmed, and makes way for the next ship" {
   var harbor = Harbor()
   harbor.is_planning = false
-  for _ in 0..5 { harbor.call.request_pour(1) }
+  for _ in 0..5 { harbor.request_pour(1) }
   run(edit harbor, 45)
   expect harbor.tally == Tally { harmed: 1 } and harbor.call.vessel == :petrel
+}
+
+test "a ship that's still coming in takes no pour or pump, and can't be sent off" {
+  var harbor = Harbor()
+  harbor.send_off()
+  while harbor.phase is not :arriving(_) { _ = harbor.step() }
+  harbor.request_pour(4)
+  harbor.switch_pump(4)
+  harbor.send_off()
+  expect harbor.call.requests.is_empty() and harbor.call.pier.is_still()
+  expect not harbor.call.is_closing
 }

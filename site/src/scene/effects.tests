@@ -23,6 +23,6 @@ test "an idle ship only smokes, and a working one raises dust and bubbles" {
 test "sparks fly from a ship that's past her limit" {
   var abused = Harbor()
   abused.is_planning = false
-  for _ in 0..2 { abused.call.request_pour(1) }
+  for _ in 0..2 { abused.request_pour(1) }
   expect kinds_after(abused, 15) == [:smoke, :spark]
 }
