@@ -394,3 +394,13 @@ test "a ring can be pressed through its neighbor's tooltip" {
   tab.pointer_up()
   expect tab.attribute("Connect Azurite to belt B", "aria-pressed") == "true"
 }
+
+test "the help opens at its top, however short the window" {
+  (width, height) = each((390, 700), (740, 340), (1280, 600))
+  tab = open_blank_tab()
+  tab.resize(width, height)
+  tab.visit("/")
+  tab.click("Help")
+  wait(500ms)
+  expect tab.bounding_box(css(".help h2")).y > tab.bounding_box(css(".help")).y
+}
