@@ -4,5 +4,6 @@
 .tools button[aria-pressed="true"] { background: #ffb347; color: #221400; }
 
 .help { width: min(40rem, 100vw - 2rem); font-size: 0.92rem; text-shadow: none; }
+.help h2 { outline: none; }
 .help ul { display: grid; gap: 0.35rem; padding-left: 1.2rem; }
 .help :global(dl.shortcuts) { font-size: 0.82rem; }

@@ -98,7 +98,8 @@ pub view Toolbar() {
 
 view Help(on.close) {
   <dialog.Dialog class="help" aria-label="How to load her" on.close={on.close()}>
-    <h2>"How to load her"</h2>
+    // The focus would otherwise go to the button, and scroll a short window down to it.
+    <h2 tabindex="-1" autofocus>"How to load her"</h2>
     <p>
       "Wherever a ship weighs more than the water lifts, or less, she bends. Past her limit she cracks, and not far past it her back breaks."
     </p>
