@@ -42,6 +42,11 @@ canvas { position: absolute; inset: 0; z-index: -1; width: 100%; height: 100%; }
   text-shadow: 0 1px 3px #0008;
 }
 
+/* In a short window the pier scrolls up behind the header. */
+@media (max-height: 560px) {
+  .harbor > header { background: #070b1ce6; }
+}
+
 .toasts { --toasts-inset: auto 1rem 4rem auto; }
 
 /* A ring's tooltip covers the ring below it, so a press has to go through. */

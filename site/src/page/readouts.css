@@ -44,7 +44,7 @@ footer {
   overflow: hidden;
   border-left: 3px solid var(--ore);
   border-radius: 4px;
-  background: #ffffff0f;
+  background: #121a2a; /* In a short window, the picture scrolls behind it. */
   font-size: 0.82rem;
   white-space: nowrap;
   text-overflow: ellipsis;
