@@ -307,6 +307,14 @@ test "a ship can be sent off short, once the belts have run empty" {
   expect becomes_true(15s, () => status(tab) == "Storm Petrel · Coming in")
 }
 
+test "sending her off starts a stopped belt again, and its tooltip warns of that" {
+  tab = open_plain()
+  tab.click("Stop belt A")
+  expect tab.attribute("Send her off", "data-tip") == "Run every belt empty, and send her off"
+  tab.click("Send her off")
+  expect tab.is_visible("Stop belt A")
+}
+
 test "the hint goes once it's followed, and the help opens and closes" {
   tab = open_plain()
   expect tab.count(css(".hint")) == 1
