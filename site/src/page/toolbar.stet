@@ -76,7 +76,7 @@ pub view Toolbar() {
     <button
       class="ghost icon"
       aria-label="Send her off"
-      data-tip="Send her off as she is"
+      data-tip="Run every belt empty, and send her off"
       data-tip-keys="S"
       disabled={not session.is_open}
       on.click={session.send_off()}
