@@ -125,6 +125,29 @@ pub proof fn refused_is_unsafe(limits: Limits, outlook: Outlook) {
   }
 }
 
+// If a change is allowed, then however far past a limit she may come to be, she could already have
+// been that far past it.
+pub proof fn allowed_change_adds_no_danger(
+  limits: Limits,
+  earlier: Outlook,
+  later: Outlook,
+  weights: Weights,
+  gauge: Gauge,
+) {
+  require earlier.includes(earlier.lightest) and gauges.has(gauge)
+  require limits.allow_change(earlier, later) and later.includes(weights)
+
+  spec (up, down) = (earlier.worst(gauge, true), earlier.worst(gauge, false))
+  spec reading = gauge.reading(weights)
+  claim earlier.includes(up) and earlier.includes(down)
+  claim if reading > limits.on(gauge) { gauge.reading(up) >= reading }
+  claim if reading < -limits.on(gauge) { gauge.reading(down) <= reading }
+
+  reading_is_bounded(later, weights, gauge)
+  bound_is_reached(earlier, gauge, true)
+  bound_is_reached(earlier, gauge, false)
+}
+
 // Ore that lands and pumps that run only narrow an outlook, which never adds to her danger.
 pub proof fn narrower_is_allowed(limits: Limits, wide: Outlook, narrow: Outlook) {
   require wide.includes(narrow.lightest) and wide.includes(narrow.heaviest)
