@@ -121,6 +121,7 @@ pub fn Pier.connect(edit self, id: BeltId, ore: Ore) {
 // A belt that's stopped keeps its ore where it lies.
 pub fn Pier.set_running(edit self, id: BeltId, is_running: Bool) {
   claim identical(@terminal, old @terminal)
+  claim @belts[id].is_running == is_running
 
   @belts[id].is_running = is_running
 }

@@ -89,6 +89,7 @@ pub fn Terminal.start_pour(edit self, route: Route, grains: Grains) -> Bool {
 // Lets up to `most` of a pour's grains out of the pile, onto the belt.
 pub fn Terminal.release(edit self, index: Size, most: Grains) {
   claim identical(@ship, old @ship)
+  claim @pours[index].riding == old @pours[index].riding + min(most, old @pours[index].waiting)
 
   edit pour = @pours[index]
   grains = min(most, pour.waiting)
@@ -116,6 +117,7 @@ pub fn Terminal.cut_short(edit self, index: Size) {
 
 pub fn Terminal.forget_finished(edit self) {
   claim identical(@ship, old @ship)
+  claim every pour in @pours { pour.waiting + pour.riding > 0 }
 
   @pours.retain(pour => pour.waiting + pour.riding > 0)
 }
