@@ -68,6 +68,12 @@ pub fn bending_per_tonne(bulkhead: Bulkhead, loaded: SectionId) -> Int {
   lifting - parts_per_tonne * lever(bulkhead, loaded)
 }
 
+// A change in one section's weight changes the total by just as much.
+pub proof fn total_follows(from: Weights, to: Weights, section: SectionId) {
+  require every other in 0..section_count { other == section or to[other] == from[other] }
+  claim total(to) - total(from) == to[section] - from[section]
+}
+
 // Each tonne bends the hull by the same amount, whatever else is aboard.
 pub proof fn bending_adds_up(weights: Weights, bulkhead: Bulkhead) {
   claim bending(weights, bulkhead)

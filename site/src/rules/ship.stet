@@ -175,8 +175,10 @@ pub fn Ship.receive(edit self, hold: HoldId, ore: Ore, grains: Grains) {
   claim @weight() == old @weight() + grains * ore.tonnes
 
   spec before = outlook_of(@parts)
+  spec weights = @weights()
   @parts[hold].expected.add(ore, -grains)
   @parts[hold].cargo.add(ore, grains)
+  proof hull.total_follows(weights, weigh(@parts, part => part.weight()), hold)
   proof limits.narrower_is_allowed(@limits, before, outlook_of(@parts))
 }
 
