@@ -9,6 +9,29 @@ test "left alone, the harbor loads ship after ship and harms none" {
   expect harbor.tally.fastest_steps is some(steps) and steps < 80 * steps_per_second
 }
 
+// Runs until the ship that's at the pier, or else the next one, casts off.
+pub fn finish_call(edit harbor: Harbor) {
+  while harbor.phase is not :loading { _ = harbor.step() }
+  while harbor.phase is :loading { _ = harbor.step() }
+}
+
+test "left alone, each ship takes just as long as she always has, and is stowed just the same" {
+  var harbor = Harbor()
+  for (steps, weights) in [
+    (5041, [2800, 15_880, 13_640, 16_240, 11_240, 11_120, 16_880, 18_100, 1500]),
+    (4726, [3000, 15_520, 14_000, 13_540, 10_760, 11_240, 17_240, 15_000, 1200]),
+    (5101, [3100, 17_960, 14_440, 13_280, 15_440, 12_200, 18_720, 18_160, 1700]),
+    (4456, [2500, 14_240, 12_920, 13_360, 10_760, 10_900, 12_560, 16_760, 1300]),
+    (4846, [1600, 16_960, 15_800, 13_360, 9680, 14_800, 14_720, 16_880, 2400]),
+    (4831, [2800, 15_800, 13_640, 13_640, 13_500, 11_960, 16_880, 16_880, 2300]),
+    (4726, [3000, 15_520, 14_000, 13_540, 10_760, 11_240, 17_240, 15_000, 1200]),
+  ] {
+    finish_call(edit harbor)
+    expect harbor.call.steps == steps
+    expect harbor.call.ship().weights().map(weight => Int(weight)) == weights
+  }
+}
+
 test "the next ship finds full piles, and each belt on a different one" {
   var harbor = Harbor()
   for id in 0..3 { harbor.connect(id, :malachite) }
