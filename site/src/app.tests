@@ -307,11 +307,24 @@ test "a ship can be sent off short, once the belts have run empty" {
   expect becomes_true(15s, () => status(tab) == "Storm Petrel · Coming in")
 }
 
-test "sending her off starts a stopped belt again, and its tooltip warns of that" {
+test "sending her off takes a stopped belt's ore back, as its tooltip and the help say" {
   tab = open_plain()
+  tab.click("Help")
+  expect tab.has_text(css(".help"), "The ore on a stopped belt goes back to its pile.")
+  tab.click("Back to the pier")
+  expect tab.attribute("Send her off", "data-tip")
+    == "Send her off. Running belts empty into her, and stopped belts take their ore back"
+
   tab.click("Stop belt A")
-  expect tab.attribute("Send her off", "data-tip") == "Run every belt empty, and send her off"
+  to_go = numbers_in(tab.texts(css(".pile"))[0])[0]
   tab.click("Send her off")
+  expect tab.texts(css(".plan"))[..2]
+    == ["A · Hematite Taking its ore back", "B · Limonite Gate shut"]
+  expect tab.is_disabled("Start belt A")
+
+  expect becomes_true(15s, () => status(tab) == "Marigold · Sailing")
+  expect numbers_in(tab.texts(css(".pile"))[0])[0] > to_go
+  expect becomes_true(15s, () => status(tab) == "Storm Petrel · Coming in")
   expect tab.is_visible("Stop belt A")
 }
 

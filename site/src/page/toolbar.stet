@@ -76,7 +76,7 @@ pub view Toolbar() {
     <button
       class="ghost icon"
       aria-label="Send her off"
-      data-tip="Run every belt empty, and send her off"
+      data-tip="Send her off. Running belts empty into her, and stopped belts take their ore back"
       data-tip-keys="S"
       disabled={not session.is_open}
       on.click={session.send_off()}
@@ -115,6 +115,10 @@ view Help(on.close) {
       <li>
         <b>"A hold or a tank"</b>
         " pours or pumps by hand when you press it, safe or not. The keys 1 to 7 pour too."
+      </li>
+      <li>
+        <b>"Sending her off"</b>
+        " runs each running belt empty into her. The ore on a stopped belt goes back to its pile."
       </li>
       <li>
         <b>"The shaded band"</b>

@@ -79,6 +79,7 @@ pub fn tally(ships: Tally) -> Text {
 // What a belt is doing, or why it's idle.
 pub fn belt_plan(harbor: Harbor, id: BeltId) -> Text {
   (call, carrier) = (harbor.call, harbor.call.pier.belts[id])
+  if call.pier.is_returning(id) { return "Taking its ore back" }
   if not carrier.is_running { return "Stopped" }
   if call.pier.open_pour(id) is some(pour) {
     weight = (pour.waiting + pour.riding + pour.landed) * pour.route.ore.tonnes

@@ -21,8 +21,8 @@ pub fn journey(ore: Ore, hold: HoldId) -> Int {
 pub const loader_steps_per_hold = 64
 const settling_steps = 12
 
-// `ore` is the pile that it's connected to. `run` is how many steps it has moved, and `loader` is
-// how many steps its loader stands from the stern.
+// `ore` is the pile that it's connected to. `run` is how many steps it has moved forward, and
+// `loader` is how many steps its loader stands from the stern.
 pub data Belt { ore: Ore, loader: Int, is_running: Bool = true, run: Int = 0 }
 
 pub fn loader_place(hold: HoldId) -> Int { hold * loader_steps_per_hold }
@@ -33,9 +33,16 @@ pub fn Belt.advance(edit self, next_hold: HoldId?) {
   if next_hold is some(hold) { @loader += (loader_place(hold) - @loader).clamp(-1, 1) }
 }
 
+pub fn Belt.back_up(edit self) { @run -= 1 }
+
 pub fn Belt.has_opened(self, route: Route) -> Bool { @run > route.opened_at }
 
 pub fn Belt.has_arrived(self, route: Route) -> Bool { @run > arrival(route) }
+
+// Whether it has backed up so far that the last of a pour's grains are at their pile's gate again.
+pub fn Belt.has_brought_back(self, pour: Pour) -> Bool {
+  (@run - pour.route.opened_at) * grains_per_step < pour.landed + pour.riding
+}
 
 fn arrival(route: Route) -> Int { route.opened_at + journey(route.ore, route.hold) }
 

@@ -129,18 +129,16 @@ pub fn Call.switch_pump(edit self, section: SectionId) {
   _ = @pier.set_pump(section, goal, :hand)
 }
 
-// Shuts the gates and stops the pumps. She can't leave until the belts have run empty.
+// Shuts the gates and stops the pumps. She can't leave until the running belts have run empty into
+// her, and the stopped ones have taken their ore back.
 pub fn Call.close(edit self) {
   claim @is_closing and @requests.is_empty()
   claim every section in 0..hull.section_count { not @ship().parts[section].is_pumping() }
 
   @is_closing = true
   @requests.clear()
-  for id in 0..belt_count {
-    @pier.shut_gate(id)
-    @pier.set_running(id, true)
-  }
-
+  for id in 0..belt_count { @pier.shut_gate(id) }
+  @pier.turn_back_stopped()
   for section in hull.sections {
     _ = @pier.set_pump(section, @ship().parts[section].ballast, :planner)
   }
@@ -225,7 +223,7 @@ fn Call.is_done(self) -> Bool {
 }
 
 // Runs the machinery for a step, and surveys her. Damage is never undone, and a wreck takes no more
-// ore than is already on the belts.
+// ore than is already on the running belts.
 fn Call.advance(edit self) -> List<Landing> {
   claim @loads == old @loads + [@ship().weights()]
   claim @condition == (old @condition).after(@strain().condition())

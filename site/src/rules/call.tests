@@ -74,13 +74,15 @@ test "she waits for as long as the belts are stopped" {
   expect not call.is_closing and call.ship().cargo() == 0
 }
 
-test "closing early runs the belts empty, even one that was stopped" {
+test "closing early clears every belt, and the planner's ore on a stopped one goes back" {
   var call = sample_call()
   run(edit call, 2)
   call.switch_belt(0)
+  expect call.pier.terminal.piles.of(:hematite) < 6000
   call.close()
   run(edit call, 20)
   expect call.is_over() and not call.is_filled()
+  expect call.ship().aboard(:hematite) == 0 and call.ship().aboard(:limonite) > 0
   expect Ore.all.all(ore => call.pier.terminal.piles.of(ore) + call.ship().aboard(ore) == 6000)
 }
 
@@ -129,6 +131,31 @@ test "whatever a person does, the call comes to an end" (vessel: Vessel, moves: 
   for move in moves { meddle(edit call, move) }
   finish(edit call)
   expect call.is_over()
+}
+
+test "she gets what was on the running belts when she closed, and the piles get all the rest" (
+  vessel: Vessel,
+  moves: [Meddling; 12],
+  stops: [Bool; belt_count],
+) {
+  set_time_limit(120s)
+  var call = sample_call(vessel)
+  run(edit call, 6)
+  for move in moves { meddle(edit call, move) }
+  for id, is_stopped in stops {
+    if is_stopped == call.pier.belts[id].is_running { call.switch_belt(id) }
+  }
+
+  landing = call.pier.terminal.pours.filter(pour => call.pier.belts[pour.route.belt].is_running)
+  due = Ore.all.map(
+    ore => call.ship().aboard(ore)
+      + landing.filter(pour => pour.route.ore == ore).sum(pour => pour.riding)
+  )
+
+  call.close()
+  run(edit call, 15)
+  expect call.is_over() and Ore.all.map(ore => call.ship().aboard(ore)) == due
+  expect Ore.all.map(ore => 6000 - call.pier.terminal.piles.of(ore)) == due
 }
 
 test "a pour and a pump by hand that are safe don't overrule her" {

@@ -69,11 +69,16 @@ pub fn Harbor.send_off(edit self) {
 
 // ## Time
 
-// A call often ends with every belt on the last pile, so the next starts with one for each.
+// A call often ends with every belt on the last pile, so the next starts with one for each. It
+// finds them all running.
 fn next_call(last: Call) -> Call {
   vessel = last.vessel.next()
   var belts = last.pier.belts
-  for id in 0..belts.size { belts[id].ore = Ore.all[(Int(vessel) + id) % Ore.all.size] }
+  for id in 0..belts.size {
+    belts[id].ore = Ore.all[(Int(vessel) + id) % Ore.all.size]
+    belts[id].is_running = true
+  }
+
   Call(vessel, belts)
 }
 

@@ -1,3 +1,5 @@
+import ./ore { Mix }
+
 fn run(edit harbor: Harbor, seconds: Int) {
   for _ in 0..seconds * steps_per_second { _ = harbor.step() }
 }
@@ -61,4 +63,66 @@ test "a ship that's still coming in takes no pour or pump, and can't be sent off
   harbor.send_off()
   expect harbor.call.requests.is_empty() and harbor.call.pier.is_still()
   expect not harbor.call.is_closing
+}
+
+// ## Ore that goes back
+
+// With the planner off, presses a hold, and stops some belts some seconds later.
+pub fn after_stopping(belts: [BeltId], hold: HoldId, presses: Int, seconds: Int) -> Harbor {
+  var harbor = Harbor()
+  harbor.is_planning = false
+  for _ in 0..presses { harbor.request_pour(hold) }
+  run(edit harbor, seconds)
+  for id in belts { harbor.switch_belt(id) }
+  harbor
+}
+
+fn aboard(harbor: Harbor) -> List<Int> { Ore.all.map(ore => harbor.call.ship().aboard(ore)) }
+
+test "a ship that was saved by stopping the belts sails sound" {
+  var harbor = after_stopping([0, 1, 2], hold: 1, presses: 5, seconds: 5)
+  expect harbor.call.condition == :sound and aboard(harbor) == [128, 0, 0, 0]
+  expect harbor.call.pier.terminal.pours.sum(pour => pour.riding) == 1564
+
+  harbor.send_off()
+  finish_call(edit harbor)
+  expect harbor.call.condition == :sound and harbor.call.ship().cargo() == 896
+  expect harbor.call.pier.terminal.piles == Mix(5872, 6000, 6000, 6000)
+}
+
+test "only the running belt lands its ore, and the next ship finds all three running" {
+  var harbor = after_stopping([1, 2], hold: 4, presses: 3, seconds: 2)
+  harbor.send_off()
+  finish_call(edit harbor)
+  expect aboard(harbor) == [240, 0, 0, 0] and harbor.call.ship().cargo() == 1680
+  expect harbor.call.pier.terminal.piles == Mix(5760, 6000, 6000, 6000)
+
+  while harbor.phase is not :arriving(_) { _ = harbor.step() }
+  expect harbor.call.vessel == :petrel
+  expect harbor.call.pier.belts.all(carrier => carrier.is_running)
+}
+
+test "every belt lands its ore if none is stopped, or if each was started again" {
+  stopped: List<BeltId> = each([], [0, 1, 2])
+  var harbor = after_stopping(stopped, hold: 4, presses: 3, seconds: 2)
+  run(edit harbor, stopped.size)
+  for id in stopped { harbor.switch_belt(id) }
+  harbor.send_off()
+  finish_call(edit harbor)
+  expect aboard(harbor) == [240, 240, 0, 240] and harbor.call.ship().cargo() == 4080
+}
+
+test "a wreck takes nothing from a stopped belt" {
+  var harbor = after_stopping([2], hold: 1, presses: 5, seconds: 2)
+  finish_call(edit harbor)
+  expect harbor.call.condition == :broken and aboard(harbor) == [1080, 1080, 0, 0]
+  expect harbor.call.pier.terminal.piles.of(:azurite) == 6000
+}
+
+test "a belt that's taking its ore back can't be started" {
+  var harbor = after_stopping([0, 1, 2], hold: 4, presses: 3, seconds: 2)
+  harbor.send_off()
+  harbor.switch_belt(0)
+  finish_call(edit harbor)
+  expect harbor.call.ship().cargo() == 0
 }

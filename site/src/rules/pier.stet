@@ -46,8 +46,15 @@ pub fn Pier.open_pour(self, id: BeltId) -> Pour? {
 
 pub fn Pier.is_free(self, id: BeltId) -> Bool { @belts[id].is_running and @open_pour(id) is none }
 
+// Whether a belt is taking ore back to the piles.
+pub fn Pier.is_returning(self, id: BeltId) -> Bool {
+  @terminal.returns.any(pour => pour.route.belt == id)
+}
+
 pub fn Pier.is_still(self) -> Bool {
-  @terminal.pours.is_empty() and not @terminal.ship.parts.any(part => part.is_pumping())
+  @terminal.pours.is_empty()
+    and @terminal.returns.is_empty()
+    and not @terminal.ship.parts.any(part => part.is_pumping())
 }
 
 // How many grains a belt could take to a hold, if it's asked for `most`.
@@ -126,6 +133,15 @@ pub fn Pier.set_running(edit self, id: BeltId, is_running: Bool) {
   @belts[id].is_running = is_running
 }
 
+// Has each stopped belt take all its ore back. It backs up to do so, and still counts as stopped.
+pub fn Pier.turn_back_stopped(edit self) {
+  for index in 0..@terminal.pours.size {
+    if not @belts[@terminal.pours[index].route.belt].is_running { @terminal.turn_back(index) }
+  }
+
+  @terminal.forget_finished()
+}
+
 pub fn Pier.step(edit self) -> List<Landing> {
   // Each pump runs for just one step.
   claim every section in 0..hull.section_count {
@@ -134,14 +150,26 @@ pub fn Pier.step(edit self) -> List<Landing> {
   }
 
   for id in 0..belt_count {
-    if @belts[id].is_running { @belts[id].advance(@first_pour(id)?.route.hold) }
+    if @belts[id].is_running {
+      @belts[id].advance(@first_pour(id)?.route.hold)
+    } else if @is_returning(id) {
+      @belts[id].back_up()
+    }
   }
 
   for section in hull.sections {
     if @terminal.ship.parts[section].is_pumping() { @terminal.pump(section) }
   }
 
+  @return_ore()
   @move_ore()
+}
+
+fn Pier.return_ore(edit self) {
+  for index in 0..@terminal.returns.size {
+    pour = @terminal.returns[index]
+    if @belts[pour.route.belt].has_brought_back(pour) { @terminal.put_back(index, grains_per_step) }
+  }
 }
 
 fn Pier.move_ore(edit self) -> List<Landing> {

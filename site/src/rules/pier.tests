@@ -40,6 +40,26 @@ test "a stopped belt keeps its ore, and delivers it once it's started" {
   expect pier.terminal.ship.aboard(:limonite) == 100
 }
 
+test "a stopped belt takes each of its ores back to its own pile, the way that it came" {
+  var pier = sample_pier()
+  expect pier.pour(0, 1, 100, :planner)
+  run(edit pier, 100)
+  pier.connect(0, :malachite)
+  expect pier.pour(0, 1, 100, :hand)
+  run(edit pier, 20)
+  pier.set_running(0, false)
+  pier.turn_back_stopped()
+  expect pier.terminal.piles == Mix(5900, 6000, 5960, 6000)
+  expect pier.terminal.ship.forecast() == pier.terminal.ship.weights()
+
+  run(edit pier, 70)
+  expect pier.terminal.piles == Mix(5900, 6000, 6000, 6000)
+  run(edit pier, 49)
+  expect pier.terminal.piles.of(:hematite) == 5998 and not pier.is_still()
+  run(edit pier, 1)
+  expect pier.terminal.piles.grains() == 24_000 and pier.is_still()
+}
+
 test "connecting another pile shuts the gate, and the order still wants the rest" {
   var pier = sample_pier()
   expect pier.pour(0, 1, 100, :planner)

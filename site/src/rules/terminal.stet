@@ -19,15 +19,15 @@ pub data Route { ore: Ore, belt: BeltId, hold: HoldId, opened_at: Int, author: A
 // have landed.
 pub data Pour { route: Route, waiting: Grains, riding: Grains = 0, landed: Grains = 0 }
 
+// `returns` are the pours that were turned back, whose grains are riding to their piles.
 pub type Terminal {
   pub readonly piles: Mix,
   pub readonly pours: List<Pour>,
+  pub readonly returns: List<Pour> = [],
   pub readonly ship: Ship,
 }
   // Every grain is in a pile, on a belt or in a hold.
-  claim every ore: Ore {
-    @piles.of(ore) + riding(@pours, ore) + @ship.aboard(ore) == stock
-  }
+  claim every ore: Ore { @piles.of(ore) + @on_belts(ore) + @ship.aboard(ore) == stock }
   // What each hold expects is just what the pours have yet to bring it.
   claim every section in 0..hull.section_count {
     every ore: Ore {
@@ -39,6 +39,8 @@ pub type Terminal {
   claim every method except [set_pump] { @ship.has_same_pumps(old @ship) }
   claim every method except [land] { @ship.has_same_cargo(old @ship) }
   claim every method except [start_pour, set_pump] { @ship.is_as_safe_as(old @ship) }
+
+pub spec fn Terminal.on_belts(self, ore: Ore) -> Int { riding(@pours, ore) + riding(@returns, ore) }
 
 pub spec fn riding(pours: [Pour], ore: Ore) -> Int {
   pours.sum(pour => if pour.route.ore == ore { pour.riding } else { 0 })
@@ -58,7 +60,7 @@ pub fn Terminal.new(take ship: Ship) -> Terminal {
   Terminal { piles: Mix(stock, stock, stock, stock), pours: [], ship }
 }
 
-// How many grains of an ore have left their pile, or are about to.
+// How many grains of an ore are aboard, or are on their way there.
 pub fn Terminal.committed(self, ore: Ore) -> Int {
   @ship.aboard(ore) + hull.sections.sum(section => @ship.parts[section].expected.of(ore))
 }
@@ -115,11 +117,31 @@ pub fn Terminal.cut_short(edit self, index: Size) {
   pour.waiting = 0
 }
 
+// Calls off all that's left of a pour. What's already on the belt is to go back to its pile.
+pub fn Terminal.turn_back(edit self, index: Size) {
+  edit pour = @pours[index]
+  @ship.call_off(pour.route.hold, pour.route.ore, pour.waiting + pour.riding)
+  pour.waiting = 0
+  @returns.push(pour)
+  pour.riding = 0
+}
+
+// Lifts up to `most` of a return's grains off the belt, into their pile.
+pub fn Terminal.put_back(edit self, index: Size, most: Grains) {
+  claim identical(@ship, old @ship)
+
+  edit pour = @returns[index]
+  grains = min(most, pour.riding)
+  pour.riding -= grains
+  @piles.add(pour.route.ore, grains)
+}
+
 pub fn Terminal.forget_finished(edit self) {
   claim identical(@ship, old @ship)
   claim every pour in @pours { pour.waiting + pour.riding > 0 }
 
   @pours.retain(pour => pour.waiting + pour.riding > 0)
+  @returns.retain(pour => pour.riding > 0)
 }
 
 pub fn Terminal.set_pump(edit self, section: SectionId, goal: Ballast, author: Author) -> Bool {
@@ -146,7 +168,7 @@ pub fn Terminal.pump(edit self, section: SectionId) {
 // The ship weighs her hull, her ballast, and all the ore that's in neither a pile nor on a belt.
 pub proof fn weight_is_accounted_for(terminal: Terminal) {
   spec cargo =
-    Ore.all.sum(ore => (stock - terminal.piles.of(ore) - riding(terminal.pours, ore)) * ore.tonnes)
+    Ore.all.sum(ore => (stock - terminal.piles.of(ore) - terminal.on_belts(ore)) * ore.tonnes)
   claim terminal.ship.weight() == terminal.ship.steel() + cargo + terminal.ship.ballast()
 
   ship.weight_adds_up(terminal.ship)

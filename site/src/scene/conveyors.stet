@@ -83,10 +83,11 @@ fn add_cleats(edit parts: List<Piece>, y: F32, end_x: F32, moved: F32) {
 
 // ## The ore
 
-// Every grain that's on a belt. A pour's grains are numbered in the order that they left the pile.
+// Every grain that's on a belt, whichever way it's going. A pour's grains are numbered in the order
+// that they left the pile.
 pub fn riding_grains(pier: Pier) -> List<Grain> {
   var riding = List<Grain>()
-  for pour in pier.terminal.pours {
+  for pour in pier.terminal.pours + pier.terminal.returns {
     route = pour.route
     since_opening = F32(pier.belts[route.belt].run - route.opened_at)
     for number in pour.landed..pour.landed + pour.riding {

@@ -19,3 +19,32 @@ test "a grain goes from its pile's gate to its hold without a jump" (ore: Ore, i
     expect (along(route, F32(step + 1)) - along(route, F32(step))).length() < 0.9
   }
 }
+
+test "ore that goes back is drawn all the way, and leaves the picture at its pile's gate" {
+  var busy = harbor.after_stopping([0, 1, 2], hold: 1, presses: 5, seconds: 5)
+  var before = riding_grains(busy.call.pier)
+  busy.send_off()
+  expect riding_grains(busy.call.pier) == before
+
+  while busy.phase is :loading {
+    _ = busy.step()
+    (now, piles) = (riding_grains(busy.call.pier), busy.call.pier.terminal.piles)
+    expect now.size == 24_000 - piles.grains() - 128
+
+    // Each grain has moved a little, unless it was at a gate.
+    var next = 0
+    for grain in before {
+      if now.get(next) is some(moved) and moved.color == grain.color {
+        expect 0 < (moved.at - grain.at).length() < 0.9
+        next += 1
+      } else {
+        expect Ore.all.any(ore => (grain.at - vec2(stage.pile_x(ore), -62)).length() < 2)
+      }
+    }
+
+    expect next == now.size
+    before = now
+  }
+
+  expect before.is_empty()
+}
