@@ -31,7 +31,7 @@ test "a gauge reads the least whole percentage that her reading doesn't pass" {
 
 test "a belt says what it's pouring, or why it isn't" {
   var busy = Harbor()
-  busy.is_planning = false
+  busy.switch_planner()
   expect belt_plan(busy, 0) == "Press a hold to pour"
 
   busy.switch_belt(1)
@@ -40,7 +40,7 @@ test "a belt says what it's pouring, or why it isn't" {
   run(edit busy, 1)
   expect belt_plan(busy, 0) == "3,780 t to hold 1, by hand" and belt_plan(busy, 1) == "Stopped"
 
-  busy.is_planning = true
+  busy.switch_planner()
   busy.switch_belt(1)
   expect belt_plan(busy, 1) == "Held: she could pass a limit"
 
@@ -50,7 +50,7 @@ test "a belt says what it's pouring, or why it isn't" {
 
 test "the pumps say which way each is running" {
   var busy = Harbor()
-  busy.is_planning = false
+  busy.switch_planner()
   expect pump_plan(busy.call.ship()) == "idle"
 
   busy.switch_pump(3)
@@ -63,7 +63,7 @@ test "the pumps say which way each is running" {
 // A harbor whose ship has just cast off, after these pours by hand and no others.
 fn after_pours(holds: [ship.HoldId]) -> Harbor {
   var busy = Harbor()
-  busy.is_planning = false
+  busy.switch_planner()
   for hold in holds { busy.request_pour(hold) }
   run(edit busy, 12)
   while not (busy.call.requests.is_empty() and busy.call.pier.is_still()) { _ = busy.step() }

@@ -50,7 +50,7 @@ pub type Call {
     @ship().has_same_load(old @ship()) and @loads == old @loads and @condition == old @condition
   }
   // Once she's closing, nobody can start anything or stop a belt.
-  claim every pub method except [connect, close, step] {
+  claim every pub method except [connect, free_tanks, close, step] {
     if old @is_closing { identical(self, old self) }
   }
   // Only a pump or a pour by hand can put her in danger.
@@ -110,9 +110,9 @@ pub fn Call.request_pour(edit self, hold: HoldId) {
   if not @is_closing and asked < @ship().parts[hold].room() { @requests.push(hold) }
 }
 
-// Stops a tank's pump if it's running. Otherwise it empties the tank if that's mostly full, or
-// else fills it.
-pub fn Call.switch_pump(edit self, section: SectionId) {
+// Stops a tank's pump if it's running, which holds the tank if the planner is on. Otherwise it
+// empties the tank if that's mostly full, or else fills it.
+pub fn Call.switch_pump(edit self, section: SectionId, is_planning: Bool) {
   claim @ship().is_overruled_just_if_unsafe(old @ship())
   claim if old @ship().parts[section].is_pumping() { @pier.is_as_safe_as(old @pier) }
 
@@ -127,6 +127,14 @@ pub fn Call.switch_pump(edit self, section: SectionId) {
   }
 
   _ = @pier.set_pump(section, goal, :hand)
+  if part.is_pumping() and is_planning { @pier.hold_tank(section) }
+}
+
+pub fn Call.free_tanks(edit self) {
+  claim identical(self, Call { ..old self, pier: @pier })
+  claim identical(@pier.terminal, old @pier.terminal) and @pier.belts == old @pier.belts
+
+  @pier.free_tanks()
 }
 
 // Shuts the gates and stops the pumps. She can't leave until the running belts have run empty into

@@ -39,6 +39,31 @@ test "a strained ship stays so, though the planner pumps her level again" {
   expect call.is_filled() and call.condition == :strained and call.strain().condition() == :sound
 }
 
+// The first press starts an idle tank's pump, and the second stops it.
+fn hold_idle_tank(edit call: Call, section: SectionId) {
+  for _ in 0..2 { call.switch_pump(section, true) }
+}
+
+test "with its tanks held, the same ship has no safe pour, and sails short after the usual wait" {
+  var call = sample_call()
+  for _ in 0..2 { call.request_pour(1) }
+  run(edit call, 15, is_planning: false)
+  for section in hull.sections { hold_idle_tank(edit call, section) }
+  run(edit call, 11)
+  expect not call.is_closing
+  run(edit call, 1)
+  expect call.is_over() and not call.is_filled() and call.ship().ballast() == 21_600
+}
+
+test "whichever tank is held, the planner pumps the others, and fills her order" {
+  var call = sample_call(Vessel.all[each(0..Vessel.all.size)])
+  section = each(0..hull.section_count)
+  hold_idle_tank(edit call, section)
+  run(edit call, 120)
+  expect call.is_over() and call.is_filled() and call.condition == :sound
+  expect call.ship().parts[section].ballast == 2400 and call.ship().ballast() <= 4800
+}
+
 test "a person's pour takes the planner's belt at once" {
   var call = sample_call()
   run(edit call, 1)
@@ -56,13 +81,13 @@ test "no more pours are queued for a hold than it has room for" {
 
 test "a tank's pump is started, stopped and reversed by hand" {
   var call = sample_call()
-  call.switch_pump(8)
+  call.switch_pump(8, false)
   run(edit call, 10, is_planning: false)
-  call.switch_pump(8)
+  call.switch_pump(8, false)
   run(edit call, 5, is_planning: false)
   expect call.ship().parts[8].ballast == 600
 
-  call.switch_pump(8)
+  call.switch_pump(8, false)
   run(edit call, 15, is_planning: false)
   expect call.ship().parts[8].ballast == 2400
 }
@@ -102,7 +127,7 @@ fn meddle(edit call: Call, meddling: Meddling) {
   match meddling {
     :switching(switching) => apply(edit call, switching)
     :pour(hold) => call.request_pour(hold)
-    :pump(section) => call.switch_pump(section)
+    :pump(section) => call.switch_pump(section, true)
   }
 }
 
@@ -161,7 +186,7 @@ test "she gets what was on the running belts when she closed, and the piles get 
 test "a pour and a pump by hand that are safe don't overrule her" {
   var call = sample_call()
   call.request_pour(4)
-  call.switch_pump(0)
+  call.switch_pump(0, false)
   run(edit call, 20, is_planning: false)
   expect call.ship().aboard(:hematite) == 540 and call.ship().parts[0].ballast == 0
   expect not call.ship().is_overruled and call.condition == :sound
@@ -183,7 +208,7 @@ test "a wreck takes just the ore that was on the belts, whatever is pressed" {
   piles = call.pier.terminal.piles
 
   call.request_pour(2)
-  call.switch_pump(0)
+  call.switch_pump(0, true)
   call.switch_belt(0)
   run(edit call, 30)
   expect call.is_over() and call.pier.terminal.piles == piles and call.ship().ballast() == 21_600
@@ -279,7 +304,7 @@ fn stuck_call() -> Call {
 test "the planner finishes a ship that a person has taken over, leveled and handed back" {
   var call = stuck_call()
   for hold in [4, 5, 6, 3, 6, 5, 5, 6, 7, 7, 7, 7, 3, 4, 2, 4, 2] { call.request_pour(hold) }
-  for section in 2..hull.section_count { call.switch_pump(section) }
+  for section in 2..hull.section_count { call.switch_pump(section, false) }
   run(edit call, 60, is_planning: false)
   expect call.ship().is_secure() and call.ship().aboard(:malachite) == 0 and not call.is_closing
 

@@ -22,7 +22,7 @@ pub data Tally { sound: Int = 0, harmed: Int = 0, fastest_steps: Int? = none }
 
 pub type Harbor {
   pub readonly call: Call,
-  pub is_planning: Bool = true,
+  pub readonly is_planning: Bool = true,
   pub readonly phase: Phase = :loading,
   pub readonly tally: Tally = Tally {},
 }
@@ -60,7 +60,12 @@ pub fn Harbor.request_pour(edit self, hold: HoldId) {
 }
 
 pub fn Harbor.switch_pump(edit self, section: SectionId) {
-  if @is_open() { @call.switch_pump(section) }
+  if @is_open() { @call.switch_pump(section, @is_planning) }
+}
+
+pub fn Harbor.switch_planner(edit self) {
+  @is_planning = not @is_planning
+  if not @is_planning { @call.free_tanks() }
 }
 
 pub fn Harbor.send_off(edit self) {

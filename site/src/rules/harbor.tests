@@ -48,7 +48,7 @@ test "the next ship finds full piles, and each belt on a different one" {
 
 test "a wreck is counted as harmed, and makes way for the next ship" {
   var harbor = Harbor()
-  harbor.is_planning = false
+  harbor.switch_planner()
   for _ in 0..5 { harbor.request_pour(1) }
   run(edit harbor, 45)
   expect harbor.tally == Tally { harmed: 1 } and harbor.call.vessel == :petrel
@@ -70,7 +70,7 @@ test "a ship that's still coming in takes no pour or pump, and can't be sent off
 // With the planner off, presses a hold, and stops some belts some seconds later.
 pub fn after_stopping(belts: [BeltId], hold: HoldId, presses: Int, seconds: Int) -> Harbor {
   var harbor = Harbor()
-  harbor.is_planning = false
+  harbor.switch_planner()
   for _ in 0..presses { harbor.request_pour(hold) }
   run(edit harbor, seconds)
   for id in belts { harbor.switch_belt(id) }
@@ -125,4 +125,101 @@ test "a belt that's taking its ore back can't be started" {
   harbor.switch_belt(0)
   finish_call(edit harbor)
   expect harbor.call.ship().cargo() == 0
+}
+
+// ## Held tanks
+
+fn held_tanks(harbor: Harbor) -> List<SectionId> {
+  hull.sections.filter(section => harbor.call.pier.held[section])
+}
+
+// The planner has been draining the stern tank for a second, and a person has just pressed it.
+pub fn holding_the_stern() -> Harbor {
+  var harbor = Harbor()
+  run(edit harbor, 1)
+  expect harbor.call.ship().parts[0].ballast == 2220 and harbor.call.ship().parts[0].is_pumping()
+  harbor.switch_pump(0)
+  harbor
+}
+
+test "a held tank keeps its ballast until she sails, and the next ship has none held" {
+  var harbor = holding_the_stern()
+  expect held_tanks(harbor) == [0]
+  finish_call(edit harbor)
+  expect held_tanks(harbor) == [0] and harbor.call.ship().parts[0].ballast == 2220
+  expect harbor.call.condition == :sound and harbor.call.is_filled()
+
+  while harbor.phase is not :arriving(_) { _ = harbor.step() }
+  expect held_tanks(harbor).is_empty()
+}
+
+test "the next press frees a held tank and pumps it, and reaching the goal holds nothing" {
+  var harbor = holding_the_stern()
+  run(edit harbor, 1)
+  harbor.switch_pump(0)
+  expect held_tanks(harbor).is_empty() and harbor.call.ship().parts[0].ballast_goal == 0
+  while harbor.call.ship().parts[0].ballast > 0 { _ = harbor.step() }
+  expect held_tanks(harbor).is_empty()
+}
+
+test "turning the planner off and on frees every tank, though no time has passed" {
+  var harbor = holding_the_stern()
+  harbor.switch_pump(1)
+  expect held_tanks(harbor) == [0, 1]
+  harbor.switch_planner()
+  harbor.switch_planner()
+  expect held_tanks(harbor).is_empty()
+  run(edit harbor, 30)
+  expect harbor.call.ship().parts[0].ballast < 2220
+}
+
+test "stopping a person's own pump holds its tank too, but only while the planner is on" {
+  var harbor = Harbor()
+  is_planning = each(true, false)
+  if not is_planning { harbor.switch_planner() }
+  harbor.switch_pump(3)
+  harbor.switch_pump(3)
+  if not is_planning { harbor.switch_planner() }
+  expect harbor.call.pier.held[3] == is_planning
+}
+
+test "the planner leaves a held tank alone, even when pumping it would ease her danger" {
+  var held = holding_the_stern()
+  for _ in 0..4 { held.request_pour(1) }
+  var freed = copy held
+  freed.switch_planner()
+  freed.switch_planner()
+  run(edit held, 10)
+  run(edit freed, 10)
+  expect not held.call.ship().is_secure() and held.call.ship().parts[0].ballast == 2220
+  expect freed.call.ship().parts[0].ballast < 2220
+}
+
+type Press = tank(SectionId) | planner | pour(HoldId) | wait(u8)
+
+test "the held tanks are those of a plain model, and their ballast stays as it was" (
+  presses: [Press; 40],
+) {
+  set_time_limit(120s)
+  var harbor = Harbor(), kept = Map<Int, Int>()
+  for press in presses {
+    if not harbor.is_open() { return }
+    match press {
+      :tank(section) => {
+        part = harbor.call.ship().parts[section]
+        _ = kept.swap_remove(section)
+        if part.is_pumping() and harbor.is_planning { kept[section] = part.ballast }
+        harbor.switch_pump(section)
+      }
+      :planner => {
+        kept.clear()
+        harbor.switch_planner()
+      }
+      :pour(hold) => harbor.request_pour(hold)
+      :wait(steps) => for _ in 0..steps { _ = harbor.step() }
+    }
+
+    expect hull.sections.all(section => harbor.call.pier.held[section] == kept.has(section))
+    expect kept.all((section, ballast) => harbor.call.ship().parts[section].ballast == ballast)
+  }
 }

@@ -7,11 +7,13 @@ import ./terminal { BeltId, Pour, Route, Terminal, belt_count }
 
 pub type Belts = [Belt; belt_count]
 
-// `order` is the cargo that the ship came for.
+// `order` is the cargo that the ship came for. `held` says which tanks a person is keeping from the
+// planner.
 pub type Pier {
   pub readonly terminal: Terminal,
   pub readonly belts: Belts,
   pub readonly order: Mix,
+  pub readonly held: [Bool; hull.section_count] = [false; hull.section_count],
 }
   claim every method { @terminal.ship.has_same_hull(old @terminal.ship) }
   claim every method except [step] { @terminal.ship.has_same_ballast(old @terminal.ship) }
@@ -92,6 +94,7 @@ pub fn Pier.pour(edit self, id: BeltId, hold: HoldId, most: Grains, author: Auth
   @is_free(id) and grains > 0 and @terminal.start_pour(@route(id, hold, author), grains)
 }
 
+// The planner can't start a held tank's pump. A person can, which frees the tank.
 pub fn Pier.set_pump(edit self, section: SectionId, goal: Ballast, author: Author) -> Bool {
   claim @terminal.pours == old @terminal.pours
   claim if result {
@@ -104,8 +107,20 @@ pub fn Pier.set_pump(edit self, section: SectionId, goal: Ballast, author: Autho
   claim if author is :planner { @is_as_safe_as(old self) }
   claim if goal == old @terminal.ship.parts[section].ballast { result and @is_as_safe_as(old self) }
 
-  @terminal.set_pump(section, goal, author)
+  is_start = goal != @terminal.ship.parts[section].ballast
+  if is_start and author is :planner and @held[section] { return false }
+  if not @terminal.set_pump(section, goal, author) { return false }
+  if is_start { @held[section] = false }
+  true
 }
+
+pub fn Pier.hold_tank(edit self, section: SectionId) {
+  require not @terminal.ship.parts[section].is_pumping()
+
+  @held[section] = true
+}
+
+pub fn Pier.free_tanks(edit self) { @held = [false; hull.section_count] }
 
 pub spec fn Pier.is_overruled(self) -> Bool { @terminal.ship.is_overruled }
 

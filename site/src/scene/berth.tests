@@ -12,10 +12,10 @@ test "each hold shows as many grains as the rules have put in it" {
 
 test "she cracks where she first passes her bending limit, and the crack never heals" {
   var busy = Harbor(), berth = Berth(busy), first_x: F32? = none
-  busy.is_planning = false
+  busy.switch_planner()
   for _ in 0..2 { busy.request_pour(1) }
   for step in 0..60 * 60 {
-    busy.is_planning = step > 15 * 60
+    if step == 15 * 60 + 1 { busy.switch_planner() }
     landings = busy.step()
     berth.step(busy, landings)
     if first_x is none and busy.call.strain().bending.abs() > 1.0 {

@@ -15,14 +15,14 @@ fn kinds_after(take busy: Harbor, seconds: Int) -> List<Kind> {
 
 test "an idle ship only smokes, and a working one raises dust and bubbles" {
   var idle = Harbor()
-  idle.is_planning = false
+  idle.switch_planner()
   expect kinds_after(idle, 10) == [:smoke]
   expect kinds_after(Harbor(), 15) == [:dust, :smoke, :bubble]
 }
 
 test "sparks fly from a ship that's past her limit" {
   var abused = Harbor()
-  abused.is_planning = false
+  abused.switch_planner()
   for _ in 0..2 { abused.request_pour(1) }
   expect kinds_after(abused, 15) == [:smoke, :spark]
 }
