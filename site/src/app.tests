@@ -299,6 +299,34 @@ test "with the planner off, the belts wait for a person" {
   ]
 }
 
+test "a held tank is marked and named, until it's pressed again or the planner is turned off" {
+  tab = open_plain()
+  tab.click("Pump the bow tank")
+  wait(2s)
+  expect tab.count(css(".held")) == 1 and tab.has_text("Pump the bow tank, which is held", "Held")
+  expect tab.texts(css(".pumps"))[0].starts_with("Pumps holding the bow tank")
+
+  tab.click(each("Pump the bow tank, which is held", "Planner"))
+  expect tab.count(css(".held")) == 0 and tab.is_visible("Pump the bow tank")
+  expect not tab.has_text(css(".pumps"), "holding")
+}
+
+// Whether an amber line crosses the picture under her bottom tanks, at some distance along her.
+fn has_amber_rim(tab: BrowserTab, x: F64) -> Bool {
+  List
+    .filled_by(24, k => seen(tab, x, 7.0 + F64(k) * 0.2))
+    .any(color => color.r > 150 and color.r > color.b + 60)
+}
+
+test "a held tank has an amber rim in the picture" {
+  set_time_limit(480s)
+  tab = open_with_gpu()
+  expect not has_amber_rim(tab, 42)
+  tab.click("Pump tank 6")
+  look_after(tab, 100ms)
+  expect has_amber_rim(tab, 42) and not has_amber_rim(tab, 18)
+}
+
 test "a ship can be sent off short, once the belts have run empty" {
   tab = open_plain()
   tab.click("Send her off")

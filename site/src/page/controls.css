@@ -50,6 +50,7 @@
 .spot .hold, .spot .tank { border-radius: 0.3cqw; }
 .spot .hold:hover, .spot .tank:hover { background: #fff1; box-shadow: inset 0 0 0 2px #fffb; }
 .pending { padding: 0 0.45em; border-radius: 1em; background: white; color: #111; }
+.held { display: flex; align-items: center; gap: 0.2em; padding: 0 0.45em; border-radius: 1em; background: #ffb347; color: #221400; }
 
 .legend { color: #9db6c8; font-size: max(9px, 0.76cqw); }
 .legend.end { text-align: right; }

@@ -112,15 +112,23 @@ view HoldButton(hold: HoldId) {
 
 view TankButton(section: SectionId) {
   live part = session.harbor.call.ship().parts[section]
+  live is_held = session.harbor.call.pier.held[section]
   live area = stage.tank_area(section)
 
   <Spot center={afloat(@area) + vec2(0, 0.6)} size={@area.size + vec2(0, 2)}>
     <button
       class="plain tank"
-      aria-label="Pump {tank_name(section)}"
-      data-tip="Start or stop this ballast pump"
+      aria-label="Pump {tank_name(section)}{if @is_held { ", which is held" } else { "" }}"
+      data-tip={
+        if @is_held {
+          "Free this held tank, and start its pump"
+        } else {
+          "Start or stop this ballast pump"
+        }
+      }
       on.click={session.switch_pump(section)}
     >
+      if @is_held { <span class="held"><Icon name={icons.lock}/>"Held"</span> }
       if @part.is_pumping() {
         <Icon
           name={

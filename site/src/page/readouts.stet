@@ -47,6 +47,6 @@ pub view Plans() {
         " {wording.belt_plan(session.harbor, id)}"
       </p>
     }
-    <p class="plan pumps"><b>"Pumps"</b>" {wording.pump_plan(session.harbor.call.ship())}"</p>
+    <p class="plan pumps"><b>"Pumps"</b>" {wording.pump_plan(session.harbor.call.pier)}"</p>
   </footer>
 }

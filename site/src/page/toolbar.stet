@@ -117,6 +117,10 @@ view Help(on.close) {
         " pours or pumps by hand when you press it, safe or not. The keys 1 to 7 pour too."
       </li>
       <li>
+        <b>"Stopping a pump"</b>
+        " while the planner is on holds its tank. The planner leaves it alone until you press it again, or turn the planner off."
+      </li>
+      <li>
         <b>"Sending her off"</b>
         " runs each running belt empty into her. The ore on a stopped belt goes back to its pile."
       </li>

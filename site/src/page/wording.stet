@@ -3,6 +3,7 @@ import ../rules/call { Call, steps_per_second }
 import ../rules/harbor { Harbor, Tally }
 import ../rules/hull { SectionId }
 import ../rules/ore { Ore }
+import ../rules/pier { Pier }
 import ../rules/ship { Ship }
 import ../rules/terminal { BeltId }
 
@@ -97,9 +98,12 @@ fn spent_plan(call: Call) -> Text {
   if Ore.all.any(ore => call.pier.wanted(ore) > 0) { "Done. Connect another pile" } else { "Done" }
 }
 
-pub fn pump_plan(loaded: Ship) -> Text {
+// The held tanks come first, since a long line is cut off.
+pub fn pump_plan(pier: Pier) -> Text {
   var jobs = List<Text>()
-  for section, part in loaded.parts {
+  held = hull.sections.filter(section => pier.held[section]).map(tank_name)
+  if not held.is_empty() { jobs.push("holding {held.join(" and ")}") }
+  for section, part in pier.terminal.ship.parts {
     verb = if part.ballast_goal > part.ballast { "filling" } else { "draining" }
     if part.is_pumping() { jobs.push("{verb} {tank_name(section)}") }
   }

@@ -51,13 +51,20 @@ test "a belt says what it's pouring, or why it isn't" {
 test "the pumps say which way each is running" {
   var busy = Harbor()
   busy.switch_planner()
-  expect pump_plan(busy.call.ship()) == "idle"
+  expect pump_plan(busy.call.pier) == "idle"
 
   busy.switch_pump(3)
   run(edit busy, 14)
   busy.switch_pump(3)
   busy.switch_pump(8)
-  expect pump_plan(busy.call.ship()) == "filling tank 3, draining the bow tank"
+  expect pump_plan(busy.call.pier) == "filling tank 3, draining the bow tank"
+}
+
+test "the pumps name each held tank" {
+  var busy = harbor.holding_the_stern()
+  expect pump_plan(busy.call.pier) == "holding the stern tank, draining tank 1"
+  busy.switch_pump(1)
+  expect pump_plan(busy.call.pier) == "holding the stern tank and tank 1"
 }
 
 // A harbor whose ship has just cast off, after these pours by hand and no others.

@@ -6,8 +6,8 @@ import ../rules/call { Call }
 import ../rules/fleet { Vessel }
 import ../rules/harbor { Harbor, Phase, passage_steps }
 import ../rules/hull
-import ../rules/pier { Landing }
-import ../rules/ship { HoldId, Ship }
+import ../rules/pier { Landing, Pier }
+import ../rules/ship { HoldId }
 import ../rules/strain
 import ./fittings
 import ./grains { Grain }
@@ -109,7 +109,8 @@ pub fn Berth.surface_under(self, hold: HoldId, x: F32) -> Vec2 {
 // This is 1.0 while she's at the berth, and falls to 0.0 as she leaves it.
 pub fn Berth.presence(self) -> F32 { smoothstep(25, 0, @pose.offset.length()) }
 
-pub fn Berth.draw(self, edit pass: RenderPass, loaded: Ship, light: Light) {
+pub fn Berth.draw(self, edit pass: RenderPass, pier: Pier, light: Light) {
+  loaded = pier.terminal.ship
   pose = @pose.rocked(light.time)
   parts =
     fittings.build(paint(@vessel), smoothstep(0, 1, @hatch_opening), pose.offset.x * 0.7, light)
@@ -117,7 +118,7 @@ pub fn Berth.draw(self, edit pass: RenderPass, loaded: Ship, light: Light) {
 
   var levels = [F32(0); hull.section_count]
   for section, part in loaded.parts { levels[section] = F32(part.ballast) / ship.tank_capacity }
-  Plating { pose, paint: paint(@vessel), levels }.draw(edit pass, light)
+  Plating { pose, paint: paint(@vessel), levels, held: pier.held }.draw(edit pass, light)
   for heap in @heaps { grains.draw(edit pass, heap.resting, pose, light) }
   grains.draw(edit pass, @heaps.flat_map(heap => heap.moving()), pose, light)
   Heat { pose, shares: heat.shares_of(loaded), scar: @scar, scar_x: @scar_x }.draw(edit pass, light)

@@ -17,8 +17,16 @@ pub const ballast_water = rgb(0.06, 0.5, 0.72)
 // The paint changes color at the depth that she should be loaded to.
 const load_line_y: F32 = -18
 
+// A held tank's rim shines in the color of a stopped belt's button.
+const held_rim = rgb(1, 0.45, 0.06)
+
 // `levels` says how full each tank is, from 0.0 to 1.0.
-pub data Plating { pose: Pose, paint: Rgb, levels: [F32; section_count] }
+pub data Plating {
+  pose: Pose,
+  paint: Rgb,
+  levels: [F32; section_count],
+  held: [Bool; section_count],
+}
 
 pub fn Plating.draw(self, edit pass: RenderPass, light: Light) {
   pass.draw_quads(
@@ -61,7 +69,8 @@ fn Plating.color_at(self, place: Vec2, light: Light) -> Rgba? {
   }
 
   tank = stage.tank_area(section)
-  color = color.mix(frame_steel * light.ambient, light.coverage(distance_to(tank, at) - 0.6))
+  rim = if @held[section] { held_rim } else { frame_steel * light.ambient }
+  color = color.mix(rim, light.coverage(distance_to(tank, at) - 0.6))
   color.mix(tank_color(tank, @levels[section], at, light), inside(tank, at, light))
     .with_alpha(coverage)
 }

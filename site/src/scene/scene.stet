@@ -64,7 +64,7 @@ pub fn Scene.draw(self, harbor: Harbor, canvas: HTMLCanvasElement, camera: Camer
     pass.camera = camera
     pass.fill(pixel => sea.backdrop(pixel.position_2d(), light))
     @draw_pier(edit pass, harbor.call.pier, light)
-    @berth.draw(edit pass, harbor.call.ship(), light)
+    @berth.draw(edit pass, harbor.call.pier, light)
     @motes.draw(edit pass, light)
     pass.fill_with_alpha(:alpha, pixel => sea.veil(pixel.position_2d(), light))
     chart.draw(edit pass, harbor.call.ship(), @berth.presence(), light)
