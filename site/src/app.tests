@@ -256,9 +256,30 @@ test "a ship that's left to the planner sails full and sound" {
   tab = open_plain()
   expect becomes_true(80s, () => status(tab) == "Marigold · Sailing")
   expect tab.has_text(css(".toast"), "Marigold sails full and sound after 1:")
-  expect tab.has_text(css(".tally"), "1 sound, 0 harmed, fastest 1:")
+  expect tab.texts(css(".tally")) == ["Ships so far: 1 sound, 0 harmed"]
+  expect tab.texts(css(".best")) == ["Her best: – by hand, 1:24 with the planner"]
   expect tab.texts(css(".pile")).all(label => label.ends_with(" done"))
   expect numbers_in(tab.texts(css(".weight .parts"))[0])[1] == 79_900
+}
+
+test "each ship comes in showing her own times, and the verdict says when she beats one" {
+  set_time_limit(240s)
+  tab = open_plain()
+  tab.click("Run fast")
+  for (name, shown, outcome) in [
+    ("Marigold", "–", "1:24"),
+    ("Storm Petrel", "–", "1:18"),
+    ("Ferrous Belle", "–", "1:25"),
+    ("Old Patience", "–", "1:14"),
+    ("Halcyon", "–", "1:20"),
+    ("Marigold", "1:24", "1:20, her best with the planner"),
+    ("Storm Petrel", "1:18", "1:18"),
+  ] {
+    expect becomes_true(10s, () => status(tab).starts_with(name))
+    expect tab.texts(css(".best")) == ["Her best: – by hand, {shown} with the planner"]
+    expect becomes_true(40s, () => status(tab) == "{name} · Sailing")
+    expect tab.has_text(css("body"), "{name} sails full and sound after {outcome}. ")
+  }
 }
 
 test "each gauge turns red just when it reads over 100%, and she's then counted as harmed" {

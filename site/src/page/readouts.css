@@ -1,7 +1,7 @@
-hgroup { flex: 1 1 12rem; min-width: 0; white-space: nowrap; }
+hgroup { flex: 1 1 14.5rem; min-width: 0; white-space: nowrap; }
 h1 { margin: 0; font: italic 600 1.35rem/1.15 Georgia, "Times New Roman", serif; }
 hgroup p { margin: 0; color: inherit; font-size: 0.85rem; line-height: 1.3; }
-hgroup .tally { font-size: 0.72rem; opacity: 0.75; }
+hgroup .best, hgroup .tally { font-size: 0.72rem; opacity: 0.75; }
 
 .gauges { display: flex; gap: 0.4rem 1.4rem; flex-wrap: wrap; margin: 0; line-height: 1.25; }
 .gauges dt { color: inherit; font-size: 0.68rem; letter-spacing: 0.08em; text-transform: uppercase; opacity: 0.75; }

@@ -9,6 +9,7 @@ pub view Heading() {
     <p class="vessel">
       <b>{session.harbor.call.vessel.title}</b>" · {wording.status(session.harbor)}"
     </p>
+    <p class="best">"Her best: {wording.best_times(session.harbor)}"</p>
     <p class="tally">"Ships so far: {wording.tally(session.harbor.tally)}"</p>
   </hgroup>
 }

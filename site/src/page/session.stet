@@ -97,7 +97,7 @@ fn step(edit scene: Scene) {
   scene.step(@harbor, landings)
   if was_loading and @harbor.phase is not :loading {
     kind: toasts.Kind = if @harbor.call.condition is :sound { :success } else { :warning }
-    toasts.show(wording.verdict(@harbor.call), kind: kind, duration: 9s)
+    toasts.show(wording.verdict(@harbor), kind: kind, duration: 9s)
   }
 }
 

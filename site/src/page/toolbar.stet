@@ -129,7 +129,9 @@ view Help(on.close) {
         " on the lower chart is all that the ore and water in motion could do to her. Keep it between the red lines."
       </li>
     </ul>
-    <p>"Turn the planner off, and try to beat its time."</p>
+    <p>
+      "Turn the planner off, and try to beat its time. Each ship keeps two best times. A time is by hand if the planner started no pour and no pump for her."
+    </p>
     <shortcuts.Sheet commands={general}/>
     <footer><button class="primary" on.click={on.close()}>"Back to the pier"</button></footer>
   </dialog.Dialog>

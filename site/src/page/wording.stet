@@ -1,10 +1,10 @@
 // What the page calls things, and how it tells what's going on.
-import ../rules/call { Call, steps_per_second }
+import ../rules/call { Call }
 import ../rules/harbor { Harbor, Tally }
 import ../rules/hull { SectionId }
 import ../rules/ore { Ore }
 import ../rules/pier { Pier }
-import ../rules/ship { Ship }
+import ../rules/ship { Author, Ship }
 import ../rules/terminal { BeltId }
 
 pub fn belt_name(id: BeltId) -> Str { ["A", "B", "C"][id] }
@@ -19,10 +19,7 @@ pub fn tank_name(section: SectionId) -> Text {
 
 pub fn tonnes(weight: Int) -> Text { "{weight.with_commas()} t" }
 
-pub fn clock(steps: Int) -> Text {
-  seconds = steps / steps_per_second
-  "{seconds / 60}:{(seconds % 60).zero_pad(2)}"
-}
+pub fn clock(seconds: Int) -> Text { "{seconds / 60}:{(seconds % 60).zero_pad(2)}" }
 
 // It's rounded up, so that a ship that's past a limit never reads 100%.
 fn percent(share: F64) -> Text {
@@ -52,13 +49,19 @@ pub fn status(harbor: Harbor) -> Text {
     :arriving(_) => "Coming in"
     :loading if call.is_closing => "Running the belts empty"
     :loading =>
-      "{call.ship().cargo() * 100 / call.pier.order.tonnes()}% loaded in {clock(call.steps)}"
+      "{call.ship().cargo() * 100 / call.pier.order.tonnes()}% loaded in {clock(call.seconds())}"
     :casting_off(_) | :leaving(_) => "Sailing"
   }
 }
 
-// How a call came out.
-pub fn verdict(call: Call) -> Text {
+table kind_name(kind: Author) -> Str {
+  :hand    => "by hand"
+  :planner => "with the planner"
+}
+
+// How the call came out, once she has cast off.
+pub fn verdict(harbor: Harbor) -> Text {
+  call = harbor.call
   (name, cargo) = (call.vessel.title, tonnes(call.ship().cargo()))
   peaks =
     "Her bending reached {percent(call.peak.bending)}, and her trim {percent(call.peak.trim)}."
@@ -66,15 +69,30 @@ pub fn verdict(call: Call) -> Text {
     :broken => "{name} broke her back at the pier. {peaks}"
     :tipped => "{name} tipped too far, and went down. {peaks}"
     :strained => "{name} sails damaged, with {cargo}. {peaks}"
-    :sound if call.is_filled() => "{name} sails full and sound after {clock(call.steps)}. {peaks}"
+    :sound if call.is_filled() => {
+      best = if harbor.tally.is_new_best {
+        ", her best {kind_name(call.pier.loaded_by)}"
+      } else {
+        ""
+      }
+
+      "{name} sails full and sound after {clock(call.seconds())}{best}. {peaks}"
+    }
     :sound =>
       "{name} sails sound, with {cargo} of the {tonnes(call.pier.order.tonnes())} she came for."
   }
 }
 
-pub fn tally(ships: Tally) -> Text {
-  fastest = ships.fastest_steps.map(steps => ", fastest {clock(steps)}") else ""
-  "{ships.sound} sound, {ships.harmed} harmed{fastest}"
+pub fn tally(ships: Tally) -> Text { "{ships.sound} sound, {ships.harmed} harmed" }
+
+// The times of the ship that's at the pier, or coming in.
+pub fn best_times(harbor: Harbor) -> Text {
+  [Author.hand, :planner]
+    .map(kind => {
+      time = harbor.tally.best.of(harbor.call.vessel, kind).map(clock) else "–"
+      "{time} {kind_name(kind)}"
+    })
+    .join(", ")
 }
 
 // What a belt is doing, or why it's idle.

@@ -1,3 +1,4 @@
+import ../rules/call { steps_per_second }
 import ../rules/fleet { Vessel }
 import ../rules/limits { Gauge }
 import ../rules/ship
@@ -6,12 +7,11 @@ fn run(edit busy: Harbor, seconds: Int) {
   for _ in 0..seconds * steps_per_second { _ = busy.step() }
 }
 
-expect clock(67 * 60 + 59) == "1:07"
+expect clock(67) == "1:07"
 expect (bending(0.334), bending(-1.001)) == ("34% sag", "101% hog")
 expect (trim(0.5), trim(-0.25), trim(0.0)) == ("50% bow down", "25% stern down", "Level")
 
-expect tally(Tally { sound: 2, harmed: 1, fastest_steps: 3660 })
-  == "2 sound, 1 harmed, fastest 1:01"
+expect tally(Tally { sound: 2, harmed: 1 }) == "2 sound, 1 harmed"
 
 test "a ship at exactly 220% of her trim limit, who stays afloat, doesn't read 221%" {
   share = Vessel.marigold.ship().limits.share(:trim, 48_400)
@@ -82,12 +82,29 @@ fn after_pours(holds: [ship.HoldId]) -> Harbor {
 test "a ship that passed a limit is said to be damaged, with her worst figures" {
   // Hold 1 takes 540 grains at 7 t and 540 at 4 t, three sections aft of midship. With the 2,000
   // that her heavier stern adds, that's 19,820 of her trim limit of 22,000.
-  expect verdict(after_pours([1, 1]).call)
+  expect verdict(after_pours([1, 1]))
     == "Marigold sails damaged, with 5,940 t. Her bending reached 114%, and her trim 91%."
 }
 
 test "a ship that tips too far is said to have gone down" {
   tipped = after_pours([2, 2, 2, 3, 2, 3, 2, 1, 1, 1])
   expect status(tipped) == "She has tipped too far"
-  expect verdict(tipped.call).starts_with("Marigold tipped too far, and went down.")
+  expect verdict(tipped).starts_with("Marigold tipped too far, and went down.")
+}
+
+test "a ship's time by hand is shown beside the planner's, and the verdict says when it's beaten" {
+  var busy = harbor.awaiting_petrel()
+  harbor.load_by_hand(edit busy, idle_seconds: 60)
+  first = clock(busy.call.seconds())
+  expect best_times(busy) == "{first} by hand, – with the planner"
+  expect verdict(busy).starts_with("Storm Petrel sails full and sound after {first}. ")
+
+  busy.switch_planner()
+  for _ in 0..4 { harbor.finish_call(edit busy) }
+  busy.switch_planner()
+  harbor.load_by_hand(edit busy)
+  second = clock(busy.call.seconds())
+  expect best_times(busy) == "{second} by hand, – with the planner"
+  expect verdict(busy)
+    .starts_with("Storm Petrel sails full and sound after {second}, her best by hand. ")
 }

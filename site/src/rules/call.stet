@@ -76,6 +76,8 @@ pub fn Call.is_filled(self) -> Bool {
   Ore.all.all(ore => @ship().aboard(ore) == @pier.order.of(ore))
 }
 
+pub fn Call.seconds(self) -> Int { @steps / steps_per_second }
+
 pub fn Call.is_over(self) -> Bool { @is_closing and @pier.is_still() }
 
 // How many of a person's pours into a hold are yet to finish.

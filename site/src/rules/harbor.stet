@@ -6,6 +6,7 @@ import ./ore { Ore }
 import ./pier { Belts, Landing }
 import ./ship { HoldId }
 import ./terminal { BeltId }
+import ./times { BestTimes }
 
 // A ship takes this long to come in, and as long to go. She lies still for a while first, so that a
 // person can see how she came out.
@@ -17,8 +18,14 @@ pub type Phase = arriving(Int) | loading | casting_off(Int) | leaving(Int)
 
 pub spec fn Phase.is_counted(self) -> Bool { self is :casting_off(_) | :leaving(_) }
 
-// `fastest_steps` only counts ships that left full and sound.
-pub data Tally { sound: Int = 0, harmed: Int = 0, fastest_steps: Int? = none }
+// `best` only counts ships that left full and sound. `is_new_best` is whether the last ship to
+// leave beat an earlier time.
+pub data Tally {
+  sound: Int = 0,
+  harmed: Int = 0,
+  best: BestTimes = BestTimes(),
+  is_new_best: Bool = false,
+}
 
 pub type Harbor {
   pub readonly call: Call,
@@ -136,6 +143,7 @@ pub fn Harbor.step(edit self) -> List<Landing> {
 }
 
 fn Tally.add(edit self, call: Call) {
+  @is_new_best = false
   if call.condition != :sound {
     @harmed += 1
     return
@@ -143,6 +151,6 @@ fn Tally.add(edit self, call: Call) {
 
   @sound += 1
   if call.is_filled() {
-    @fastest_steps = min(@fastest_steps else call.steps, call.steps)
+    @is_new_best = @best.add(call.vessel, call.pier.loaded_by, call.seconds())
   }
 }

@@ -1,4 +1,6 @@
+import ./fleet { Vessel }
 import ./ore { Mix }
+import ./planner
 
 fn run(edit harbor: Harbor, seconds: Int) {
   for _ in 0..seconds * steps_per_second { _ = harbor.step() }
@@ -8,7 +10,9 @@ test "left alone, the harbor loads ship after ship and harms none" {
   var harbor = Harbor()
   run(edit harbor, 30 * 60)
   expect harbor.tally.sound >= 17 and harbor.tally.harmed == 0
-  expect harbor.tally.fastest_steps is some(steps) and steps < 80 * steps_per_second
+  expect Vessel.all.filter_map(vessel => harbor.tally.best.of(vessel, :planner))
+    == [80, 78, 85, 74, 80]
+  expect Vessel.all.all(vessel => harbor.tally.best.of(vessel, :hand) is none)
 }
 
 // Runs until the ship that's at the pier, or else the next one, casts off.
@@ -43,7 +47,7 @@ test "the next ship finds full piles, and each belt on a different one" {
   expect harbor.call.vessel == :petrel and harbor.call.ship().is_empty()
   expect harbor.call.pier.terminal.piles.grains() == 24_000
   expect harbor.call.pier.belts.map(carrier => carrier.ore) == [:limonite, :malachite, :azurite]
-  expect harbor.tally == Tally { sound: 1, harmed: 0, fastest_steps: none }
+  expect harbor.tally == Tally { sound: 1, harmed: 0 }
 }
 
 test "a wreck is counted as harmed, and makes way for the next ship" {
@@ -222,4 +226,104 @@ test "the held tanks are those of a plain model, and their ballast stays as it w
     expect hull.sections.all(section => harbor.call.pier.held[section] == kept.has(section))
     expect kept.all((section, ballast) => harbor.call.ship().parts[section].ballast == ballast)
   }
+}
+
+// ## Best times
+
+// Marigold has sailed, and the planner is turned off while Storm Petrel first comes in.
+pub fn awaiting_petrel() -> Harbor {
+  var harbor = Harbor()
+  while harbor.phase is not :arriving(_) { _ = harbor.step() }
+  harbor.switch_planner()
+  harbor
+}
+
+// Presses the hold that the planner would choose whenever a belt is free, until she casts off.
+pub fn load_by_hand(edit harbor: Harbor, idle_seconds: Int = 0) {
+  while harbor.phase is not :loading { _ = harbor.step() }
+  run(edit harbor, idle_seconds)
+  while harbor.phase is :loading {
+    for id in 0..terminal.belt_count {
+      var trial = copy harbor.call.pier
+      if not trial.is_free(id) { continue }
+      if trial.wanted(trial.belts[id].ore) == 0 {
+        harbor.connect(id, Ore.all.max_by(ore => trial.wanted(ore)) else :hematite)
+        continue
+      }
+
+      planner.plan_pour(edit trial, id)
+      if trial.open_pour(id) is some(pour) { harbor.request_pour(pour.route.hold) }
+      break
+    }
+
+    _ = harbor.step()
+  }
+}
+
+// Every time that's set.
+fn times_set(harbor: Harbor) -> List<(Vessel, ship.Author)> {
+  Vessel.all
+    .flat_map(vessel => ship.Author.all.map(kind => (vessel, kind)))
+    .filter(((vessel, kind)) => harbor.tally.best.of(vessel, kind) is not none)
+}
+
+test "a ship that's loaded by hand sets her time by hand, and no other" {
+  var harbor = awaiting_petrel()
+  load_by_hand(edit harbor)
+  expect times_set(harbor) == [(:marigold, :planner), (:petrel, :hand)]
+  expect harbor.tally.best.of(:petrel, :hand) == harbor.call.steps / 60
+  expect harbor.tally.best.of(:marigold, :planner) == 84 and not harbor.tally.is_new_best
+}
+
+// Has the planner take her first step, with these belts stopped and these tanks held.
+fn lend_first_step(edit harbor: Harbor, stopped: [BeltId], held: [SectionId]) {
+  while harbor.phase is not :loading { _ = harbor.step() }
+  harbor.switch_planner()
+  for id in stopped { harbor.switch_belt(id) }
+  for section in held + held { harbor.switch_pump(section) }
+  _ = harbor.step()
+  for id in stopped { harbor.switch_belt(id) }
+  harbor.switch_planner()
+}
+
+test "one pour or one pump by the planner makes it her time with the planner" {
+  var harbor = awaiting_petrel()
+  is_pour = each(true, false)
+  if is_pour {
+    lend_first_step(edit harbor, stopped: [1, 2], held: hull.sections)
+  } else {
+    lend_first_step(edit harbor, stopped: [0, 1, 2], held: [])
+  }
+
+  pumps = harbor.call.ship().parts.count(part => part.is_pumping())
+  expect (harbor.call.pier.terminal.pours.size, pumps) == if is_pour { (1, 0) } else { (0, 1) }
+  load_by_hand(edit harbor)
+  expect times_set(harbor) == [(:marigold, :planner), (:petrel, :planner)]
+}
+
+test "a planner that's on, but starts nothing, leaves it her time by hand" {
+  var harbor = awaiting_petrel()
+  lend_first_step(edit harbor, stopped: [0, 1, 2], held: hull.sections)
+  load_by_hand(edit harbor)
+  expect times_set(harbor) == [(:marigold, :planner), (:petrel, :hand)]
+}
+
+test "a ship that's sent off short sets no time" {
+  var harbor = awaiting_petrel()
+  run(edit harbor, 8)
+  harbor.request_pour(4)
+  run(edit harbor, 2)
+  harbor.send_off()
+  finish_call(edit harbor)
+  expect harbor.tally.sound == 2 and times_set(harbor) == [(:marigold, :planner)]
+}
+
+test "a ship that sails full but damaged sets no time" {
+  var harbor = Harbor()
+  harbor.switch_planner()
+  for _ in 0..2 { harbor.request_pour(1) }
+  run(edit harbor, 15)
+  harbor.switch_planner()
+  finish_call(edit harbor)
+  expect harbor.call.is_filled() and harbor.tally == Tally { harmed: 1 }
 }

@@ -8,12 +8,13 @@ import ./terminal { BeltId, Pour, Route, Terminal, belt_count }
 pub type Belts = [Belt; belt_count]
 
 // `order` is the cargo that the ship came for. `held` says which tanks a person is keeping from the
-// planner.
+// planner. She's `loaded_by` hand until the planner starts a pour or a pump.
 pub type Pier {
   pub readonly terminal: Terminal,
   pub readonly belts: Belts,
   pub readonly order: Mix,
   pub readonly held: [Bool; hull.section_count] = [false; hull.section_count],
+  pub readonly loaded_by: Author = :hand,
 }
   claim every method { @terminal.ship.has_same_hull(old @terminal.ship) }
   claim every method except [step] { @terminal.ship.has_same_ballast(old @terminal.ship) }
@@ -91,7 +92,10 @@ pub fn Pier.pour(edit self, id: BeltId, hold: HoldId, most: Grains, author: Auth
   claim if author is :planner { @is_as_safe_as(old self) }
 
   grains = @pourable(id, hold, most)
-  @is_free(id) and grains > 0 and @terminal.start_pour(@route(id, hold, author), grains)
+  is_started =
+    @is_free(id) and grains > 0 and @terminal.start_pour(@route(id, hold, author), grains)
+  if is_started and author is :planner { @loaded_by = :planner }
+  is_started
 }
 
 // The planner can't start a held tank's pump. A person can, which frees the tank.
@@ -111,6 +115,7 @@ pub fn Pier.set_pump(edit self, section: SectionId, goal: Ballast, author: Autho
   if is_start and author is :planner and @held[section] { return false }
   if not @terminal.set_pump(section, goal, author) { return false }
   if is_start { @held[section] = false }
+  if is_start and author is :planner { @loaded_by = :planner }
   true
 }
 
