@@ -53,6 +53,13 @@ pub type Call {
   claim every pub method except [connect, free_tanks, close, step] {
     if old @is_closing { identical(self, old self) }
   }
+  // From then on she gets just what was on the running belts, and nothing from a stopped one.
+  claim if @is_closing { @requests.is_empty() and @pier.is_clearing() }
+  claim every pub method {
+    if old @is_closing { @is_closing and @pier.has_same_delivery(old @pier) }
+  }
+  // Only a person starts or stops a belt.
+  claim every method except [switch_belt] { @pier.has_same_belts_running(old @pier) }
   // Only a pump or a pour by hand can put her in danger.
   claim every method except [switch_pump, serve_requests, step] { @pier.is_as_safe_as(old @pier) }
 
@@ -143,11 +150,13 @@ pub fn Call.free_tanks(edit self) {
 // her, and the stopped ones have taken their ore back.
 pub fn Call.close(edit self) {
   claim @is_closing and @requests.is_empty()
+  claim @pier.has_same_delivery(old @pier)
   claim every section in 0..hull.section_count { not @ship().parts[section].is_pumping() }
 
   @is_closing = true
   @requests.clear()
   for id in 0..belt_count { @pier.shut_gate(id) }
+  prove every id in 0..belt_count { terminal.open_gates(@pier.terminal.pours, id) == 0 }
   @pier.turn_back_stopped()
   for section in hull.sections {
     _ = @pier.set_pump(section, @ship().parts[section].ballast, :planner)
@@ -176,6 +185,9 @@ pub fn Call.step(edit self, is_planning: Bool) -> List<Landing> {
       and (@is_closing or now.ballast == ship.pumped(then.ballast, now.ballast_goal))
   }
 
+  // A wreck is closed at once.
+  claim if @condition.is_wrecked and not old @condition.is_wrecked { @is_closing }
+
   if not @requests.is_empty() { @serve_requests() }
   if @steps % planning_interval == 0 and not @is_closing {
     if is_planning { @plan() } else { @forget_waits() }
@@ -202,6 +214,7 @@ fn Call.serve_requests(edit self) {
 }
 
 fn Call.plan(edit self) {
+  proved require not @is_closing
   claim not poured_unsafely()
 
   planner.plan_pumping(edit @pier)
@@ -235,6 +248,8 @@ fn Call.is_done(self) -> Bool {
 // Runs the machinery for a step, and surveys her. Damage is never undone, and a wreck takes no more
 // ore than is already on the running belts.
 fn Call.advance(edit self) -> List<Landing> {
+  claim if old @is_closing { @is_closing and @pier.has_same_delivery(old @pier) }
+  claim if @condition.is_wrecked and not old @condition.is_wrecked { @is_closing }
   claim @loads == old @loads + [@ship().weights()]
   claim @condition == (old @condition).after(@strain().condition())
   claim if old @requests.is_empty() { @requests.is_empty() }
@@ -254,4 +269,11 @@ fn Call.advance(edit self) -> List<Landing> {
   @condition = @peak.condition()
   if @condition.is_wrecked { @close() }
   landings
+}
+
+// By the time that she casts off, she has all that she was getting, and the piles have the rest.
+pub proof fn belts_are_clear_when_over(call: Call, ore: Ore) {
+  require call.is_over()
+  claim call.ship().aboard(ore) == call.pier.delivery(ore)
+  claim call.pier.terminal.piles.of(ore) == terminal.stock - call.ship().aboard(ore)
 }

@@ -76,6 +76,9 @@ pub fn Harbor.switch_planner(edit self) {
 }
 
 pub fn Harbor.send_off(edit self) {
+  claim if old @is_open() { @call.is_closing }
+  claim @call.pier.has_same_delivery(old @call.pier)
+
   if @is_open() { @call.close() }
 }
 
@@ -110,6 +113,17 @@ pub fn Harbor.step(edit self) -> List<Landing> {
 
   claim if is_same_ship and not call.poured_unsafely() { @call.pier.is_as_safe_as(old @call.pier) }
   claim if old @phase != :loading and is_same_ship { identical(@call, old @call) }
+
+  // A ship that's closing gets what's on the running belts, and the next finds them all running.
+  claim if is_same_ship and old @call.is_closing {
+    @call.is_closing and @call.pier.has_same_delivery(old @call.pier)
+  }
+
+  claim if is_same_ship {
+    @call.pier.has_same_belts_running(old @call.pier)
+  } else {
+    every id in 0..terminal.belt_count { @call.pier.belts[id].is_running }
+  }
 
   // Each ship is counted once, as she casts off, and as sound only if she never passed a limit.
   spec casts_off = old @phase == :loading and old @call.is_over()

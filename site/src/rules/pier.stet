@@ -21,6 +21,10 @@ pub type Pier {
   claim every method except [set_pump] { @terminal.ship.has_same_pumps(old @terminal.ship) }
   claim every method except [step, move_ore] { @terminal.ship.has_same_cargo(old @terminal.ship) }
   claim every method except [pour, set_pump] { @is_as_safe_as(old self) }
+  claim every method except [set_running] { @has_same_belts_running(old self) }
+  claim every method except [pour, set_running] { @keeps_clearing(old self) }
+  // A belt takes ore from one gate at a time.
+  claim every id in 0..belt_count { terminal.open_gates(@terminal.pours, id) <= 1 }
 
 // Some grains that have just left a belt, and are now in a hold.
 pub data Landing { route: Route, grains: Grains }
@@ -133,8 +137,38 @@ pub spec fn Pier.is_as_safe_as(self, before: Pier) -> Bool {
   @terminal.ship.is_as_safe_as(before.terminal.ship)
 }
 
+pub spec fn Pier.has_same_belts_running(self, before: Pier) -> Bool {
+  every id in 0..belt_count { @belts[id].is_running == before.belts[id].is_running }
+}
+
+// The grains of an ore that are aboard, or are riding a running belt toward her.
+pub spec fn Pier.delivery(self, ore: Ore) -> Int {
+  @terminal.ship.aboard(ore) + @terminal.pours.sum(pour => {
+    if pour.route.ore == ore and @belts[pour.route.belt].is_running { pour.riding } else { 0 }
+  })
+}
+
+// Every gate is shut, and nothing on a stopped belt is bound for her.
+pub spec fn Pier.is_clearing(self) -> Bool {
+  every pour in @terminal.pours { pour.waiting == 0 and @belts[pour.route.belt].is_running }
+}
+
+pub spec fn Pier.has_same_delivery(self, before: Pier) -> Bool {
+  every ore: Ore { @delivery(ore) == before.delivery(ore) }
+}
+
+pub spec fn Pier.keeps_clearing(self, before: Pier) -> Bool {
+  if before.is_clearing() { @is_clearing() and @has_same_delivery(before) }
+}
+
 // Stops any more ore from falling on a belt.
 pub fn Pier.shut_gate(edit self, id: BeltId) {
+  claim @has_same_delivery(old self)
+  claim every other in 0..belt_count {
+    terminal.open_gates(@terminal.pours, other)
+      == if other == id { 0 } else { terminal.open_gates(old @terminal.pours, other) }
+  }
+
   index = @terminal.pours.find_where(pour => pour.route.belt == id and pour.waiting > 0) else return
   @terminal.cut_short(index)
   @terminal.forget_finished()
@@ -155,7 +189,15 @@ pub fn Pier.set_running(edit self, id: BeltId, is_running: Bool) {
 
 // Has each stopped belt take all its ore back. It backs up to do so, and still counts as stopped.
 pub fn Pier.turn_back_stopped(edit self) {
+  require every pour in @terminal.pours { pour.waiting == 0 }
+  claim @is_clearing() and @has_same_delivery(old self)
+
   for index in 0..@terminal.pours.size {
+    invariant @terminal.pours.size == old @terminal.pours.size and @has_same_delivery(old self)
+    invariant every at, pour in @terminal.pours {
+      pour.waiting == 0 and (at >= index or pour.riding == 0 or @belts[pour.route.belt].is_running)
+    }
+
     if not @belts[@terminal.pours[index].route.belt].is_running { @terminal.turn_back(index) }
   }
 

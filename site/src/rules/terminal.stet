@@ -46,6 +46,10 @@ pub spec fn riding(pours: [Pour], ore: Ore) -> Int {
   pours.sum(pour => if pour.route.ore == ore { pour.riding } else { 0 })
 }
 
+pub spec fn open_gates(pours: [Pour], id: Int) -> Int {
+  pours.count(pour => pour.route.belt == id and pour.waiting > 0)
+}
+
 spec fn bound_for(pours: [Pour], section: Int, ore: Ore) -> Int {
   pours.sum(pour => if pour.route.ore == ore and pour.route.hold == section {
     pour.waiting + pour.riding
@@ -139,6 +143,7 @@ pub fn Terminal.put_back(edit self, index: Size, most: Grains) {
 pub fn Terminal.forget_finished(edit self) {
   claim identical(@ship, old @ship)
   claim every pour in @pours { pour.waiting + pour.riding > 0 }
+  claim every id in 0..belt_count { open_gates(@pours, id) == open_gates(old @pours, id) }
 
   @pours.retain(pour => pour.waiting + pour.riding > 0)
   @returns.retain(pour => pour.riding > 0)

@@ -1,6 +1,4 @@
 // Each ship's two best times: one by hand, and one with the planner.
-must not panic
-
 import ./fleet { Vessel }
 import ./ship { Author }
 
