@@ -60,6 +60,8 @@ pub type Call {
   }
   // Only a person starts or stops a belt.
   claim every method except [switch_belt] { @pier.has_same_belts_running(old @pier) }
+  // Only a person holds or frees a tank.
+  claim every method except [switch_pump, free_tanks] { @pier.held == old @pier.held }
   // Only a pump or a pour by hand can put her in danger.
   claim every method except [switch_pump, serve_requests, step] { @pier.is_as_safe_as(old @pier) }
 
@@ -140,6 +142,7 @@ pub fn Call.switch_pump(edit self, section: SectionId, is_planning: Bool) {
 }
 
 pub fn Call.free_tanks(edit self) {
+  claim @pier.holds_nothing()
   claim identical(self, Call { ..old self, pier: @pier })
   claim identical(@pier.terminal, old @pier.terminal) and @pier.belts == old @pier.belts
 
@@ -187,6 +190,8 @@ pub fn Call.step(edit self, is_planning: Bool) -> List<Landing> {
 
   // A wreck is closed at once.
   claim if @condition.is_wrecked and not old @condition.is_wrecked { @is_closing }
+
+  claim @pier.keeps_held_ballast(old @pier)
 
   if not @requests.is_empty() { @serve_requests() }
   if @steps % planning_interval == 0 and not @is_closing {

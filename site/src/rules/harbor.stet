@@ -40,6 +40,12 @@ pub type Harbor {
   claim every method except [step] {
     @call.vessel == old @call.vessel and @call.ship().has_same_load(old @call.ship())
   }
+  // No tank is held while the planner is off, and the ballast in one that's held doesn't change.
+  claim @is_planning or @call.pier.holds_nothing()
+  claim every method except [step] { @call.pier.keeps_held_ballast(old @call.pier) }
+  claim every method except [switch_pump, switch_planner, step] {
+    @call.pier.held == old @call.pier.held
+  }
   // Only a pump or a pour by hand can put her in danger.
   claim every method except [switch_pump, step] { @call.pier.is_as_safe_as(old @call.pier) }
 
@@ -67,6 +73,19 @@ pub fn Harbor.request_pour(edit self, hold: HoldId) {
 }
 
 pub fn Harbor.switch_pump(edit self, section: SectionId) {
+  // A press stops a running pump and starts any other. Only a stop under the planner holds the
+  // tank.
+  spec was_pumping = old @call.ship().parts[section].is_pumping()
+  claim if old @is_open() { @call.ship().parts[section].is_pumping() != was_pumping }
+  claim every other in 0..hull.section_count {
+    @call.pier.held[other]
+      == if other == section and old @is_open() {
+        was_pumping and @is_planning
+      } else {
+        old @call.pier.held[other]
+      }
+  }
+
   if @is_open() { @call.switch_pump(section, @is_planning) }
 }
 
@@ -123,6 +142,13 @@ pub fn Harbor.step(edit self) -> List<Landing> {
     @call.pier.has_same_belts_running(old @call.pier)
   } else {
     every id in 0..terminal.belt_count { @call.pier.belts[id].is_running }
+  }
+
+  // A held tank stays held, and keeps its ballast. The next ship comes in with none held.
+  claim if is_same_ship {
+    @call.pier.held == old @call.pier.held and @call.pier.keeps_held_ballast(old @call.pier)
+  } else {
+    @call.pier.holds_nothing()
   }
 
   // Each ship is counted once, as she casts off, and as sound only if she never passed a limit.

@@ -23,6 +23,11 @@ pub type Pier {
   claim every method except [pour, set_pump] { @is_as_safe_as(old self) }
   claim every method except [set_running] { @has_same_belts_running(old self) }
   claim every method except [pour, set_running] { @keeps_clearing(old self) }
+  // A held tank's pump is never running.
+  claim every section in 0..hull.section_count {
+    not (@held[section] and @terminal.ship.parts[section].is_pumping())
+  }
+  claim every method except [set_pump, hold_tank, free_tanks] { @held == old @held }
   // A belt takes ore from one gate at a time.
   claim every id in 0..belt_count { terminal.open_gates(@terminal.pours, id) <= 1 }
 
@@ -114,6 +119,7 @@ pub fn Pier.set_pump(edit self, section: SectionId, goal: Ballast, author: Autho
   claim @terminal.ship.is_overruled_just_if_unsafe(old @terminal.ship)
   claim if author is :planner { @is_as_safe_as(old self) }
   claim if goal == old @terminal.ship.parts[section].ballast { result and @is_as_safe_as(old self) }
+  claim if author is :planner { @held == old @held }
 
   is_start = goal != @terminal.ship.parts[section].ballast
   if is_start and author is :planner and @held[section] { return false }
@@ -159,6 +165,19 @@ pub spec fn Pier.has_same_delivery(self, before: Pier) -> Bool {
 
 pub spec fn Pier.keeps_clearing(self, before: Pier) -> Bool {
   if before.is_clearing() { @is_clearing() and @has_same_delivery(before) }
+}
+
+pub spec fn Pier.holds_nothing(self) -> Bool {
+  every section in 0..hull.section_count { not @held[section] }
+}
+
+// Each tank that was held has just the ballast that it had.
+pub spec fn Pier.keeps_held_ballast(self, before: Pier) -> Bool {
+  every section in 0..hull.section_count {
+    if before.held[section] {
+      @terminal.ship.parts[section].ballast == before.terminal.ship.parts[section].ballast
+    }
+  }
 }
 
 // Stops any more ore from falling on a belt.

@@ -32,6 +32,7 @@ pub fn plan_pour(edit pier: Pier, id: BeltId) {
   claim identical(pier, old pier) or pier.terminal.ship.limits.bear(pier.terminal.ship.forecast())
   claim pier.is_as_safe_as(old pier)
   claim pier.terminal.ship.has_same_load(old pier.terminal.ship)
+  claim pier.held == old pier.held
   claim before Pier.pour(_, _, _, _, author) { author is :planner }
 
   if not pier.is_free(id) { return }
@@ -82,7 +83,7 @@ data Pumping { section: SectionId, goal: Ballast }
 
 // Starts the pump that would do the most good, if any would.
 pub fn plan_pumping(edit pier: Pier) {
-  claim pier.terminal.pours == old pier.terminal.pours
+  claim pier.terminal.pours == old pier.terminal.pours and pier.held == old pier.held
   claim pier.is_as_safe_as(old pier)
   claim pier.terminal.ship.has_same_load(old pier.terminal.ship)
 
