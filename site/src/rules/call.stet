@@ -2,7 +2,7 @@
 import ./fleet { Vessel }
 import ./hull { SectionId, Weights }
 import ./ore { Ore }
-import ./pier { Belts, Landing, Pier }
+import ./pier { Belts, Landing, Pier, poured_unsafely }
 import ./planner
 import ./ship { HoldId, Ship }
 import ./strain { Condition, Strain }
@@ -62,6 +62,8 @@ pub type Call {
   claim every method except [switch_belt] { @pier.has_same_belts_running(old @pier) }
   // Only a person holds or frees a tank.
   claim every method except [switch_pump, free_tanks] { @pier.held == old @pier.held }
+  // Only the planner takes the call out of a person's hands.
+  claim every method except [plan, step] { @pier.loaded_by == old @pier.loaded_by }
   // Only a pump or a pour by hand can put her in danger.
   claim every method except [switch_pump, serve_requests, step] { @pier.is_as_safe_as(old @pier) }
 
@@ -98,14 +100,6 @@ pub fn Call.hand_pours(self, hold: HoldId) -> Int {
 
 // Whether nobody has overruled her limits, or is waiting to.
 pub spec fn Call.is_left_alone(self) -> Bool { @requests.is_empty() and not @pier.is_overruled() }
-
-// Whether a pour was started by hand that left her in danger. Each pour is judged as it starts,
-// since the next one may shut a gate and so make her secure again.
-pub spec fn poured_unsafely() -> Bool {
-  any Pier.pour(after, _, _, _, author) returned true {
-    author is :hand and not after.terminal.ship.is_secure()
-  }
-}
 
 // ## What a person can do
 
@@ -153,6 +147,7 @@ pub fn Call.free_tanks(edit self) {
 // her, and the stopped ones have taken their ore back.
 pub fn Call.close(edit self) {
   claim @is_closing and @requests.is_empty()
+  claim not planner.started_something()
   claim @pier.has_same_delivery(old @pier)
   claim every section in 0..hull.section_count { not @ship().parts[section].is_pumping() }
 
@@ -192,18 +187,23 @@ pub fn Call.step(edit self, is_planning: Bool) -> List<Landing> {
   claim if @condition.is_wrecked and not old @condition.is_wrecked { @is_closing }
 
   claim @pier.keeps_held_ballast(old @pier)
+  claim planner.is_credited(@pier, old @pier)
+  claim if not is_planning { @pier.loaded_by == old @pier.loaded_by }
 
   if not @requests.is_empty() { @serve_requests() }
   if @steps % planning_interval == 0 and not @is_closing {
     if is_planning { @plan() } else { @forget_waits() }
+    prove if not poured_unsafely() { @pier.is_as_safe_as(old @pier) }
     if @is_done() { @close() }
   }
 
+  prove if not poured_unsafely() { @pier.is_as_safe_as(old @pier) }
   @advance()
 }
 
 // A person's pour takes a belt away from the planner, but waits behind their own.
 fn Call.serve_requests(edit self) {
+  claim not planner.started_something()
   claim if poured_unsafely() { @pier.is_overruled() } else { @pier.is_as_safe_as(old @pier) }
 
   for id in 0..belt_count {
@@ -220,10 +220,13 @@ fn Call.serve_requests(edit self) {
 
 fn Call.plan(edit self) {
   proved require not @is_closing
+  claim planner.is_credited(@pier, old @pier)
   claim not poured_unsafely()
 
   planner.plan_pumping(edit @pier)
   for id in 0..belt_count {
+    invariant not poured_unsafely() and planner.is_credited(@pier, old @pier)
+
     @switch_if_spent(id)
     planner.plan_pour(edit @pier, id)
   }
@@ -253,6 +256,7 @@ fn Call.is_done(self) -> Bool {
 // Runs the machinery for a step, and surveys her. Damage is never undone, and a wreck takes no more
 // ore than is already on the running belts.
 fn Call.advance(edit self) -> List<Landing> {
+  claim not planner.started_something()
   claim if old @is_closing { @is_closing and @pier.has_same_delivery(old @pier) }
   claim if @condition.is_wrecked and not old @condition.is_wrecked { @is_closing }
   claim @loads == old @loads + [@ship().weights()]

@@ -1,10 +1,12 @@
 // The harbor, where one ship follows another for ever.
 import ./belt { Belt }
 import ./call { Call, steps_per_second }
+import ./fleet { Vessel }
 import ./hull { SectionId }
 import ./ore { Ore }
 import ./pier { Belts, Landing }
-import ./ship { HoldId }
+import ./planner
+import ./ship { Author, HoldId }
 import ./terminal { BeltId }
 import ./times { BestTimes }
 
@@ -46,6 +48,7 @@ pub type Harbor {
   claim every method except [switch_pump, switch_planner, step] {
     @call.pier.held == old @call.pier.held
   }
+  claim every method except [step] { @call.pier.loaded_by == old @call.pier.loaded_by }
   // Only a pump or a pour by hand can put her in danger.
   claim every method except [switch_pump, step] { @call.pier.is_as_safe_as(old @call.pier) }
 
@@ -130,7 +133,7 @@ pub fn Harbor.step(edit self) -> List<Landing> {
     identical(@call, old @call) or @call.loads == old @call.loads + [@call.ship().weights()]
   }
 
-  claim if is_same_ship and not call.poured_unsafely() { @call.pier.is_as_safe_as(old @call.pier) }
+  claim if is_same_ship and not pier.poured_unsafely() { @call.pier.is_as_safe_as(old @call.pier) }
   claim if old @phase != :loading and is_same_ship { identical(@call, old @call) }
 
   // A ship that's closing gets what's on the running belts, and the next finds them all running.
@@ -160,6 +163,30 @@ pub fn Harbor.step(edit self) -> List<Landing> {
     @phase.is_counted() == (old @phase.is_counted() or casts_off)
   } else {
     not @phase.is_counted()
+  }
+
+  // A call is by hand until the planner starts something.
+  claim if is_same_ship {
+    planner.is_credited(@call.pier, old @call.pier)
+  } else {
+    @call.pier.loaded_by == :hand
+  }
+
+  // Only a ship that sails full and sound sets a time, and only her own, of her call's kind.
+  spec sets_time = casts_off and was_borne and old @call.is_filled()
+  spec seconds = old @call.steps / 60
+  claim every vessel: Vessel {
+    every kind: Author {
+      before = old @tally.best.of(vessel, kind)
+      is_hers = sets_time and vessel == @call.vessel and kind == @call.pier.loaded_by
+      @tally.best.of(vessel, kind)
+        == if is_hers { some(min(before else seconds, seconds)) } else { before }
+    }
+  }
+
+  spec earlier = old @tally.best.of(@call.vessel, @call.pier.loaded_by)
+  claim if casts_off {
+    @tally.is_new_best == (sets_time and earlier is some(time) and seconds < time)
   }
 
   match @phase {

@@ -1,6 +1,4 @@
-import ./fleet { Vessel }
 import ./ore { Mix }
-import ./planner
 
 fn run(edit harbor: Harbor, seconds: Int) {
   for _ in 0..seconds * steps_per_second { _ = harbor.step() }

@@ -28,6 +28,7 @@ pub type Pier {
     not (@held[section] and @terminal.ship.parts[section].is_pumping())
   }
   claim every method except [set_pump, hold_tank, free_tanks] { @held == old @held }
+  claim every method except [pour, set_pump] { @loaded_by == old @loaded_by }
   // A belt takes ore from one gate at a time.
   claim every id in 0..belt_count { terminal.open_gates(@terminal.pours, id) <= 1 }
 
@@ -97,6 +98,7 @@ pub fn Pier.pour(edit self, id: BeltId, hold: HoldId, most: Grains, author: Auth
 
   claim if not result { identical(self, old self) }
   claim if result and author is :planner { @terminal.ship.is_secure() }
+  claim @loaded_by == if result and author is :planner { :planner } else { old @loaded_by }
   claim @terminal.ship.is_overruled_just_if_unsafe(old @terminal.ship)
   claim if author is :planner { @is_as_safe_as(old self) }
 
@@ -121,6 +123,9 @@ pub fn Pier.set_pump(edit self, section: SectionId, goal: Ballast, author: Autho
   claim if goal == old @terminal.ship.parts[section].ballast { result and @is_as_safe_as(old self) }
   claim if author is :planner { @held == old @held }
 
+  spec is_planned = author is :planner and goal != old @terminal.ship.parts[section].ballast
+  claim @loaded_by == if result and is_planned { :planner } else { old @loaded_by }
+
   is_start = goal != @terminal.ship.parts[section].ballast
   if is_start and author is :planner and @held[section] { return false }
   if not @terminal.set_pump(section, goal, author) { return false }
@@ -136,6 +141,14 @@ pub fn Pier.hold_tank(edit self, section: SectionId) {
 }
 
 pub fn Pier.free_tanks(edit self) { @held = [false; hull.section_count] }
+
+// Whether a pour was started by hand that left her in danger. Each pour is judged as it starts,
+// since the next one may shut a gate and so make her secure again.
+pub spec fn poured_unsafely() -> Bool {
+  any Pier.pour(after, _, _, _, author) returned true {
+    author is :hand and not after.terminal.ship.is_secure()
+  }
+}
 
 pub spec fn Pier.is_overruled(self) -> Bool { @terminal.ship.is_overruled }
 

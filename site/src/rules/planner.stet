@@ -3,7 +3,7 @@
 import ./hull { SectionId, Weights }
 import ./limits { Limits }
 import ./ore { Grains, Ore }
-import ./pier { Pier }
+import ./pier { Pier, poured_unsafely }
 import ./ship { Ballast, HoldId, Ship }
 import ./terminal { BeltId }
 
@@ -23,6 +23,19 @@ const cost_of_same_ore = 2.0
 const cost_per_spare_tonne = 0.0006
 const least_gain_from_pumping = 0.06
 
+// Whether the planner started a pour or a pump.
+pub spec fn started_something() -> Bool {
+  (any Pier.pour(_, _, _, _, author) returned true { author is :planner })
+    or any Pier.set_pump(after, section, _, author) returned true {
+      author is :planner and after.terminal.ship.parts[section].is_pumping()
+    }
+}
+
+// She's loaded with the planner if it has started something since, or if she already was.
+pub spec fn is_credited(pier: Pier, before: Pier) -> Bool {
+  pier.loaded_by == if started_something() { :planner } else { before.loaded_by }
+}
+
 // ## Pours
 
 // Starts the best pour that's safe on a belt, if there is one.
@@ -33,7 +46,9 @@ pub fn plan_pour(edit pier: Pier, id: BeltId) {
   claim pier.is_as_safe_as(old pier)
   claim pier.terminal.ship.has_same_load(old pier.terminal.ship)
   claim pier.held == old pier.held
+  claim is_credited(pier, old pier)
   claim before Pier.pour(_, _, _, _, author) { author is :planner }
+  claim not poured_unsafely()
 
   if not pier.is_free(id) { return }
   for grains in pour_sizes {
@@ -84,6 +99,8 @@ data Pumping { section: SectionId, goal: Ballast }
 // Starts the pump that would do the most good, if any would.
 pub fn plan_pumping(edit pier: Pier) {
   claim pier.terminal.pours == old pier.terminal.pours and pier.held == old pier.held
+  claim Pier.pour never called
+  claim is_credited(pier, old pier)
   claim pier.is_as_safe_as(old pier)
   claim pier.terminal.ship.has_same_load(old pier.terminal.ship)
 
