@@ -155,7 +155,10 @@ pub fn Call.close(edit self) {
   @requests.clear()
   for id in 0..belt_count { @pier.shut_gate(id) }
   prove every id in 0..belt_count { terminal.open_gates(@pier.terminal.pours, id) == 0 }
+  prove every pour in @pier.terminal.pours { pour.waiting == 0 }
+  prove @pier.is_as_safe_as(old @pier)
   @pier.turn_back_stopped()
+  prove @pier.is_clearing() and @pier.is_as_safe_as(old @pier)
   for section in hull.sections {
     _ = @pier.set_pump(section, @ship().parts[section].ballast, :planner)
   }

@@ -221,18 +221,20 @@ pub fn Pier.set_running(edit self, id: BeltId, is_running: Bool) {
 
 // Has each stopped belt take all its ore back. It backs up to do so, and still counts as stopped.
 pub fn Pier.turn_back_stopped(edit self) {
-  require every pour in @terminal.pours { pour.waiting == 0 }
-  claim @is_clearing() and @has_same_delivery(old self)
+  spec were_shut = every pour in old @terminal.pours { pour.waiting == 0 }
+  claim if were_shut { @is_clearing() }
+  claim @has_same_delivery(old self)
 
   for index in 0..@terminal.pours.size {
     invariant @terminal.pours.size == old @terminal.pours.size and @has_same_delivery(old self)
-    invariant every at, pour in @terminal.pours {
+    invariant not were_shut or every at, pour in @terminal.pours {
       pour.waiting == 0 and (at >= index or pour.riding == 0 or @belts[pour.route.belt].is_running)
     }
 
     if not @belts[@terminal.pours[index].route.belt].is_running { @terminal.turn_back(index) }
   }
 
+  prove @is_as_safe_as(old self)
   @terminal.forget_finished()
 }
 
