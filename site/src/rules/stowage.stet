@@ -1,0 +1,23 @@
+// A stowage plan, which says what goes in each hold, and in what order.
+must not panic
+
+import ./ore { Grains, Mix, Ore }
+
+pub data Layer { ore: Ore, grains: Grains }
+
+// One hold's layers, from the bottom up. No ore comes twice, so the hold's count of each ore says
+// how far each layer has got.
+pub data HoldPlan { layers: List<Layer> }
+  where every upper in 0..layers.size {
+    every lower in 0..upper { layers[lower].ore != layers[upper].ore }
+  }
+
+// A plan for each hold, from the stern to the bow.
+pub type Stowage = [HoldPlan; 7]
+
+pub fn Layer.has_landed(self, cargo: Mix) -> Bool { cargo.of(@ore) >= @grains }
+
+// The lowest layer that hasn't all landed.
+pub fn HoldPlan.open_layer(self, cargo: Mix) -> Layer? {
+  @layers.first_where(layer => not layer.has_landed(cargo))
+}
