@@ -3,6 +3,7 @@ import ./belt { Belt, grains_per_step }
 import ./hull { SectionId }
 import ./ore { Grains, Mix, Ore }
 import ./ship { Author, Ballast, HoldId, Ship }
+import ./stowage { Stowage }
 import ./terminal { BeltId, Pour, Route, Terminal, belt_count }
 
 pub type Belts = [Belt; belt_count]
@@ -39,6 +40,8 @@ pub fn Pier.new(take ship: Ship, order: Mix, belts: Belts) -> Pier {
   Pier { terminal: Terminal(ship), belts, order }
 }
 
+pub fn Pier.set_stowage(edit self, take plans: Stowage?) { @terminal.set_stowage(plans) }
+
 // How many more grains of an ore the order needs, beyond those that are on their way.
 pub fn Pier.wanted(self, ore: Ore) -> Int { @order.of(ore) - @terminal.committed(ore) }
 
@@ -72,7 +75,8 @@ pub fn Pier.is_still(self) -> Bool {
 
 // How many grains a belt could take to a hold, if it's asked for `most`.
 pub fn Pier.pourable(self, id: BeltId, hold: HoldId, most: Grains) -> Grains {
-  min(most, min(@wanted(@belts[id].ore), @terminal.ship.parts[hold].room()))
+  ore = @belts[id].ore
+  min(most, min(@wanted(ore), @terminal.ship.room_for(hold, ore)))
 }
 
 // The route that a belt's next pour would take to a hold, at the earliest time that it could.
@@ -86,7 +90,7 @@ pub fn Pier.route(self, id: BeltId, hold: HoldId, author: Author) -> Route {
 pub fn Pier.pour(edit self, id: BeltId, hold: HoldId, most: Grains, author: Author) -> Bool {
   // A free belt takes as much as is asked for, ordered and has room, unless the planner is refused.
   spec ore = old @belts[id].ore
-  spec poured = min(most, min(old @wanted(ore), old @terminal.ship.parts[hold].room()))
+  spec poured = min(most, min(old @wanted(ore), old @terminal.ship.room_for(hold, ore)))
   claim result
     == (old @is_free(id)
       and poured > 0

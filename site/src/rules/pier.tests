@@ -10,6 +10,12 @@ pub fn sample_pier(vessel: Vessel = :marigold) -> Pier {
   Pier(vessel.ship(), vessel.order, belts)
 }
 
+pub fn pier_under_plan() -> Pier {
+  var pier = sample_pier()
+  pier.set_stowage(Vessel.marigold.stowage())
+  pier
+}
+
 fn run(edit pier: Pier, steps: Int) {
   for _ in 0..steps { _ = pier.step() }
 }
@@ -73,6 +79,12 @@ test "no more is poured than was ordered" {
   var pier = sample_pier()
   expect pier.pour(2, 4, 2700, :hand)
   expect pier.pourable(2, 5, 2700) == 200
+}
+
+test "under her plan, a pour is cut down to what its layer lacks" {
+  var pier = pier_under_plan()
+  expect not pier.pour(1, 4, 100, :hand)
+  expect pier.pour(0, 4, 2700, :hand) and pier.open_pour(0)?.waiting == 700
 }
 
 type Move = pour(BeltId, HoldId, u8) | connect(BeltId, Ore) | toggle(BeltId) | wait(u8)

@@ -4,6 +4,13 @@ test "a hogging ship's first pour goes near her middle" {
   expect loading.terminal.pours.map(pour => (pour.route.hold, pour.waiting)) == [(4, 360)]
 }
 
+test "under her plan, a belt only pours into a hold whose open layer is of its ore" {
+  var loading = pier.pier_under_plan()
+  loading.connect(1, :malachite)
+  plan_pour(edit loading, 1)
+  expect loading.terminal.pours.map(pour => (pour.route.hold, pour.waiting)) == [(5, 360)]
+}
+
 test "the planner answers ore that's still on a belt" {
   var loading = pier.sample_pier()
   expect loading.pour(0, 2, 1000, :planner)

@@ -5,6 +5,7 @@ must not panic
 import ./hull { SectionId, Tonnes, Weights, section_count, sections }
 import ./limits { Limits, Outlook }
 import ./ore { Grains, Mix, Ore }
+import ./stowage { HoldPlan, Layer, Stowage }
 
 pub const hold_capacity = 2700
 pub const tank_capacity = 2400
@@ -86,11 +87,12 @@ fn outlook_of(parts: Sections) -> Outlook {
 pub type Author = planner | hand
 
 // `is_overruled` is whether a person has ever started something that the planner would have
-// refused.
+// refused. `stowage` is her plan, while she's under it.
 pub type Ship {
   pub readonly limits: Limits,
   pub readonly parts: Sections,
   pub readonly is_overruled: Bool = false,
+  pub readonly stowage: Stowage? = none,
 }
   claim every section in 0..section_count { @parts[section].room() >= 0 }
   claim @is_overruled or @limits.allow(outlook_of(@parts))
@@ -137,6 +139,35 @@ pub fn Ship.is_empty(self) -> Bool {
   @parts.all(part => part.cargo.grains() == 0 and part.expected.grains() == 0)
 }
 
+// ## Her plan
+
+// Puts an empty ship under a plan, or frees any ship from hers.
+pub fn Ship.set_stowage(edit self, take plans: Stowage?) {
+  require plans is none or @is_empty()
+
+  @stowage = plans
+}
+
+pub fn Ship.is_under_plan(self) -> Bool { @stowage is not none }
+
+pub fn Ship.plan_for(self, hold: HoldId) -> read HoldPlan? { (try @stowage)[hold - 1] }
+
+pub fn Ship.open_layer(self, hold: HoldId) -> Layer? {
+  (try @plan_for(hold)).open_layer(@parts[hold].cargo)
+}
+
+// How many grains of this ore a hold's open layer lacks: those neither aboard nor on their way.
+pub fn Ship.lacking(self, hold: HoldId, ore: Ore) -> Int {
+  (layer, part) = (@open_layer(hold) else return 0, @parts[hold])
+  if layer.ore == ore { layer.grains - part.cargo.of(ore) - part.expected.of(ore) } else { 0 }
+}
+
+// The most grains of an ore that a pour may bring to a hold.
+pub fn Ship.room_for(self, hold: HoldId, ore: Ore) -> Int {
+  room = @parts[hold].room()
+  if @is_under_plan() { min(room, @lacking(hold, ore)) } else { room }
+}
+
 // ## Ore
 
 // Promises her some ore, and returns false if it's refused.
@@ -148,13 +179,13 @@ pub fn Ship.expect_ore(edit self, hold: HoldId, ore: Ore, grains: Grains, author
   claim @is_overruled_just_if_unsafe(old self)
   claim if author is :planner { @is_as_safe_as(old self) }
 
-  // Anyone is refused what won't fit. Only the planner is refused anything else, and only what
-  // would overrule her if a person started it.
+  // Anyone is refused what won't fit her hold or her plan. Only the planner is refused anything
+  // else, and only what would overrule her if a person started it.
   spec is_harmless = old @is_secure_with_ore(hold, ore, grains)
-  claim result == (grains <= old @parts[hold].room() and (is_harmless or author is :hand))
+  claim result == (grains <= old @room_for(hold, ore) and (is_harmless or author is :hand))
   claim if result { @is_secure() == is_harmless }
 
-  if grains > @parts[hold].room() { return false }
+  if grains > @room_for(hold, ore) { return false }
   var parts = @parts
   parts[hold].expected.add(ore, grains)
   is_safe = @limits.allow(outlook_of(parts))

@@ -37,6 +37,24 @@ test "nobody can overfill a hold" {
   expect not ship.expect_ore(3, :azurite, 1, :hand)
 }
 
+test "under her plan, anyone is refused another ore, or more than the open layer lacks" {
+  var ship = Vessel.marigold.ship()
+  ship.set_stowage(Vessel.marigold.stowage())
+  author = each(Author.hand, :planner)
+  expect not ship.expect_ore(4, :malachite, 1, author)
+  expect ship.expect_ore(4, :hematite, 600, author) and ship.lacking(4, :hematite) == 100
+  expect not ship.expect_ore(4, :hematite, 101, author)
+  expect ship.expect_ore(4, :hematite, 100, author)
+
+  ship.receive(4, :hematite, 699)
+  expect not ship.expect_ore(4, :malachite, 1, author)
+  ship.receive(4, :hematite, 1)
+  expect not ship.expect_ore(4, :limonite, 1, author) and ship.expect_ore(4, :malachite, 1, author)
+
+  ship.set_stowage(none)
+  expect ship.expect_ore(4, :azurite, 1, author)
+}
+
 test "a pump stops at its goal" {
   var ship = Vessel.marigold.ship()
   expect ship.set_pump(0, 2393, :planner)

@@ -3,6 +3,7 @@
 import ./hull { SectionId, Weights }
 import ./ore { Grains, Mix, Ore }
 import ./ship { Author, Ballast, HoldId, Ship }
+import ./stowage { Stowage }
 import ./limits
 
 // Each pile has this many grains when a ship berths.
@@ -64,6 +65,8 @@ pub fn Terminal.new(take ship: Ship) -> Terminal {
   Terminal { piles: Mix(stock, stock, stock, stock), pours: [], ship }
 }
 
+pub fn Terminal.set_stowage(edit self, take plans: Stowage?) { @ship.set_stowage(plans) }
+
 // How many grains of an ore are aboard, or are on their way there.
 pub fn Terminal.committed(self, ore: Ore) -> Int {
   @ship.aboard(ore) + hull.sections.sum(section => @ship.parts[section].expected.of(ore))
@@ -79,7 +82,7 @@ pub fn Terminal.start_pour(edit self, route: Route, grains: Grains) -> Bool {
 
   claim result
     == (grains <= stock - old @committed(route.ore)
-      and grains <= old @ship.parts[route.hold].room()
+      and grains <= old @ship.room_for(route.hold, route.ore)
       and (route.author is :hand or old @ship.is_secure_with_ore(route.hold, route.ore, grains)))
 
   claim if result and route.author is :planner { @ship.is_secure() }
