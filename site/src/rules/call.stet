@@ -2,7 +2,7 @@
 import ./fleet { Vessel }
 import ./hull { SectionId, Weights }
 import ./ore { Ore }
-import ./pier { Belts, Landing, Pier, poured_unsafely }
+import ./pier { Belts, Landing, Obstacle, Pier, poured_unsafely }
 import ./planner
 import ./ship { HoldId, Ship }
 import ./strain { Condition, Strain }
@@ -19,13 +19,20 @@ const switching_patience = 4 * steps_per_second
 // If the planner can do nothing for this long, she sails without the rest of her order.
 const sailing_patience = 12 * steps_per_second
 
+// A layer may finish just after a press was dropped, and a person still needs time to read why.
+const reading_steps = 3 * steps_per_second
+
+pub data DroppedPress { reason: Obstacle, step: Int }
+
 // `requests` are the holds that a person has asked to pour into, which are waiting for a belt.
+// `dropped` has each hold's last press, if that was dropped and the reason is still worth telling.
 // `spent_steps` is how long each belt has had no ore left to carry. `loads` is what she weighed
 // when she berthed and after each step since, which only the claims keep.
 pub type Call {
   pub readonly vessel: Vessel,
   pub readonly pier: Pier,
   pub readonly requests: List<HoldId> = [],
+  pub readonly dropped: [DroppedPress?; hull.section_count] = [none; hull.section_count],
   pub readonly peak: Strain = Strain {},
   pub readonly condition: Condition = :sound,
   pub readonly steps: Int = 0,
@@ -50,7 +57,7 @@ pub type Call {
     @ship().has_same_load(old @ship()) and @loads == old @loads and @condition == old @condition
   }
   // Once she's closing, nobody can start anything or stop a belt.
-  claim every pub method except [connect, free_tanks, close, step] {
+  claim every pub method except [connect, free_tanks, set_under_plan, close, step] {
     if old @is_closing { identical(self, old self) }
   }
   // From then on she gets just what was on the running belts, and nothing from a stopped one.
@@ -65,7 +72,9 @@ pub type Call {
   // Only the planner takes the call out of a person's hands.
   claim every method except [plan, step] { @pier.loaded_by == old @pier.loaded_by }
   // Only a pump or a pour by hand can put her in danger.
-  claim every method except [switch_pump, serve_requests, step] { @pier.is_as_safe_as(old @pier) }
+  claim every method except [switch_pump, serve_requests, serve_to_plan, step] {
+    @pier.is_as_safe_as(old @pier)
+  }
 
 pub fn Call.new(vessel: Vessel, belts: Belts) -> Call {
   claim result.is_left_alone() and result.loads == [result.ship().weights()]
@@ -103,7 +112,16 @@ pub spec fn Call.is_left_alone(self) -> Bool { @requests.is_empty() and not @pie
 
 // ## What a person can do
 
-pub fn Call.connect(edit self, id: BeltId, ore: Ore) { @pier.connect(id, ore) }
+// She can only be put under her plan while she's empty.
+pub fn Call.set_under_plan(edit self, is_under_plan: Bool) {
+  @pier.set_stowage(if is_under_plan { @vessel.stowage() } else { none })
+  @dropped = [none; hull.section_count]
+}
+
+pub fn Call.connect(edit self, id: BeltId, ore: Ore) {
+  @pier.connect(id, ore)
+  @review_requests()
+}
 
 pub fn Call.switch_belt(edit self, id: BeltId) {
   if not @is_closing { @pier.set_running(id, not @pier.belts[id].is_running) }
@@ -111,8 +129,25 @@ pub fn Call.switch_belt(edit self, id: BeltId) {
 
 // Asks for a pour that nothing checks against her limits.
 pub fn Call.request_pour(edit self, hold: HoldId) {
+  if @is_closing { return }
   asked = @requests.count(other => other == hold) * hand_pour_grains
-  if not @is_closing and asked < @ship().parts[hold].room() { @requests.push(hold) }
+  if @ship().is_under_plan() or asked < @ship().parts[hold].room() { @requests.push(hold) }
+  @dropped[hold] = none
+  @review_requests()
+}
+
+// Drops the presses that her plan won't let any belt serve, and forgets the reasons that are over.
+fn Call.review_requests(edit self) {
+  for hold in ship.holds {
+    if @requests.has(hold) and @pier.obstacle(hold) is some(reason) {
+      @requests.retain(other => other != hold)
+      @dropped[hold] = DroppedPress { reason, step: @steps }
+    } else if @dropped[hold] is some(press) and @pier.obstacle(hold) != press.reason {
+      if press.reason is :no_belt(_) or @steps - press.step >= reading_steps {
+        @dropped[hold] = none
+      }
+    }
+  }
 }
 
 // Stops a tank's pump if it's running, which holds the tank if the planner is on. Otherwise it
@@ -193,7 +228,11 @@ pub fn Call.step(edit self, is_planning: Bool) -> List<Landing> {
   claim planner.is_credited(@pier, old @pier)
   claim if not is_planning { @pier.loaded_by == old @pier.loaded_by }
 
-  if not @requests.is_empty() { @serve_requests() }
+  if not @requests.is_empty() {
+    if @ship().is_under_plan() { @serve_to_plan() } else { @serve_requests() }
+  }
+
+  @review_requests()
   if @steps % planning_interval == 0 and not @is_closing {
     if is_planning { @plan() } else { @forget_waits() }
     prove if not poured_unsafely() { @pier.is_as_safe_as(old @pier) }
@@ -217,6 +256,21 @@ fn Call.serve_requests(edit self) {
       @pier.shut_gate(id)
       _ = @pier.pour(id, hold, hand_pour_grains, :hand)
       _ = @requests.remove(0)
+    }
+  }
+}
+
+// Under her plan each press needs a belt on its own ore, so one that waits holds up no other.
+fn Call.serve_to_plan(edit self) {
+  claim not planner.started_something()
+  claim if poured_unsafely() { @pier.is_overruled() } else { @pier.is_as_safe_as(old @pier) }
+
+  for hold in replace(edit @requests, []) {
+    if @pier.belt_for_press(hold) is some(id) {
+      @pier.shut_gate(id)
+      _ = @pier.pour(id, hold, hand_pour_grains, :hand)
+    } else {
+      @requests.push(hold)
     }
   }
 }

@@ -1,3 +1,5 @@
+import ./ore { Mix }
+
 fn sample_call(vessel: Vessel = :marigold) -> Call { Call(vessel, pier.sample_pier().belts) }
 
 fn run(edit call: Call, seconds: Int, is_planning: Bool = true) {
@@ -339,4 +341,126 @@ test "the planner only gives up after twelve seconds on end of being on, with no
       return
     }
   }
+}
+
+// ## Presses under her plan
+
+fn call_under_plan(vessel: Vessel = :marigold) -> Call {
+  var call = sample_call(vessel)
+  call.set_under_plan(true)
+  call
+}
+
+// The belt, the hold and the grains of each pour by hand whose gate is open.
+fn hand_gates(call: Call) -> List<(Int, Int, Int)> {
+  call.pier.terminal.pours
+    .filter(pour => pour.waiting > 0 and pour.route.author is :hand)
+    .map(
+      pour => (Int(pour.route.belt), Int(pour.route.hold), pour.waiting + pour.riding + pour.landed)
+    )
+}
+
+test "a press pours what the layer lacks, and one that waits holds up no other hold's" {
+  var call = call_under_plan()
+  for hold in [4, 4, 4, 2] { call.request_pour(hold) }
+  _ = call.step(false)
+  expect hand_gates(call) == [(0, 4, 540), (1, 2, 540)] and call.requests == [4, 4]
+
+  run(edit call, 5, is_planning: false)
+  expect hand_gates(call) == [(0, 4, 160)] and call.requests.is_empty()
+  expect call.dropped[4]?.reason == :lacks_nothing(:hematite) and call.dropped[2] is none
+
+  run(edit call, 20, is_planning: false)
+  expect call.ship().cargo() == 7060 and call.dropped[4] is none
+  expect call.ship().lacking(4, :malachite) * 5 == 4000
+    and call.ship().lacking(2, :limonite) * 4 == 1040
+}
+
+test "a press with no belt on its ore is dropped for good, even if no time passes" {
+  var call = call_under_plan()
+  call.request_pour(5)
+  run(edit call, each(0, 20), is_planning: false)
+  expect call.dropped[5]?.reason == :no_belt(:malachite)
+
+  call.connect(1, :malachite)
+  expect call.dropped[5] is none
+  run(edit call, 20, is_planning: false)
+  expect call.ship().is_empty()
+
+  call.request_pour(5)
+  _ = call.step(false)
+  expect hand_gates(call) == [(1, 5, 540)]
+}
+
+test "connecting the last belt away cuts its pour short, and drops the presses that waited for it" {
+  var call = call_under_plan()
+  for _ in 0..each(1, 2) { call.request_pour(4) }
+  run(edit call, 2, is_planning: false)
+  call.connect(0, :limonite)
+  expect call.requests.is_empty()
+
+  call.request_pour(4)
+  run(edit call, 20, is_planning: false)
+  expect call.ship().cargo() == 240 * 7 and call.ship().lacking(4, :hematite) * 7 == 3220
+}
+
+test "a press waits for a stopped belt, and takes the first that can serve it" {
+  var call = call_under_plan()
+  call.switch_belt(0)
+  call.request_pour(4)
+  run(edit call, 5, is_planning: false)
+  expect call.requests == [4] and call.ship().is_empty()
+
+  for id in [2, 1] { call.connect(id, :hematite) }
+  _ = call.step(false)
+  expect hand_gates(call) == [(1, 4, 540)]
+}
+
+test "under her plan too, a press takes the planner's belt, and the grains that it hadn't let out" {
+  var call = call_under_plan()
+  _ = call.step(true)
+  expect call.pier.open_pour(0)?.route.hold == 4 and call.ship().lacking(4, :hematite) == 340
+  call.request_pour(4)
+  _ = call.step(true)
+  expect hand_gates(call) == [(0, 4, 540)]
+}
+
+test "nothing lands on a layer whose last grains are on a stopped belt" {
+  var call = call_under_plan()
+  for _ in 0..2 { call.request_pour(4) }
+  run(edit call, 7, is_planning: false)
+  call.switch_belt(0)
+  expect call.ship().aboard(:hematite) == 80
+    and call.pier.terminal.pours.sum(pour => pour.riding) == 620
+
+  call.connect(1, :malachite)
+  call.request_pour(4)
+  _ = call.step(false)
+  expect hand_gates(call).is_empty() and call.requests.is_empty()
+
+  run(edit call, 60)
+  call.close()
+  run(edit call, 20)
+  expect call.is_over() and call.condition == :sound
+  expect call.ship().parts[4].cargo == Mix(hematite: 80)
+}
+
+test "a press that's dropped just as its layer finishes keeps its reason for three seconds" {
+  var call = call_under_plan()
+  for _ in 0..2 { call.request_pour(4) }
+  while call.ship().aboard(:hematite) < 698 { _ = call.step(false) }
+  call.request_pour(4)
+  run(edit call, 3, is_planning: false)
+  expect call.dropped[4]?.reason == :lacks_nothing(:hematite)
+  _ = call.step(false)
+  expect call.dropped[4] is none
+}
+
+test "once her plan is given up, the pours carry on, and a press that waited takes any belt" {
+  var call = call_under_plan()
+  for hold in [4, 4, 5] { call.request_pour(hold) }
+  _ = call.step(false)
+  call.set_under_plan(false)
+  _ = call.step(false)
+  expect hand_gates(call) == [(0, 4, 540), (1, 4, 540)] and call.dropped[5] is none
 }
