@@ -13,7 +13,7 @@ pub const hand_pour_grains = 540
 
 const planning_interval = 15
 
-// The planner switches a belt whose ore is finished, but gives a person time to do it first.
+// The planner switches a belt that has nothing to pour, but gives a person time to do it first.
 const switching_patience = 4 * steps_per_second
 
 // If the planner can do nothing for this long, she sails without the rest of her order.
@@ -26,7 +26,7 @@ pub data DroppedPress { reason: Obstacle, step: Int }
 
 // `requests` are the holds that a person has asked to pour into, which are waiting for a belt.
 // `dropped` has each hold's last press, if that was dropped and the reason is still worth telling.
-// `spent_steps` is how long each belt has had no ore left to carry. `loads` is what she weighed
+// `spent_steps` is how long each belt has had nothing to pour. `loads` is what she weighed
 // when she berthed and after each step since, which only the claims keep.
 pub type Call {
   pub readonly vessel: Vessel,
@@ -284,7 +284,7 @@ fn Call.plan(edit self) {
   for id in 0..belt_count {
     invariant not poured_unsafely() and planner.is_credited(@pier, old @pier)
 
-    @switch_if_spent(id)
+    if @ship().is_under_plan() { @switch_if_idle(id) } else { @switch_if_spent(id) }
     planner.plan_pour(edit @pier, id)
   }
 
@@ -298,6 +298,18 @@ fn Call.switch_if_spent(edit self, id: BeltId) {
   if @spent_steps[id] < switching_patience { return }
   most_wanted = Ore.all.max_by(ore => @pier.wanted(ore)) else return
   if @pier.wanted(most_wanted) > 0 { @pier.connect(id, most_wanted) }
+}
+
+// Under her plan, a belt can have nothing safe to pour long before its ore is finished.
+fn Call.switch_if_idle(edit self, id: BeltId) {
+  if not @pier.is_free(id) or planner.has_safe_pour(@ship(), @pier.belts[id].ore) {
+    @spent_steps[id] = 0
+  } else if @spent_steps[id] < switching_patience {
+    @spent_steps[id] += planning_interval
+  } else if planner.best_ore(@pier) is some(ore) {
+    @pier.connect(id, ore)
+    @spent_steps[id] = 0
+  }
 }
 
 // A planner that's turned on again starts afresh, since a person may have changed anything.

@@ -464,3 +464,30 @@ test "once her plan is given up, the pours carry on, and a press that waited tak
   _ = call.step(false)
   expect hand_gates(call) == [(0, 4, 540), (1, 4, 540)] and call.dropped[5] is none
 }
+
+// ## The planner under her plan
+
+// Whether each hold has just the layers of her plan.
+pub fn is_stowed_to_plan(call: Call) -> Bool {
+  ship.holds.all(hold => {
+    var planned = Mix()
+    for layer in call.vessel.stowage()[hold - 1].layers { planned.add(layer.ore, layer.grains) }
+    call.ship().parts[hold].cargo == planned
+  })
+}
+
+test "the planner stows every ship to her plan" {
+  var call = call_under_plan(Vessel.all[each(0..Vessel.all.size)])
+  run(edit call, 150)
+  expect call.is_over() and is_stowed_to_plan(call) and call.condition == :sound
+}
+
+test "a belt that has had nothing to pour for four seconds is connected to an ore that has" {
+  // Each of her holds begins with hematite.
+  var call = call_under_plan(:ferrous)
+  call.switch_belt(2)
+  run(edit call, 4)
+  expect call.pier.belts[1].ore == :limonite
+  _ = call.step(true)
+  expect call.pier.open_pour(1)?.route.ore == :hematite and call.pier.belts[2].ore == :azurite
+}

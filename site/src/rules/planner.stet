@@ -8,7 +8,8 @@ import ./ship { Ballast, HoldId, Ship }
 import ./terminal { BeltId }
 
 // A small pour is only tried when every large one has been refused.
-const pour_sizes: [Grains; _] = [360, 120]
+const small_pour = 120
+const pour_sizes: [Grains; _] = [360, small_pour]
 
 const pump_batch = 800
 const most_pumps = 2
@@ -90,6 +91,27 @@ fn unease_after_pour(pier: Pier, hold: HoldId, tonnes: Int) -> F64 {
 // The share of the order that's aboard or on its way.
 fn progress(pier: Pier) -> F64 {
   1.0 - F64(Ore.all.sum(ore => pier.wanted(ore))) / F64(max(pier.order.grains(), 1))
+}
+
+// ## Piles
+
+// Of the ores that have a safe pour under her plan, the one that lacks most for each belt that
+// would then be on it.
+pub fn best_ore(pier: Pier) -> Ore? {
+  loaded = pier.terminal.ship
+  Ore.all.filter(ore => has_safe_pour(loaded, ore)).max_by(ore => {
+    sharing = pier.belts.count(carrier => carrier.is_running and carrier.ore == ore)
+    ship.holds.sum(hold => loaded.lacking(hold, ore)) / (sharing + 1)
+  })
+}
+
+pub fn has_safe_pour(loaded: Ship, ore: Ore) -> Bool {
+  ship.holds.any(hold => {
+    grains = min(small_pour, loaded.lacking(hold, ore))
+    if grains == 0 { return false }
+    var trial = copy loaded
+    trial.expect_ore(hold, ore, grains, :planner)
+  })
 }
 
 // ## Ballast
