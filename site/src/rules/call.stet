@@ -16,7 +16,7 @@ const planning_interval = 15
 // The planner switches a belt that has nothing to pour, but gives a person time to do it first.
 const switching_patience = 4 * steps_per_second
 
-// If the planner can do nothing for this long, she sails without the rest of her order.
+// If the planner can do nothing for this long, she sails as she is.
 const sailing_patience = 12 * steps_per_second
 
 // A layer may finish just after a press was dropped, and a person still needs time to read why.
@@ -92,8 +92,10 @@ pub fn Call.strain(self) -> Strain {
   Strain.of(@ship().limits, @ship().weights())
 }
 
-pub fn Call.is_filled(self) -> Bool {
-  Ore.all.all(ore => @ship().aboard(ore) == @pier.order.of(ore))
+pub fn Call.is_filled(self) -> Bool { @pier.is_filled() }
+
+pub fn Call.needs_trimming(self) -> Bool {
+  @ship().is_under_plan() and @is_filled() and not @ship().is_level()
 }
 
 pub fn Call.seconds(self) -> Int { @steps / steps_per_second }
@@ -288,7 +290,8 @@ fn Call.plan(edit self) {
     planner.plan_pour(edit @pier, id)
   }
 
-  is_stuck = @pier.is_still() and @pier.belts.all(carrier => carrier.is_running)
+  // It waits for a stopped belt, unless she has all her ore.
+  is_stuck = @pier.is_still() and (@is_filled() or @pier.belts.all(carrier => carrier.is_running))
   @stuck_steps = if is_stuck { @stuck_steps + planning_interval } else { 0 }
 }
 
@@ -319,7 +322,8 @@ fn Call.forget_waits(edit self) {
 }
 
 fn Call.is_done(self) -> Bool {
-  @pier.is_still() and (@is_filled() or @stuck_steps >= sailing_patience)
+  is_ready = @is_filled() and not @needs_trimming()
+  @pier.is_still() and (is_ready or @stuck_steps >= sailing_patience)
 }
 
 // Runs the machinery for a step, and surveys her. Damage is never undone, and a wreck takes no more

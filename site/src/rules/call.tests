@@ -476,10 +476,11 @@ pub fn is_stowed_to_plan(call: Call) -> Bool {
   })
 }
 
-test "the planner stows every ship to her plan" {
+test "the planner stows every ship to her plan, and trims her" {
   var call = call_under_plan(Vessel.all[each(0..Vessel.all.size)])
   run(edit call, 150)
   expect call.is_over() and is_stowed_to_plan(call) and call.condition == :sound
+  expect call.ship().is_level()
 }
 
 test "a belt that has had nothing to pour for four seconds is connected to an ore that has" {
@@ -490,4 +491,121 @@ test "a belt that has had nothing to pour for four seconds is connected to an or
   expect call.pier.belts[1].ore == :limonite
   _ = call.step(true)
   expect call.pier.open_pour(1)?.route.ore == :hematite and call.pier.belts[2].ore == :azurite
+}
+
+// ## Trimming
+
+pub data CarefulPress { belt: BeltId, ore: Ore, hold: HoldId }
+
+// A press that's safe under her plan, for the emptiest hold that has one, and a free belt for it.
+pub fn careful_press(call: Call) -> CarefulPress? {
+  if not call.requests.is_empty() { return none }
+  id = try [0, 1, 2].first_where(id => call.pier.is_free(id))
+  loaded = call.ship()
+  for hold in ship.holds.sorted_by(hold => -loaded.parts[hold].room()) {
+    ore = loaded.open_layer(hold)?.ore else continue
+    grains = min(hand_pour_grains, loaded.lacking(hold, ore))
+    if grains == 0 { continue }
+    var trial = copy loaded
+    if trial.expect_ore(hold, ore, grains, :planner) { return CarefulPress { belt: id, ore, hold } }
+  }
+
+  none
+}
+
+// She has her whole plan aboard, and nothing has been pumped.
+fn stowed_by_hand(vessel: Vessel = :marigold) -> Call {
+  var call = call_under_plan(vessel)
+  while not call.is_filled() {
+    if careful_press(call) is some(press) {
+      call.connect(press.belt, press.ore)
+      call.request_pour(press.hold)
+    }
+
+    run(edit call, 1, is_planning: false)
+  }
+
+  call
+}
+
+test "every plan can be loaded soundly by hand, and she then waits to be trimmed" {
+  var call = stowed_by_hand(Vessel.all[each(0..Vessel.all.size)])
+  run(edit call, 60, is_planning: false)
+  expect call.condition == :sound and call.needs_trimming() and not call.is_closing
+
+  call.request_pour(1)
+  expect call.dropped[1]?.reason == :finished
+}
+
+test "she doesn't cast off as a running pump takes her through level" {
+  var call = stowed_by_hand()
+  call.switch_pump(0, false)
+  run(edit call, 30, is_planning: false)
+  expect call.strain().trim > 0.3 and not call.is_closing
+}
+
+test "the planner trims her with any one tank that can, and otherwise waits twelve seconds" {
+  var call = stowed_by_hand()
+  free = each(0..hull.section_count)
+  for section in hull.sections {
+    if section != free { hold_idle_tank(edit call, section) }
+  }
+
+  // A stopped belt doesn't keep a full ship waiting.
+  call.switch_belt(1)
+  run(edit call, 11)
+  expect free < 4 or not call.is_closing
+
+  // She's down by the stern with every tank full, so only draining one aft can help.
+  run(edit call, 1)
+  expect call.is_over() and call.ship().is_level() == (free < 4) and call.condition == :sound
+}
+
+test "a ship that needs trimming sails as she is, once her plan is given up" {
+  var call = stowed_by_hand()
+  call.set_under_plan(false)
+  run(edit call, 1, is_planning: false)
+  expect call.is_over() and not call.ship().is_level()
+}
+
+test "however the belts are switched under her plan, she ends up stowed to it, sound and level" (
+  vessel: Vessel,
+  moves: [Switching; 20],
+) {
+  set_time_limit(120s)
+  var call = call_under_plan(vessel)
+  for move in moves {
+    apply(edit call, move)
+    run(edit call, 2)
+  }
+
+  finish(edit call)
+  expect call.is_over() and is_stowed_to_plan(call)
+  expect call.condition == :sound and call.ship().is_level()
+}
+
+test "whatever a person does, each grain that lands is the next in her plan, and the call ends" (
+  vessel: Vessel,
+  moves: [Meddling; 40],
+) {
+  set_time_limit(120s)
+  var call = call_under_plan(vessel)
+  var due = vessel.stowage()
+    .map(plan => plan.layers.flat_map(layer => List.filled(layer.grains, layer.ore)).reversed())
+
+  // Two seconds follow each move, and in a wait the planner is off.
+  for move in moves {
+    is_wait = move is :switching(:wait(_))
+    if not is_wait { meddle(edit call, move) }
+    for _ in 0..2 * steps_per_second {
+      for landing in call.step(not is_wait) {
+        for _ in 0..landing.grains {
+          expect due[landing.route.hold - 1].pop() == landing.route.ore
+        }
+      }
+    }
+  }
+
+  finish(edit call)
+  expect call.is_over()
 }

@@ -53,6 +53,10 @@ pub fn Pier.undrawn(self, ore: Ore) -> Int {
   @order.of(ore) - (terminal.stock - @terminal.piles.of(ore))
 }
 
+pub fn Pier.is_filled(self) -> Bool {
+  Ore.all.all(ore => @terminal.ship.aboard(ore) == @order.of(ore))
+}
+
 // The pour that will reach a belt's loader first.
 pub fn Pier.first_pour(self, id: BeltId) -> Pour? {
   @terminal.pours.first_where(pour => pour.route.belt == id)
@@ -82,7 +86,8 @@ pub fn Pier.pourable(self, id: BeltId, hold: HoldId, most: Grains) -> Grains {
   min(most, min(@wanted(ore), @terminal.ship.room_for(hold, ore)))
 }
 
-// The first running belt that has what a hold's open layer lacks, and isn't busy with a pour by hand.
+// The first running belt that has what a hold's open layer lacks, and isn't busy with a pour by
+// hand.
 pub fn Pier.belt_for_press(self, hold: HoldId) -> BeltId? {
   for id, carrier in @belts {
     is_ready = carrier.is_running and @open_pour(id)?.route.author != :hand

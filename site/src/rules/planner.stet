@@ -14,6 +14,9 @@ const pour_sizes: [Grains; _] = [360, small_pour]
 const pump_batch = 800
 const most_pumps = 2
 
+// The smaller batches are for when a whole tank would bend her too far.
+const trimming_batches: [Int; _] = [ship.tank_capacity, 400, 50]
+
 // She may keep this much to the end, to trim her with.
 const trimming_ballast = 1600
 
@@ -127,7 +130,13 @@ pub fn plan_pumping(edit pier: Pier) {
   claim pier.terminal.ship.has_same_load(old pier.terminal.ship)
 
   if pier.terminal.ship.parts.count(part => part.is_pumping()) >= most_pumps { return }
-  for choice in ranked_pumping(pier.terminal.ship, ballast_allowance(pier)) {
+  choices = if pier.terminal.ship.is_under_plan() and pier.is_filled() {
+    ranked_trimming(pier.terminal.ship)
+  } else {
+    ranked_pumping(pier.terminal.ship, ballast_allowance(pier))
+  }
+
+  for choice in choices {
     if pier.set_pump(choice.section, choice.goal, :planner) { return }
   }
 }
@@ -159,6 +168,26 @@ fn cost_of_pumping(loaded: Ship, allowance: Int, section: SectionId, change: Int
   weights[section] += change
   spare = max(loaded.parts.sum(part => part.ballast_goal) + change - allowance, 0)
   unease(loaded.limits, weights) + F64(spare) * cost_per_spare_tonne
+}
+
+// Each choice brings her nearer to level, so trimming comes to an end. The best is the one that
+// brings her nearest for the least pumping.
+fn ranked_trimming(loaded: Ship) -> List<Pumping> {
+  if loaded.is_level_at(loaded.forecast()) { return [] }
+  trim = hull.trim(loaded.forecast())
+  var choices = List<(Pumping, F64)>()
+  for section, part in loaded.parts {
+    arm = section - hull.midship
+    if part.is_pumping() or arm == 0 { continue }
+    for batch in trimming_batches {
+      goal = (part.ballast - (trim / arm).clamp(-batch, batch)).clamp(0, ship.tank_capacity)
+      change = goal - part.ballast
+      cost = F64((trim + change * arm).abs()) + F64(change.abs()) * 0.5
+      if change != 0 { choices.push((Pumping { section, goal }, cost)) }
+    }
+  }
+
+  cheapest_first(choices)
 }
 
 // ## Ranking

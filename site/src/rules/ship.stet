@@ -11,6 +11,9 @@ pub const hold_capacity = 2700
 pub const tank_capacity = 2400
 pub const pump_tonnes_per_step = 3
 
+// She's level within this share of her trim limit, either way.
+pub const level_percent = 5
+
 // Every section has a ballast tank, and all but the two ends have a hold.
 pub type HoldId = Int where 1 <= it <= 7
 pub const holds: [HoldId; _] = [1, 2, 3, 4, 5, 6, 7]
@@ -127,6 +130,12 @@ pub fn Ship.forecast(self) -> Weights { weigh(@parts, part => part.forecast()) }
 pub fn Ship.outlook(self) -> Outlook { outlook_of(@parts) }
 
 pub fn Ship.is_secure(self) -> Bool { @limits.allow(@outlook()) }
+
+pub fn Ship.is_level(self) -> Bool { @is_level_at(@weights()) }
+
+pub fn Ship.is_level_at(self, weights: Weights) -> Bool {
+  hull.trim(weights).abs() * 100 <= @limits.trim * level_percent
+}
 
 pub fn Ship.weight(self) -> Int { hull.total(@weights()) }
 pub fn Ship.steel(self) -> Int { sections.sum(section => @parts[section].steel) }

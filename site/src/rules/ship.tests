@@ -55,6 +55,15 @@ test "under her plan, anyone is refused another ore, or more than the open layer
   expect ship.expect_ore(4, :azurite, 1, author)
 }
 
+test "she's level up to 5% of her trim limit exactly, either way" {
+  // That's 1,100, and her heavier stern starts her at -2,000. Hold 5 is one section forward.
+  (grains, is_level) = each((224, false), (225, true), (775, true), (776, false))
+  var ship = Vessel.marigold.ship()
+  expect ship.expect_ore(5, :limonite, grains, :hand) and not ship.is_level()
+  ship.receive(5, :limonite, grains)
+  expect ship.is_level() == is_level
+}
+
 test "a pump stops at its goal" {
   var ship = Vessel.marigold.ship()
   expect ship.set_pump(0, 2393, :planner)
