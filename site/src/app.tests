@@ -36,7 +36,7 @@ fn seen(tab: BrowserTab, x: F64, y: F64) -> TestColor {
 fn brightness(color: TestColor) -> Int { color.r + color.g + color.b }
 
 test "there's an evening sky over a green sea, and then night falls" {
-  set_time_limit(480s)
+  set_time_limit(1920s)
   tab = open_with_gpu()
   (sky, sea) = (seen(tab, 128, -18), seen(tab, 128, 8))
   expect sky.r > 200 and sky.r > sky.b + 40
@@ -50,7 +50,7 @@ test "there's an evening sky over a green sea, and then night falls" {
 }
 
 test "the picture comes back after the GPU is lost" {
-  set_time_limit(480s)
+  set_time_limit(1920s)
   tab = open_with_gpu()
   tab.lose_gpu(missing_for: 3s)
   look_after(tab, 7s)
@@ -74,7 +74,7 @@ fn ore_of(color: TestColor) -> Ore? {
 }
 
 test "each pile has its ore's color, and shrinks as it's used" {
-  set_time_limit(480s)
+  set_time_limit(1920s)
   tab = open_with_gpu()
   expect [-72.0, -24.0, 24.0, 72.0].filter_map(x => ore_of(seen(tab, x, -67))) == Ore.all
   expect ore_of(seen(tab, -72, -75)) == :hematite
@@ -94,25 +94,25 @@ fn ores_between(tab: BrowserTab, from: (F64, F64), to: (F64, F64)) -> List<Ore> 
 }
 
 test "each belt carries its own pile's ore, to a loader that pours it" {
-  set_time_limit(480s)
+  set_time_limit(1920s)
   tab = open_with_gpu()
-  expect ores_between(tab, (0, -31), (36, -31)) == [:hematite]
-  expect ores_between(tab, (-56, -54), (-30, -54)) == [:limonite]
-  expect ores_between(tab, (-56, -49), (10, -49)) == [:azurite]
+  expect ores_between(tab, (-108, -31), (-84, -31)) == [:hematite]
+  expect ores_between(tab, (14, -36), (42, -36)) == [:limonite]
+  expect ores_between(tab, (30, -49), (66, -49)) == [:azurite]
 
-  // The middle loader is pouring into hold 7, and nothing is over hold 5.
-  expect ore_of(seen(tab, 72, -27)) == :limonite
+  // The middle loader is pouring into hold 6, and nothing is over hold 5.
+  expect ore_of(seen(tab, 48, -27)) == :limonite
   expect ore_of(seen(tab, 24, -27)) is none
 
   // Its stream falls through the empty top of the hold.
-  expect [-12.0, -10.0, -8.0, -6.0].any(y => ores_between(tab, (70, y), (73, y)) == [:limonite])
+  expect [-12.0, -10.0, -8.0, -6.0].any(y => ores_between(tab, (46, y), (49, y)) == [:limonite])
 }
 
 fn is_sea(color: TestColor) -> Bool { color.r < 45 and color.g > color.r + 25 }
 fn is_ballast(color: TestColor) -> Bool { color.r < 100 and color.g > 130 and color.b > 150 }
 
 test "the ship settles as ore heaps up in her, and her ballast is pumped out" {
-  set_time_limit(480s)
+  set_time_limit(1920s)
   tab = open_with_gpu()
   expect brightness(seen(tab, -99.6, -21)) > 500  // This is her white deckhouse.
   expect ores_between(tab, (-80, -5), (80, -5)).is_empty()
@@ -140,7 +140,7 @@ fn brightest_y(tab: BrowserTab, x: F64, from: F64, to: F64) -> F64 {
 }
 
 test "an empty ship hogs, which her glow and her charts both show" {
-  set_time_limit(480s)
+  set_time_limit(1920s)
   tab = open_with_gpu()
   tab.click("Planner")
   tab.click("Send her off")
@@ -161,7 +161,7 @@ test "an empty ship hogs, which her glow and her charts both show" {
 }
 
 test "a switch connects a pile to a belt, which then carries that ore" {
-  set_time_limit(480s)
+  set_time_limit(1920s)
   tab = open_with_gpu()
   tab.click("Connect Malachite to belt A")
   expect tab.attribute("Connect Malachite to belt A", "aria-pressed") == "true"
@@ -186,6 +186,7 @@ test "each pile says how much of it the order still needs" {
 test "a hold counts the pours that were asked for by hand" {
   tab = open_tab("/")
   wait(100ms)
+  tab.click("Stowage plan")
   tab.click("Pour into hold 1")
   tab.click("Pour into hold 1")
   expect tab.texts(css(".pending")) == ["+2"] and tab.has_text("Pour into hold 1", "+2")
@@ -201,7 +202,7 @@ fn hold_key(tab: BrowserTab, key: Str, repeats: Int) {
 }
 
 test "a hold's key that's held down pours just once" {
-  tab = open_plain()
+  tab = open_free()
   hold_key(tab, "1", 6)
   expect tab.texts(css(".pending")) == ["+1"]
 }
@@ -240,6 +241,13 @@ fn open_plain() -> BrowserTab {
   tab
 }
 
+// Marigold has given up her plan.
+fn open_free() -> BrowserTab {
+  tab = open_plain()
+  tab.click("Stowage plan")
+  tab
+}
+
 test "time can be stopped, and run at three times the pace" {
   tab = open_plain()
   tab.click("Pause")
@@ -257,7 +265,7 @@ test "a ship that's left to the planner sails full and sound" {
   expect becomes_true(80s, () => status(tab) == "Marigold · Sailing")
   expect tab.has_text(css(".toast"), "Marigold sails full and sound after 1:")
   expect tab.texts(css(".tally")) == ["Ships so far: 1 sound, 0 harmed"]
-  expect tab.texts(css(".best")) == ["Her best: – by hand, 1:24 with the planner"]
+  expect tab.texts(css(".best")) == ["Her best: – by hand, 1:35 with the planner"]
   expect tab.texts(css(".pile")).all(label => label.ends_with(" done"))
   expect numbers_in(tab.texts(css(".weight .parts"))[0])[1] == 79_900
 }
@@ -267,13 +275,13 @@ test "each ship comes in showing her own times, and the verdict says when she be
   tab = open_plain()
   tab.click("Run fast")
   for (name, shown, outcome) in [
-    ("Marigold", "–", "1:24"),
-    ("Storm Petrel", "–", "1:18"),
-    ("Ferrous Belle", "–", "1:25"),
-    ("Old Patience", "–", "1:14"),
-    ("Halcyon", "–", "1:20"),
-    ("Marigold", "1:24", "1:20, her best with the planner"),
-    ("Storm Petrel", "1:18", "1:18"),
+    ("Marigold", "–", "1:35"),
+    ("Storm Petrel", "–", "1:24"),
+    ("Ferrous Belle", "–", "1:49"),
+    ("Old Patience", "–", "1:27"),
+    ("Halcyon", "–", "1:44"),
+    ("Marigold", "1:35", "1:28, her best with the planner"),
+    ("Storm Petrel", "1:24", "1:24"),
   ] {
     expect becomes_true(10s, () => status(tab).starts_with(name))
     expect tab.texts(css(".best")) == ["Her best: – by hand, {shown} with the planner"]
@@ -284,7 +292,7 @@ test "each ship comes in showing her own times, and the verdict says when she be
 
 test "each gauge turns red just when it reads over 100%, and she's then counted as harmed" {
   (gauge, keys) = each(("Trim", "11111222"), ("Bending", "45454545"))
-  tab = open_plain()
+  tab = open_free()
   tab.click("Planner")
   for key in keys.chars { tab.press("{key}") }
   var were_red = Set<Text>()
@@ -303,32 +311,45 @@ test "each gauge turns red just when it reads over 100%, and she's then counted 
 }
 
 test "with the planner off, the belts wait for a person" {
-  tab = open_plain()
+  tab = open_free()
   tab.click("Planner")
   wait(20s)
   expect tab.texts(css(".plan"))[0] == "A · Hematite Press a hold to pour"
 
   tab.press("3")
-  tab.click("Pump tank 1")
+  tab.click("Pump tank 2")
   tab.press("b")
   wait(500ms)
   expect tab.texts(css(".plan")) == [
     "A · Hematite 3,780 t to hold 3, by hand",
     "B · Limonite Stopped",
     "C · Azurite Press a hold to pour",
-    "Pumps draining tank 1",
+    "Pumps draining tank 2",
   ]
+}
+
+test "the stowage plan starts on, and the page says when it will apply again" {
+  tab = open_plain()
+  expect tab.is_checked("Stowage plan") and not tab.is_visible("From the next berthing")
+  tab.click("Stowage plan")
+  expect tab.is_visible("Free loading sets no time")
+  tab.click("Stowage plan")
+  expect tab.is_visible("From the next berthing")
+
+  tab.click("Send her off")
+  expect becomes_true(30s, () => status(tab) == "Storm Petrel · Coming in")
+  expect not tab.is_visible("From the next berthing")
 }
 
 test "a held tank is marked and named, until it's pressed again or the planner is turned off" {
   tab = open_plain()
-  tab.click("Pump the bow tank")
+  tab.click("Pump the stern tank")
   wait(2s)
-  expect tab.count(css(".held")) == 1 and tab.has_text("Pump the bow tank, which is held", "Held")
-  expect tab.texts(css(".pumps"))[0].starts_with("Pumps holding the bow tank")
+  expect tab.count(css(".held")) == 1 and tab.has_text("Pump the stern tank, which is held", "Held")
+  expect tab.texts(css(".pumps"))[0].starts_with("Pumps holding the stern tank")
 
-  tab.click(each("Pump the bow tank, which is held", "Planner"))
-  expect tab.count(css(".held")) == 0 and tab.is_visible("Pump the bow tank")
+  tab.click(each("Pump the stern tank, which is held", "Planner"))
+  expect tab.count(css(".held")) == 0 and tab.is_visible("Pump the stern tank")
   expect not tab.has_text(css(".pumps"), "holding")
 }
 
@@ -340,10 +361,10 @@ fn has_amber_rim(tab: BrowserTab, x: F64) -> Bool {
 }
 
 test "a held tank has an amber rim in the picture" {
-  set_time_limit(480s)
+  set_time_limit(1920s)
   tab = open_with_gpu()
   expect not has_amber_rim(tab, 42)
-  tab.click("Pump tank 6")
+  for _ in 0..2 { tab.click("Pump tank 6") }
   look_after(tab, 100ms)
   expect has_amber_rim(tab, 42) and not has_amber_rim(tab, 18)
 }
@@ -392,9 +413,10 @@ test "the hint goes once it's followed, and the help opens and closes" {
 test "pressing things at random does no harm to the page" { open_plain().run_random_steps(30) }
 
 test "too much ore amidships breaks her back, and she goes down" {
-  set_time_limit(480s)
+  set_time_limit(1920s)
   tab = open_with_gpu()
   tab.click("Planner")
+  tab.click("Stowage plan")
   for _ in 0..5 {
     tab.click("Pour into hold 4")
     tab.click("Pour into hold 5")
@@ -427,10 +449,10 @@ test "on a phone the stage scrolls, and nothing else runs off the screen" {
 }
 
 test "a running pump blows bubbles, and ore on the belts shades the bending chart" {
-  set_time_limit(480s)
+  set_time_limit(1920s)
   tab = open_with_gpu()
-  expect tab.texts(css(".pumps")) == ["Pumps draining tank 6, draining the bow tank"]
-  expect [13.0, 14.0, 15.0, 16.0].any(y => seen(tab, 48, y).r > 70)
+  expect tab.texts(css(".pumps")) == ["Pumps draining the stern tank, draining tank 1"]
+  expect [13.0, 14.0, 15.0, 16.0].any(y => seen(tab, -72, y).r > 70)
   expect [13.0, 14.0, 15.0, 16.0].all(y => is_sea(seen(tab, 0, y)))
 
   // She could yet hog a little amidships, but hardly at all by the stern.

@@ -49,6 +49,7 @@ pub fn request_pour(hold: HoldId) {
 pub fn switch_belt(id: BeltId) { @harbor.switch_belt(id) }
 pub fn switch_pump(section: SectionId) { @harbor.switch_pump(section) }
 pub fn switch_planner() { @harbor.switch_planner() }
+pub fn switch_stowage() { @harbor.switch_stowage() }
 pub fn switch_pause() { @is_paused = not @is_paused }
 pub fn switch_hurry() { @is_hurrying = not @is_hurrying }
 pub fn send_off() { @harbor.send_off() }

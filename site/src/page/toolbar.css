@@ -3,6 +3,14 @@
 .tools button { color: inherit; }
 .tools button[aria-pressed="true"] { background: #ffb347; color: #221400; }
 
+.switches { position: relative; display: grid; gap: 0.2rem; white-space: nowrap; }
+.stowage-note { position: absolute; top: 100%; right: 0.5rem; margin: 0; color: #ffd9a0; font-size: 0.7rem; line-height: 1.2; }
+
+/* Here the tools have a row of their own, with room to spare. */
+@media (480px < width < 1180px) {
+  .switches { display: flex; }
+}
+
 .help { width: min(40rem, 100vw - 2rem); font-size: 0.92rem; text-shadow: none; }
 .help h2 { outline: none; }
 .help ul { display: grid; gap: 0.35rem; padding-left: 1.2rem; }

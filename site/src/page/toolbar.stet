@@ -5,6 +5,7 @@ import widgets/shortcuts { Command }
 import ../rules/ship { HoldId }
 import ../rules/terminal { BeltId }
 import ./session
+import ./wording
 
 type Action = pour(HoldId) | switch_belt(BeltId) | switch_planner | pause | hurry | send_off | help
 
@@ -44,15 +45,7 @@ pub fn press(event: KeyEvent) {
 
 pub view Toolbar() {
   <div class="tools">
-    <label data-tip="Without it, every pour and pump is yours" data-tip-keys="M">
-      <input
-        type="checkbox"
-        role="switch"
-        checked={session.harbor.is_planning}
-        on.change={session.switch_planner()}
-      />
-      "Planner"
-    </label>
+    <Switches/>
     <button
       class="ghost icon"
       aria-label="Pause"
@@ -94,6 +87,30 @@ pub view Toolbar() {
     </button>
   </div>
   if @shows_help { <Help on.close={@shows_help = false}/> }
+}
+
+view Switches() {
+  <div class="switches">
+    <label data-tip="Without it, every pour and pump is yours" data-tip-keys="M">
+      <input
+        type="checkbox"
+        role="switch"
+        checked={session.harbor.is_planning}
+        on.change={session.switch_planner()}
+      />
+      "Planner"
+    </label>
+    <label data-tip="Turning it off gives up her plan for good, and she sets no time">
+      <input
+        type="checkbox"
+        role="switch"
+        checked={session.harbor.is_stowage_on}
+        on.change={session.switch_stowage()}
+      />
+      "Stowage plan"
+    </label>
+    <p class="stowage-note" role="status">{wording.stowage_note(session.harbor)}</p>
+  </div>
 }
 
 view Help(on.close) {

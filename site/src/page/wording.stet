@@ -54,6 +54,11 @@ pub fn status(harbor: Harbor) -> Text {
   }
 }
 
+pub fn stowage_note(harbor: Harbor) -> Text {
+  if harbor.call.ship().is_under_plan() { return "" }
+  if harbor.is_stowage_on { "From the next berthing" } else { "Free loading sets no time" }
+}
+
 table kind_name(kind: Author) -> Str {
   :hand    => "by hand"
   :planner => "with the planner"

@@ -30,7 +30,7 @@ test "a gauge reads the least whole percentage that her reading doesn't pass" {
 }
 
 test "a belt says what it's pouring, or why it isn't" {
-  var busy = Harbor()
+  var busy = harbor.free_harbor()
   busy.switch_planner()
   expect belt_plan(busy, 0) == "Press a hold to pour"
 
@@ -69,7 +69,7 @@ test "the pumps name each held tank" {
 
 // A harbor whose ship has just cast off, after these pours by hand and no others.
 fn after_pours(holds: [ship.HoldId]) -> Harbor {
-  var busy = Harbor()
+  var busy = harbor.free_harbor()
   busy.switch_planner()
   for hold in holds { busy.request_pour(hold) }
   run(edit busy, 12)

@@ -20,8 +20,8 @@ pub type Phase = arriving(Int) | loading | casting_off(Int) | leaving(Int)
 
 pub spec fn Phase.is_counted(self) -> Bool { self is :casting_off(_) | :leaving(_) }
 
-// `best` only counts ships that left full and sound. `is_new_best` is whether the last ship to
-// leave beat an earlier time.
+// `best` only counts ships that left under their plans, full, sound and level. `is_new_best` is
+// whether the last ship to leave beat an earlier time.
 pub data Tally {
   sound: Int = 0,
   harmed: Int = 0,
@@ -29,9 +29,11 @@ pub data Tally {
   is_new_best: Bool = false,
 }
 
+// `is_planning` is the planner's switch, and `is_stowage_on` is the stowage plan's.
 pub type Harbor {
   pub readonly call: Call,
   pub readonly is_planning: Bool = true,
+  pub readonly is_stowage_on: Bool = true,
   pub readonly phase: Phase = :loading,
   pub readonly tally: Tally = Tally {},
 }
@@ -60,7 +62,9 @@ pub fn Harbor.new() -> Harbor {
     Belt { ore: :azurite, loader: belt.loader_place(6) },
   ]
 
-  Harbor { call: Call(:marigold, belts) }
+  var first = Call(:marigold, belts)
+  first.set_under_plan(true)
+  Harbor { call: first }
 }
 
 // ## What a person can do
@@ -95,6 +99,13 @@ pub fn Harbor.switch_pump(edit self, section: SectionId) {
 pub fn Harbor.switch_planner(edit self) {
   @is_planning = not @is_planning
   if not @is_planning { @call.free_tanks() }
+}
+
+// A ship that's still coming in follows the switch. Once she has berthed, she can only lose her
+// plan.
+pub fn Harbor.switch_stowage(edit self) {
+  @is_stowage_on = not @is_stowage_on
+  @call.set_under_plan(@is_stowage_on and @phase is :arriving(_))
 }
 
 pub fn Harbor.send_off(edit self) {
@@ -172,8 +183,14 @@ pub fn Harbor.step(edit self) -> List<Landing> {
     @call.pier.loaded_by == :hand
   }
 
-  // Only a ship that sails full and sound sets a time, and only her own, of her call's kind.
-  spec sets_time = casts_off and was_borne and old @call.is_filled()
+  // Only a ship that sails under her plan, full, sound and level, sets a time, and only her own, of
+  // her call's kind.
+  spec is_level = hull.trim(old @call.ship().weights()).abs() * 20 <= old @call.ship().limits.trim
+  spec sets_time = casts_off
+    and old @call.ship().is_under_plan()
+    and old @call.is_filled()
+    and was_borne
+    and is_level
   spec seconds = old @call.steps / 60
   claim every vessel: Vessel {
     every kind: Author {
@@ -199,6 +216,7 @@ pub fn Harbor.step(edit self) -> List<Landing> {
     :casting_off(left) => @phase = :casting_off(left - 1)
     :leaving(0) => {
       @call = next_call(@call)
+      @call.set_under_plan(@is_stowage_on)
       @phase = :arriving(passage_steps)
     }
     :leaving(left) => @phase = :leaving(left - 1)
@@ -217,7 +235,7 @@ fn Tally.add(edit self, call: Call) {
   }
 
   @sound += 1
-  if call.is_filled() {
+  if call.ship().is_under_plan() and call.is_filled() and call.ship().is_level() {
     @is_new_best = @best.add(call.vessel, call.pier.loaded_by, call.seconds())
   }
 }

@@ -4,13 +4,18 @@ fn run(edit harbor: Harbor, seconds: Int) {
   for _ in 0..seconds * steps_per_second { _ = harbor.step() }
 }
 
-test "left alone, the harbor loads ship after ship and harms none" {
+// The stowage plan is turned off before Marigold's first step.
+pub fn free_harbor() -> Harbor {
   var harbor = Harbor()
+  harbor.switch_stowage()
+  harbor
+}
+
+test "left alone without plans, the harbor loads ship after ship, harms none and sets no time" {
+  var harbor = free_harbor()
   run(edit harbor, 30 * 60)
   expect harbor.tally.sound >= 17 and harbor.tally.harmed == 0
-  expect Vessel.all.filter_map(vessel => harbor.tally.best.of(vessel, :planner))
-    == [80, 78, 85, 74, 80]
-  expect Vessel.all.all(vessel => harbor.tally.best.of(vessel, :hand) is none)
+  expect times_set(harbor).is_empty()
 }
 
 // Runs until the ship that's at the pier, or else the next one, casts off.
@@ -19,8 +24,8 @@ pub fn finish_call(edit harbor: Harbor) {
   while harbor.phase is :loading { _ = harbor.step() }
 }
 
-test "left alone, each ship takes just as long as she always has, and is stowed just the same" {
-  var harbor = Harbor()
+test "without a plan, each ship takes as long as she always has, and is stowed just the same" {
+  var harbor = free_harbor()
   for (steps, weights) in [
     (5041, [2800, 15_880, 13_640, 16_240, 11_240, 11_120, 16_880, 18_100, 1500]),
     (4726, [3000, 15_520, 14_000, 13_540, 10_760, 11_240, 17_240, 15_000, 1200]),
@@ -37,7 +42,7 @@ test "left alone, each ship takes just as long as she always has, and is stowed 
 }
 
 test "the next ship finds full piles, and each belt on a different one" {
-  var harbor = Harbor()
+  var harbor = free_harbor()
   for id in 0..3 { harbor.connect(id, :malachite) }
   run(edit harbor, 2)
   harbor.send_off()
@@ -49,7 +54,7 @@ test "the next ship finds full piles, and each belt on a different one" {
 }
 
 test "a wreck is counted as harmed, and makes way for the next ship" {
-  var harbor = Harbor()
+  var harbor = free_harbor()
   harbor.switch_planner()
   for _ in 0..5 { harbor.request_pour(1) }
   run(edit harbor, 45)
@@ -57,7 +62,7 @@ test "a wreck is counted as harmed, and makes way for the next ship" {
 }
 
 test "a ship that's still coming in takes no pour or pump, and can't be sent off" {
-  var harbor = Harbor()
+  var harbor = free_harbor()
   harbor.send_off()
   while harbor.phase is not :arriving(_) { _ = harbor.step() }
   harbor.request_pour(4)
@@ -71,7 +76,7 @@ test "a ship that's still coming in takes no pour or pump, and can't be sent off
 
 // With the planner off, presses a hold, and stops some belts some seconds later.
 pub fn after_stopping(belts: [BeltId], hold: HoldId, presses: Int, seconds: Int) -> Harbor {
-  var harbor = Harbor()
+  var harbor = free_harbor()
   harbor.switch_planner()
   for _ in 0..presses { harbor.request_pour(hold) }
   run(edit harbor, seconds)
@@ -137,7 +142,7 @@ fn held_tanks(harbor: Harbor) -> List<SectionId> {
 
 // The planner has been draining the stern tank for a second, and a person has just pressed it.
 pub fn holding_the_stern() -> Harbor {
-  var harbor = Harbor()
+  var harbor = free_harbor()
   run(edit harbor, 1)
   expect harbor.call.ship().parts[0].ballast == 2220 and harbor.call.ship().parts[0].is_pumping()
   harbor.switch_pump(0)
@@ -176,7 +181,7 @@ test "turning the planner off and on frees every tank, though no time has passed
 }
 
 test "stopping a person's own pump holds its tank too, but only while the planner is on" {
-  var harbor = Harbor()
+  var harbor = free_harbor()
   is_planning = each(true, false)
   if not is_planning { harbor.switch_planner() }
   harbor.switch_pump(3)
@@ -200,10 +205,11 @@ test "the planner leaves a held tank alone, even when pumping it would ease her 
 type Press = tank(SectionId) | planner | pour(HoldId) | wait(u8)
 
 test "the held tanks are those of a plain model, and their ballast stays as it was" (
+  is_under_plan: Bool,
   presses: [Press; 40],
 ) {
   set_time_limit(120s)
-  var harbor = Harbor(), kept = Map<Int, Int>()
+  var harbor = if is_under_plan { Harbor() } else { free_harbor() }, kept = Map<Int, Int>()
   for press in presses {
     if not harbor.is_open() { return }
     match press {
@@ -236,26 +242,28 @@ pub fn awaiting_petrel() -> Harbor {
   harbor
 }
 
-// Presses the hold that the planner would choose whenever a belt is free, until she casts off.
-pub fn load_by_hand(edit harbor: Harbor, idle_seconds: Int = 0) {
+// Loads the whole plan of the ship that's at the pier, or else the next one's, and pumps nothing.
+pub fn stow_by_hand(edit harbor: Harbor) {
   while harbor.phase is not :loading { _ = harbor.step() }
-  run(edit harbor, idle_seconds)
-  while harbor.phase is :loading {
-    for id in 0..terminal.belt_count {
-      var trial = copy harbor.call.pier
-      if not trial.is_free(id) { continue }
-      if trial.wanted(trial.belts[id].ore) == 0 {
-        harbor.connect(id, Ore.all.max_by(ore => trial.wanted(ore)) else :hematite)
-        continue
-      }
-
-      planner.plan_pour(edit trial, id)
-      if trial.open_pour(id) is some(pour) { harbor.request_pour(pour.route.hold) }
-      break
+  while not harbor.call.is_filled() {
+    if call.careful_press(harbor.call) is some(press) {
+      harbor.connect(press.belt, press.ore)
+      harbor.request_pour(press.hold)
     }
 
-    _ = harbor.step()
+    run(edit harbor, 1)
   }
+}
+
+// Stows her, and drains the tank at her lower end until she's level, and so casts off.
+pub fn load_by_hand(edit harbor: Harbor, idle_seconds: Int = 0) {
+  stow_by_hand(edit harbor)
+  run(edit harbor, idle_seconds)
+  lower_end = if harbor.call.strain().trim > 0.0 { 8 } else { 0 }
+  harbor.switch_pump(lower_end)
+  while not harbor.call.ship().is_level() { _ = harbor.step() }
+  harbor.switch_pump(lower_end)
+  while harbor.phase is :loading { _ = harbor.step() }
 }
 
 // Every time that's set.
@@ -270,7 +278,7 @@ test "a ship that's loaded by hand sets her time by hand, and no other" {
   load_by_hand(edit harbor)
   expect times_set(harbor) == [(:marigold, :planner), (:petrel, :hand)]
   expect harbor.tally.best.of(:petrel, :hand) == harbor.call.steps / 60
-  expect harbor.tally.best.of(:marigold, :planner) == 84 and not harbor.tally.is_new_best
+  expect harbor.tally.best.of(:marigold, :planner) == 95 and not harbor.tally.is_new_best
 }
 
 // Has the planner take her first step, with these belts stopped and these tanks held.
@@ -316,12 +324,99 @@ test "a ship that's sent off short sets no time" {
   expect harbor.tally.sound == 2 and times_set(harbor) == [(:marigold, :planner)]
 }
 
-test "a ship that sails full but damaged sets no time" {
+test "a ship that sails under her plan, full and level but damaged, sets no time" {
   var harbor = Harbor()
   harbor.switch_planner()
   for _ in 0..2 { harbor.request_pour(1) }
   run(edit harbor, 15)
   harbor.switch_planner()
   finish_call(edit harbor)
-  expect harbor.call.is_filled() and harbor.tally == Tally { harmed: 1 }
+  expect harbor.call.is_filled() and harbor.call.ship().is_level()
+  expect harbor.tally == Tally { harmed: 1 }
+}
+
+// ## Her plan, and sailing level
+
+// Marigold has her whole plan aboard, and the planner has been off from the start.
+pub fn marigold_stowed() -> Harbor {
+  var harbor = Harbor()
+  harbor.switch_planner()
+  stow_by_hand(edit harbor)
+  harbor
+}
+
+test "a ship that's stowed by hand waits until she's trimmed, and then sets her time by hand" {
+  var harbor = marigold_stowed()
+  run(edit harbor, 60)
+  expect harbor.is_open() and hull.trim(harbor.call.ship().weights()) == -1900
+
+  harbor.switch_pump(0)
+  run(edit harbor, 2)
+  harbor.switch_pump(0)
+  run(edit harbor, 1)
+  expect harbor.phase is :casting_off(_) and harbor.call.ship().parts[0].ballast == 2040
+  expect times_set(harbor) == [(:marigold, :hand)]
+}
+
+test "sent off untrimmed, she sails sound and sets no time" {
+  var harbor = marigold_stowed()
+  harbor.send_off()
+  finish_call(edit harbor)
+  expect harbor.tally == Tally { sound: 1 }
+}
+
+test "with every tank held, she sails untrimmed after twelve seconds, and sets no time" {
+  var harbor = marigold_stowed()
+  harbor.switch_planner()
+  for section in hull.sections {
+    for _ in 0..2 { harbor.switch_pump(section) }
+  }
+
+  run(edit harbor, 11)
+  expect harbor.is_open()
+  run(edit harbor, 1)
+  expect harbor.tally == Tally { sound: 1 } and not harbor.call.ship().is_level()
+}
+
+test "a ship that gives up her plan at the last moment sets no time" {
+  var harbor = marigold_stowed()
+  harbor.switch_pump(0)
+  run(edit harbor, 2)
+  harbor.switch_pump(0)
+  for _ in 0..each(1, 2) { harbor.switch_stowage() }
+  finish_call(edit harbor)
+  expect harbor.call.ship().is_level() and harbor.tally == Tally { sound: 1 }
+}
+
+test "left alone, every ship sails stowed to her plan, sound and level, and has a time" {
+  var harbor = Harbor(), loaders = List<List<Int>>()
+  for _ in 0..15 {
+    finish_call(edit harbor)
+    expect call.is_stowed_to_plan(harbor.call) and harbor.call.strain().trim.abs() <= 0.05
+    loaders.push(harbor.call.pier.belts.map(carrier => carrier.loader))
+  }
+
+  expect harbor.tally.sound == 15
+  expect times_set(harbor) == Vessel.all.map(vessel => (vessel, Author.planner))
+
+  // Only the loaders' places carry over from one call to the next, so from here the calls repeat.
+  expect loaders[14] == loaders[9]
+}
+
+test "a plan that's turned off and straight on again applies from the next berthing" {
+  var harbor = free_harbor()
+  harbor.switch_stowage()
+  finish_call(edit harbor)
+  expect harbor.call.steps == 5041 and times_set(harbor).is_empty()
+  finish_call(edit harbor)
+  expect call.is_stowed_to_plan(harbor.call) and times_set(harbor) == [(:petrel, :planner)]
+}
+
+test "it's the switch as she berths that counts, and not as she comes into sight" {
+  var harbor = if each(true, false) { Harbor() } else { free_harbor() }
+  harbor.send_off()
+  while harbor.phase != :arriving(0) { _ = harbor.step() }
+  for _ in 0..each(0, 1, 2) { harbor.switch_stowage() }
+  _ = harbor.step()
+  expect harbor.is_open() and harbor.call.ship().is_under_plan() == harbor.is_stowage_on
 }
