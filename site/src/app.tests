@@ -263,11 +263,28 @@ test "time can be stopped, and run at three times the pace" {
 test "a ship that's left to the planner sails full and sound" {
   tab = open_plain()
   expect becomes_true(80s, () => status(tab) == "Marigold · Sailing")
-  expect tab.has_text(css(".toast"), "Marigold sails full and sound after 1:")
+  expect tab.has_text(css(".toast"), "Marigold sails full, sound and level after 1:")
   expect tab.texts(css(".tally")) == ["Ships so far: 1 sound, 0 harmed"]
   expect tab.texts(css(".best")) == ["Her best: – by hand, 1:35 with the planner"]
   expect tab.texts(css(".pile")).all(label => label.ends_with(" done"))
   expect numbers_in(tab.texts(css(".weight .parts"))[0])[1] == 79_900
+}
+
+test "the page says that she needs trimming until the needle is in the gauge's level zone" {
+  set_time_limit(240s)
+  tab = open_plain()
+  zone = tab.bounding_box(css(".zone"))
+  wait(65s)
+  expect becomes_true(20s, () => status(tab).contains("Needs trimming"))
+  expect tab.has_text(css(".hint"), "She needs trimming.")
+
+  while status(tab) != "Marigold · Sailing" {
+    needle = tab.bounding_box(css(".zone + span"))
+    is_inside = zone.x <= needle.x + needle.width / 2.0 <= zone.x + zone.width
+    expect status(tab).contains("Needs trimming") != is_inside
+    expect tab.is_visible(css(".level")) == is_inside
+    wait(500ms)
+  }
 }
 
 test "each ship comes in showing her own times, and the verdict says when she beats one" {
@@ -286,7 +303,7 @@ test "each ship comes in showing her own times, and the verdict says when she be
     expect becomes_true(10s, () => status(tab).starts_with(name))
     expect tab.texts(css(".best")) == ["Her best: – by hand, {shown} with the planner"]
     expect becomes_true(40s, () => status(tab) == "{name} · Sailing")
-    expect tab.has_text(css("body"), "{name} sails full and sound after {outcome}. ")
+    expect tab.has_text(css("body"), "{name} sails full, sound and level after {outcome}. ")
   }
 }
 

@@ -30,6 +30,9 @@ hgroup .best, hgroup .tally { font-size: 0.72rem; opacity: 0.75; }
   box-shadow: 0 0 0 1.5px #0009;
 }
 
+.zone { position: absolute; inset-block: -4px; border: 1.5px solid #8dffc0; border-radius: 3px; background: #8dffc033; }
+.level { color: #8dffc0; }
+
 footer {
   grid-area: footer;
   display: grid;

@@ -1,4 +1,5 @@
 // The figures and plans that are written above and below the picture.
+import ../rules/ship
 import ../rules/terminal { belt_count }
 import ./session
 import ./wording
@@ -19,7 +20,12 @@ pub view Gauges() {
 
   <dl class="gauges">
     <Gauge name="Bending" words={wording.bending(@strain.bending)} share={@strain.bending}/>
-    <Gauge name="Trim" words={wording.trim(@strain.trim)} share={@strain.trim}/>
+    <Gauge
+      name="Trim"
+      words={wording.trim(@strain.trim)}
+      share={@strain.trim}
+      is_level={session.harbor.call.ship().is_level()}
+    />
     <div class="weight">
       <dt>"Weight"</dt>
       <dd>{wording.tonnes(session.harbor.call.ship().weight())}</dd>
@@ -28,13 +34,40 @@ pub view Gauges() {
   </dl>
 }
 
+// The level zone is drawn this far each way, as a share of the limit. At its true size the needle
+// would hide it.
+const zone_reach = 0.2
+
+// Where a trim comes on a scale whose middle is stretched for the level zone.
+fn stretched(share: F64) -> F64 {
+  if share.abs() >= 1.0 { return share }
+  level = F64(ship.level_percent) / 100.0
+  within = share.clamp(-level, level)
+  within / level * zone_reach + (share - within) / (1.0 - level) * (1.0 - zone_reach)
+}
+
 // The needle is in the middle when there's no strain, and the red ends begin at the limits.
-view Gauge(name: Str, words: Str, share: F64) {
+fn percent_along(share: F64) -> F64 { (50.0 + share * 40.0).clamp(0.0, 100.0).round_to(1) }
+
+// Only the gauge that's told whether she `is_level` has a level zone.
+view Gauge(name: Str, words: Str, share: F64, is_level: Bool? = none) {
+  live needle = if is_level is none { share } else { stretched(share) }
+
   <div class="gauge" class.over={share.abs() > 1.0}>
-    <dt>{name}</dt>
+    <dt>
+      {name}
+      if is_level == true { <b class="level">" · level"</b> }
+    </dt>
     <dd>{words}</dd>
     <dd class="scale" aria-hidden="true">
-      <span style.left="{(50.0 + share * 40.0).clamp(0.0, 100.0).round_to(1)}%"></span>
+      if is_level is not none {
+        <div
+          class="zone"
+          style.left="{percent_along(-zone_reach)}%"
+          style.right="{percent_along(-zone_reach)}%"
+        ></div>
+      }
+      <span style.left="{percent_along(@needle)}%"></span>
     </dd>
   </div>
 }

@@ -48,6 +48,7 @@ pub fn status(harbor: Harbor) -> Text {
   match harbor.phase {
     :arriving(_) => "Coming in"
     :loading if call.is_closing => "Running the belts empty"
+    :loading if call.needs_trimming() => "Needs trimming at {clock(call.seconds())}"
     :loading =>
       "{call.ship().cargo() * 100 / call.pier.order.tonnes()}% loaded in {clock(call.seconds())}"
     :casting_off(_) | :leaving(_) => "Sailing"
@@ -81,11 +82,22 @@ pub fn verdict(harbor: Harbor) -> Text {
         ""
       }
 
-      "{name} sails full and sound after {clock(call.seconds())}{best}. {peaks}"
+      state = if call.ship().is_level() { "full, sound and level" } else { "full and sound" }
+      "{name} sails {state} after {clock(call.seconds())}{best}.{why_no_time(call)} {peaks}"
     }
-    :sound =>
-      "{name} sails sound, with {cargo} of the {tonnes(call.pier.order.tonnes())} she came for."
+    :sound => "{name} sails sound, with {cargo} of the {tonnes(call.pier.order.tonnes())} she came for.{why_no_time(call)}"
   }
+}
+
+// All that a sound ship was missing, as a sentence to follow another.
+fn why_no_time(call: Call) -> Text {
+  var missing = List<Text>()
+  if not call.ship().is_under_plan() { missing.push("under her plan") }
+  if not call.is_filled() { missing.push("full") }
+  if not call.ship().is_level() { missing.push("level") }
+  last = missing.pop() else return ""
+  others = if missing.is_empty() { "" } else { "isn't {missing.join(", isn't ")} and " }
+  " She {others}isn't {last}, so she sets no time."
 }
 
 pub fn tally(ships: Tally) -> Text { "{ships.sound} sound, {ships.harmed} harmed" }

@@ -97,7 +97,7 @@ test "a ship's time by hand is shown beside the planner's, and the verdict says 
   harbor.load_by_hand(edit busy, idle_seconds: 60)
   first = clock(busy.call.seconds())
   expect best_times(busy) == "{first} by hand, – with the planner"
-  expect verdict(busy).starts_with("Storm Petrel sails full and sound after {first}. ")
+  expect verdict(busy).starts_with("Storm Petrel sails full, sound and level after {first}. ")
 
   busy.switch_planner()
   for _ in 0..4 { harbor.finish_call(edit busy) }
@@ -106,5 +106,47 @@ test "a ship's time by hand is shown beside the planner's, and the verdict says 
   second = clock(busy.call.seconds())
   expect best_times(busy) == "{second} by hand, – with the planner"
   expect verdict(busy)
-    .starts_with("Storm Petrel sails full and sound after {second}, her best by hand. ")
+    .starts_with("Storm Petrel sails full, sound and level after {second}, her best by hand. ")
+}
+
+test "a full ship is said to need trimming until she's level, or gives up her plan" {
+  var busy = harbor.marigold_stowed()
+  expect status(busy) == "Needs trimming at {clock(busy.call.seconds())}"
+  expect trim(busy.call.strain().trim) == "9% stern down"
+
+  if each(true, false) { busy.switch_stowage() }
+  busy.switch_pump(0)
+  run(edit busy, 2)
+  expect status(busy).starts_with("100% loaded")
+}
+
+fn verdict_if_sent_off(take busy: Harbor) -> Text {
+  busy.send_off()
+  harbor.finish_call(edit busy)
+  verdict(busy)
+}
+
+test "the verdict on a full ship that sets no time says what was missing" {
+  var busy = harbor.marigold_stowed()
+  expect verdict_if_sent_off(busy).starts_with(
+    "Marigold sails full and sound after {clock(busy.call.seconds())}. She isn't level, so she sets no time. "
+  )
+
+  busy.switch_stowage()
+  expect verdict_if_sent_off(busy).contains("She isn't under her plan and isn't level, so")
+  busy.switch_pump(0)
+  run(edit busy, 2)
+  expect verdict_if_sent_off(busy).contains("She isn't under her plan, so she sets no time.")
+}
+
+test "so does the verdict on a ship that sails short" {
+  expect verdict_if_sent_off(harbor.free_harbor())
+    .ends_with("She isn't under her plan, isn't full and isn't level, so she sets no time.")
+
+  var busy = Harbor()
+  busy.switch_planner()
+  busy.switch_pump(0)
+  run(edit busy, 2)
+  expect verdict_if_sent_off(busy)
+    == "Marigold sails sound, with 0 t of the 79,900 t she came for. She isn't full, so she sets no time."
 }
