@@ -108,6 +108,15 @@ test "each belt carries its own pile's ore, to a loader that pours it" {
   expect [-12.0, -10.0, -8.0, -6.0].any(y => ores_between(tab, (46, y), (49, y)) == [:limonite])
 }
 
+test "an empty hold shows the ores that are planned for it, until her plan is given up" {
+  set_time_limit(1920s)
+  tab = open_with_gpu()
+  expect ores_between(tab, (12.3, -9), (12.3, 3)) == [:hematite, :limonite, :malachite]
+  tab.click("Stowage plan")
+  look_after(tab, 100ms)
+  expect ores_between(tab, (12.3, -9), (12.3, 3)).is_empty()
+}
+
 fn is_sea(color: TestColor) -> Bool { color.r < 45 and color.g > color.r + 25 }
 fn is_ballast(color: TestColor) -> Bool { color.r < 100 and color.g > 130 and color.b > 150 }
 
@@ -181,6 +190,44 @@ test "each pile says how much of it the order still needs" {
   tab = open_tab("/")
   wait(100ms)
   expect tab.texts(css(".pile"))[2] == "Malachite 18,000 t to go"
+}
+
+test "each hold names its open layer's ore and what that lacks, to a screen reader too" {
+  tab = open_plain()
+  tab.click("Planner")
+  wait(15s)
+  expect tab.texts(css(".lack")) == [
+    "Malachite lacks 3,000 t",
+    "Limonite lacks 320 t",
+    "Limonite lacks 2,800 t",
+    "Malachite lacks 4,000 t",
+    "Malachite lacks 3,500 t",
+    "Hematite lacks 4,200 t",
+    "Malachite lacks 4,000 t",
+  ]
+
+  expect tab.attribute("Pour into hold 4, which lacks 4,000 t of malachite", "aria-description")
+    == "From the bottom: hematite 4,900 of 4,900 t, malachite 0 of 4,000 t, limonite 0 of 2,000 t"
+
+  tab.click("Stowage plan")
+  expect tab.count(css(".lack")) == 0 and tab.is_visible("Pour into hold 4")
+}
+
+test "a hold says why its press was dropped, until that's no longer so" {
+  tab = open_plain()
+  tab.click("Planner")
+  tab.click("Pour into hold 5, which lacks 3,500 t of malachite")
+  wait(10s)
+  expect tab.texts(css(".dropped")) == ["", "", "", "", "Needs a belt on malachite", "", ""]
+  tab.click("Connect Malachite to belt B")
+  expect tab.count(css(".dropped p")) == 0
+
+  for _ in 0..3 { tab.press("5") }
+  wait(8s)
+  expect tab.texts(css(".dropped p")) == ["Lacks no more malachite"]
+  expect tab.is_visible("Pour into hold 5, which lacks 0 t of malachite")
+  wait(10s)
+  expect tab.count(css(".dropped p")) == 0
 }
 
 test "a hold counts the pours that were asked for by hand" {

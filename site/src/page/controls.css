@@ -46,10 +46,29 @@
 .spot .lever:hover { background: #323a5a; }
 .spot .lever.stopped { background: #ffb347; color: #221400; }
 
-.spot .hold { align-items: start; justify-content: space-between; padding: 0.5em 0.6em; color: #fff9; }
+.spot .hold { align-items: start; justify-content: space-between; padding: 0.3em 0.4em 0.3em 0.8em; color: #fff9; }
 .spot .hold, .spot .tank { border-radius: 0.3cqw; }
 .spot .hold:hover, .spot .tank:hover { background: #fff1; box-shadow: inset 0 0 0 2px #fffb; }
 .pending { padding: 0 0.45em; border-radius: 1em; background: white; color: #111; }
+
+.lack {
+  position: absolute;
+  right: 0.4em;
+  color: white;
+  font-weight: 400;
+  line-height: 1.1;
+  text-align: right;
+  text-shadow: 0 0 2px black, 0 0 3px black;
+  white-space: nowrap;
+}
+
+.lack b { display: block; color: color-mix(in srgb, var(--ore) 70%, white); }
+.lack + .pending { position: absolute; top: 2.7em; right: 0.4em; }
+
+/* Why a press was dropped is said over the hatch, clear of the heap. */
+.dropped { position: absolute; inset: auto 0 calc(100% + 0.2em); pointer-events: none; }
+.dropped p { padding: 0.2em 0.1em; border-radius: 0.4em; background: #fff3dc; color: #221400; text-align: center; }
+
 .held { display: flex; align-items: center; gap: 0.2em; padding: 0 0.45em; border-radius: 1em; background: #ffb347; color: #221400; }
 
 .legend { color: #9db6c8; font-size: max(9px, 0.76cqw); }

@@ -101,18 +101,31 @@ fn afloat(area: Area) -> Vec2 { session.pose.to_world(area.center()) }
 
 view HoldButton(hold: HoldId) {
   live pending = session.harbor.call.hand_pours(hold)
+  live loaded = session.harbor.call.ship()
+  live dropped = session.harbor.call.dropped[hold]
 
   <Spot center={afloat(stage.hold_area(hold))} size={stage.hold_size}>
     <button
       class="plain hold"
-      aria-label="Pour into hold {hold}"
+      aria-label={wording.hold_name(@loaded, hold)}
+      aria-description={wording.hold_layers(@loaded, hold)}
       data-tip="Pour here by hand, safe or not"
       data-tip-keys="{hold}"
       on.click={session.request_pour(hold)}
     >
       "{hold}"
+      if @loaded.open_layer(hold) is some(layer) {
+        <span class="lack ore-{layer.ore.name}">
+          <b>{layer.ore.label}</b>" lacks {wording.tonnes_lacking(@loaded, hold, layer.ore)}"
+        </span>
+      } else if @loaded.is_under_plan() {
+        <span class="lack">"Full"</span>
+      }
       if @pending > 0 { <span class="pending">"+{@pending}"</span> }
     </button>
+    <div class="dropped" role="status" aria-label="Hold {hold}">
+      if @dropped is some(press) { <p>{wording.why_dropped(press.reason)}</p> }
+    </div>
   </Spot>
 }
 

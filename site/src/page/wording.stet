@@ -3,8 +3,8 @@ import ../rules/call { Call }
 import ../rules/harbor { Harbor, Tally }
 import ../rules/hull { SectionId }
 import ../rules/ore { Ore }
-import ../rules/pier { Pier }
-import ../rules/ship { Author, Ship }
+import ../rules/pier { Obstacle, Pier }
+import ../rules/ship { Author, HoldId, Ship }
 import ../rules/terminal { BeltId }
 
 pub fn belt_name(id: BeltId) -> Str { ["A", "B", "C"][id] }
@@ -110,6 +110,36 @@ pub fn best_times(harbor: Harbor) -> Text {
       "{time} {kind_name(kind)}"
     })
     .join(", ")
+}
+
+pub fn tonnes_lacking(loaded: Ship, hold: HoldId, ore: Ore) -> Text {
+  tonnes(loaded.lacking(hold, ore) * ore.tonnes)
+}
+
+// What a screen reader calls a hold's button.
+pub fn hold_name(loaded: Ship, hold: HoldId) -> Text {
+  name = "Pour into hold {hold}"
+  if not loaded.is_under_plan() { return name }
+  layer = loaded.open_layer(hold) else return "{name}, which is full"
+  "{name}, which lacks {tonnes_lacking(loaded, hold, layer.ore)} of {layer.ore.name}"
+}
+
+// A hold's planned layers, and how far each has got.
+pub fn hold_layers(loaded: Ship, hold: HoldId) -> Text? {
+  layers = (try loaded.plan_for(hold)).layers.map(layer => {
+    (ore, landed) = (layer.ore, loaded.parts[hold].cargo.of(layer.ore))
+    "{ore.name} {(landed * ore.tonnes).with_commas()} of {tonnes(layer.grains * ore.tonnes)}"
+  })
+
+  "From the bottom: {layers.join(", ")}"
+}
+
+pub fn why_dropped(reason: Obstacle) -> Text {
+  match reason {
+    :no_belt(ore) => "Needs a belt on {ore.name}"
+    :lacks_nothing(ore) => "Lacks no more {ore.name}"
+    :finished => "Has all its layers"
+  }
 }
 
 // What a belt is doing, or why it's idle.

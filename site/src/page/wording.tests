@@ -150,3 +150,7 @@ test "so does the verdict on a ship that sails short" {
   expect verdict_if_sent_off(busy)
     == "Marigold sails sound, with 0 t of the 79,900 t she came for. She isn't full, so she sets no time."
 }
+
+test "a hold that has all its layers is said to be full" {
+  expect hold_name(harbor.marigold_stowed().call.ship(), 2) == "Pour into hold 2, which is full"
+}

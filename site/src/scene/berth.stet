@@ -15,6 +15,7 @@ import ./heap { OreHeap }
 import ./heat { Heat }
 import ./light { Light }
 import ./loaders
+import ./markers
 import ./pieces
 import ./plating { Plating }
 import ./pose { Pose }
@@ -122,4 +123,7 @@ pub fn Berth.draw(self, edit pass: RenderPass, pier: Pier, light: Light) {
   for heap in @heaps { grains.draw(edit pass, heap.resting, pose, light) }
   grains.draw(edit pass, @heaps.flat_map(heap => heap.moving()), pose, light)
   Heat { pose, shares: heat.shares_of(loaded), scar: @scar, scar_x: @scar_x }.draw(edit pass, light)
+
+  marks = ship.holds.flat_map(hold => markers.build(loaded, hold))
+  pieces.draw(edit pass, marks.map(mark => fittings.placed(mark, pose)), light)
 }
