@@ -230,6 +230,17 @@ test "a hold says why its press was dropped, until that's no longer so" {
   expect tab.count(css(".dropped p")) == 0
 }
 
+test "a belt whose ore no layer lacks has its other rings marked, until one is pressed" {
+  tab = open_plain()
+
+  // Only limonite and malachite are lacking, and neither A nor C is on them.
+  expect tab.count(css(".marked")) == 4
+  expect tab.attribute("Connect Malachite to belt C", "aria-description")
+    == "A hold lacks this ore, and none lacks the belt's"
+  tab.click("Connect Malachite to belt C")
+  expect tab.count(css(".marked")) == 2
+}
+
 test "a hold counts the pours that were asked for by hand" {
   tab = open_tab("/")
   wait(100ms)

@@ -32,6 +32,7 @@
   transition: scale 0.15s, opacity 0.15s;
 }
 
+.switch.marked::before { opacity: 1; outline: 2px dotted white; outline-offset: 1px; box-shadow: 0 0 0.8cqw 0.2cqw var(--ore); }
 .switch:hover::before { scale: 1.3; opacity: 1; }
 
 .switch[aria-pressed="true"]::before {

@@ -65,11 +65,16 @@ view PileLabel(ore: Ore) {
 
 view Switch(ore: Ore, id: BeltId) {
   live name = "Connect {ore.label} to belt {belt_name(id)}"
+  live is_marked = session.harbor.call.suggests(id, ore)
 
   <Spot center={stage.switch_at(ore, id)} size={vec2(9, 5)}>
     <button
       class="plain switch ore-{ore.name}"
+      class.marked={@is_marked}
       aria-label={@name}
+      aria-description={
+        if @is_marked { "A hold lacks this ore, and none lacks the belt's" } else { none }
+      }
       data-tip={@name}
       aria-pressed={session.harbor.call.pier.belts[id].ore == ore}
       on.click={session.connect(id, ore)}

@@ -155,6 +155,11 @@ pub fn belt_plan(harbor: Harbor, id: BeltId) -> Text {
 
   if harbor.phase is not :loading or call.is_closing { return "Gate shut" }
   if call.pier.wanted(carrier.ore) == 0 { return spent_plan(call) }
+  if call.ship().is_under_plan() and not call.ship().lacks(carrier.ore) {
+    has_choice = Ore.all.any(ore => call.suggests(id, ore))
+    return if has_choice { "Connect a marked ring" } else { "Waiting for a layer to land" }
+  }
+
   if not harbor.is_planning { return "Press a hold to pour" }
   if call.ship().is_secure() { "Waiting for a safe pour" } else { "Held: she could pass a limit" }
 }

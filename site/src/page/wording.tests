@@ -48,6 +48,23 @@ test "a belt says what it's pouring, or why it isn't" {
   expect belt_plan(busy, 0) == "Gate shut" and status(busy) == "Running the belts empty"
 }
 
+test "under her plan, a belt whose ore no layer lacks says what it's waiting for" {
+  var busy = Harbor()
+  busy.switch_planner()
+  for hold in [3, 3, 7, 7] { busy.request_pour(hold) }
+  run(edit busy, 40)
+  expect belt_plan(busy, 2) == "Connect a marked ring"
+    and belt_plan(busy, 0) == "Press a hold to pour"
+
+  busy.switch_planner()
+  while Ore.all.any(ore => busy.call.ship().lacks(ore)) or not busy.call.pier.is_free(0) {
+    _ = busy.step()
+  }
+
+  busy.connect(0, Ore.all.max_by(ore => busy.call.pier.wanted(ore)) else :hematite)
+  expect belt_plan(busy, 0) == "Waiting for a layer to land"
+}
+
 test "the pumps say which way each is running" {
   var busy = Harbor()
   busy.switch_planner()

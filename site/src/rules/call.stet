@@ -109,6 +109,11 @@ pub fn Call.hand_pours(self, hold: HoldId) -> Int {
   started + @requests.count(other => other == hold)
 }
 
+// Whether some open layer lacks this ore, while none lacks the belt's own.
+pub fn Call.suggests(self, id: BeltId, ore: Ore) -> Bool {
+  not @is_closing and @ship().lacks(ore) and not @ship().lacks(@pier.belts[id].ore)
+}
+
 // Whether nobody has overruled her limits, or is waiting to.
 pub spec fn Call.is_left_alone(self) -> Bool { @requests.is_empty() and not @pier.is_overruled() }
 

@@ -465,6 +465,23 @@ test "once her plan is given up, the pours carry on, and a press that waited tak
   expect hand_gates(call) == [(0, 4, 540), (1, 4, 540)] and call.dropped[5] is none
 }
 
+fn marked_rings(call: Call) -> List<List<Ore>> {
+  [0, 1, 2].map(id => Ore.all.filter(ore => call.suggests(id, ore)))
+}
+
+test "while no open layer lacks a belt's ore, its rings for those that are lacking are marked" {
+  var call = call_under_plan()
+  expect marked_rings(call) == [[], [], []]
+  for hold in [3, 3, 7, 7] { call.request_pour(hold) }
+  run(edit call, 40, is_planning: false)
+  expect [3, 7].all(hold => call.ship().parts[hold].cargo == Mix(azurite: 600))
+  expect marked_rings(call) == [[], [], [:hematite, :limonite, :malachite]]
+
+  if each(true, false) { call.close() } else { call.set_under_plan(false) }
+  expect marked_rings(call) == [[], [], []]
+  expect marked_rings(call_under_plan(:ferrous)) == [[], [:hematite], [:hematite]]
+}
+
 // ## The planner under her plan
 
 // Whether each hold has just the layers of her plan.

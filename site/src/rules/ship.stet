@@ -171,6 +171,8 @@ pub fn Ship.lacking(self, hold: HoldId, ore: Ore) -> Int {
   if layer.ore == ore { layer.grains - part.cargo.of(ore) - part.expected.of(ore) } else { 0 }
 }
 
+pub fn Ship.lacks(self, ore: Ore) -> Bool { holds.any(hold => @lacking(hold, ore) > 0) }
+
 // The most grains of an ore that a pour may bring to a hold.
 pub fn Ship.room_for(self, hold: HoldId, ore: Ore) -> Int {
   room = @parts[hold].room()
