@@ -549,6 +549,30 @@ test "each control lies over the thing that it works" {
   }
 }
 
+test "each loader carries its belt's letter" {
+  tab = open_plain()
+  stage_box = tab.bounding_box(css("#stage"))
+
+  // They stand over holds 1, 6 and 7, and a carriage is over six units long.
+  for (letter, x, y) in [("A", -76.6, -31.0), ("B", 48.0, -36.0), ("C", 76.6, -41.0)] {
+    (box, scale) = (tab.bounding_box(css(".letter", text: letter)), stage_box.width / 264.0)
+    expect ((box.x + box.width / 2.0 - stage_box.x) / scale - 132.0).is_near(x, 2.0)
+    expect ((box.y + box.height / 2.0 - stage_box.y) / scale - 84.0).is_near(y, 1.0)
+  }
+}
+
+test "the pumps' line shows in full, with all nine running" {
+  tab = open_plain()
+  tab.resize(each(390, 800, 1280), 800)
+  tab.click("Pause")
+  for section in 2..=7 { tab.click("Pump tank {section}") }
+  tab.click("Pump the bow tank")
+  expect tab.texts(css(".pumps"))[0].split(',').list().size == 9
+
+  box = tab.bounding_box(css(".pumps"))
+  expect not tab.overflows_horizontally(css(".pumps")) and box.y + box.height <= 800.0
+}
+
 test "a ring can be pressed through its neighbor's tooltip" {
   tab = open_plain()
   below = tab.bounding_box("Connect Azurite to belt B")

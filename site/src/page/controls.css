@@ -47,6 +47,8 @@
 .spot .lever:hover { background: #323a5a; }
 .spot .lever.stopped { background: #ffb347; color: #221400; }
 
+.letter { color: #0c1020; font-weight: 800; text-align: center; }
+
 .spot .hold { align-items: start; justify-content: space-between; padding: 0.3em 0.4em 0.3em 0.8em; color: #fff9; }
 .spot .hold, .spot .tank { border-radius: 0.3cqw; }
 .spot .hold:hover, .spot .tank:hover { background: #fff1; box-shadow: inset 0 0 0 2px #fffb; }

@@ -5,6 +5,7 @@ import ../rules/hull { SectionId }
 import ../rules/ore { Ore }
 import ../rules/ship { HoldId }
 import ../rules/terminal { BeltId, belt_count }
+import ../scene/loaders
 import ../scene/stage { Area }
 import ./session
 import ./wording { belt_name, tank_name, tonnes }
@@ -14,6 +15,7 @@ pub view Controls() {
   for id in 0..belt_count {
     for ore in Ore.all { <Switch ore={ore} id={id}/> }
     <BeltButton id={id}/>
+    <LoaderLetter id={id}/>
   }
   if session.is_open {
     for hold in ship.holds { <HoldButton hold={hold}/> }
@@ -98,6 +100,14 @@ view BeltButton(id: BeltId) {
       {belt_name(id)}
       <Icon name={if @is_running { icons.pause } else { icons.play }}/>
     </button>
+  </Spot>
+}
+
+view LoaderLetter(id: BeltId) {
+  live carriage = loaders.carriage_at(id, session.harbor.call.pier.belts[id])
+
+  <Spot center={@carriage - vec2(1.2, 0.5)} size={vec2(4, 4)}>
+    <p class="letter" aria-hidden="true">{belt_name(id)}</p>
   </Spot>
 }
 

@@ -36,14 +36,14 @@ hgroup .best, hgroup .tally { font-size: 0.72rem; opacity: 0.75; }
 footer {
   grid-area: footer;
   display: grid;
-  grid-template-columns: repeat(4, minmax(0, 1fr));
-  gap: 0.4rem;
-  padding: 0.2rem 1rem 0.7rem;
+  grid-template-columns: repeat(3, minmax(0, 1fr));
+  gap: 0.25rem 0.4rem;
+  padding: 0.2rem 1rem 0.5rem;
 }
 
 .plan {
   margin: 0;
-  padding: 0.35rem 0.7rem;
+  padding: 0.1rem 0.7rem;
   overflow: hidden;
   border-left: 3px solid var(--ore);
   border-radius: 4px;
@@ -54,13 +54,18 @@ footer {
 }
 
 .plan b { margin-right: 0.3em; color: var(--ore); }
-.pumps { --ore: #58c4e0; }
+
+/* It has a row to itself, so that it seldom wraps and moves the stage. */
+.pumps { --ore: #58c4e0; grid-column: 1 / -1; white-space: normal; }
 
 @media (max-width: 1100px) {
-  .plan b { display: block; }
-  .plan { padding-block: 0.2rem; font-size: 0.76rem; }
+  .plan { font-size: 0.76rem; }
+}
+
+@media (640px < width <= 860px) {
+  .plan:not(.pumps) b { display: block; }
 }
 
 @media (max-width: 640px) {
-  footer { grid-template-columns: repeat(2, minmax(0, 1fr)); }
+  footer { grid-template-columns: minmax(0, 1fr); }
 }

@@ -161,14 +161,17 @@ pub fn belt_plan(harbor: Harbor, id: BeltId) -> Text {
   }
 
   if not harbor.is_planning { return "Press a hold to pour" }
-  if call.ship().is_secure() { "Waiting for a safe pour" } else { "Held: she could pass a limit" }
+  if call.ship().is_secure() {
+    "Waiting for a safe pour"
+  } else {
+    "Waiting: she could pass a limit"
+  }
 }
 
 fn spent_plan(call: Call) -> Text {
   if Ore.all.any(ore => call.pier.wanted(ore) > 0) { "Done. Connect another pile" } else { "Done" }
 }
 
-// The held tanks come first, since a long line is cut off.
 pub fn pump_plan(pier: Pier) -> Text {
   var jobs = List<Text>()
   held = hull.sections.filter(section => pier.held[section]).map(tank_name)

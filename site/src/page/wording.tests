@@ -42,7 +42,7 @@ test "a belt says what it's pouring, or why it isn't" {
 
   busy.switch_planner()
   busy.switch_belt(1)
-  expect belt_plan(busy, 1) == "Held: she could pass a limit"
+  expect belt_plan(busy, 1) == "Waiting: she could pass a limit"
 
   busy.send_off()
   expect belt_plan(busy, 0) == "Gate shut" and status(busy) == "Running the belts empty"

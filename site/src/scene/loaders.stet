@@ -15,14 +15,17 @@ const nozzle_y: F32 = -25
 
 pub fn nozzle(id: BeltId, section: F32) -> Vec2 { vec2(stage.spout_x(id, section), nozzle_y) }
 
+pub fn carriage_at(id: BeltId, carrier: Belt) -> Vec2 {
+  vec2(stage.spout_x(id, F32(carrier.loader) / belt.loader_steps_per_hold), stage.pier_y(id))
+}
+
 // The highest loader is drawn last, since its spout passes in front of the others.
 pub fn add_all(edit parts: List<Piece>, pier: Pier) {
   for id, carrier in pier.belts {
     route = pier.first_pour(id)?.route
     is_pouring = carrier.is_running and route is some(next) and carrier.has_arrived(next)
     color = ore_color(route?.ore else carrier.ore)
-    section = F32(carrier.loader) / belt.loader_steps_per_hold
-    top = vec2(stage.spout_x(id, section), stage.pier_y(id))
+    top = carriage_at(id, carrier)
     add_spout(edit parts, top, if is_pouring { color * 1.5 } else { dark })
     add_carriage(edit parts, top, color)
   }
@@ -39,11 +42,12 @@ fn add_spout(edit parts: List<Piece>, top: Vec2, slot: Rgb) {
   }
 }
 
+// The lamp leaves room on its left, where the page puts the belt's letter.
 fn add_carriage(edit parts: List<Piece>, at: Vec2, lamp: Rgb) {
   parts.push(box(at - vec2(3.55, 2.45), at + vec2(3.55, 1.95), dark, corner: 1.2))
   parts.push(box(at - vec2(3.2, 2.1), at + vec2(3.2, 1.6), enamel, corner: 0.9))
-  parts.push(box(at - vec2(2.3, 1.3), at + vec2(2.3, 0.3), dark, corner: 0.5))
-  parts.push(bar(at - vec2(1.4, 0.5), at + vec2(1.4, -0.5), 0.9, lamp).shining(1.6))
+  parts.push(box(at + vec2(0.5, -1.4), at + vec2(2.7, 0.4), dark, corner: 0.5))
+  parts.push(bar(at + vec2(1.35, -0.5), at + vec2(1.85, -0.5), 1.1, lamp).shining(1.6))
   for side in [F32(-2.1), 2.1] {
     parts.push(disk(at + vec2(side, 1.6), 0.8, dark))
     parts.push(disk(at + vec2(side, 1.6), 0.3, enamel))
