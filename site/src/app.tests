@@ -473,6 +473,14 @@ test "sending her off takes a stopped belt's ore back, as its tooltip and the he
   expect tab.is_visible("Stop belt A")
 }
 
+test "the help explains the plan, presses, marked rings, level and free loading" {
+  tab = open_plain()
+  tab.click("Help")
+  for words in ["two or three layers", "540 grains", "are marked", "within 5%", "next berthing"] {
+    expect tab.has_text(css(".help"), words)
+  }
+}
+
 test "the hint goes once it's followed, and the help opens and closes" {
   tab = open_plain()
   expect tab.count(css(".hint")) == 1

@@ -122,16 +122,28 @@ view Help(on.close) {
     </p>
     <ul>
       <li>
+        <b>"Her stowage plan"</b>
+        " gives each hold two or three layers, which the bar at its side shows and fills. Only the lowest that hasn't all landed is open. The hold names its ore, and the tonnes it lacks: those neither aboard nor on their way."
+      </li>
+      <li>
         <b>"Rings"</b>
-        " connect a pile to a belt and its loader. Switch them to paint the layers, and to keep all three belts busy."
+        " connect a pile to a belt, and to the loader that has its letter. While no open layer lacks a belt's ore, its rings for the ores that are lacking are marked."
       </li>
       <li>
         <b>"The planner"</b>
-        " picks the holds and pumps the ballast. It only pours what's safe once the belts have emptied."
+        " pours to the plan and pumps the ballast. It only pours what's safe once the belts have emptied, and switches a belt that has had nothing safe to pour for four seconds."
       </li>
       <li>
         <b>"A hold or a tank"</b>
         " pours or pumps by hand when you press it, safe or not. The keys 1 to 7 pour too."
+      </li>
+      <li>
+        <b>"Each press"</b>
+        " pours 540 grains, or what the layer lacks if that's less. It waits for a running belt on that ore that isn't busy with a pour of yours. If no belt is on that ore, or the layer lacks nothing, it's dropped, and the hold says why."
+      </li>
+      <li>
+        <b>"She's level"</b>
+        " within 5% of her trim limit, which is the green box on the trim gauge. A full ship casts off once she's level and nothing is moving. The planner trims her with ballast, or gives up after twelve seconds. With it off, she waits for you to trim her or send her off."
       </li>
       <li>
         <b>"Stopping a pump"</b>
@@ -142,12 +154,16 @@ view Help(on.close) {
         " runs each running belt empty into her. The ore on a stopped belt goes back to its pile."
       </li>
       <li>
+        <b>"Turning the stowage plan off"</b>
+        " gives up her plan for good. Any ore may then go in any hold, and she sails once she's full. Turning it on again applies from the next berthing."
+      </li>
+      <li>
         <b>"The shaded band"</b>
         " on the lower chart is all that the ore and water in motion could do to her. Keep it between the red lines."
       </li>
     </ul>
     <p>
-      "Turn the planner off, and try to beat its time. Each ship keeps two best times. A time is by hand if the planner started no pour and no pump for her."
+      "Turn the planner off, and try to beat its time. Only a ship that sails under her plan, full, sound and level, sets one. Each ship keeps two best times. A time is by hand if the planner started no pour and no pump for her."
     </p>
     <shortcuts.Sheet commands={general}/>
     <footer><button class="primary" on.click={on.close()}>"Back to the pier"</button></footer>
