@@ -56,6 +56,9 @@ pub type Call {
   claim every method except [step, advance] {
     @ship().has_same_load(old @ship()) and @loads == old @loads and @condition == old @condition
   }
+  // The only plan that she's ever under is her own.
+  claim if @ship().stowage is some(plans) { identical(plans, @vessel.stowage()) }
+  claim every method except [set_under_plan] { @pier.has_same_plan(old @pier) }
   // Once she's closing, nobody can start anything or stop a belt.
   claim every pub method except [connect, free_tanks, set_under_plan, close, step] {
     if old @is_closing { identical(self, old self) }
@@ -121,6 +124,13 @@ pub spec fn Call.is_left_alone(self) -> Bool { @requests.is_empty() and not @pie
 
 // She can only be put under her plan while she's empty.
 pub fn Call.set_under_plan(edit self, is_under_plan: Bool) {
+  claim @ship().is_under_plan() == is_under_plan
+
+  // Whatever is under way carries on.
+  claim identical(self, Call { ..old self, pier: @pier, dropped: @dropped })
+  claim @pier.terminal.pours == old @pier.terminal.pours and @pier.belts == old @pier.belts
+  claim @ship().parts == old @ship().parts
+
   @pier.set_stowage(if is_under_plan { @vessel.stowage() } else { none })
   @dropped = [none; hull.section_count]
 }

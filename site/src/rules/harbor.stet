@@ -44,6 +44,10 @@ pub type Harbor {
   claim every method except [step] {
     @call.vessel == old @call.vessel and @call.ship().has_same_load(old @call.ship())
   }
+  // She berths under her plan just if the switch is on, and only the switch changes that.
+  claim if @phase is :arriving(_) { @call.ship().is_under_plan() == @is_stowage_on }
+  claim @is_stowage_on or not @call.ship().is_under_plan()
+  claim every method except [switch_stowage, step] { @call.pier.has_same_plan(old @call.pier) }
   // No tank is held while the planner is off, and the ballast in one that's held doesn't change.
   claim @is_planning or @call.pier.holds_nothing()
   claim every method except [step] { @call.pier.keeps_held_ballast(old @call.pier) }
@@ -104,6 +108,8 @@ pub fn Harbor.switch_planner(edit self) {
 // A ship that's still coming in follows the switch. Once she has berthed, she can only lose her
 // plan.
 pub fn Harbor.switch_stowage(edit self) {
+  claim if @phase is not :arriving(_) { not @call.ship().is_under_plan() }
+
   @is_stowage_on = not @is_stowage_on
   @call.set_under_plan(@is_stowage_on and @phase is :arriving(_))
 }
@@ -136,10 +142,11 @@ pub fn Harbor.step(edit self) -> List<Landing> {
     @call.is_left_alone() and @tally.harmed == old @tally.harmed
   }
 
-  // Until the next ship takes her place, she keeps her hull and her record, and only an unsafe pour
-  // by hand can put her in danger.
+  // Until the next ship takes her place, she keeps her hull, her plan and her record, and only an
+  // unsafe pour by hand can put her in danger.
   spec is_same_ship = old @phase != :leaving(0)
   claim if is_same_ship { @call.ship().has_same_hull(old @call.ship()) }
+  claim if is_same_ship { @call.pier.has_same_plan(old @call.pier) }
   claim if is_same_ship {
     identical(@call, old @call) or @call.loads == old @call.loads + [@call.ship().weights()]
   }

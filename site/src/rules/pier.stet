@@ -18,6 +18,7 @@ pub type Pier {
   pub readonly loaded_by: Author = :hand,
 }
   claim every method { @terminal.ship.has_same_hull(old @terminal.ship) }
+  claim every method except [set_stowage] { @has_same_plan(old self) }
   claim every method except [step] { @terminal.ship.has_same_ballast(old @terminal.ship) }
   claim every method except [set_pump] { @terminal.ship.has_same_pumps(old @terminal.ship) }
   claim every method except [step, move_ore] { @terminal.ship.has_same_cargo(old @terminal.ship) }
@@ -183,6 +184,10 @@ pub spec fn Pier.is_overruled(self) -> Bool { @terminal.ship.is_overruled }
 
 pub spec fn Pier.is_as_safe_as(self, before: Pier) -> Bool {
   @terminal.ship.is_as_safe_as(before.terminal.ship)
+}
+
+pub spec fn Pier.has_same_plan(self, before: Pier) -> Bool {
+  identical(@terminal.ship.stowage, before.terminal.ship.stowage)
 }
 
 pub spec fn Pier.has_same_belts_running(self, before: Pier) -> Bool {

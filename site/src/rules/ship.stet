@@ -99,6 +99,13 @@ pub type Ship {
 }
   claim every section in 0..section_count { @parts[section].room() >= 0 }
   claim @is_overruled or @limits.allow(outlook_of(@parts))
+  // Under her plan, a hold only gets what the plan gives it, in order.
+  claim if @stowage is some(plans) {
+    every hold in 1..=7 {
+      plans[hold - 1].allows(@parts[hold].cargo, @parts[hold].expected)
+    }
+  }
+  claim every method except [set_stowage] { identical(@stowage, old @stowage) }
   // Her hull never changes. Only a pump moves ballast, and only ore that lands adds cargo.
   claim every method { @has_same_hull(old self) }
   claim every method except [pump] { @has_same_ballast(old self) }
@@ -215,6 +222,14 @@ pub fn Ship.receive(edit self, hold: HoldId, ore: Ore, grains: Grains) {
   }
 
   claim @weight() == old @weight() + grains * ore.tonnes
+
+  // No grain lands on an unfinished layer of another ore.
+  claim if grains > 0 and @stowage is some(plans) {
+    every layer in plans[hold - 1].layers {
+      beneath = (old @parts)[hold].cargo.of(layer.ore)
+      layer.ore == ore or beneath == 0 or beneath == layer.grains
+    }
+  }
 
   spec before = outlook_of(@parts)
   spec weights = @weights()

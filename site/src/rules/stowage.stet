@@ -21,3 +21,18 @@ pub fn Layer.has_landed(self, cargo: Mix) -> Bool { cargo.of(@ore) >= @grains }
 pub fn HoldPlan.open_layer(self, cargo: Mix) -> Layer? {
   @layers.first_where(layer => not layer.has_landed(cargo))
 }
+
+// This is what it means for a hold to keep to its plan. It has and expects no ore but its layers',
+// no more than each is given, and none of a layer until all of those below have landed.
+pub spec fn HoldPlan.allows(self, cargo: Mix, expected: Mix) -> Bool {
+  is_all_planned = every ore: Ore {
+    cargo.of(ore) + expected.of(ore) == 0 or any layer in @layers { layer.ore == ore }
+  }
+
+  is_all_planned and every at, layer in @layers {
+    given = cargo.of(layer.ore) + expected.of(layer.ore)
+    given <= layer.grains and every lower in 0..at {
+      given == 0 or cargo.of(@layers[lower].ore) == @layers[lower].grains
+    }
+  }
+}

@@ -36,6 +36,7 @@ pub type Terminal {
     }
   }
   claim every method { @ship.has_same_hull(old @ship) }
+  claim every method except [set_stowage] { identical(@ship.stowage, old @ship.stowage) }
   claim every method except [pump] { @ship.has_same_ballast(old @ship) }
   claim every method except [set_pump] { @ship.has_same_pumps(old @ship) }
   claim every method except [land] { @ship.has_same_cargo(old @ship) }
