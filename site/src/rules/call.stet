@@ -56,7 +56,8 @@ pub type Call {
   claim every method except [step, advance] {
     @ship().has_same_load(old @ship()) and @loads == old @loads and @condition == old @condition
   }
-  // The only plan that she's ever under is her own.
+  // Her order is her own, and so is any plan that she's under.
+  claim @pier.order == @vessel.order
   claim if @ship().stowage is some(plans) { identical(plans, @vessel.stowage()) }
   claim every method except [set_under_plan] { @pier.has_same_plan(old @pier) }
   // Once she's closing, nobody can start anything or stop a belt.
@@ -155,6 +156,9 @@ pub fn Call.request_pour(edit self, hold: HoldId) {
 
 // Drops the presses that her plan won't let any belt serve, and forgets the reasons that are over.
 fn Call.review_requests(edit self) {
+  claim identical(self, Call { ..old self, requests: @requests, dropped: @dropped })
+  claim if old @requests.is_empty() { @requests.is_empty() }
+
   for hold in ship.holds {
     if @requests.has(hold) and @pier.obstacle(hold) is some(reason) {
       @requests.retain(other => other != hold)
@@ -241,6 +245,11 @@ pub fn Call.step(edit self, is_planning: Bool) -> List<Landing> {
   // A wreck is closed at once.
   claim if @condition.is_wrecked and not old @condition.is_wrecked { @is_closing }
 
+  // With the planner off, a ship that's under her plan only casts off by herself full and level.
+  spec is_ready = old @is_filled() and (old @ship().is_level() or not old @ship().is_under_plan())
+  spec may_close = old @is_closing or is_planning or is_ready
+  claim if @is_closing { may_close or @condition.is_wrecked }
+
   claim @pier.keeps_held_ballast(old @pier)
   claim planner.is_credited(@pier, old @pier)
   claim if not is_planning { @pier.loaded_by == old @pier.loaded_by }
@@ -253,9 +262,14 @@ pub fn Call.step(edit self, is_planning: Bool) -> List<Landing> {
   if @steps % planning_interval == 0 and not @is_closing {
     if is_planning { @plan() } else { @forget_waits() }
     prove if not poured_unsafely() { @pier.is_as_safe_as(old @pier) }
+    prove @is_closing == old @is_closing and @pier.order == old @pier.order
+    prove @ship().has_same_load(old @ship()) and @pier.has_same_plan(old @pier)
+    prove @is_filled() == old @is_filled() and @ship().is_level() == old @ship().is_level()
+    prove if @is_done() { may_close }
     if @is_done() { @close() }
   }
 
+  prove if @is_closing { may_close }
   prove if not poured_unsafely() { @pier.is_as_safe_as(old @pier) }
   @advance()
 }
@@ -347,6 +361,7 @@ fn Call.advance(edit self) -> List<Landing> {
   claim not planner.started_something()
   claim if old @is_closing { @is_closing and @pier.has_same_delivery(old @pier) }
   claim if @condition.is_wrecked and not old @condition.is_wrecked { @is_closing }
+  claim @condition.is_wrecked or @is_closing == old @is_closing
   claim @loads == old @loads + [@ship().weights()]
   claim @condition == (old @condition).after(@strain().condition())
   claim if old @requests.is_empty() { @requests.is_empty() }

@@ -578,6 +578,29 @@ test "the planner trims her with any one tank that can, and otherwise waits twel
   expect call.is_over() and call.ship().is_level() == (free < 4) and call.condition == :sound
 }
 
+type PumpSeconds = Int where 0 <= it <= 14
+
+test "however a person has left her tanks, the planner trims a full ship that's still sound" (
+  vessel: Vessel,
+  draining: [PumpSeconds; hull.section_count],
+) {
+  set_time_limit(120s)
+  var call = stowed_by_hand(vessel)
+  for section in hull.sections { call.switch_pump(section, false) }
+  for second in 0..14 {
+    for section, seconds in draining {
+      if seconds == second { call.switch_pump(section, false) }
+    }
+
+    run(edit call, 1, is_planning: false)
+  }
+
+  was_sound = call.condition == :sound
+  run(edit call, 90)
+  expect call.is_over()
+  if was_sound { expect call.ship().is_level() and call.condition == :sound }
+}
+
 test "a ship that needs trimming sails as she is, once her plan is given up" {
   var call = stowed_by_hand()
   call.set_under_plan(false)

@@ -404,6 +404,14 @@ pub proof fn weight_adds_up(ship: Ship) {
   claim ship.cargo() == Ore.all.sum(ore => ship.aboard(ore) * ore.tonnes)
 }
 
+// Her plan refuses nothing that keeps to it.
+pub proof fn plan_leaves_room(ship: Ship, hold: HoldId, ore: Ore, expected: Mix) {
+  spec part = ship.parts[hold]
+  claim if ship.stowage is some(plans) and plans[hold - 1].allows(part.cargo, expected) {
+    expected.of(ore) - part.expected.of(ore) <= ship.lacking(hold, ore)
+  }
+}
+
 // A secure ship is within her limits now, and will be once the belts have emptied, whether or not
 // the pumps have done their part by then.
 pub proof fn secure_is_safe(ship: Ship) {
