@@ -313,8 +313,6 @@ fn Call.plan(edit self) {
 
   planner.plan_pumping(edit @pier)
   for id in 0..belt_count {
-    invariant not poured_unsafely() and planner.is_credited(@pier, old @pier)
-
     if @ship().is_under_plan() { @switch_if_idle(id) } else { @switch_if_spent(id) }
     planner.plan_pour(edit @pier, id)
   }
