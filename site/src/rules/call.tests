@@ -500,6 +500,13 @@ test "the planner stows every ship to her plan, and trims her" {
   expect call.ship().is_level()
 }
 
+test "whichever tank is held, the planner still stows her to her plan, and trims her" {
+  var call = call_under_plan(Vessel.all[each(0..Vessel.all.size)])
+  hold_idle_tank(edit call, each(0..hull.section_count))
+  run(edit call, 150)
+  expect call.is_over() and is_stowed_to_plan(call) and call.ship().is_level()
+}
+
 test "a belt that has had nothing to pour for four seconds is connected to an ore that has" {
   // Each of her holds begins with hematite.
   var call = call_under_plan(:ferrous)
