@@ -124,7 +124,12 @@ test "the ship settles as ore heaps up in her, and her ballast is pumped out" {
   set_time_limit(1920s)
   tab = open_with_gpu()
   expect brightness(seen(tab, -99.6, -21)) > 500  // This is her white deckhouse.
-  expect ores_between(tab, (-80, -5), (80, -5)).is_empty()
+
+  // No heap has reached this height. These places are clear of the markers on the bulkheads.
+  for hold in -3..=3 {
+    expect [-8.0, 8.0].all(side => ore_of(seen(tab, F64(hold) * 24.0 + side, -5)) is none)
+  }
+
   expect is_ballast(seen(tab, -24, 7.5)) and is_sea(seen(tab, 102, 15))
 
   look_after(tab, 60s)
@@ -548,7 +553,7 @@ test "each control lies over the thing that it works" {
   scale = stage_box.width / 264.0
   for (name, x, y) in [
     ("Connect Malachite to belt C", 24.0, -49.0),
-    ("Pour into hold 7", 72.0, -5.0),
+    ("Pour into hold 7, which lacks 0 t of azurite", 72.0, -5.0),
     ("Pump tank 2", -48.0, 7.5),
   ] {
     box = tab.bounding_box(name)
