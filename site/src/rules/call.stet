@@ -56,9 +56,9 @@ pub type Call {
   claim every method except [step, advance] {
     @ship().has_same_load(old @ship()) and @loads == old @loads and @condition == old @condition
   }
-  // Her order is her own, and so is any plan that she's under.
+  // Her order is her own, and so is her plan.
   claim @pier.order == @vessel.order
-  claim if @ship().stowage is some(plans) { identical(plans, @vessel.stowage()) }
+  claim identical(@ship().stowage, @vessel.stowage())
   claim every method except [set_under_plan] { @pier.has_same_plan(old @pier) }
   // Once she's closing, nobody can start anything or stop a belt.
   claim every pub method except [connect, free_tanks, set_under_plan, close, step] {
@@ -123,16 +123,16 @@ pub spec fn Call.is_left_alone(self) -> Bool { @requests.is_empty() and not @pie
 
 // ## What a person can do
 
-// She can only be put under her plan while she's empty.
-pub fn Call.set_under_plan(edit self, is_under_plan: Bool) {
-  claim @ship().is_under_plan() == is_under_plan
+// She can only be put under her plan if she has kept to it.
+pub fn Call.set_under_plan(edit self, is_wanted: Bool) {
+  claim @ship().is_under_plan() == (is_wanted and old @ship().keeps_to_plan())
 
   // Whatever is under way carries on.
   claim identical(self, Call { ..old self, pier: @pier, dropped: @dropped })
   claim @pier.terminal.pours == old @pier.terminal.pours and @pier.belts == old @pier.belts
   claim @ship().parts == old @ship().parts
 
-  @pier.set_stowage(if is_under_plan { @vessel.stowage() } else { none })
+  @pier.set_under_plan(is_wanted)
   @dropped = [none; hull.section_count]
 }
 

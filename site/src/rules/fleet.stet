@@ -25,7 +25,7 @@ pub fn Vessel.ship(self) -> Ship {
 
   var steel: [Steel; 9] = [hold_steel; 9]
   (steel[0], steel[8]) = (@stern, @bow)
-  Ship.in_ballast(steel, Limits { bending: @strength, trim: trim_limit })
+  Ship.in_ballast(steel, Limits { bending: @strength, trim: trim_limit }, @stowage())
     else panic("every vessel can bear her own ballast")
 }
 

@@ -3,7 +3,6 @@ import ./belt { Belt, grains_per_step }
 import ./hull { SectionId }
 import ./ore { Grains, Mix, Ore }
 import ./ship { Author, Ballast, HoldId, Ship }
-import ./stowage { Stowage }
 import ./terminal { BeltId, Pour, Route, Terminal, belt_count }
 
 pub type Belts = [Belt; belt_count]
@@ -18,7 +17,7 @@ pub type Pier {
   pub readonly loaded_by: Author = :hand,
 }
   claim every method { @terminal.ship.has_same_hull(old @terminal.ship) }
-  claim every method except [set_stowage] { @has_same_plan(old self) }
+  claim every method except [set_under_plan] { @has_same_plan(old self) }
   claim every method except [step] { @terminal.ship.has_same_ballast(old @terminal.ship) }
   claim every method except [set_pump] { @terminal.ship.has_same_pumps(old @terminal.ship) }
   claim every method except [step, move_ore] { @terminal.ship.has_same_cargo(old @terminal.ship) }
@@ -44,7 +43,7 @@ pub fn Pier.new(take ship: Ship, order: Mix, belts: Belts) -> Pier {
   Pier { terminal: Terminal(ship), belts, order }
 }
 
-pub fn Pier.set_stowage(edit self, take plans: Stowage?) { @terminal.set_stowage(plans) }
+pub fn Pier.set_under_plan(edit self, is_wanted: Bool) { @terminal.set_under_plan(is_wanted) }
 
 // How many more grains of an ore the order needs, beyond those that are on their way.
 pub fn Pier.wanted(self, ore: Ore) -> Int { @order.of(ore) - @terminal.committed(ore) }
@@ -187,7 +186,7 @@ pub spec fn Pier.is_as_safe_as(self, before: Pier) -> Bool {
 }
 
 pub spec fn Pier.has_same_plan(self, before: Pier) -> Bool {
-  identical(@terminal.ship.stowage, before.terminal.ship.stowage)
+  @terminal.ship.has_same_plan(before.terminal.ship)
 }
 
 pub spec fn Pier.has_same_belts_running(self, before: Pier) -> Bool {

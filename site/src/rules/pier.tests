@@ -12,7 +12,7 @@ pub fn sample_pier(vessel: Vessel = :marigold) -> Pier {
 
 pub fn pier_under_plan() -> Pier {
   var pier = sample_pier()
-  pier.set_stowage(Vessel.marigold.stowage())
+  pier.set_under_plan(true)
   pier
 }
 

@@ -89,23 +89,30 @@ fn outlook_of(parts: Sections) -> Outlook {
 // The planner is refused anything unsafe. A person isn't.
 pub type Author = planner | hand
 
+// She has `strayed` once a grain has landed out of its turn in her plan. That has to be remembered,
+// since a hold's counts don't say in what order its ore came.
+pub type Standing = under_plan | free | strayed
+
 // `is_overruled` is whether a person has ever started something that the planner would have
-// refused. `stowage` is her plan, while she's under it.
+// refused. `stowage` is her plan, whether or not she's under it.
 pub type Ship {
   pub readonly limits: Limits,
   pub readonly parts: Sections,
   pub readonly is_overruled: Bool = false,
-  pub readonly stowage: Stowage? = none,
+  pub readonly stowage: Stowage,
+  pub readonly standing: Standing = :free,
 }
   claim every section in 0..section_count { @parts[section].room() >= 0 }
   claim @is_overruled or @limits.allow(outlook_of(@parts))
   // Under her plan, a hold only gets what the plan gives it, in order.
-  claim if @stowage is some(plans) {
-    every hold in 1..=7 {
-      plans[hold - 1].allows(@parts[hold].cargo, @parts[hold].expected)
-    }
+  claim if @is_under_plan() { @keeps_to_plan() }
+  claim if @standing != :strayed {
+    every hold in 1..=7 { @stowage[hold - 1].allows(@parts[hold].cargo, Mix()) }
   }
-  claim every method except [set_stowage] { identical(@stowage, old @stowage) }
+  claim every method except [set_under_plan] { @has_same_plan(old self) }
+  // Only ore that lands can make her stray, and nothing undoes that.
+  claim every method except [receive] { (@standing == :strayed) == (old @standing == :strayed) }
+  claim every method { identical(@stowage, old @stowage) }
   // Her hull never changes. Only a pump moves ballast, and only ore that lands adds cargo.
   claim every method { @has_same_hull(old self) }
   claim every method except [pump] { @has_same_ballast(old self) }
@@ -115,7 +122,11 @@ pub type Ship {
   claim every method except [expect_ore, set_pump] { @is_as_safe_as(old self) }
 
 // A ship arrives with every tank full. It's none if that's more than she can bear.
-pub fn Ship.in_ballast(steel: [Steel; section_count], limits: Limits) -> Ship? {
+pub fn Ship.in_ballast(
+  steel: [Steel; section_count],
+  limits: Limits,
+  take stowage: Stowage,
+) -> Ship? {
   claim if result is some(ship) { not ship.is_overruled and ship.limits == limits }
   claim if result is some(ship) {
     every section, part in ship.parts {
@@ -127,7 +138,7 @@ pub fn Ship.in_ballast(steel: [Steel; section_count], limits: Limits) -> Ship? {
     [Section { steel: 0, ballast: tank_capacity, ballast_goal: tank_capacity }; section_count]
   for section in 0..section_count { parts[section].steel = steel[section] }
   if not limits.allow(outlook_of(parts)) { return none }
-  Ship { limits, parts }
+  Ship { limits, parts, stowage }
 }
 
 pub fn Ship.weights(self) -> Weights { weigh(@parts, part => part.weight()) }
@@ -157,16 +168,36 @@ pub fn Ship.is_empty(self) -> Bool {
 
 // ## Her plan
 
-// Puts an empty ship under a plan, or frees any ship from hers.
-pub fn Ship.set_stowage(edit self, take plans: Stowage?) {
-  require plans is none or @is_empty()
-
-  @stowage = plans
+// Whether each grain aboard landed in its turn, and her plan allows all that's on its way.
+pub spec fn Ship.keeps_to_plan(self) -> Bool {
+  @standing != :strayed and every hold in 1..=7 {
+    @stowage[hold - 1].allows(@parts[hold].cargo, @parts[hold].expected)
+  }
 }
 
-pub fn Ship.is_under_plan(self) -> Bool { @stowage is not none }
+// Frees any ship from her plan, or puts her under it if she has kept to it.
+pub fn Ship.set_under_plan(edit self, is_wanted: Bool) {
+  claim @is_under_plan() == (is_wanted and old @keeps_to_plan())
 
-pub fn Ship.plan_for(self, hold: HoldId) -> read HoldPlan? { (try @stowage)[hold - 1] }
+  if @standing is :strayed { return }
+  @standing = if is_wanted and @expects_only_due_ore() { :under_plan } else { :free }
+}
+
+// Ore for an upper layer won't do, even behind the rest of the open one, since a belt may be
+// stopped.
+fn Ship.expects_only_due_ore(self) -> Bool {
+  holds.all(hold => Ore.all.all(ore => @parts[hold].expected.of(ore) <= @due(hold, ore)))
+}
+
+fn Ship.due(self, hold: HoldId, ore: Ore) -> Int { @stowage[hold - 1].due(@parts[hold].cargo, ore) }
+
+pub fn Ship.is_under_plan(self) -> Bool { @standing is :under_plan }
+
+// A hold's plan, while she's under it.
+pub fn Ship.plan_for(self, hold: HoldId) -> read HoldPlan? {
+  if not @is_under_plan() { return none }
+  @stowage[hold - 1]
+}
 
 pub fn Ship.open_layer(self, hold: HoldId) -> Layer? {
   (try @plan_for(hold)).open_layer(@parts[hold].cargo)
@@ -223,9 +254,13 @@ pub fn Ship.receive(edit self, hold: HoldId, ore: Ore, grains: Grains) {
 
   claim @weight() == old @weight() + grains * ore.tonnes
 
-  // No grain lands on an unfinished layer of another ore.
-  claim if grains > 0 and @stowage is some(plans) {
-    every layer in plans[hold - 1].layers {
+  // She strays just when a hold gets what her plan doesn't give it next.
+  claim (@standing == :strayed)
+    == (old @standing == :strayed or not @stowage[hold - 1].allows(@parts[hold].cargo, Mix()))
+
+  // No grain lands on an unfinished layer of another ore, if she's ever to be under her plan.
+  claim if grains > 0 and @standing != :strayed {
+    every layer in @stowage[hold - 1].layers {
       beneath = (old @parts)[hold].cargo.of(layer.ore)
       layer.ore == ore or beneath == 0 or beneath == layer.grains
     }
@@ -233,6 +268,7 @@ pub fn Ship.receive(edit self, hold: HoldId, ore: Ore, grains: Grains) {
 
   spec before = outlook_of(@parts)
   spec weights = @weights()
+  if @standing is :free and grains > @due(hold, ore) { @standing = :strayed }
   @parts[hold].expected.add(ore, -grains)
   @parts[hold].cargo.add(ore, grains)
   proof hull.total_follows(weights, weigh(@parts, part => part.weight()), hold)
@@ -366,6 +402,10 @@ pub spec fn Ship.has_same_hull(self, before: Ship) -> Bool {
     and every section in 0..section_count { @parts[section].steel == before.parts[section].steel }
 }
 
+pub spec fn Ship.has_same_plan(self, before: Ship) -> Bool {
+  identical(@stowage, before.stowage) and @is_under_plan() == before.is_under_plan()
+}
+
 pub spec fn Ship.has_same_ballast(self, before: Ship) -> Bool {
   every section in 0..section_count { @parts[section].ballast == before.parts[section].ballast }
 }
@@ -407,7 +447,7 @@ pub proof fn weight_adds_up(ship: Ship) {
 // Her plan refuses nothing that keeps to it.
 pub proof fn plan_leaves_room(ship: Ship, hold: HoldId, ore: Ore, expected: Mix) {
   spec part = ship.parts[hold]
-  claim if ship.stowage is some(plans) and plans[hold - 1].allows(part.cargo, expected) {
+  claim if ship.is_under_plan() and ship.stowage[hold - 1].allows(part.cargo, expected) {
     expected.of(ore) - part.expected.of(ore) <= ship.lacking(hold, ore)
   }
 }

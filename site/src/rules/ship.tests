@@ -8,7 +8,8 @@ test "a ship arrives in ballast, with empty holds" {
 }
 
 test "a hull that can't bear her own ballast never arrives" {
-  expect Ship.in_ballast([3000; 9], Limits { bending: 1000, trim: 1000 }) is none
+  expect Ship.in_ballast([3000; 9], Limits { bending: 1000, trim: 1000 }, Vessel.marigold.stowage())
+    is none
 }
 
 test "ore weighs on her when it lands, and not when it's promised" {
@@ -39,7 +40,7 @@ test "nobody can overfill a hold" {
 
 test "under her plan, anyone is refused another ore, or more than the open layer lacks" {
   var ship = Vessel.marigold.ship()
-  ship.set_stowage(Vessel.marigold.stowage())
+  ship.set_under_plan(true)
   author = each(Author.hand, :planner)
   expect not ship.expect_ore(4, :malachite, 1, author)
   expect ship.expect_ore(4, :hematite, 600, author) and ship.lacking(4, :hematite) == 100
@@ -51,8 +52,38 @@ test "under her plan, anyone is refused another ore, or more than the open layer
   ship.receive(4, :hematite, 1)
   expect not ship.expect_ore(4, :limonite, 1, author) and ship.expect_ore(4, :malachite, 1, author)
 
-  ship.set_stowage(none)
+  ship.set_under_plan(false)
   expect ship.expect_ore(4, :azurite, 1, author)
+}
+
+// Whether Marigold can be put under her plan, once hold 4 has been loaded freely. Its plan is 700
+// grains of hematite, 800 of malachite and 500 of limonite.
+fn takes_plan(landed: [(Grains, Ore)], coming: [(Grains, Ore)] = []) -> Bool {
+  var ship = Vessel.marigold.ship()
+  for (grains, ore) in landed + coming { expect ship.expect_ore(4, ore, grains, :hand) }
+  for (grains, ore) in landed { ship.receive(4, ore, grains) }
+  ship.set_under_plan(true)
+  ship.is_under_plan()
+}
+
+test "a ship that was loaded freely can be put under her plan if each grain landed in its turn" {
+  expect takes_plan([]) and takes_plan([(0, :azurite), (700, :hematite), (1, :malachite)])
+  expect takes_plan([(700, :hematite), (800, :malachite), (500, :limonite)])
+  expect not takes_plan([(1, :azurite)]) and not takes_plan([(701, :hematite)])
+  expect not takes_plan([(700, :hematite), (800, :malachite), (501, :limonite)])
+}
+
+test "the right grains in the wrong order won't do" {
+  expect not takes_plan([(800, :malachite), (700, :hematite)])
+  expect not takes_plan([(699, :hematite), (1, :malachite), (1, :hematite)])
+}
+
+test "the ore that's on its way has to fit the open layer too" {
+  expect takes_plan([(540, :hematite)], coming: [(160, :hematite)])
+  expect takes_plan([(700, :hematite)], coming: [(800, :malachite)])
+  expect not takes_plan([(540, :hematite)], coming: [(161, :hematite)])
+  expect not takes_plan([], coming: [(1, :azurite)])
+  expect not takes_plan([(699, :hematite)], coming: [(1, :hematite), (1, :malachite)])
 }
 
 test "she's level up to 5% of her trim limit exactly, either way" {

@@ -22,6 +22,12 @@ pub fn HoldPlan.open_layer(self, cargo: Mix) -> Layer? {
   @layers.first_where(layer => not layer.has_landed(cargo))
 }
 
+// How many more grains of an ore may land before any other does.
+pub fn HoldPlan.due(self, cargo: Mix, ore: Ore) -> Int {
+  layer = @open_layer(cargo) else return 0
+  if layer.ore == ore { layer.grains - cargo.of(ore) } else { 0 }
+}
+
 // This is what it means for a hold to keep to its plan. It has and expects no ore but its layers',
 // no more than each is given, and none of a layer until all of those below have landed.
 pub spec fn HoldPlan.allows(self, cargo: Mix, expected: Mix) -> Bool {

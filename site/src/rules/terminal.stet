@@ -3,7 +3,6 @@
 import ./hull { SectionId, Weights }
 import ./ore { Grains, Mix, Ore }
 import ./ship { Author, Ballast, HoldId, Ship }
-import ./stowage { Stowage }
 import ./limits
 
 // Each pile has this many grains when a ship berths.
@@ -36,7 +35,7 @@ pub type Terminal {
     }
   }
   claim every method { @ship.has_same_hull(old @ship) }
-  claim every method except [set_stowage] { identical(@ship.stowage, old @ship.stowage) }
+  claim every method except [set_under_plan] { @ship.has_same_plan(old @ship) }
   claim every method except [pump] { @ship.has_same_ballast(old @ship) }
   claim every method except [set_pump] { @ship.has_same_pumps(old @ship) }
   claim every method except [land] { @ship.has_same_cargo(old @ship) }
@@ -66,7 +65,7 @@ pub fn Terminal.new(take ship: Ship) -> Terminal {
   Terminal { piles: Mix(stock, stock, stock, stock), pours: [], ship }
 }
 
-pub fn Terminal.set_stowage(edit self, take plans: Stowage?) { @ship.set_stowage(plans) }
+pub fn Terminal.set_under_plan(edit self, is_wanted: Bool) { @ship.set_under_plan(is_wanted) }
 
 // How many grains of an ore are aboard, or are on their way there.
 pub fn Terminal.committed(self, ore: Ore) -> Int {

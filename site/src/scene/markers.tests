@@ -11,7 +11,7 @@ fn ore_shown(loaded: Ship, grains: Int, inset: F32) -> Ore? {
 
 test "a marker outlines each planned layer, and is solid as far as the ore has landed" {
   var loaded = Vessel.marigold.ship()
-  loaded.set_stowage(Vessel.marigold.stowage())
+  loaded.set_under_plan(true)
   for (ore, grains) in [(Ore.hematite, 700), (Ore.malachite, 400)] {
     expect loaded.expect_ore(4, ore, 700, :hand)
     loaded.receive(4, ore, grains)
@@ -23,6 +23,6 @@ test "a marker outlines each planned layer, and is solid as far as the ore has l
   expect heights.map(grains => ore_shown(loaded, grains, 0.8))
     == [:hematite, :malachite, none, none, none]
 
-  loaded.set_stowage(none)
+  loaded.set_under_plan(false)
   expect build(loaded, 4).is_empty()
 }
