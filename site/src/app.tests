@@ -108,13 +108,17 @@ test "each belt carries its own pile's ore, to a loader that pours it" {
   expect [-12.0, -10.0, -8.0, -6.0].any(y => ores_between(tab, (46, y), (49, y)) == [:limonite])
 }
 
-test "an empty hold shows the ores that are planned for it, until her plan is given up" {
+test "an empty hold shows the ores that are planned for it, while she's under her plan" {
   set_time_limit(1920s)
   tab = open_with_gpu()
   expect ores_between(tab, (12.3, -9), (12.3, 3)) == [:hematite, :limonite, :malachite]
+  tab.click("Planner")
   tab.click("Stowage plan")
   look_after(tab, 100ms)
   expect ores_between(tab, (12.3, -9), (12.3, 3)).is_empty()
+  tab.click("Stowage plan")
+  look_after(tab, 100ms)
+  expect ores_between(tab, (12.3, -9), (12.3, 3)) == [:hematite, :limonite, :malachite]
 }
 
 fn is_sea(color: TestColor) -> Bool { color.r < 45 and color.g > color.r + 25 }
@@ -408,13 +412,40 @@ test "with the planner off, the belts wait for a person" {
   ]
 }
 
-test "the stowage plan starts on, and the page says when it will apply again" {
+test "the stowage plan starts on, and turning it off and on again costs her nothing" {
   tab = open_plain()
-  expect tab.is_checked("Stowage plan") and not tab.is_visible("From the next berthing")
+  expect tab.is_checked("Stowage plan")
+  tab.click("Pause")
+  before = tab.screen()
   tab.click("Stowage plan")
-  expect tab.is_visible("Free loading sets no time")
+  expect tab.is_visible("Free loading sets no time") and tab.count(css(".lack")) == 0
   tab.click("Stowage plan")
-  expect tab.is_visible("From the next berthing")
+  expect tab.screen() == before and not tab.is_visible("From the next berthing")
+
+  tab.click("Pause")
+  expect becomes_true(80s, () => status(tab) == "Marigold · Sailing")
+  expect tab.has_text(css(".toast"), "Marigold sails full, sound and level after 1:35.")
+  expect tab.texts(css(".best")) == ["Her best: – by hand, 1:35 with the planner"]
+}
+
+test "once she has cast off, the page says that the plan applies from the next berthing" {
+  tab = open_free()
+  tab.click("Send her off")
+  expect becomes_true(15s, () => status(tab) == "Marigold · Sailing")
+  tab.click("Stowage plan")
+  expect tab.is_checked("Stowage plan") and tab.is_visible("From the next berthing")
+
+  tab.click("Planner")
+  expect becomes_true(30s, () => status(tab).starts_with("Storm Petrel · 0% loaded"))
+  expect tab.is_visible("Pour into hold 1, which lacks 5,400 t of azurite")
+}
+
+test "so it does once the planner has poured off her plan" {
+  tab = open_free()
+  wait(10s)
+  tab.click("Stowage plan")
+  expect tab.is_checked("Stowage plan") and tab.is_visible("From the next berthing")
+  expect tab.count(css(".lack")) == 0
 
   tab.click("Send her off")
   expect becomes_true(30s, () => status(tab) == "Storm Petrel · Coming in")
@@ -484,6 +515,15 @@ test "the help explains the plan, presses, marked rings, level and free loading"
   for words in ["two or three layers", "540 grains", "are marked", "within 5%", "next berthing"] {
     expect tab.has_text(css(".help"), words)
   }
+}
+
+test "the help and the switch's tip say that her plan can be turned back on" {
+  tab = open_plain()
+  expect tab.attribute(css("label", text: "Stowage plan"), "data-tip")
+    == "Without it she loads freely, and sets no time. Turn it back on before any ore goes off her plan"
+  tab.click("Help")
+  expect tab.has_text(css(".help"), "puts her under her plan at once")
+  expect not tab.has_text(css(".help"), "for good")
 }
 
 test "the hint goes once it's followed, and the help opens and closes" {

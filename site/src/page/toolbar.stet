@@ -100,7 +100,7 @@ view Switches() {
       />
       "Planner"
     </label>
-    <label data-tip="Turning it off gives up her plan for good, and she sets no time">
+    <label data-tip="Without it she loads freely, and sets no time. Turn it back on before any ore goes off her plan">
       <input
         type="checkbox"
         role="switch"
@@ -155,7 +155,11 @@ view Help(on.close) {
       </li>
       <li>
         <b>"Turning the stowage plan off"</b>
-        " gives up her plan for good. Any ore may then go in any hold, and she sails once she's full. Turning it on again applies from the next berthing."
+        " lets any ore go in any hold, and she sails once she's full. The planner then stops pouring to her plan too."
+      </li>
+      <li>
+        <b>"Turning it on"</b>
+        " puts her under her plan at once, if all her ore has landed in the plan's order and all that's on its way fits the open layers. If not, or if she has cast off, it applies from the next berthing."
       </li>
       <li>
         <b>"The shaded band"</b>

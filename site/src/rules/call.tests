@@ -352,7 +352,7 @@ fn call_under_plan(vessel: Vessel = :marigold) -> Call {
 }
 
 // The belt, the hold and the grains of each pour by hand whose gate is open.
-fn hand_gates(call: Call) -> List<(Int, Int, Int)> {
+pub fn hand_gates(call: Call) -> List<(Int, Int, Int)> {
   call.pier.terminal.pours
     .filter(pour => pour.waiting > 0 and pour.route.author is :hand)
     .map(

@@ -105,13 +105,16 @@ pub fn Harbor.switch_planner(edit self) {
   if not @is_planning { @call.free_tanks() }
 }
 
-// A ship that's still coming in follows the switch. Once she has berthed, she can only lose her
-// plan.
+// Until she casts off, she follows the switch, as long as she has kept to her plan.
 pub fn Harbor.switch_stowage(edit self) {
-  claim if @phase is not :arriving(_) { not @call.ship().is_under_plan() }
+  claim @is_stowage_on != old @is_stowage_on
+  claim @call.ship().is_under_plan()
+    == (@is_stowage_on and not @phase.is_counted() and old @call.ship().keeps_to_plan())
+  claim @call.steps == old @call.steps
+  claim @call.pier.terminal.pours == old @call.pier.terminal.pours
 
   @is_stowage_on = not @is_stowage_on
-  @call.set_under_plan(@is_stowage_on and @phase is :arriving(_))
+  @call.set_under_plan(@is_stowage_on and @phase is :arriving(_) | :loading)
 }
 
 pub fn Harbor.send_off(edit self) {

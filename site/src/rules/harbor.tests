@@ -383,7 +383,7 @@ test "a ship that gives up her plan at the last moment sets no time" {
   harbor.switch_pump(0)
   run(edit harbor, 2)
   harbor.switch_pump(0)
-  for _ in 0..each(1, 2) { harbor.switch_stowage() }
+  for _ in 0..each(1, 3) { harbor.switch_stowage() }
   finish_call(edit harbor)
   expect harbor.call.ship().is_level() and harbor.tally == Tally { sound: 1 }
 }
@@ -403,15 +403,6 @@ test "left alone, every ship sails stowed to her plan, sound and level, and has 
   expect loaders[14] == loaders[9]
 }
 
-test "a plan that's turned off and straight on again applies from the next berthing" {
-  var harbor = free_harbor()
-  harbor.switch_stowage()
-  finish_call(edit harbor)
-  expect harbor.call.steps == 5041 and times_set(harbor).is_empty()
-  finish_call(edit harbor)
-  expect call.is_stowed_to_plan(harbor.call) and times_set(harbor) == [(:petrel, :planner)]
-}
-
 test "it's the switch as she berths that counts, and not as she comes into sight" {
   var harbor = if each(true, false) { Harbor() } else { free_harbor() }
   harbor.send_off()
@@ -419,4 +410,142 @@ test "it's the switch as she berths that counts, and not as she comes into sight
   for _ in 0..each(0, 1, 2) { harbor.switch_stowage() }
   _ = harbor.step()
   expect harbor.is_open() and harbor.call.ship().is_under_plan() == harbor.is_stowage_on
+}
+
+// ## Turning her plan back on
+
+fn turn_off_and_on(edit harbor: Harbor) {
+  for _ in 0..2 { harbor.switch_stowage() }
+}
+
+fn tonnes_lacking(harbor: Harbor, hold: HoldId, ore: Ore) -> Int {
+  harbor.call.ship().lacking(hold, ore) * ore.tonnes
+}
+
+test "with her plan turned off and straight on again, she casts off at the same step" {
+  var harbor = Harbor(), untouched = Harbor()
+  run(edit harbor, each(0, 40))
+  turn_off_and_on(edit harbor)
+  expect harbor.call.ship().is_under_plan()
+
+  finish_call(edit harbor)
+  finish_call(edit untouched)
+  expect harbor.call.steps == untouched.call.steps and call.is_stowed_to_plan(harbor.call)
+  expect harbor.tally == untouched.tally and harbor.tally.best.of(:marigold, :planner) == 95
+}
+
+test "back under her plan, her clock has run on, and a press pours what the layer still lacks" {
+  var harbor = Harbor()
+  harbor.switch_planner()
+  harbor.request_pour(4)
+  run(edit harbor, 12)
+  harbor.switch_stowage()
+  run(edit harbor, 10)
+  harbor.switch_stowage()
+  expect harbor.call.seconds() == 22 and tonnes_lacking(harbor, 4, :hematite) == 1120
+
+  harbor.request_pour(4)
+  _ = harbor.step()
+  expect call.hand_gates(harbor.call) == [(0, 4, 160)]
+}
+
+test "a pour carries on while her plan is turned off and on" {
+  var harbor = Harbor()
+  harbor.switch_planner()
+  harbor.request_pour(2)
+  for seconds in [2, 1] {
+    run(edit harbor, seconds)
+    harbor.switch_stowage()
+  }
+
+  run(edit harbor, 20)
+  expect aboard(harbor) == [0, 540, 0, 0] and tonnes_lacking(harbor, 2, :limonite) == 1040
+  harbor.request_pour(5)
+  run(edit harbor, 1)
+  expect harbor.call.pier.is_still() and harbor.call.dropped[5]?.reason == :no_belt(:malachite)
+}
+
+test "a ship that berthed with the switch off can be put under her plan, and sets a time" {
+  var harbor = awaiting_petrel()
+  harbor.switch_stowage()
+  while harbor.phase is not :loading { _ = harbor.step() }
+  var prompt = copy harbor
+  run(edit harbor, 10)
+  harbor.switch_stowage()
+  expect tonnes_lacking(harbor, 1, :azurite) == 5400
+  harbor.switch_planner()
+  finish_call(edit harbor)
+  expect call.is_stowed_to_plan(harbor.call)
+
+  // Her time counts those ten seconds.
+  prompt.switch_stowage()
+  prompt.switch_planner()
+  finish_call(edit prompt)
+  expect harbor.tally.best.of(:petrel, :planner) == prompt.call.seconds() + 10
+}
+
+test "a ship that's stowed by hand still waits to be trimmed, and sets her time by hand" {
+  var harbor = marigold_stowed()
+  turn_off_and_on(edit harbor)
+  run(edit harbor, 60)
+  expect harbor.is_open() and hull.trim(harbor.call.ship().weights()) == -1900
+
+  harbor.switch_pump(0)
+  run(edit harbor, 2)
+  harbor.switch_pump(0)
+  finish_call(edit harbor)
+  expect harbor.call.ship().is_level() and times_set(harbor) == [(:marigold, :hand)]
+}
+
+test "she can be put under her plan up to the step at which she casts off" {
+  var harbor = marigold_stowed()
+  harbor.switch_pump(0)
+  run(edit harbor, 2)
+  harbor.switch_pump(0)
+  harbor.switch_stowage()
+  while not harbor.call.is_over() { _ = harbor.step() }
+  harbor.switch_stowage()
+  _ = harbor.step()
+  expect harbor.phase is :casting_off(_) and times_set(harbor) == [(:marigold, :hand)]
+}
+
+test "once she has cast off, the switch applies from the next berthing" {
+  var harbor = free_harbor()
+  harbor.switch_planner()
+  harbor.send_off()
+  finish_call(edit harbor)
+  run(edit harbor, each(0, 5))
+  harbor.switch_stowage()
+  expect harbor.is_stowage_on and not harbor.call.ship().is_under_plan()
+
+  while harbor.phase is not :loading { _ = harbor.step() }
+  expect harbor.call.vessel == :petrel and harbor.call.ship().is_under_plan()
+  expect times_set(harbor).is_empty()
+}
+
+test "so it does for a ship that has left her plan, who loads on freely and sets no time" {
+  var harbor = free_harbor()
+  run(edit harbor, each(1, 40, 83))
+  harbor.switch_stowage()
+  expect harbor.is_stowage_on and not harbor.call.ship().is_under_plan()
+
+  finish_call(edit harbor)
+  expect harbor.call.steps == 5041 and times_set(harbor).is_empty()
+  finish_call(edit harbor)
+  expect call.is_stowed_to_plan(harbor.call) and times_set(harbor) == [(:petrel, :planner)]
+}
+
+test "once a pour that was too large has been cut short, the switch can be tried again" {
+  var harbor = free_harbor()
+  harbor.switch_planner()
+  for id in [1, 2] { harbor.switch_belt(id) }
+  for _ in 0..2 { harbor.request_pour(4) }
+  run(edit harbor, 5)
+  harbor.switch_stowage()
+  harbor.connect(0, :malachite)
+  run(edit harbor, 20)
+  expect 540 < harbor.call.ship().aboard(:hematite) < 700 and not harbor.call.ship().is_under_plan()
+
+  turn_off_and_on(edit harbor)
+  expect harbor.call.ship().is_under_plan()
 }
