@@ -239,6 +239,16 @@ test "a hold says why its press was dropped, until that's no longer so" {
   expect tab.count(css(".dropped p")) == 0
 }
 
+test "a hold only says why a press was dropped while she's under her plan" {
+  tab = open_plain()
+  tab.click("Pause")
+  tab.press("5")
+  tab.click("Stowage plan")
+  expect tab.count(css(".dropped p")) == 0
+  tab.click("Stowage plan")
+  expect tab.texts(css(".dropped p")) == ["Needs a belt on malachite"]
+}
+
 test "a belt whose ore no layer lacks has its other rings marked, until one is pressed" {
   tab = open_plain()
 

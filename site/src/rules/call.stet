@@ -27,7 +27,8 @@ pub data DroppedPress { reason: Obstacle, step: Int }
 // `requests` are the holds that a person has asked to pour into, which are waiting for a belt.
 // `dropped` has each hold's last press, if that was dropped and the reason is still worth telling.
 // `spent_steps` is how long each belt has had nothing to pour. `loads` is what she weighed
-// when she berthed and after each step since, which only the claims keep.
+// when she berthed and after each step since, which only the claims keep. `is_review_owed` is
+// whether the presses were last reviewed without her plan.
 pub type Call {
   pub readonly vessel: Vessel,
   pub readonly pier: Pier,
@@ -40,6 +41,7 @@ pub type Call {
   pub readonly loads: ProofOnly<List<Weights>>,
   spent_steps: [Int; belt_count] = [0; belt_count],
   stuck_steps: Int = 0,
+  is_review_owed: Bool = false,
 }
   // She's called sound exactly when she has always been within her limits.
   claim (@condition == :sound) == every load in @loads { @ship().limits.bear(load) }
@@ -60,6 +62,7 @@ pub type Call {
   claim @pier.order == @vessel.order
   claim identical(@ship().stowage, @vessel.stowage())
   claim every method except [set_under_plan] { @pier.has_same_plan(old @pier) }
+  claim not (@ship().is_under_plan() and @is_review_owed)
   // Once she's closing, nobody can start anything or stop a belt.
   claim every pub method except [connect, free_tanks, set_under_plan, close, step] {
     if old @is_closing { identical(self, old self) }
@@ -128,12 +131,22 @@ pub fn Call.set_under_plan(edit self, is_wanted: Bool) {
   claim @ship().is_under_plan() == (is_wanted and old @ship().keeps_to_plan())
 
   // Whatever is under way carries on.
-  claim identical(self, Call { ..old self, pier: @pier, dropped: @dropped })
+  claim identical(self, Call {
+    ..old self,
+    pier: @pier,
+    requests: @requests,
+    dropped: @dropped,
+    is_review_owed: @is_review_owed,
+  })
+
+  claim if not is_wanted { @requests == old @requests }
   claim @pier.terminal.pours == old @pier.terminal.pours and @pier.belts == old @pier.belts
   claim @ship().parts == old @ship().parts
 
   @pier.set_under_plan(is_wanted)
-  @dropped = [none; hull.section_count]
+
+  // A review that isn't owed could drop a press that the next step would have served.
+  if @is_review_owed { @review_requests() }
 }
 
 pub fn Call.connect(edit self, id: BeltId, ore: Ore) {
@@ -156,9 +169,16 @@ pub fn Call.request_pour(edit self, hold: HoldId) {
 
 // Drops the presses that her plan won't let any belt serve, and forgets the reasons that are over.
 fn Call.review_requests(edit self) {
-  claim identical(self, Call { ..old self, requests: @requests, dropped: @dropped })
+  claim identical(self, Call {
+    ..old self,
+    requests: @requests,
+    dropped: @dropped,
+    is_review_owed: @is_review_owed,
+  })
+
   claim if old @requests.is_empty() { @requests.is_empty() }
 
+  @is_review_owed = not @ship().is_under_plan()
   for hold in ship.holds {
     if @requests.has(hold) and @pier.obstacle(hold) is some(reason) {
       @requests.retain(other => other != hold)

@@ -465,6 +465,27 @@ test "once her plan is given up, the pours carry on, and a press that waited tak
   expect hand_gates(call) == [(0, 4, 540), (1, 4, 540)] and call.dropped[5] is none
 }
 
+test "put under her plan, she drops the presses that it can't serve, even if no time passes" {
+  var call = sample_call()
+  for hold in [5, 4] { call.request_pour(hold) }
+  call.set_under_plan(true)
+  expect call.requests == [4] and call.dropped[5]?.reason == :no_belt(:malachite)
+  _ = call.step(false)
+  expect hand_gates(call) == [(0, 4, 540)]
+}
+
+test "turning her plan off and on drops no press, even one whose grains the planner has just taken" {
+  var call = call_under_plan()
+  run(edit call, 17)
+  call.switch_belt(0)
+  call.request_pour(1)
+  while call.pier.obstacle(1) is none { _ = call.step(true) }
+  expect call.requests == [1]
+
+  for is_wanted in [false, true] { call.set_under_plan(is_wanted) }
+  expect call.requests == [1]
+}
+
 fn marked_rings(call: Call) -> List<List<Ore>> {
   [0, 1, 2].map(id => Ore.all.filter(ore => call.suggests(id, ore)))
 }
