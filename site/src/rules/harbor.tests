@@ -549,3 +549,74 @@ test "once a pour that was too large has been cut short, the switch can be tried
   turn_off_and_on(edit harbor)
   expect harbor.call.ship().is_under_plan()
 }
+
+type Move = stowage | planner | pour(HoldId) | connect(BeltId, Ore) | belt(BeltId) | wait(u8)
+
+// Returns the ore that landed meanwhile.
+fn make_move(edit harbor: Harbor, move: Move) -> List<Landing> {
+  var landings = List<Landing>()
+  match move {
+    :stowage => harbor.switch_stowage()
+    :planner => harbor.switch_planner()
+    :pour(hold) => harbor.request_pour(hold)
+    :connect(id, ore) => harbor.connect(id, ore)
+    :belt(id) => harbor.switch_belt(id)
+    :wait(steps) => for _ in 0..Int(steps) * 2 { landings.append(harbor.step()) }
+  }
+
+  landings
+}
+
+// A plain model, which lists a hold's grains one by one. Those that have landed must be the first
+// of her plan's, and those on their way must be the next, and all of one ore.
+fn fits_plan(call: Call, hold: HoldId, landed: [Ore]) -> Bool {
+  planned =
+    call.vessel.stowage()[hold - 1].layers.flat_map(layer => List.filled(layer.grains, layer.ore))
+  coming = call.pier.terminal.pours
+    .filter(pour => pour.route.hold == hold)
+    .flat_map(pour => List.filled(pour.waiting + pour.riding, pour.route.ore))
+  given = landed + coming
+  given.size <= planned.size
+    and given == planned[..given.size]
+    and coming.all(ore => ore == coming[0])
+}
+
+test "the switch puts her under her plan just when a plain model does, and no grain is lost" (
+  head_start: u8,
+  moves: [Move; 40],
+) {
+  set_time_limit(120s)
+  var harbor = Harbor(), landed = List.filled(8, List<Ore>()), is_under_plan = true
+  for move in List.filled(Int(head_start) % 8, Move.wait(255)) + [Move.planner] + moves {
+    for landing in make_move(edit harbor, move) {
+      landed[landing.route.hold].grow_by(landing.grains, landing.route.ore)
+    }
+
+    if harbor.phase is not :loading { return }
+    fits = ship.holds.all(hold => fits_plan(harbor.call, hold, landed[hold]))
+    if move is :stowage { is_under_plan = harbor.is_stowage_on and fits }
+    expect harbor.call.ship().is_under_plan() == is_under_plan and (fits or not is_under_plan)
+
+    yard = harbor.call.pier.terminal
+    on_belts = (yard.pours + yard.returns).sum(pour => pour.riding)
+    expect yard.piles.grains() + on_belts + landed.sum(grains => grains.size) == 24_000
+  }
+}
+
+test "whatever else a person does, turning her plan off and straight on again changes nothing" (
+  moves: [Move; 30],
+) {
+  set_time_limit(120s)
+  var harbor = Harbor(), untouched = Harbor()
+  for move in moves {
+    _ = make_move(edit harbor, move)
+    _ = make_move(edit untouched, move)
+    if harbor.is_open() and harbor.call.ship().is_under_plan() { turn_off_and_on(edit harbor) }
+    expect harbor.call.pier == untouched.call.pier
+      and harbor.call.requests == untouched.call.requests
+  }
+
+  run(edit harbor, 180)
+  run(edit untouched, 180)
+  expect harbor.call.pier == untouched.call.pier and harbor.tally == untouched.tally
+}
