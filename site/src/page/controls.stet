@@ -139,7 +139,9 @@ view HoldButton(hold: HoldId) {
       if @pending > 0 { <span class="pending">"+{@pending}"</span> }
     </button>
     <div class="dropped" role="status" aria-label="Hold {hold}">
-      if @loaded.is_under_plan() and @dropped is some(press) { <p>{wording.why_dropped(press.reason)}</p> }
+      if @loaded.is_under_plan() and @dropped is some(press) {
+        <p>{wording.why_dropped(press.reason)}</p>
+      }
     </div>
   </Spot>
 }

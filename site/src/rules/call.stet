@@ -85,6 +85,7 @@ pub type Call {
 
 pub fn Call.new(vessel: Vessel, belts: Belts) -> Call {
   claim result.is_left_alone() and result.loads == [result.ship().weights()]
+  claim result.pier.terminal.pours.is_empty() and result.ship().keeps_to_plan()
 
   berthed = Pier(vessel.ship(), vessel.order, belts)
   proof ship.only_a_hand_harms_her(berthed.terminal.ship)
@@ -142,14 +143,17 @@ pub fn Call.set_under_plan(edit self, is_wanted: Bool) {
   claim if not is_wanted { @requests == old @requests }
   claim @pier.terminal.pours == old @pier.terminal.pours and @pier.belts == old @pier.belts
   claim @ship().parts == old @ship().parts
+    and @ship().keeps_to_plan() == old @ship().keeps_to_plan()
 
   @pier.set_under_plan(is_wanted)
 
   // A review that isn't owed could drop a press that the next step would have served.
-  if @is_review_owed { @review_requests() }
+  if replace(edit @is_review_owed, false) { @review_requests() }
 }
 
 pub fn Call.connect(edit self, id: BeltId, ore: Ore) {
+  claim if old @pier.terminal.pours.is_empty() { identical(@pier.terminal, old @pier.terminal) }
+
   @pier.connect(id, ore)
   @review_requests()
 }
@@ -177,6 +181,8 @@ fn Call.review_requests(edit self) {
   })
 
   claim if old @requests.is_empty() { @requests.is_empty() }
+  claim @is_review_owed != @ship().is_under_plan()
+  claim @ship().is_under_plan() or @requests == old @requests
 
   @is_review_owed = not @ship().is_under_plan()
   for hold in ship.holds {

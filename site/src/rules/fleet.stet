@@ -20,6 +20,7 @@ pub fn Vessel.next(self) -> Vessel { Vessel.all[(Int(self) + 1) % Vessel.all.siz
 
 pub fn Vessel.ship(self) -> Ship {
   claim result.limits == Limits { bending: @strength, trim: trim_limit }
+  claim result.standing == :free and identical(result.stowage, @stowage())
   claim result.parts[0].steel == @stern and result.parts[8].steel == @bow
   claim every hold in ship.holds { result.parts[hold].steel == hold_steel }
 

@@ -46,6 +46,9 @@ pub type Harbor {
   }
   // She berths under her plan just if the switch is on, and only the switch changes that.
   claim if @phase is :arriving(_) { @call.ship().is_under_plan() == @is_stowage_on }
+  claim if @phase is :arriving(_) {
+    @call.pier.terminal.pours.is_empty() and @call.ship().keeps_to_plan()
+  }
   claim @is_stowage_on or not @call.ship().is_under_plan()
   claim every method except [switch_stowage, step] { @call.pier.has_same_plan(old @call.pier) }
   // No tank is held while the planner is off, and the ballast in one that's held doesn't change.
@@ -248,4 +251,16 @@ fn Tally.add(edit self, call: Call) {
   if call.ship().is_under_plan() and call.is_filled() and call.ship().is_level() {
     @is_new_best = @best.add(call.vessel, call.pier.loaded_by, call.seconds())
   }
+}
+
+// Until she casts off, turning her plan off and straight on again changes nothing at all.
+pub proof fn off_and_on_changes_nothing(harbor: Harbor) {
+  require harbor.call.ship().is_under_plan() and not harbor.phase.is_counted()
+  claim identical(switched(switched(harbor)), harbor)
+}
+
+spec fn switched(harbor: Harbor) -> Harbor {
+  var after = harbor
+  after.switch_stowage()
+  after
 }

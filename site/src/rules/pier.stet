@@ -229,6 +229,7 @@ pub spec fn Pier.keeps_held_ballast(self, before: Pier) -> Bool {
 // Stops any more ore from falling on a belt.
 pub fn Pier.shut_gate(edit self, id: BeltId) {
   claim @has_same_delivery(old self)
+  claim if old @terminal.pours.is_empty() { identical(self, old self) }
   claim every other in 0..belt_count {
     terminal.open_gates(@terminal.pours, other)
       == if other == id { 0 } else { terminal.open_gates(old @terminal.pours, other) }

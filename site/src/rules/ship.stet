@@ -128,6 +128,7 @@ pub fn Ship.in_ballast(
   take stowage: Stowage,
 ) -> Ship? {
   claim if result is some(ship) { not ship.is_overruled and ship.limits == limits }
+  claim if result is some(ship) { ship.standing == :free and identical(ship.stowage, stowage) }
   claim if result is some(ship) {
     every section, part in ship.parts {
       part == Section { steel: steel[section], ballast: tank_capacity, ballast_goal: tank_capacity }
@@ -178,6 +179,7 @@ pub spec fn Ship.keeps_to_plan(self) -> Bool {
 // Frees any ship from her plan, or puts her under it if she has kept to it.
 pub fn Ship.set_under_plan(edit self, is_wanted: Bool) {
   claim @is_under_plan() == (is_wanted and old @keeps_to_plan())
+  claim identical(self, Ship { ..old self, standing: @standing })
 
   if @standing is :strayed { return }
   @standing = if is_wanted and @expects_only_due_ore() { :under_plan } else { :free }
