@@ -1,5 +1,13 @@
 // Where the page takes a press, and what can be seen and read, in windows of all sizes.
+import shading { vec2 }
 import test_tabs { BrowserTab, becomes_true, css, open_blank_tab, wait }
+import ./rules/harbor { Harbor }
+import ./rules/ore { Ore }
+import ./rules/fleet { Vessel }
+import ./rules/ship
+import ./scene/berth { Berth }
+import ./scene/pose { Pose }
+import ./scene/stage
 import ./rules/hull
 import ./page/wording
 
@@ -71,4 +79,108 @@ test "a deep ship that needs trimming takes a press at the top, middle or foot o
       tab.click("Pump {tank}")
     }
   }
+}
+
+// ## Every part of every control
+
+// Fails if anything else would take a press at the middle, an edge or a corner of a control. The
+// corners are rounded, so those places are further in.
+fn point_all_over(tab: BrowserTab, control: Str) {
+  box = tab.bounding_box(control)
+  corners = [(0.2, 0.2), (0.8, 0.2), (0.2, 0.8), (0.8, 0.8)]
+  for (x, y) in corners[..] + [(0.5, 0.5), (0.05, 0.5), (0.95, 0.5), (0.5, 0.1), (0.5, 0.9)] {
+    expect tab.point_at(control, box.width * x, box.height * y) succeeds
+  }
+}
+
+// The same for her holds and tanks, going by where they're drawn and not by their buttons.
+fn point_all_over_her(tab: BrowserTab, pose: Pose) {
+  parts = ship.holds.map(hold => ("Pour into hold {hold}", stage.hold_area(hold)))
+    + hull.sections.map(section => ("Pump {tanks[section]}", stage.tank_area(section)))
+  for (name, area) in parts {
+    control = css("[aria-label^='{name}']")
+    (box, stage_box) = (tab.bounding_box(control), tab.bounding_box(css("#stage")))
+    scale = stage_box.width / F64(stage.size.x)
+    for corner in [vec2(-1, -1), vec2(1, -1), vec2(0, 0), vec2(-1, 1), vec2(1, 1)] {
+      at = pose.to_world(area.center() + area.size * corner * 0.48) - stage.top_left
+      (x, y) = (stage_box.x + F64(at.x) * scale, stage_box.y + F64(at.y) * scale)
+      expect tab.point_at(control, x - box.x, y - box.y) succeeds
+    }
+  }
+}
+
+test "a deep ship's holds and tanks take a press wherever they're drawn" {
+  set_time_limit(480s)
+  tab = open_at(each(1280, 320), 800)
+  deepen_ferrous_belle(tab)
+
+  var deep = Vessel.ferrous.ship()
+  for hold in ship.holds {
+    for layer in Vessel.ferrous.stowage()[hold - 1].layers {
+      expect deep.expect_ore(hold, layer.ore, layer.grains, :hand)
+      deep.receive(hold, layer.ore, layer.grains)
+    }
+  }
+
+  expect tab.has_text(css(".weight"), wording.weight_parts(deep))
+  point_all_over_her(tab, Pose.at_rest(deep))
+}
+
+test "so do those of a ship that's tipping or bending, as the ore pours in" {
+  set_time_limit(480s)
+
+  // She's moments from being a wreck: by the stern, by the bow, and amidships.
+  (width, presses, seconds) = each(
+    (1280, [2, 2, 2, 3, 2, 3, 2, 1, 1, 1], 22),
+    (844, [6, 6, 6, 5, 6, 5, 6, 7, 7, 7], 25),
+    (1920, [4, 5, 4, 5, 4, 5, 4, 5, 4, 5], 16),
+  )
+
+  tab = open_blank_tab()
+  tab.resize(width, 800)
+  tab.visit("/")
+  tab.set_frame_rate(4)
+  for name in ["Pause", "Planner", "Stowage plan"] { tab.click(name) }
+  for hold in presses { tab.press("{hold}") }
+  wait(1s)
+  tab.click("Pause")
+  wait(1s * seconds)
+  tab.click("Pause")
+
+  // The same game, played beside the page's, says where the picture has her.
+  var busy = Harbor(), berth = Berth(busy)
+  run(edit busy, edit berth, 19)
+  busy.switch_planner()
+  busy.switch_stowage()
+  for hold in presses { busy.request_pour(hold) }
+  run(edit busy, edit berth, seconds)
+  expect tab.has_text(css(".weight"), wording.weight_parts(busy.call.ship()))
+  point_all_over_her(tab, berth.pose.rocked(F32(19 + seconds)))
+}
+
+fn run(edit busy: Harbor, edit berth: Berth, seconds: Int) {
+  for _ in 0..seconds * 60 {
+    landings = busy.step()
+    berth.step(busy, landings)
+  }
+}
+
+test "each ring and each belt's button takes a press all over" {
+  set_time_limit(240s)
+  tab = open_at(each(320, 1280), 800)
+  for belt in ["A", "B", "C"] {
+    point_all_over(tab, "Stop belt {belt}")
+    for ore in Ore.all { point_all_over(tab, "Connect {ore.label} to belt {belt}") }
+  }
+}
+
+test "the verdict takes no press from the picture around it" {
+  tab = open_at(1280, 800)
+  tab.click("Send her off")
+  expect becomes_true(15s, () => tab.is_visible(css(".toast")))
+  wait(1s)
+  (toast, berth) = (tab.bounding_box(css(".toast")), tab.bounding_box(css(".berth")))
+  (x, y) = (toast.x - berth.x, toast.y - berth.y)
+  expect tab.point_at(css(".berth"), x - 3.0, y + toast.height / 2.0) succeeds
+  expect tab.point_at(css(".berth"), x + toast.width / 2.0, y - 3.0) succeeds
 }
