@@ -13,7 +13,7 @@ html, body { margin: 0; height: 100%; overflow: hidden; background: #050b16; }
 }
 
 canvas { position: absolute; inset: 0; z-index: -1; width: 100%; height: 100%; }
-.harbor > .alert { position: absolute; top: 45%; left: 50%; translate: -50% 0; }
+.harbor > .alert { position: absolute; top: 45%; left: 50%; translate: -50% 0; pointer-events: none; }
 
 /* The stage is as large as will fit. In a small window it keeps a usable size, and scrolls. */
 .berth { grid-area: berth; display: grid; overflow: auto; container-type: size; scrollbar-width: thin; }
@@ -47,7 +47,9 @@ canvas { position: absolute; inset: 0; z-index: -1; width: 100%; height: 100%; }
   .harbor > header { background: #070b1ce6; }
 }
 
-.toasts { --toasts-inset: auto 1rem 4rem auto; }
+/* The list is larger than its toasts, and may lie over a control. */
+.toasts { --toasts-inset: auto 1rem 4rem auto; pointer-events: none; }
+.toast { pointer-events: auto; }
 
 /* A ring's tooltip covers the ring below it, so a press has to go through. */
 .floating-panel { pointer-events: none; }

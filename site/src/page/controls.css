@@ -1,6 +1,10 @@
 /* Sizes are in cqw, so that they grow with the stage. One unit of the world is about 0.38cqw. */
 .spot { position: absolute; display: grid; font-size: max(10px, 0.85cqw); line-height: 1.2; }
-.spot p { margin: 0; align-self: center; pointer-events: none; }
+.spot p { margin: 0; align-self: center; }
+
+/* Spots may overlap, so only their buttons take a press. */
+.spot { pointer-events: none; }
+.spot button { pointer-events: auto; }
 
 .spot button {
   display: flex;
@@ -69,7 +73,7 @@
 .lack + .pending { position: absolute; top: 2.7em; right: 0.4em; }
 
 /* Why a press was dropped is said over the hatch, clear of the heap. */
-.dropped { position: absolute; inset: auto 0 calc(100% + 0.2em); pointer-events: none; }
+.dropped { position: absolute; inset: auto 0 calc(100% + 0.2em); }
 .dropped p { padding: 0.2em 0.1em; border-radius: 0.4em; background: #fff3dc; color: #221400; text-align: center; }
 
 .held { display: flex; align-items: center; gap: 0.2em; padding: 0 0.45em; border-radius: 1em; background: #ffb347; color: #221400; }
