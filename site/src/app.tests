@@ -603,7 +603,7 @@ test "each control lies over the thing that it works" {
   scale = stage_box.width / 264.0
   for (name, x, y) in [
     ("Connect Malachite to belt C", 24.0, -49.0),
-    ("Pour into hold 7, which lacks 0 t of azurite", 72.0, -5.0),
+    ("Pour into hold 7, which lacks 0 t of azurite", 72.0, -6.0),
     ("Pump tank 2", -48.0, 7.5),
   ] {
     box = tab.bounding_box(name)

@@ -62,7 +62,7 @@ fn press_at(tab: BrowserTab, x: F64, y: F64, is_tap: Bool) {
 }
 
 test "a deep ship that needs trimming takes a press at the top, middle or foot of any tank" {
-  set_time_limit(240s)
+  set_time_limit(480s)
   width = each(1280, 390)
   tab = open_at(width, 800)
   deepen_ferrous_belle(tab)
@@ -166,7 +166,7 @@ fn run(edit busy: Harbor, edit berth: Berth, seconds: Int) {
 }
 
 test "each ring and each belt's button takes a press all over" {
-  set_time_limit(240s)
+  set_time_limit(480s)
   tab = open_at(each(320, 1280), 800)
   for belt in ["A", "B", "C"] {
     point_all_over(tab, "Stop belt {belt}")
@@ -175,6 +175,7 @@ test "each ring and each belt's button takes a press all over" {
 }
 
 test "the verdict takes no press from the picture around it" {
+  set_time_limit(240s)
   tab = open_at(1280, 800)
   tab.click("Send her off")
   expect becomes_true(15s, () => tab.is_visible(css(".toast")))

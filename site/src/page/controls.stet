@@ -6,7 +6,7 @@ import ../rules/ore { Ore }
 import ../rules/ship { HoldId }
 import ../rules/terminal { BeltId, belt_count }
 import ../scene/loaders
-import ../scene/stage { Area }
+import ../scene/stage
 import ./session
 import ./wording { belt_name, tank_name, tonnes }
 
@@ -38,8 +38,14 @@ view Hint(children: view()) {
   <Spot center={vec2(0, 23)} size={vec2(200, 4)}><p class="hint">children()</p></Spot>
 }
 
-// Puts its children over a part of the world.
-view Spot(center: Vec2, size: Vec2, children: view()) {
+// Puts its children over a part of the world. Its sides run `across` and `down`.
+view Spot(
+  center: Vec2,
+  size: Vec2,
+  across: Vec2 = vec2(1, 0),
+  down: Vec2 = vec2(0, 1),
+  children: view(),
+) {
   live corner = (center - size / 2 - stage.top_left) / stage.size * 100
   live extent = size / stage.size * 100
 
@@ -49,6 +55,7 @@ view Spot(center: Vec2, size: Vec2, children: view()) {
     style.top="{@corner.y.round_to(2)}%"
     style.width="{@extent.x.round_to(2)}%"
     style.height="{@extent.y.round_to(2)}%"
+    style.transform="matrix({across.x.round_to(3)}, {across.y.round_to(3)}, {down.x.round_to(3)}, {down.y.round_to(3)}, 0, 0)"
   >
     children()
   </div>
@@ -111,15 +118,25 @@ view LoaderLetter(id: BeltId) {
   </Spot>
 }
 
-// A place aboard, which goes up and down with the ship.
-fn afloat(area: Area) -> Vec2 { session.pose.to_world(area.center()) }
+// Puts its children over a part of the ship, which settles, tips and bends with her.
+view Aboard(center: Vec2, size: Vec2, children: view()) {
+  <Spot
+    center={session.pose.to_world(center)}
+    size={size}
+    across={session.pose.direction_at(center, vec2(1, 0))}
+    down={session.pose.direction_at(center, vec2(0, 1))}
+  >
+    children()
+  </Spot>
+}
 
 view HoldButton(hold: HoldId) {
   live pending = session.harbor.call.hand_pours(hold)
   live loaded = session.harbor.call.ship()
   live dropped = session.harbor.call.dropped[hold]
 
-  <Spot center={afloat(stage.hold_area(hold))} size={stage.hold_size}>
+  // The margin leaves room for the swell to rock her.
+  <Aboard center={stage.hold_area(hold).center()} size={stage.hold_size + vec2(0.6, 0.6)}>
     <button
       class="plain hold"
       aria-label={wording.hold_name(@loaded, hold)}
@@ -143,7 +160,7 @@ view HoldButton(hold: HoldId) {
         <p>{wording.why_dropped(press.reason)}</p>
       }
     </div>
-  </Spot>
+  </Aboard>
 }
 
 view TankButton(section: SectionId) {
@@ -151,7 +168,7 @@ view TankButton(section: SectionId) {
   live is_held = session.harbor.call.pier.held[section]
   live area = stage.tank_area(section)
 
-  <Spot center={afloat(@area) + vec2(0, 0.6)} size={@area.size + vec2(0, 2)}>
+  <Aboard center={@area.center() + vec2(0, 0.6)} size={@area.size + vec2(0.6, 2)}>
     <button
       class="plain tank"
       aria-label="Pump {tank_name(section)}{if @is_held { ", which is held" } else { "" }}"
@@ -173,7 +190,7 @@ view TankButton(section: SectionId) {
         />
       }
     </button>
-  </Spot>
+  </Aboard>
 }
 
 view ChartLabels() {

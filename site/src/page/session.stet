@@ -30,9 +30,11 @@ pub var is_hurrying = false
 
 live speed = if @is_paused { 0.0 } else if @is_hurrying { 3.0 } else { 1.0 }
 
-// Whether there's a ship at the berth who's taking ore, and how she lies.
+// Whether there's a ship at the berth who's taking ore.
 pub live is_open = @harbor.is_open()
-pub live pose = Pose.at_rest(@harbor.call.ship())
+
+// How she lies in the picture, which trails the rules a little.
+pub var pose = Pose.at_rest(@harbor.call.ship())
 
 // ## What a person can do
 
@@ -96,6 +98,7 @@ fn step(edit scene: Scene) {
   was_loading = @harbor.phase is :loading
   landings = @harbor.step()
   scene.step(@harbor, landings)
+  @pose = scene.berth.pose
   if was_loading and @harbor.phase is not :loading {
     kind: toasts.Kind = if @harbor.call.condition is :sound { :success } else { :warning }
     toasts.show(wording.verdict(@harbor), kind: kind, duration: 9s)

@@ -61,6 +61,11 @@ pub fn Pose.to_world(self, aboard: Vec2) -> Vec2 {
   vec2(aboard.x, aboard.y + @droop(aboard.x)).rotate(direction(@tilt)) + vec2(0, @draft) + @offset
 }
 
+// Which way a short line runs in the world, if it runs `along` from a place aboard.
+pub fn Pose.direction_at(self, aboard: Vec2, along: Vec2) -> Vec2 {
+  @to_world(aboard + along / 2) - @to_world(aboard - along / 2)
+}
+
 pub fn Pose.to_ship(self, at: Vec2) -> Vec2 {
   bent = (at - vec2(0, @draft) - @offset).rotate(direction(-@tilt))
   vec2(bent.x, bent.y - @droop(bent.x))

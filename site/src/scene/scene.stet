@@ -31,7 +31,7 @@ pub type Scene {
   steps: Int = 0,
   steelwork: List<Piece>,
   stocks: [F32; 4],
-  berth: Berth,
+  pub readonly berth: Berth,
   motes: Motes = Motes(),
 }
 
