@@ -185,3 +185,19 @@ test "the verdict takes no press from the picture around it" {
   expect tab.point_at(css(".berth"), x - 3.0, y + toast.height / 2.0) succeeds
   expect tab.point_at(css(".berth"), x + toast.width / 2.0, y - 3.0) succeeds
 }
+
+// ## The toolbar
+
+test "on the narrowest phone, a tap low on Pause pauses, and one on the word plan turns that off" {
+  set_time_limit(240s)
+  tab = open_at(320, 568)
+  pause = tab.bounding_box("Pause")
+  press_at(tab, pause.x + pause.width / 2.0, pause.y + pause.height / 2.0 + 7.0, is_tap: true)
+  expect tab.attribute("Pause", "aria-pressed") == "true"
+  expect tab.is_checked("Planner") and tab.is_checked("Stowage plan")
+
+  words = tab.bounding_box(css("label", text: "Stowage plan"))
+  expect not tab.bounding_boxes(css(".tools button")).any(button => button.overlaps(words))
+  press_at(tab, words.x + words.width - 8.0, words.y + words.height / 2.0, is_tap: true)
+  expect not tab.is_checked("Stowage plan") and tab.attribute("Pause", "aria-pressed") == "true"
+}
