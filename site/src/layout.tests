@@ -1,6 +1,6 @@
 // Where the page takes a press, and what can be seen and read, in windows of all sizes.
 import shading { vec2 }
-import test_tabs { BrowserTab, becomes_true, css, open_blank_tab, wait }
+import test_tabs { BoundingBox, BrowserTab, becomes_true, css, open_blank_tab, wait }
 import ./rules/harbor { Harbor }
 import ./rules/ore { Ore }
 import ./rules/fleet { Vessel }
@@ -13,10 +13,10 @@ import ./page/wording
 
 with test_tabs
 
-// A window that's narrower or shorter than a tablet's has a touch screen.
-fn open_at(width: Int, height: Int) -> BrowserTab {
+// A phone's window always has a touch screen.
+fn open_at(width: Int, height: Int, has_touch: Bool = false) -> BrowserTab {
   tab = open_blank_tab()
-  if min(width, height) < 600 { tab.add_touch_screen() }
+  if has_touch or min(width, height) < 600 { tab.add_touch_screen() }
   tab.resize(width, height)
   tab.visit("/")
   tab.set_frame_rate(4)
@@ -200,4 +200,39 @@ test "on the narrowest phone, a tap low on Pause pauses, and one on the word pla
   expect not tab.bounding_boxes(css(".tools button")).any(button => button.overlaps(words))
   press_at(tab, words.x + words.width - 8.0, words.y + words.height / 2.0, is_tap: true)
   expect not tab.is_checked("Stowage plan") and tab.attribute("Pause", "aria-pressed") == "true"
+}
+
+// Gives the window each of many sizes in turn, and has `check` look at it.
+fn in_every_window(tab: BrowserTab, check: fn(F64)) {
+  for height in [390, 800] {
+    for width in 320..=1320 by 20 {
+      tab.resize(width, height)
+      check(F64(width))
+    }
+  }
+}
+
+fn are_apart(boxes: [BoundingBox]) -> Bool {
+  boxes.all(box => boxes.count(other => other.overlaps(box)) == 1)
+}
+
+test "in any window, the switches and buttons are all in it, with none over another" {
+  set_time_limit(480s)
+  tab = open_at(1280, 800, has_touch: each(true, false))
+  tab.click("Pause")
+  in_every_window(tab, width => {
+    boxes = tab.bounding_boxes(css(".tools label, .tools button"))
+    expect boxes.size == 6 and are_apart(boxes)
+    expect boxes.all(box => box.x >= 0.0 and box.x + box.width <= width and box.width >= 24.0)
+    expect not tab.overflows_horizontally(css(".tools label, .tools button"))
+  })
+}
+
+test "each of them takes a press all over, whatever is said of her plan" {
+  set_time_limit(480s)
+  (width, height) = each((320, 568), (844, 390), (1280, 800))
+  tab = open_at(width, height)
+  tab.click("Stowage plan")
+  for name in ["Planner", "Stowage plan"] { point_all_over(tab, css("label", text: name)) }
+  for name in ["Pause", "Run fast", "Send her off", "Help"] { point_all_over(tab, name) }
 }
