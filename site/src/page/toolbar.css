@@ -1,6 +1,14 @@
-.tools { display: flex; align-items: center; gap: 0.1rem; }
+/* In a narrow window the buttons give way, since the switches' words can't. */
+.tools {
+  display: grid;
+  grid-template-columns: max-content repeat(4, minmax(1.5rem, max-content));
+  align-items: center;
+  column-gap: 0.1rem;
+  min-width: 0;
+}
+
 .tools label { display: flex; align-items: center; gap: 0.45rem; margin-right: 0.5rem; color: inherit; }
-.tools button { color: inherit; }
+.tools button { min-width: 0; max-width: 100%; color: inherit; }
 .tools button[aria-pressed="true"] { background: #ffb347; color: #221400; }
 
 .switches { position: relative; display: grid; gap: 0.2rem; white-space: nowrap; }
