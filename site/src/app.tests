@@ -239,6 +239,21 @@ test "a hold says why its press was dropped, until that's no longer so" {
   expect tab.count(css(".dropped p")) == 0
 }
 
+test "a hold that lacks its ore again stops saying that it doesn't, even while the game is paused" {
+  tab = open_plain()
+  tab.click("Planner")
+  tab.click("Connect Malachite to belt B")
+  for _ in 0..2 { tab.press("5") }
+  expect becomes_true(10s, () => tab.is_visible("Pour into hold 5, which lacks 0 t of malachite"))
+  tab.click("Pause")
+  tab.press("5")
+  expect tab.texts(css(".dropped p")) == ["Lacks no more malachite"]
+
+  tab.click("Connect Limonite to belt B")
+  expect tab.is_visible("Pour into hold 5, which lacks 800 t of malachite")
+  expect tab.count(css(".dropped p")) == 0
+}
+
 test "a hold only says why a press was dropped while she's under her plan" {
   tab = open_plain()
   tab.click("Pause")

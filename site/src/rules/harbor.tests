@@ -620,3 +620,46 @@ test "whatever else a person does, turning her plan off and straight on again ch
   run(edit untouched, 180)
   expect harbor.call.pier == untouched.call.pier and harbor.tally == untouched.tally
 }
+
+// ## A hold that says it lacks no more
+
+fn says_it_lacks_no_more(harbor: Harbor, hold: HoldId, ore: Ore) -> Bool {
+  harbor.call.dropped[hold]?.reason == :lacks_nothing(ore)
+}
+
+// With the planner off, hold 4 was pressed twice, and has just been pressed once too often.
+fn pressed_again_after(seconds: Int) -> Harbor {
+  var harbor = Harbor()
+  harbor.switch_planner()
+  for _ in 0..2 { harbor.request_pour(4) }
+  run(edit harbor, seconds)
+  harbor.request_pour(4)
+  expect says_it_lacks_no_more(harbor, 4, :hematite)
+  harbor
+}
+
+test "it stops saying so as soon as its belt is connected away, though no time passes" {
+  var harbor = pressed_again_after(5)
+  harbor.connect(0, :limonite)
+  expect tonnes_lacking(harbor, 4, :hematite) == 868 and harbor.call.dropped[4] is none
+}
+
+test "it stops saying so as soon as another hold's press takes its belt" {
+  var harbor = Harbor()
+  run(edit harbor, 4)
+  for hold in [4, 1] { harbor.request_pour(hold) }
+  expect says_it_lacks_no_more(harbor, 4, :hematite)
+  _ = harbor.step()
+  expect call.hand_gates(harbor.call) == [(0, 1, 540)]
+  expect tonnes_lacking(harbor, 4, :hematite) == 1708 and harbor.call.dropped[4] is none
+}
+
+test "it goes on saying so for three seconds if the layer has simply finished" {
+  var harbor = pressed_again_after(12)
+  run(edit harbor, 1)
+  expect tonnes_lacking(harbor, 4, :malachite) == 4000
+  run(edit harbor, 2)
+  expect says_it_lacks_no_more(harbor, 4, :hematite)
+  _ = harbor.step()
+  expect harbor.call.dropped[4] is none
+}
