@@ -663,3 +663,19 @@ test "it goes on saying so for three seconds if the layer has simply finished" {
   _ = harbor.step()
   expect harbor.call.dropped[4] is none
 }
+
+test "whatever happens next, it says so until it lacks that ore, and otherwise for three seconds" (
+  moves: [Move; 12],
+) {
+  set_time_limit(120s)
+  var harbor = pressed_again_after(each(5, 12)), has_lacked = false
+  for move in moves {
+    // A quarter of a second follows each move. A press on hold 4 would start its time again.
+    if move is not :wait(_) | :pour(4) { _ = make_move(edit harbor, move) }
+    for _ in 0..15 {
+      has_lacked = has_lacked or tonnes_lacking(harbor, 4, :hematite) > 0
+      expect says_it_lacks_no_more(harbor, 4, :hematite) != has_lacked
+      _ = harbor.step()
+    }
+  }
+}
