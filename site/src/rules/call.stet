@@ -72,6 +72,10 @@ pub type Call {
   claim every pub method {
     if old @is_closing { @is_closing and @pier.has_same_delivery(old @pier) }
   }
+  // Whatever cuts a pour short takes back what its hold was saying.
+  claim every pub method {
+    if old @gives_true_reasons() { @gives_true_reasons() }
+  }
   // Only a person starts or stops a belt.
   claim every method except [switch_belt] { @pier.has_same_belts_running(old @pier) }
   // Only a person holds or frees a tank.
@@ -86,6 +90,7 @@ pub type Call {
 pub fn Call.new(vessel: Vessel, belts: Belts) -> Call {
   claim result.is_left_alone() and result.loads == [result.ship().weights()]
   claim result.pier.terminal.pours.is_empty() and result.ship().keeps_to_plan()
+  claim result.gives_true_reasons()
 
   berthed = Pier(vessel.ship(), vessel.order, belts)
   proof ship.only_a_hand_harms_her(berthed.terminal.ship)
@@ -125,6 +130,15 @@ pub fn Call.suggests(self, id: BeltId, ore: Ore) -> Bool {
 // Whether nobody has overruled her limits, or is waiting to.
 pub spec fn Call.is_left_alone(self) -> Bool { @requests.is_empty() and not @pier.is_overruled() }
 
+// Whether no hold says that it lacks no more of an ore while it lacks some.
+pub spec fn Call.gives_true_reasons(self) -> Bool {
+  every hold in 1..=7 {
+    every ore: Ore {
+      @dropped[hold]?.reason != :lacks_nothing(ore) or @ship().lacking(hold, ore) == 0
+    }
+  }
+}
+
 // ## What a person can do
 
 // She can only be put under her plan if she has kept to it.
@@ -149,6 +163,7 @@ pub fn Call.set_under_plan(edit self, is_wanted: Bool) {
 
   // A review that isn't owed could drop a press that the next step would have served.
   if replace(edit @is_review_owed, false) { @review_requests() }
+  @forget_false_reasons()
 }
 
 pub fn Call.connect(edit self, id: BeltId, ore: Ore) {
@@ -156,6 +171,7 @@ pub fn Call.connect(edit self, id: BeltId, ore: Ore) {
 
   @pier.connect(id, ore)
   @review_requests()
+  @forget_false_reasons()
 }
 
 pub fn Call.switch_belt(edit self, id: BeltId) {
@@ -193,6 +209,20 @@ fn Call.review_requests(edit self) {
       if press.reason is :no_belt(_) or @steps - press.step >= reading_steps {
         @dropped[hold] = none
       }
+    }
+  }
+}
+
+// A hold lacks its ore again if a pour is cut short or turned back. It then stops saying that it
+// lacks no more, whether or not there has been time to read that.
+fn Call.forget_false_reasons(edit self) {
+  claim identical(self, Call { ..old self, dropped: @dropped })
+  claim @gives_true_reasons()
+  claim if old @gives_true_reasons() { identical(self, old self) }
+
+  for hold in ship.holds {
+    if @dropped[hold]?.reason is some(:lacks_nothing(ore)) and @ship().lacking(hold, ore) > 0 {
+      @dropped[hold] = none
     }
   }
 }
@@ -244,6 +274,8 @@ pub fn Call.close(edit self) {
   for section in hull.sections {
     _ = @pier.set_pump(section, @ship().parts[section].ballast, :planner)
   }
+
+  @forget_false_reasons()
 }
 
 // ## Time
@@ -297,7 +329,9 @@ pub fn Call.step(edit self, is_planning: Bool) -> List<Landing> {
 
   prove if @is_closing { may_close }
   prove if not poured_unsafely() { @pier.is_as_safe_as(old @pier) }
-  @advance()
+  landings = @advance()
+  @forget_false_reasons()
+  landings
 }
 
 // A person's pour takes a belt away from the planner, but waits behind their own.

@@ -52,11 +52,7 @@ pub type Harbor {
   claim @is_stowage_on or not @call.ship().is_under_plan()
   claim every method except [switch_stowage, step] { @call.pier.has_same_plan(old @call.pier) }
   // A hold never says that it lacks no more of an ore while it lacks some.
-  claim every hold in 1..=7 {
-    every ore: Ore {
-      @call.dropped[hold]?.reason != :lacks_nothing(ore) or @call.ship().lacking(hold, ore) == 0
-    }
-  }
+  claim @call.gives_true_reasons()
   // No tank is held while the planner is off, and the ballast in one that's held doesn't change.
   claim @is_planning or @call.pier.holds_nothing()
   claim every method except [step] { @call.pier.keeps_held_ballast(old @call.pier) }
