@@ -236,3 +236,29 @@ test "each of them takes a press all over, whatever is said of her plan" {
   for name in ["Planner", "Stowage plan"] { point_all_over(tab, css("label", text: name)) }
   for name in ["Pause", "Run fast", "Send her off", "Help"] { point_all_over(tab, name) }
 }
+
+// ## Messages
+
+test "the call to trim a deep ship lies clear of her tanks and her weight chart" {
+  set_time_limit(480s)
+  tab = open_at(1280, 800)
+  deepen_ferrous_belle(tab)
+  expect tab.has_text(css(".hint"), "She needs trimming.")
+
+  // Her tallest bar stands for 20,900 t, and so rises nearly 13 units from the axis.
+  stage_box = tab.bounding_box(css("#stage"))
+  scale = stage_box.width / F64(stage.size.x)
+  axis = stage_box.y + F64(stage.load_chart_y - stage.top_left.y) * scale
+  chart = BoundingBox { ..stage_box, y: axis - 13.0 * scale, height: 13.0 * scale }
+  hint = tab.bounding_box(css(".hint"))
+  expect not hint.overlaps(chart)
+  expect not tab.bounding_boxes(css(".tank, .legend")).any(box => box.overlaps(hint))
+}
+
+test "the note that free loading sets no time lies clear of azurite's label" {
+  set_time_limit(240s)
+  tab = open_at(1280, 800)
+  tab.click("Stowage plan")
+  note = tab.bounding_box(css("p", text: "Free loading sets no time"))
+  expect not note.overlaps(tab.bounding_box(css(".pile", showing: "Azurite")))
+}
