@@ -262,3 +262,39 @@ test "the note that free loading sets no time lies clear of azurite's label" {
   note = tab.bounding_box(css("p", text: "Free loading sets no time"))
   expect not note.overlaps(tab.bounding_box(css(".pile", showing: "Azurite")))
 }
+
+test "in any window, a hint or a note is whole, and lies over no picture, figure or control" {
+  set_time_limit(960s)
+  is_deep = each(false, true)
+  tab = open_at(1280, 800, has_touch: is_deep)
+  if is_deep {
+    deepen_ferrous_belle(tab)
+  } else {
+    for name in ["Pause", "Stowage plan"] { tab.click(name) }
+  }
+
+  messages = css(".hint, .stowage-note")
+  in_every_window(tab, width => {
+    others = tab.bounding_boxes(css(".berth, hgroup, .gauges, .tools label, .tools button, .plan"))
+    for message in tab.bounding_boxes(messages) {
+      expect not others.any(box => box.overlaps(message))
+      expect message.x >= 0.0 and message.x + message.width <= width
+    }
+
+    expect not tab.overflows_horizontally(messages)
+  })
+}
+
+test "no control moves as a hint or a note comes and goes" {
+  set_time_limit(480s)
+  tab = open_at(1280, 800)
+  for name in ["Pause", "Stowage plan"] { tab.click(name) }
+  controls = css(".tools button, .tank")
+  var places = List<List<BoundingBox>>(), later = List<List<BoundingBox>>()
+  in_every_window(tab, _ => places.push(tab.bounding_boxes(controls)))
+
+  for name in ["Stowage plan", "Connect Hematite to belt A"] { tab.click(name) }
+  expect tab.count(css(".hint")) == 0 and not tab.is_visible("Free loading sets no time")
+  in_every_window(tab, _ => later.push(tab.bounding_boxes(controls)))
+  expect later == places
+}
