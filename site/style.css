@@ -37,7 +37,7 @@ canvas { position: absolute; inset: 0; z-index: -1; width: 100%; height: 100%; }
   flex-wrap: wrap;
   align-items: center;
   gap: 0.5rem 1.4rem;
-  padding: 0.6rem 1rem 0.4rem;
+  padding: 0.6rem 1rem 0.1rem;
   background: linear-gradient(#070b1ca0, #070b1c00);
   text-shadow: 0 1px 3px #0008;
 }

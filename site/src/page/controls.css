@@ -81,11 +81,3 @@
 .legend { color: #9db6c8; font-size: max(9px, 0.76cqw); }
 .legend.end { text-align: right; }
 .legend.limit { color: #f0857a; }
-
-.hint { color: #d5ecf5; font-size: 1.2em; text-align: center; }
-.narrow { display: none; }
-
-@media (max-width: 700px) {
-  .spot .hint { width: 65vw; font-size: 1em; text-align: left; }
-  .narrow { display: inline; }
-}

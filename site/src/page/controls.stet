@@ -22,20 +22,6 @@ pub view Controls() {
     for section in hull.sections { <TankButton section={section}/> }
   }
   if session.harbor.phase is :loading | :casting_off(_) { <ChartLabels/> }
-  if session.is_open and session.harbor.call.needs_trimming() {
-    <Hint>
-      "She needs trimming. Pump her ballast until the trim needle rests in its green box."
-    </Hint>
-  } else if session.is_open and not session.has_played {
-    <Hint>
-      <span class="narrow">"Swipe along her. "</span>
-      "Press a ring to connect a pile to a belt, or press a hold to pour by hand."
-    </Hint>
-  }
-}
-
-view Hint(children: view()) {
-  <Spot center={vec2(0, 23)} size={vec2(200, 4)}><p class="hint">children()</p></Spot>
 }
 
 // Puts its children over a part of the world. Its sides run `across` and `down`.

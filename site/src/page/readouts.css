@@ -41,6 +41,11 @@ footer {
   padding: 0.2rem 1rem 0.5rem;
 }
 
+/* Its room is kept while there's no hint, so that the ship doesn't move from under a press. */
+.hint-line { grid-column: 1 / -1; min-height: 1rem; font-size: 0.82rem; line-height: 1rem; }
+.hint { margin: 0; color: #d5ecf5; text-align: center; }
+.narrow { display: none; }
+
 .plan {
   margin: 0;
   padding: 0.1rem 0.7rem;
@@ -59,7 +64,11 @@ footer {
 .pumps { --ore: #58c4e0; grid-column: 1 / -1; white-space: normal; }
 
 @media (max-width: 1100px) {
-  .plan { font-size: 0.76rem; }
+  .plan, .hint-line { font-size: 0.76rem; }
+}
+
+@media (max-width: 700px) {
+  .narrow { display: inline; }
 }
 
 @media (640px < width <= 860px) {
@@ -68,4 +77,8 @@ footer {
 
 @media (max-width: 640px) {
   footer { grid-template-columns: minmax(0, 1fr); }
+}
+
+@media (max-width: 560px) {
+  .hint-line { min-height: 2rem; }
 }

@@ -1,4 +1,4 @@
-// The figures and plans that are written above and below the picture.
+// The figures, hints and plans that are written above and below the picture.
 import ../rules/ship
 import ../rules/terminal { belt_count }
 import ./session
@@ -72,8 +72,24 @@ view Gauge(name: Str, words: Str, share: F64, is_level: Bool? = none) {
   </div>
 }
 
+view Hint() {
+  <div class="hint-line">
+    if session.is_open and session.harbor.call.needs_trimming() {
+      <p class="hint">
+        "She needs trimming. Pump her ballast until the trim needle rests in its green box."
+      </p>
+    } else if session.is_open and not session.has_played {
+      <p class="hint">
+        <span class="narrow">"Swipe along her. "</span>
+        "Press a ring to connect a pile to a belt, or press a hold to pour by hand."
+      </p>
+    }
+  </div>
+}
+
 pub view Plans() {
   <footer>
+    <Hint/>
     for id in 0..belt_count {
       ore = session.harbor.call.pier.belts[id].ore
       <p class="plan ore-{ore.name}">

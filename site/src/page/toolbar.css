@@ -11,8 +11,19 @@
 .tools button { min-width: 0; max-width: 100%; color: inherit; }
 .tools button[aria-pressed="true"] { background: #ffb347; color: #221400; }
 
-.switches { position: relative; display: grid; gap: 0.2rem; white-space: nowrap; }
-.stowage-note { position: absolute; top: 100%; right: 0.5rem; margin: 0; color: #ffd9a0; font-size: 0.7rem; line-height: 1.2; }
+.switches { display: grid; gap: 0.2rem; white-space: nowrap; }
+
+/* The note's line is kept for it, so that it covers nothing and moves nothing. */
+.stowage-note {
+  contain: inline-size;
+  height: 1.2em;
+  margin: 0;
+  color: #ffd9a0;
+  font-size: 0.7rem;
+  line-height: 1.2;
+  text-align: right;
+  white-space: nowrap;
+}
 
 /* Here the tools have a row of their own, with room to spare. */
 @media (480px < width < 1180px) {

@@ -85,6 +85,7 @@ pub view Toolbar() {
     >
       <Icon name={icons.circle_question_mark}/>
     </button>
+    <p class="stowage-note" role="status">{wording.stowage_note(session.harbor)}</p>
   </div>
   if @shows_help { <Help on.close={@shows_help = false}/> }
 }
@@ -109,7 +110,6 @@ view Switches() {
       />
       "Stowage plan"
     </label>
-    <p class="stowage-note" role="status">{wording.stowage_note(session.harbor)}</p>
   </div>
 }
 
