@@ -298,3 +298,40 @@ test "no control moves as a hint or a note comes and goes" {
   in_every_window(tab, _ => later.push(tab.bounding_boxes(controls)))
   expect later == places
 }
+
+// ## Short windows
+
+fn lies_within(inner: BoundingBox, outer: BoundingBox) -> Bool {
+  outer.x <= inner.x
+    and inner.x + inner.width <= outer.x + outer.width
+    and lies_level_with(inner, outer)
+}
+
+// Whether it's within the other from top to bottom, wherever it is from side to side.
+fn lies_level_with(inner: BoundingBox, outer: BoundingBox) -> Bool {
+  outer.y <= inner.y and inner.y + inner.height <= outer.y + outer.height
+}
+
+fn expect_her_in_half_the_window(tab: BrowserTab) {
+  (window, berth) = (tab.bounding_box(css("canvas")), tab.bounding_box(css(".berth")))
+  expect berth.height * 2.0 >= window.height and lies_within(berth, window)
+  expect not tab.bounding_boxes(css("header, footer")).any(panel => panel.overlaps(berth))
+  expect tab.bounding_boxes(css(".hold, .tank")).count(box => lies_within(box, berth)) == 16
+  expect tab.bounding_boxes(css(".gauge")).count(box => lies_within(box, window)) == 2
+}
+
+test "a phone on its side opens on the whole ship and both gauges, and scrolls up to the rings" {
+  set_time_limit(240s)
+  tab = open_at(844, 390)
+  expect_her_in_half_the_window(tab)
+
+  hold = tab.bounding_boxes(css(".hold"))[3]
+  press_at(tab, hold.x + hold.width / 2.0, hold.y + hold.height / 2.0, is_tap: true)
+  expect tab.texts(css(".dropped"))[3] == "Needs a belt on malachite"
+
+  tab.scroll_by(css(".berth"), 0.0, -500.0)
+  wait(1s)
+  ring = tab.bounding_box("Connect Malachite to belt A")
+  press_at(tab, ring.x + ring.width / 2.0, ring.y + ring.height / 2.0, is_tap: true)
+  expect tab.attribute("Connect Malachite to belt A", "aria-pressed") == "true"
+}
