@@ -335,3 +335,53 @@ test "a phone on its side opens on the whole ship and both gauges, and scrolls u
   press_at(tab, ring.x + ring.width / 2.0, ring.y + ring.height / 2.0, is_tap: true)
   expect tab.attribute("Connect Malachite to belt A", "aria-pressed") == "true"
 }
+
+test "it still shows all of her once she's deep, with all nine pumps named" {
+  set_time_limit(480s)
+  tab = open_at(844, 390)
+  deepen_ferrous_belle(tab)
+  expect_her_in_half_the_window(tab)
+  for tank in tanks { tab.click("Pump {tank}, which is held") }
+  expect_her_in_half_the_window(tab)
+}
+
+fn expect_her_in_view(tab: BrowserTab) {
+  (window, berth) = (tab.bounding_box(css("canvas")), tab.bounding_box(css(".berth")))
+  parts = tab.bounding_boxes(css(".hold, .tank"))
+  expect parts.all(box => lies_level_with(box, berth) and lies_level_with(box, window))
+
+  // A narrow window shows as much of her as it has room for.
+  expect parts.count(box => lies_within(box, berth)) >= if berth.width >= 700.0 { 16 } else { 6 }
+}
+
+test "any short window opens on the ship, and can be scrolled to every control and figure" {
+  set_time_limit(960s)
+  (width, height) = each((320, 240), (320, 568), (568, 320), (740, 360), (1280, 200), (1280, 500))
+  tab = open_at(width, height)
+  expect_her_in_view(tab)
+
+  // Only the wheel is used, since a test's pointer would scroll what a person can't.
+  window = tab.bounding_box(css("canvas"))
+  for (way, outside, inside) in [(1.0, ".pumps", ".limit"), (-1.0, "h1", ".pile")] {
+    for _ in 0..2 {
+      tab.scroll_by(css(".harbor"), 0.0, way * 1000.0)
+      tab.scroll_by(css(".berth"), 0.0, way * 1000.0)
+      wait(1s)
+    }
+
+    berth = tab.bounding_box(css(".berth"))
+    expect tab.bounding_boxes(css(inside)).all(box => lies_level_with(box, berth))
+    expect lies_within(tab.bounding_box(css(outside)), window)
+  }
+}
+
+test "a window that's turned or resized comes back to the ship" {
+  set_time_limit(480s)
+  tab = open_at(390, 844)
+  tab.click("Pause")
+  in_every_window(tab, _ => {
+    wait(250ms)
+    expect_her_in_view(tab)
+    tab.scroll_by(css(".berth"), 0.0, -1000.0)
+  })
+}
