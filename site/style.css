@@ -7,16 +7,18 @@ html, body { margin: 0; height: 100%; overflow: hidden; background: #050b16; }
   position: fixed;
   inset: 0;
   display: grid;
-  grid-template: "header" auto "berth" minmax(0, 1fr) "footer" auto / minmax(0, 1fr);
+  grid-template: "header" auto "picture" minmax(150px, 1fr) "footer" auto / minmax(0, 1fr);
+  overflow: hidden auto; /* The picture keeps room for the ship, so a tiny window has to scroll. */
   color: #eef3fa;
   font-variant-numeric: tabular-nums;
 }
 
-canvas { position: absolute; inset: 0; z-index: -1; width: 100%; height: 100%; }
+canvas { position: fixed; inset: 0; z-index: -1; width: 100%; height: 100%; }
 .harbor > .alert { position: absolute; top: 45%; left: 50%; translate: -50% 0; pointer-events: none; }
 
 /* The stage is as large as will fit. In a small window it keeps a usable size, and scrolls. */
-.berth { grid-area: berth; display: grid; overflow: auto; container-type: size; scrollbar-width: thin; }
+.picture { grid-area: picture; container-type: size; }
+.berth { height: 100%; display: grid; overflow: auto; container-type: size; scrollbar-width: thin; }
 
 #stage {
   position: relative;
@@ -25,6 +27,9 @@ canvas { position: absolute; inset: 0; z-index: -1; width: 100%; height: 100%; }
   margin: auto;
   container-type: inline-size;
 }
+
+/* The margin lets the pumps' line wrap without hiding a deep ship's tanks. */
+#ship { scroll-margin-bottom: 1.25rem; }
 
 .ore-hematite { --ore: #f2543f; }
 .ore-limonite { --ore: #f3c24a; }
@@ -42,9 +47,15 @@ canvas { position: absolute; inset: 0; z-index: -1; width: 100%; height: 100%; }
   text-shadow: 0 1px 3px #0008;
 }
 
-/* In a short window the pier scrolls up behind the header. */
-@media (max-height: 560px) {
-  .harbor > header { background: #070b1ce6; }
+/* What has scrolled out of the berth takes no press, so it mustn't show through the text. */
+@container (height < 450px) {
+  .berth { box-shadow: 0 0 0 100vmax #070b1c; }
+}
+
+.harbor > :is(header, footer) { position: relative; z-index: 1; } /* They're over that shadow. */
+
+@media (max-height: 560px) and (min-width: 480px) {
+  .harbor > header { gap: 0.1rem 0.7rem; padding: 0.3rem 0.7rem 0.2rem; }
 }
 
 /* The list is larger than its toasts, and may lie over a control. */

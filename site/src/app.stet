@@ -24,8 +24,10 @@ view Page() {
       <Gauges/>
       <toolbar.Toolbar/>
     </header>
-    <div class="berth">
-      <div id="stage"><Controls/></div>
+    <div class="picture">
+      <div class="berth">
+        <div id="stage"><Controls/></div>
+      </div>
     </div>
     <Plans/>
     if session.has_gpu == false {

@@ -11,6 +11,15 @@ import ./session
 import ./wording { belt_name, tank_name, tonnes }
 
 pub view Controls() {
+  // A window that can't show the whole stage opens on the ship, as does a phone that's turned.
+  task show_ship {
+    loop {
+      Window.scroll_into_view("ship")
+      await Window.wait_for(["resize"])
+    }
+  }
+
+  <Spot center={stage.ship_area.center()} size={stage.ship_area.size}><div id="ship"></div></Spot>
   for ore in Ore.all { <PileLabel ore={ore}/> }
   for id in 0..belt_count {
     for ore in Ore.all { <Switch ore={ore} id={id}/> }

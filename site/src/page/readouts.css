@@ -52,7 +52,7 @@ footer {
   overflow: hidden;
   border-left: 3px solid var(--ore);
   border-radius: 4px;
-  background: #121a2a; /* In a short window, the picture scrolls behind it. */
+  background: #121a2a;
   font-size: 0.82rem;
   white-space: nowrap;
   text-overflow: ellipsis;
@@ -81,4 +81,20 @@ footer {
 
 @media (max-width: 560px) {
   .hint-line { min-height: 2rem; }
+}
+
+@media (max-width: 400px) {
+  .gauges { column-gap: 0.7rem; }
+}
+
+/* A phone on its side has no height to spare, so the figures are smaller and share one row. */
+@media (max-height: 560px) and (min-width: 480px) {
+  h1 { font-size: 1rem; }
+  hgroup p { font-size: 0.8rem; }
+  .gauges { width: 15rem; gap: 0.2rem 0.6rem; font-size: 0.8rem; line-height: 1.15; }
+  .gauges .scale { margin-top: 3px; }
+  .gauge { width: 7.2rem; }
+  .weight { display: flex; flex-wrap: wrap; align-items: baseline; column-gap: 0.4rem; }
+  .weight .parts { width: 100%; }
+  footer { gap: 0.15rem 0.4rem; padding: 0.2rem 0.7rem; }
 }

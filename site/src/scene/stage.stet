@@ -76,6 +76,9 @@ pub fn tank_area(section: SectionId) -> Area {
   }
 }
 
+// The part of the world that her holds and tanks stay in, from empty to deep.
+pub const ship_area = Area { top_left: vec2(-103, -20), size: vec2(206, 45) }
+
 // The water that a narrow section displaces for each unit that it sinks.
 const tonnes_per_draft: F32 = 262
 
