@@ -551,6 +551,24 @@ test "the help and the switch's tip say that her plan can be turned back on" {
   expect not tab.has_text(css(".help"), "for good")
 }
 
+fn connected_piles(tab: BrowserTab) -> List<Text> { tab.texts(css(".plan:not(.pumps) b")) }
+
+test "rings count while a ship is coming in, and not while the last is sailing, as the help says" {
+  tab = open_plain()
+  expect becomes_true(80s, () => status(tab) == "Marigold · Sailing")
+  for belt in ["A", "B", "C"] { tab.click("Connect Azurite to belt {belt}") }
+  expect becomes_true(15s, () => status(tab) == "Storm Petrel · Coming in")
+  expect connected_piles(tab) == ["A · Limonite", "B · Malachite", "C · Azurite"]
+
+  tab.click("Connect Hematite to belt A")
+  expect becomes_true(10s, () => status(tab).starts_with("Storm Petrel · 0% loaded"))
+  expect connected_piles(tab) == ["A · Hematite", "B · Malachite", "C · Azurite"]
+
+  tab.click("Help")
+  expect tab.has_text(css(".help"), "whichever rings were pressed while the last one was sailing")
+  expect tab.has_text(css(".help"), "Rings that you press while she's coming in count.")
+}
+
 test "the hint goes once it's followed, and the help opens and closes" {
   tab = open_plain()
   expect tab.count(css(".hint")) == 1

@@ -130,6 +130,10 @@ view Help(on.close) {
         " connect a pile to a belt, and to the loader that has its letter. While no open layer lacks a belt's ore, its rings for the ores that are lacking are marked."
       </li>
       <li>
+        <b>"Each ship comes in"</b>
+        " with her own piles connected to the belts, whichever rings were pressed while the last one was sailing. Rings that you press while she's coming in count."
+      </li>
+      <li>
         <b>"The planner"</b>
         " pours to the plan and pumps the ballast. It only pours what's safe once the belts have emptied, and switches a belt that has had nothing safe to pour for four seconds."
       </li>
