@@ -17,7 +17,7 @@
 .stowage-note {
   contain: inline-size;
   height: 1.2em;
-  margin: 0;
+  margin: 0.15rem 0 0;
   color: #ffd9a0;
   font-size: 0.7rem;
   line-height: 1.2;
