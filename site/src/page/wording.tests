@@ -1,11 +1,10 @@
-import ../rules/call { steps_per_second }
 import ../rules/fleet { Vessel }
+import ../rules/helpers {
+  awaiting_petrel, finish_call, free_harbor, holding_the_stern, load_by_hand, marigold_stowed, run,
+  run_until,
+}
 import ../rules/limits { Gauge }
 import ../rules/ship
-
-fn run(edit busy: Harbor, seconds: Int) {
-  for _ in 0..seconds * steps_per_second { _ = busy.step() }
-}
 
 expect clock(67) == "1:07"
 expect (bending(0.334), bending(-1.001)) == ("34% sag", "101% hog")
@@ -30,7 +29,7 @@ test "a gauge reads the least whole percentage that her reading doesn't pass" {
 }
 
 test "a belt says what it's pouring, or why it isn't" {
-  var busy = harbor.free_harbor()
+  var busy = free_harbor()
   busy.switch_planner()
   expect belt_plan(busy, 0) == "Press a hold to pour"
 
@@ -57,9 +56,9 @@ test "under her plan, a belt whose ore no layer lacks says what it's waiting for
     and belt_plan(busy, 0) == "Press a hold to pour"
 
   busy.switch_planner()
-  while Ore.all.any(ore => busy.call.ship().lacks(ore)) or not busy.call.pier.is_free(0) {
-    _ = busy.step()
-  }
+  run_until(edit busy, now => {
+    not Ore.all.any(ore => now.call.ship().lacks(ore)) and now.call.pier.is_free(0)
+  })
 
   busy.connect(0, Ore.all.max_by(ore => busy.call.pier.wanted(ore)) else :hematite)
   expect belt_plan(busy, 0) == "Waiting for a layer to land"
@@ -78,7 +77,7 @@ test "the pumps say which way each is running" {
 }
 
 test "the pumps name each held tank" {
-  var busy = harbor.holding_the_stern()
+  var busy = holding_the_stern()
   expect pump_plan(busy.call.pier) == "holding the stern tank, draining tank 1"
   busy.switch_pump(1)
   expect pump_plan(busy.call.pier) == "holding the stern tank and tank 1"
@@ -86,13 +85,13 @@ test "the pumps name each held tank" {
 
 // A harbor whose ship has just cast off, after these pours by hand and no others.
 fn after_pours(holds: [ship.HoldId]) -> Harbor {
-  var busy = harbor.free_harbor()
+  var busy = free_harbor()
   busy.switch_planner()
   for hold in holds { busy.request_pour(hold) }
   run(edit busy, 12)
-  while not (busy.call.requests.is_empty() and busy.call.pier.is_still()) { _ = busy.step() }
+  run_until(edit busy, now => now.call.requests.is_empty() and now.call.pier.is_still())
   busy.send_off()
-  while busy.phase is :loading { _ = busy.step() }
+  finish_call(edit busy)
   busy
 }
 
@@ -110,16 +109,16 @@ test "a ship that tips too far is said to have gone down" {
 }
 
 test "a ship's time by hand is shown beside the planner's, and the verdict says when it's beaten" {
-  var busy = harbor.awaiting_petrel()
-  harbor.load_by_hand(edit busy, idle_seconds: 60)
+  var busy = awaiting_petrel()
+  load_by_hand(edit busy, idle_seconds: 60)
   first = clock(busy.call.seconds())
   expect best_times(busy) == "{first} by hand, – with the planner"
   expect verdict(busy).starts_with("Storm Petrel sails full, sound and level after {first}. ")
 
   busy.switch_planner()
-  for _ in 0..4 { harbor.finish_call(edit busy) }
+  for _ in 0..4 { finish_call(edit busy) }
   busy.switch_planner()
-  harbor.load_by_hand(edit busy)
+  load_by_hand(edit busy)
   second = clock(busy.call.seconds())
   expect best_times(busy) == "{second} by hand, – with the planner"
   expect verdict(busy)
@@ -127,7 +126,7 @@ test "a ship's time by hand is shown beside the planner's, and the verdict says 
 }
 
 test "a full ship is said to need trimming until she's level, or gives up her plan" {
-  var busy = harbor.marigold_stowed()
+  var busy = marigold_stowed()
   expect status(busy) == "Needs trimming at {clock(busy.call.seconds())}"
   expect trim(busy.call.strain().trim) == "9% stern down"
 
@@ -139,12 +138,12 @@ test "a full ship is said to need trimming until she's level, or gives up her pl
 
 fn verdict_if_sent_off(take busy: Harbor) -> Text {
   busy.send_off()
-  harbor.finish_call(edit busy)
+  finish_call(edit busy)
   verdict(busy)
 }
 
 test "the verdict on a full ship that sets no time says what was missing" {
-  var busy = harbor.marigold_stowed()
+  var busy = marigold_stowed()
   expect verdict_if_sent_off(busy).starts_with(
     "Marigold sails full and sound after {clock(busy.call.seconds())}. She isn't level, so she sets no time. "
   )
@@ -157,7 +156,7 @@ test "the verdict on a full ship that sets no time says what was missing" {
 }
 
 test "so does the verdict on a ship that sails short" {
-  expect verdict_if_sent_off(harbor.free_harbor())
+  expect verdict_if_sent_off(free_harbor())
     .ends_with("She isn't under her plan, isn't full and isn't level, so she sets no time.")
 
   var busy = Harbor()
@@ -169,5 +168,5 @@ test "so does the verdict on a ship that sails short" {
 }
 
 test "a hold that has all its layers is said to be full" {
-  expect hold_name(harbor.marigold_stowed().call.ship(), 2) == "Pour into hold 2, which is full"
+  expect hold_name(marigold_stowed().call.ship(), 2) == "Pour into hold 2, which is full"
 }

@@ -1,16 +1,12 @@
-import ./ore { Mix }
-
-fn sample_call(vessel: Vessel = :marigold) -> Call { Call(vessel, pier.sample_pier().belts) }
-
-fn run(edit call: Call, seconds: Int, is_planning: Bool = true) {
-  for _ in 0..seconds * steps_per_second {
-    if not call.is_over() { _ = call.step(is_planning) }
-  }
+import ./harbor { harbor_with }
+import ./helpers {
+  call_under_plan, hand_gates, is_stowed_to_plan, run_call, sample_call, stow_by_hand,
 }
+import ./ore { Mix }
 
 test "the planner fills every ship's order, and leaves her level and mostly dry" {
   var call = sample_call(Vessel.all[each(0..Vessel.all.size)])
-  run(edit call, 100)
+  run_call(edit call, 100)
   expect call.is_over() and call.is_filled() and call.condition == :sound
   expect call.ship().ballast() <= 2400
   expect call.strain().trim.abs() < 0.35 and call.strain().bending.abs() < 0.65
@@ -20,24 +16,24 @@ test "filling the middle hold first breaks her" {
   var call = sample_call()
   for id in 0..belt_count { call.connect(id, :hematite) }
   for _ in 0..5 { call.request_pour(4) }
-  run(edit call, 30, is_planning: false)
+  run_call(edit call, 30, is_planning: false)
   expect call.condition == :broken and call.strain().bending > 1.3 and call.is_over()
 }
 
 test "filling the after holds first tips her" {
   var call = sample_call()
   for hold in [2, 2, 2, 3, 2, 3, 2, 1, 1, 1] { call.request_pour(hold) }
-  run(edit call, 40, is_planning: false)
+  run_call(edit call, 40, is_planning: false)
   expect call.condition == :tipped and call.strain().trim < -2.2
 }
 
 test "a strained ship stays so, though the planner pumps her level again" {
   var call = sample_call()
   for _ in 0..2 { call.request_pour(1) }
-  run(edit call, 15, is_planning: false)
+  run_call(edit call, 15, is_planning: false)
   expect call.condition == :strained
 
-  run(edit call, 120)
+  run_call(edit call, 120)
   expect call.is_filled() and call.condition == :strained and call.strain().condition() == :sound
 }
 
@@ -49,11 +45,11 @@ fn hold_idle_tank(edit call: Call, section: SectionId) {
 test "with its tanks held, the same ship has no safe pour, and sails short after the usual wait" {
   var call = sample_call()
   for _ in 0..2 { call.request_pour(1) }
-  run(edit call, 15, is_planning: false)
+  run_call(edit call, 15, is_planning: false)
   for section in hull.sections { hold_idle_tank(edit call, section) }
-  run(edit call, 11)
+  run_call(edit call, 11)
   expect not call.is_closing
-  run(edit call, 1)
+  run_call(edit call, 1)
   expect call.is_over() and not call.is_filled() and call.ship().ballast() == 21_600
 }
 
@@ -61,14 +57,14 @@ test "whichever tank is held, the planner pumps the others, and fills her order"
   var call = sample_call(Vessel.all[each(0..Vessel.all.size)])
   section = each(0..hull.section_count)
   hold_idle_tank(edit call, section)
-  run(edit call, 120)
+  run_call(edit call, 120)
   expect call.is_over() and call.is_filled() and call.condition == :sound
   expect call.ship().parts[section].ballast == 2400 and call.ship().ballast() <= 4800
 }
 
 test "a person's pour takes the planner's belt at once" {
   var call = sample_call()
-  run(edit call, 1)
+  run_call(edit call, 1)
   call.request_pour(6)
   _ = call.step(true)
   expect call.requests.is_empty()
@@ -84,30 +80,30 @@ test "no more pours are queued for a hold than it has room for" {
 test "a tank's pump is started, stopped and reversed by hand" {
   var call = sample_call()
   call.switch_pump(8, false)
-  run(edit call, 10, is_planning: false)
+  run_call(edit call, 10, is_planning: false)
   call.switch_pump(8, false)
-  run(edit call, 5, is_planning: false)
+  run_call(edit call, 5, is_planning: false)
   expect call.ship().parts[8].ballast == 600
 
   call.switch_pump(8, false)
-  run(edit call, 15, is_planning: false)
+  run_call(edit call, 15, is_planning: false)
   expect call.ship().parts[8].ballast == 2400
 }
 
 test "she waits for as long as the belts are stopped" {
   var call = sample_call()
   for id in 0..belt_count { call.switch_belt(id) }
-  run(edit call, 90)
+  run_call(edit call, 90)
   expect not call.is_closing and call.ship().cargo() == 0
 }
 
 test "closing early clears every belt, and the planner's ore on a stopped one goes back" {
   var call = sample_call()
-  run(edit call, 2)
+  run_call(edit call, 2)
   call.switch_belt(0)
   expect call.pier.terminal.piles.of(:hematite) < 6000
   call.close()
-  run(edit call, 20)
+  run_call(edit call, 20)
   expect call.is_over() and not call.is_filled()
   expect call.ship().aboard(:hematite) == 0 and call.ship().aboard(:limonite) > 0
   expect Ore.all.all(ore => call.pier.terminal.piles.of(ore) + call.ship().aboard(ore) == 6000)
@@ -121,7 +117,7 @@ fn apply(edit call: Call, switching: Switching) {
   match switching {
     :connect(id, ore) => call.connect(id, ore)
     :switch_belt(id) => call.switch_belt(id)
-    :wait(seconds) => run(edit call, seconds)
+    :wait(seconds) => run_call(edit call, seconds)
   }
 }
 
@@ -138,7 +134,7 @@ fn finish(edit call: Call) {
     if not call.pier.belts[id].is_running { call.switch_belt(id) }
   }
 
-  run(edit call, 300)
+  run_call(edit call, 300)
 }
 
 test "however the belts are switched, she ends up full and sound" (
@@ -167,7 +163,7 @@ test "she gets what was on the running belts when she closed, and the piles get 
 ) {
   set_time_limit(120s)
   var call = sample_call(vessel)
-  run(edit call, 6)
+  run_call(edit call, 6)
   for move in moves { meddle(edit call, move) }
   for id, is_stopped in stops {
     if is_stopped == call.pier.belts[id].is_running { call.switch_belt(id) }
@@ -180,7 +176,7 @@ test "she gets what was on the running belts when she closed, and the piles get 
   )
 
   call.close()
-  run(edit call, 15)
+  run_call(edit call, 15)
   expect call.is_over() and Ore.all.map(ore => call.ship().aboard(ore)) == due
   expect Ore.all.map(ore => 6000 - call.pier.terminal.piles.of(ore)) == due
 }
@@ -189,7 +185,7 @@ test "a pour and a pump by hand that are safe don't overrule her" {
   var call = sample_call()
   call.request_pour(4)
   call.switch_pump(0, false)
-  run(edit call, 20, is_planning: false)
+  run_call(edit call, 20, is_planning: false)
   expect call.ship().aboard(:hematite) == 540 and call.ship().parts[0].ballast == 0
   expect not call.ship().is_overruled and call.condition == :sound
 }
@@ -212,7 +208,7 @@ test "a wreck takes just the ore that was on the belts, whatever is pressed" {
   call.request_pour(2)
   call.switch_pump(0, true)
   call.switch_belt(0)
-  run(edit call, 30)
+  run_call(edit call, 30)
   expect call.is_over() and call.pier.terminal.piles == piles and call.ship().ballast() == 21_600
 }
 
@@ -225,25 +221,25 @@ test "she's only full once she has all of every ore" {
 test "the planner gives a person four seconds to switch a belt whose ore is finished" {
   var call = sample_call()
   while not (call.pier.is_free(2) and call.pier.wanted(:azurite) == 0) { _ = call.step(true) }
-  run(edit call, 3)
+  run_call(edit call, 3)
   expect call.pier.belts[2].ore == :azurite
-  run(edit call, 2)
+  run_call(edit call, 2)
   expect call.pier.belts[2].ore != :azurite
 }
 
 test "those four seconds start again when the planner is turned off and on" {
   var call = sample_call()
   while not (call.pier.is_free(2) and call.pier.wanted(:azurite) == 0) { _ = call.step(true) }
-  run(edit call, 3)
-  run(edit call, 1, is_planning: false)
-  run(edit call, 3)
+  run_call(edit call, 3)
+  run_call(edit call, 1, is_planning: false)
+  run_call(edit call, 3)
   expect call.pier.belts[2].ore == :azurite
 }
 
 test "if a person leaves the planner no safe pour, she sails short" {
   var call = sample_call()
   for _ in 0..4 { call.request_pour(1) }
-  run(edit call, 45)
+  run_call(edit call, 45)
   expect call.is_over() and not call.is_filled() and call.condition == :strained
   expect call.ship().aboard(:malachite) == 0 and not call.ship().is_secure()
 }
@@ -257,38 +253,38 @@ fn think_better_of(
   is_planning: Bool = true,
 ) {
   for _ in 0..presses { call.request_pour(hold) }
-  run(edit call, seconds, is_planning: is_planning)
+  run_call(edit call, seconds, is_planning: is_planning)
   for id in 0..belt_count { call.switch_belt(id) }
 }
 
 test "the planner doesn't tip her to balance ore that a person has stopped on the belts" {
   var call = sample_call(:ferrous)
-  run(edit call, 19)
+  run_call(edit call, 19)
   think_better_of(edit call, hold: 1, presses: 3, seconds: 1)
   expect not call.ship().is_secure()
 
-  run(edit call, 60)
+  run_call(edit call, 60)
   expect call.condition == :sound
 }
 
 test "the planner doesn't break an empty ship to make ready for ore that never lands" {
   var call = sample_call(:patience)
   think_better_of(edit call, hold: 4, presses: 5, seconds: 5)
-  run(edit call, 60)
+  run_call(edit call, 60)
   expect call.ship().cargo() == 0 and call.condition == :sound
 }
 
 test "after a slip by hand, she's never further past a limit with the planner on than off" {
   set_time_limit(120s)
   var helped = sample_call(Vessel.all[each(0..Vessel.all.size)])
-  run(edit helped, each(0, 19))
+  run_call(edit helped, each(0, 19))
   (hold, seconds) = (each(1..=7), each(1, 3))
   var alone = copy helped
 
   think_better_of(edit helped, hold, 3, seconds)
   think_better_of(edit alone, hold, 3, seconds, is_planning: false)
-  run(edit helped, 30)
-  run(edit alone, 30, is_planning: false)
+  run_call(edit helped, 30)
+  run_call(edit alone, 30, is_planning: false)
   expect helped.peak.bending <= max(alone.peak.bending, 1.0)
   expect helped.peak.trim <= max(alone.peak.trim, 1.0)
 }
@@ -297,9 +293,9 @@ test "after a slip by hand, she's never further past a limit with the planner on
 fn stuck_call() -> Call {
   var call = sample_call()
   for _ in 0..4 { call.request_pour(1) }
-  run(edit call, 1)
+  run_call(edit call, 1)
   while not call.pier.is_still() { _ = call.step(true) }
-  run(edit call, 10)
+  run_call(edit call, 10)
   call
 }
 
@@ -307,10 +303,10 @@ test "the planner finishes a ship that a person has taken over, leveled and hand
   var call = stuck_call()
   for hold in [4, 5, 6, 3, 6, 5, 5, 6, 7, 7, 7, 7, 3, 4, 2, 4, 2] { call.request_pour(hold) }
   for section in 2..hull.section_count { call.switch_pump(section, false) }
-  run(edit call, 60, is_planning: false)
+  run_call(edit call, 60, is_planning: false)
   expect call.ship().is_secure() and call.ship().aboard(:malachite) == 0 and not call.is_closing
 
-  run(edit call, 60)
+  run_call(edit call, 60)
   expect call.is_filled()
 }
 
@@ -345,32 +341,17 @@ test "the planner only gives up after twelve seconds on end of being on, with no
 
 // ## Presses under her plan
 
-fn call_under_plan(vessel: Vessel = :marigold) -> Call {
-  var call = sample_call(vessel)
-  call.set_under_plan(true)
-  call
-}
-
-// The belt, the hold and the grains of each pour by hand whose gate is open.
-pub fn hand_gates(call: Call) -> List<(Int, Int, Int)> {
-  call.pier.terminal.pours
-    .filter(pour => pour.waiting > 0 and pour.route.author is :hand)
-    .map(
-      pour => (Int(pour.route.belt), Int(pour.route.hold), pour.waiting + pour.riding + pour.landed)
-    )
-}
-
 test "a press pours what the layer lacks, and one that waits holds up no other hold's" {
   var call = call_under_plan()
   for hold in [4, 4, 4, 2] { call.request_pour(hold) }
   _ = call.step(false)
   expect hand_gates(call) == [(0, 4, 540), (1, 2, 540)] and call.requests == [4, 4]
 
-  run(edit call, 5, is_planning: false)
+  run_call(edit call, 5, is_planning: false)
   expect hand_gates(call) == [(0, 4, 160)] and call.requests.is_empty()
   expect call.dropped[4]?.reason == :lacks_nothing(:hematite) and call.dropped[2] is none
 
-  run(edit call, 20, is_planning: false)
+  run_call(edit call, 20, is_planning: false)
   expect call.ship().cargo() == 7060 and call.dropped[4] is none
   expect call.ship().lacking(4, :malachite) * 5 == 4000
     and call.ship().lacking(2, :limonite) * 4 == 1040
@@ -379,12 +360,12 @@ test "a press pours what the layer lacks, and one that waits holds up no other h
 test "a press with no belt on its ore is dropped for good, even if no time passes" {
   var call = call_under_plan()
   call.request_pour(5)
-  run(edit call, each(0, 20), is_planning: false)
+  run_call(edit call, each(0, 20), is_planning: false)
   expect call.dropped[5]?.reason == :no_belt(:malachite)
 
   call.connect(1, :malachite)
   expect call.dropped[5] is none
-  run(edit call, 20, is_planning: false)
+  run_call(edit call, 20, is_planning: false)
   expect call.ship().is_empty()
 
   call.request_pour(5)
@@ -395,12 +376,12 @@ test "a press with no belt on its ore is dropped for good, even if no time passe
 test "connecting the last belt away cuts its pour short, and drops the presses that waited for it" {
   var call = call_under_plan()
   for _ in 0..each(1, 2) { call.request_pour(4) }
-  run(edit call, 2, is_planning: false)
+  run_call(edit call, 2, is_planning: false)
   call.connect(0, :limonite)
   expect call.requests.is_empty()
 
   call.request_pour(4)
-  run(edit call, 20, is_planning: false)
+  run_call(edit call, 20, is_planning: false)
   expect call.ship().cargo() == 240 * 7 and call.ship().lacking(4, :hematite) * 7 == 3220
 }
 
@@ -408,7 +389,7 @@ test "a press waits for a stopped belt, and takes the first that can serve it" {
   var call = call_under_plan()
   call.switch_belt(0)
   call.request_pour(4)
-  run(edit call, 5, is_planning: false)
+  run_call(edit call, 5, is_planning: false)
   expect call.requests == [4] and call.ship().is_empty()
 
   for id in [2, 1] { call.connect(id, :hematite) }
@@ -428,7 +409,7 @@ test "under her plan too, a press takes the planner's belt, and the grains that 
 test "nothing lands on a layer whose last grains are on a stopped belt" {
   var call = call_under_plan()
   for _ in 0..2 { call.request_pour(4) }
-  run(edit call, 7, is_planning: false)
+  run_call(edit call, 7, is_planning: false)
   call.switch_belt(0)
   expect call.ship().aboard(:hematite) == 80
     and call.pier.terminal.pours.sum(pour => pour.riding) == 620
@@ -438,9 +419,9 @@ test "nothing lands on a layer whose last grains are on a stopped belt" {
   _ = call.step(false)
   expect hand_gates(call).is_empty() and call.requests.is_empty()
 
-  run(edit call, 60)
+  run_call(edit call, 60)
   call.close()
-  run(edit call, 20)
+  run_call(edit call, 20)
   expect call.is_over() and call.condition == :sound
   expect call.ship().parts[4].cargo == Mix(hematite: 80)
 }
@@ -450,7 +431,7 @@ test "a press that's dropped just as its layer finishes keeps its reason for thr
   for _ in 0..2 { call.request_pour(4) }
   while call.ship().aboard(:hematite) < 698 { _ = call.step(false) }
   call.request_pour(4)
-  run(edit call, 3, is_planning: false)
+  run_call(edit call, 3, is_planning: false)
   expect call.dropped[4]?.reason == :lacks_nothing(:hematite)
   _ = call.step(false)
   expect call.dropped[4] is none
@@ -476,7 +457,7 @@ test "put under her plan, she drops the presses that it can't serve, even if no 
 
 test "turning her plan off and on drops no press, even one whose grains the planner has just taken" {
   var call = call_under_plan()
-  run(edit call, 17)
+  run_call(edit call, 17)
   call.switch_belt(0)
   call.request_pour(1)
   while call.pier.obstacle(1) is none { _ = call.step(true) }
@@ -494,7 +475,7 @@ test "while no open layer lacks a belt's ore, its rings for those that are lacki
   var call = call_under_plan()
   expect marked_rings(call) == [[], [], []]
   for hold in [3, 3, 7, 7] { call.request_pour(hold) }
-  run(edit call, 40, is_planning: false)
+  run_call(edit call, 40, is_planning: false)
   expect [3, 7].all(hold => call.ship().parts[hold].cargo == Mix(azurite: 600))
   expect marked_rings(call) == [[], [], [:hematite, :limonite, :malachite]]
 
@@ -505,18 +486,9 @@ test "while no open layer lacks a belt's ore, its rings for those that are lacki
 
 // ## The planner under her plan
 
-// Whether each hold has just the layers of her plan.
-pub fn is_stowed_to_plan(call: Call) -> Bool {
-  ship.holds.all(hold => {
-    var planned = Mix()
-    for layer in call.vessel.stowage()[hold - 1].layers { planned.add(layer.ore, layer.grains) }
-    call.ship().parts[hold].cargo == planned
-  })
-}
-
 test "the planner stows every ship to her plan, and trims her" {
   var call = call_under_plan(Vessel.all[each(0..Vessel.all.size)])
-  run(edit call, 150)
+  run_call(edit call, 150)
   expect call.is_over() and is_stowed_to_plan(call) and call.condition == :sound
   expect call.ship().is_level()
 }
@@ -524,7 +496,7 @@ test "the planner stows every ship to her plan, and trims her" {
 test "whichever tank is held, the planner still stows her to her plan, and trims her" {
   var call = call_under_plan(Vessel.all[each(0..Vessel.all.size)])
   hold_idle_tank(edit call, each(0..hull.section_count))
-  run(edit call, 150)
+  run_call(edit call, 150)
   expect call.is_over() and is_stowed_to_plan(call) and call.ship().is_level()
 }
 
@@ -532,7 +504,7 @@ test "a belt that has had nothing to pour for four seconds is connected to an or
   // Each of her holds begins with hematite.
   var call = call_under_plan(:ferrous)
   call.switch_belt(2)
-  run(edit call, 4)
+  run_call(edit call, 4)
   expect call.pier.belts[1].ore == :limonite
   _ = call.step(true)
   expect call.pier.open_pour(1)?.route.ore == :hematite and call.pier.belts[2].ore == :azurite
@@ -540,42 +512,17 @@ test "a belt that has had nothing to pour for four seconds is connected to an or
 
 // ## Trimming
 
-pub data CarefulPress { belt: BeltId, ore: Ore, hold: HoldId }
-
-// A press that's safe under her plan, for the emptiest hold that has one, and a free belt for it.
-pub fn careful_press(call: Call) -> CarefulPress? {
-  if not call.requests.is_empty() { return none }
-  id = try [0, 1, 2].first_where(id => call.pier.is_free(id))
-  loaded = call.ship()
-  for hold in ship.holds.sorted_by(hold => -loaded.parts[hold].room()) {
-    ore = loaded.open_layer(hold)?.ore else continue
-    grains = min(hand_pour_grains, loaded.lacking(hold, ore))
-    if grains == 0 { continue }
-    var trial = copy loaded
-    if trial.expect_ore(hold, ore, grains, :planner) { return CarefulPress { belt: id, ore, hold } }
-  }
-
-  none
-}
-
 // She has her whole plan aboard, and nothing has been pumped.
 fn stowed_by_hand(vessel: Vessel = :marigold) -> Call {
-  var call = call_under_plan(vessel)
-  while not call.is_filled() {
-    if careful_press(call) is some(press) {
-      call.connect(press.belt, press.ore)
-      call.request_pour(press.hold)
-    }
-
-    run(edit call, 1, is_planning: false)
-  }
-
-  call
+  var busy = harbor_with(call_under_plan(vessel))
+  busy.switch_planner()
+  stow_by_hand(edit busy)
+  busy.call
 }
 
 test "every plan can be loaded soundly by hand, and she then waits to be trimmed" {
   var call = stowed_by_hand(Vessel.all[each(0..Vessel.all.size)])
-  run(edit call, 60, is_planning: false)
+  run_call(edit call, 60, is_planning: false)
   expect call.condition == :sound and call.needs_trimming() and not call.is_closing
 
   call.request_pour(1)
@@ -585,7 +532,7 @@ test "every plan can be loaded soundly by hand, and she then waits to be trimmed
 test "she doesn't cast off as a running pump takes her through level" {
   var call = stowed_by_hand()
   call.switch_pump(0, false)
-  run(edit call, 30, is_planning: false)
+  run_call(edit call, 30, is_planning: false)
   expect call.strain().trim > 0.3 and not call.is_closing
 }
 
@@ -598,11 +545,11 @@ test "the planner trims her with any one tank that can, and otherwise waits twel
 
   // A stopped belt doesn't keep a full ship waiting.
   call.switch_belt(1)
-  run(edit call, 11)
+  run_call(edit call, 11)
   expect free < 4 or not call.is_closing
 
   // She's down by the stern with every tank full, so only draining one aft can help.
-  run(edit call, 1)
+  run_call(edit call, 1)
   expect call.is_over() and call.ship().is_level() == (free < 4) and call.condition == :sound
 }
 
@@ -620,11 +567,11 @@ test "however a person has left her tanks, the planner trims a full ship that's 
       if seconds == second { call.switch_pump(section, false) }
     }
 
-    run(edit call, 1, is_planning: false)
+    run_call(edit call, 1, is_planning: false)
   }
 
   was_sound = call.condition == :sound
-  run(edit call, 90)
+  run_call(edit call, 90)
   expect call.is_over()
   if was_sound { expect call.ship().is_level() and call.condition == :sound }
 }
@@ -632,7 +579,7 @@ test "however a person has left her tanks, the planner trims a full ship that's 
 test "a ship that needs trimming sails as she is, once her plan is given up" {
   var call = stowed_by_hand()
   call.set_under_plan(false)
-  run(edit call, 1, is_planning: false)
+  run_call(edit call, 1, is_planning: false)
   expect call.is_over() and not call.ship().is_level()
 }
 
@@ -644,7 +591,7 @@ test "however the belts are switched under her plan, she ends up stowed to it, s
   var call = call_under_plan(vessel)
   for move in moves {
     apply(edit call, move)
-    run(edit call, 2)
+    run_call(edit call, 2)
   }
 
   finish(edit call)

@@ -1,14 +1,13 @@
+import ./helpers {
+  after_stopping, await_berthing, await_next_ship, awaiting_petrel, finish_call, free_harbor,
+  hand_gates, holding_the_stern, is_stowed_to_plan, load_by_hand, marigold_stowed, run, run_until,
+  tonnes_lacking,
+}
 import ./ore { Mix }
 
-fn run(edit harbor: Harbor, seconds: Int) {
-  for _ in 0..seconds * steps_per_second { _ = harbor.step() }
-}
-
-// The stowage plan is turned off before Marigold's first step.
-pub fn free_harbor() -> Harbor {
-  var harbor = Harbor()
-  harbor.switch_stowage()
-  harbor
+// A harbor that has this call at its pier. It's here since no other module can build a harbor.
+pub fn harbor_with(take call: Call) -> Harbor {
+  Harbor { is_stowage_on: call.ship().is_under_plan(), call }
 }
 
 test "left alone without plans, the harbor loads ship after ship, harms none and sets no time" {
@@ -16,12 +15,6 @@ test "left alone without plans, the harbor loads ship after ship, harms none and
   run(edit harbor, 30 * 60)
   expect harbor.tally.sound >= 17 and harbor.tally.harmed == 0
   expect times_set(harbor).is_empty()
-}
-
-// Runs until the ship that's at the pier, or else the next one, casts off.
-pub fn finish_call(edit harbor: Harbor) {
-  while harbor.phase is not :loading { _ = harbor.step() }
-  while harbor.phase is :loading { _ = harbor.step() }
 }
 
 test "without a plan, each ship takes as long as she always has, and is stowed just the same" {
@@ -46,7 +39,7 @@ test "the next ship finds full piles, and each belt on a different one" {
   for id in 0..3 { harbor.connect(id, :malachite) }
   run(edit harbor, 2)
   harbor.send_off()
-  while harbor.phase is not :arriving(_) { _ = harbor.step() }
+  await_next_ship(edit harbor)
   expect harbor.call.vessel == :petrel and harbor.call.ship().is_empty()
   expect harbor.call.pier.terminal.piles.grains() == 24_000
   expect harbor.call.pier.belts.map(carrier => carrier.ore) == [:limonite, :malachite, :azurite]
@@ -64,7 +57,7 @@ test "a wreck is counted as harmed, and makes way for the next ship" {
 test "a ship that's still coming in takes no pour or pump, and can't be sent off" {
   var harbor = free_harbor()
   harbor.send_off()
-  while harbor.phase is not :arriving(_) { _ = harbor.step() }
+  await_next_ship(edit harbor)
   harbor.request_pour(4)
   harbor.switch_pump(4)
   harbor.send_off()
@@ -73,16 +66,6 @@ test "a ship that's still coming in takes no pour or pump, and can't be sent off
 }
 
 // ## Ore that goes back
-
-// With the planner off, presses a hold, and stops some belts some seconds later.
-pub fn after_stopping(belts: [BeltId], hold: HoldId, presses: Int, seconds: Int) -> Harbor {
-  var harbor = free_harbor()
-  harbor.switch_planner()
-  for _ in 0..presses { harbor.request_pour(hold) }
-  run(edit harbor, seconds)
-  for id in belts { harbor.switch_belt(id) }
-  harbor
-}
 
 fn aboard(harbor: Harbor) -> List<Int> { Ore.all.map(ore => harbor.call.ship().aboard(ore)) }
 
@@ -104,7 +87,7 @@ test "only the running belt lands its ore, and the next ship finds all three run
   expect aboard(harbor) == [240, 0, 0, 0] and harbor.call.ship().cargo() == 1680
   expect harbor.call.pier.terminal.piles == Mix(5760, 6000, 6000, 6000)
 
-  while harbor.phase is not :arriving(_) { _ = harbor.step() }
+  await_next_ship(edit harbor)
   expect harbor.call.vessel == :petrel
   expect harbor.call.pier.belts.all(carrier => carrier.is_running)
 }
@@ -140,15 +123,6 @@ fn held_tanks(harbor: Harbor) -> List<SectionId> {
   hull.sections.filter(section => harbor.call.pier.held[section])
 }
 
-// The planner has been draining the stern tank for a second, and a person has just pressed it.
-pub fn holding_the_stern() -> Harbor {
-  var harbor = free_harbor()
-  run(edit harbor, 1)
-  expect harbor.call.ship().parts[0].ballast == 2220 and harbor.call.ship().parts[0].is_pumping()
-  harbor.switch_pump(0)
-  harbor
-}
-
 test "a held tank keeps its ballast until she sails, and the next ship has none held" {
   var harbor = holding_the_stern()
   expect held_tanks(harbor) == [0]
@@ -156,7 +130,7 @@ test "a held tank keeps its ballast until she sails, and the next ship has none 
   expect held_tanks(harbor) == [0] and harbor.call.ship().parts[0].ballast == 2220
   expect harbor.call.condition == :sound and harbor.call.is_filled()
 
-  while harbor.phase is not :arriving(_) { _ = harbor.step() }
+  await_next_ship(edit harbor)
   expect held_tanks(harbor).is_empty()
 }
 
@@ -165,7 +139,7 @@ test "the next press frees a held tank and pumps it, and reaching the goal holds
   run(edit harbor, 1)
   harbor.switch_pump(0)
   expect held_tanks(harbor).is_empty() and harbor.call.ship().parts[0].ballast_goal == 0
-  while harbor.call.ship().parts[0].ballast > 0 { _ = harbor.step() }
+  run_until(edit harbor, now => now.call.ship().parts[0].ballast == 0)
   expect held_tanks(harbor).is_empty()
 }
 
@@ -234,38 +208,6 @@ test "the held tanks are those of a plain model, and their ballast stays as it w
 
 // ## Best times
 
-// Marigold has sailed, and the planner is turned off while Storm Petrel first comes in.
-pub fn awaiting_petrel() -> Harbor {
-  var harbor = Harbor()
-  while harbor.phase is not :arriving(_) { _ = harbor.step() }
-  harbor.switch_planner()
-  harbor
-}
-
-// Loads the whole plan of the ship that's at the pier, or else the next one's, and pumps nothing.
-pub fn stow_by_hand(edit harbor: Harbor) {
-  while harbor.phase is not :loading { _ = harbor.step() }
-  while not harbor.call.is_filled() {
-    if call.careful_press(harbor.call) is some(press) {
-      harbor.connect(press.belt, press.ore)
-      harbor.request_pour(press.hold)
-    }
-
-    run(edit harbor, 1)
-  }
-}
-
-// Stows her, and drains the tank at her lower end until she's level, and so casts off.
-pub fn load_by_hand(edit harbor: Harbor, idle_seconds: Int = 0) {
-  stow_by_hand(edit harbor)
-  run(edit harbor, idle_seconds)
-  lower_end = if harbor.call.strain().trim > 0.0 { 8 } else { 0 }
-  harbor.switch_pump(lower_end)
-  while not harbor.call.ship().is_level() { _ = harbor.step() }
-  harbor.switch_pump(lower_end)
-  while harbor.phase is :loading { _ = harbor.step() }
-}
-
 // Every time that's set.
 fn times_set(harbor: Harbor) -> List<(Vessel, ship.Author)> {
   Vessel.all
@@ -283,7 +225,7 @@ test "a ship that's loaded by hand sets her time by hand, and no other" {
 
 // Has the planner take her first step, with these belts stopped and these tanks held.
 fn lend_first_step(edit harbor: Harbor, stopped: [BeltId], held: [SectionId]) {
-  while harbor.phase is not :loading { _ = harbor.step() }
+  await_berthing(edit harbor)
   harbor.switch_planner()
   for id in stopped { harbor.switch_belt(id) }
   for section in held + held { harbor.switch_pump(section) }
@@ -337,14 +279,6 @@ test "a ship that sails under her plan, full and level but damaged, sets no time
 
 // ## Her plan, and sailing level
 
-// Marigold has her whole plan aboard, and the planner has been off from the start.
-pub fn marigold_stowed() -> Harbor {
-  var harbor = Harbor()
-  harbor.switch_planner()
-  stow_by_hand(edit harbor)
-  harbor
-}
-
 test "a ship that's stowed by hand waits until she's trimmed, and then sets her time by hand" {
   var harbor = marigold_stowed()
   run(edit harbor, 60)
@@ -392,7 +326,7 @@ test "left alone, every ship sails stowed to her plan, sound and level, and has 
   var harbor = Harbor(), loaders = List<List<Int>>()
   for _ in 0..15 {
     finish_call(edit harbor)
-    expect call.is_stowed_to_plan(harbor.call) and harbor.call.strain().trim.abs() <= 0.05
+    expect is_stowed_to_plan(harbor.call) and harbor.call.strain().trim.abs() <= 0.05
     loaders.push(harbor.call.pier.belts.map(carrier => carrier.loader))
   }
 
@@ -406,7 +340,7 @@ test "left alone, every ship sails stowed to her plan, sound and level, and has 
 test "it's the switch as she berths that counts, and not as she comes into sight" {
   var harbor = if each(true, false) { Harbor() } else { free_harbor() }
   harbor.send_off()
-  while harbor.phase != :arriving(0) { _ = harbor.step() }
+  run_until(edit harbor, now => now.phase == :arriving(0))
   for _ in 0..each(0, 1, 2) { harbor.switch_stowage() }
   _ = harbor.step()
   expect harbor.is_open() and harbor.call.ship().is_under_plan() == harbor.is_stowage_on
@@ -418,10 +352,6 @@ fn turn_off_and_on(edit harbor: Harbor) {
   for _ in 0..2 { harbor.switch_stowage() }
 }
 
-fn tonnes_lacking(harbor: Harbor, hold: HoldId, ore: Ore) -> Int {
-  harbor.call.ship().lacking(hold, ore) * ore.tonnes
-}
-
 test "with her plan turned off and straight on again, she casts off at the same step" {
   var harbor = Harbor(), untouched = Harbor()
   run(edit harbor, each(0, 40))
@@ -430,7 +360,7 @@ test "with her plan turned off and straight on again, she casts off at the same 
 
   finish_call(edit harbor)
   finish_call(edit untouched)
-  expect harbor.call.steps == untouched.call.steps and call.is_stowed_to_plan(harbor.call)
+  expect harbor.call.steps == untouched.call.steps and is_stowed_to_plan(harbor.call)
   expect harbor.tally == untouched.tally and harbor.tally.best.of(:marigold, :planner) == 95
 }
 
@@ -446,7 +376,7 @@ test "back under her plan, her clock has run on, and a press pours what the laye
 
   harbor.request_pour(4)
   _ = harbor.step()
-  expect call.hand_gates(harbor.call) == [(0, 4, 160)]
+  expect hand_gates(harbor.call) == [(0, 4, 160)]
 }
 
 test "a pour carries on while her plan is turned off and on" {
@@ -468,14 +398,14 @@ test "a pour carries on while her plan is turned off and on" {
 test "a ship that berthed with the switch off can be put under her plan, and sets a time" {
   var harbor = awaiting_petrel()
   harbor.switch_stowage()
-  while harbor.phase is not :loading { _ = harbor.step() }
+  await_berthing(edit harbor)
   var prompt = copy harbor
   run(edit harbor, 10)
   harbor.switch_stowage()
   expect tonnes_lacking(harbor, 1, :azurite) == 5400
   harbor.switch_planner()
   finish_call(edit harbor)
-  expect call.is_stowed_to_plan(harbor.call)
+  expect is_stowed_to_plan(harbor.call)
 
   // Her time counts those ten seconds.
   prompt.switch_stowage()
@@ -503,7 +433,7 @@ test "she can be put under her plan up to the step at which she casts off" {
   run(edit harbor, 2)
   harbor.switch_pump(0)
   harbor.switch_stowage()
-  while not harbor.call.is_over() { _ = harbor.step() }
+  run_until(edit harbor, now => now.call.is_over())
   harbor.switch_stowage()
   _ = harbor.step()
   expect harbor.phase is :casting_off(_) and times_set(harbor) == [(:marigold, :hand)]
@@ -518,7 +448,7 @@ test "once she has cast off, the switch applies from the next berthing" {
   harbor.switch_stowage()
   expect harbor.is_stowage_on and not harbor.call.ship().is_under_plan()
 
-  while harbor.phase is not :loading { _ = harbor.step() }
+  await_berthing(edit harbor)
   expect harbor.call.vessel == :petrel and harbor.call.ship().is_under_plan()
   expect times_set(harbor).is_empty()
 }
@@ -532,7 +462,7 @@ test "so it does for a ship that has left her plan, who loads on freely and sets
   finish_call(edit harbor)
   expect harbor.call.steps == 5041 and times_set(harbor).is_empty()
   finish_call(edit harbor)
-  expect call.is_stowed_to_plan(harbor.call) and times_set(harbor) == [(:petrel, :planner)]
+  expect is_stowed_to_plan(harbor.call) and times_set(harbor) == [(:petrel, :planner)]
 }
 
 test "once a pour that was too large has been cut short, the switch can be tried again" {
@@ -650,7 +580,7 @@ test "it stops saying so as soon as another hold's press takes its belt" {
   for hold in [4, 1] { harbor.request_pour(hold) }
   expect says_it_lacks_no_more(harbor, 4, :hematite)
   _ = harbor.step()
-  expect call.hand_gates(harbor.call) == [(0, 1, 540)]
+  expect hand_gates(harbor.call) == [(0, 1, 540)]
   expect tonnes_lacking(harbor, 4, :hematite) == 1708 and harbor.call.dropped[4] is none
 }
 

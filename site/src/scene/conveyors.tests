@@ -1,4 +1,5 @@
 import ../rules/harbor { Harbor }
+import ../rules/helpers { after_stopping }
 
 test "as many grains are drawn on the belts as are riding them" {
   var busy = Harbor()
@@ -21,7 +22,7 @@ test "a grain goes from its pile's gate to its hold without a jump" (ore: Ore, i
 }
 
 test "ore that goes back is drawn all the way, and leaves the picture at its pile's gate" {
-  var busy = harbor.after_stopping([0, 1, 2], hold: 1, presses: 5, seconds: 5)
+  var busy = after_stopping([0, 1, 2], hold: 1, presses: 5, seconds: 5)
   var before = riding_grains(busy.call.pier)
   busy.send_off()
   expect riding_grains(busy.call.pier) == before
