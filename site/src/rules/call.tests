@@ -1,6 +1,7 @@
 import ./harbor { harbor_with }
 import ./helpers {
-  call_under_plan, hand_gates, is_stowed_to_plan, run_call, sample_call, stow_by_hand,
+  BeltMove, Move, PierMove, call_under_plan, hand_gates, is_stowed_to_plan, play_in_call, run_call,
+  sample_call, stow_by_hand,
 }
 import ./ore { Mix }
 
@@ -109,26 +110,6 @@ test "closing early clears every belt, and the planner's ore on a stopped one go
   expect Ore.all.all(ore => call.pier.terminal.piles.of(ore) + call.ship().aboard(ore) == 6000)
 }
 
-type Seconds = Int where 0 <= it <= 6
-type Switching = connect(BeltId, Ore) | switch_belt(BeltId) | wait(Seconds)
-type Meddling = switching(Switching) | pour(HoldId) | pump(SectionId)
-
-fn apply(edit call: Call, switching: Switching) {
-  match switching {
-    :connect(id, ore) => call.connect(id, ore)
-    :switch_belt(id) => call.switch_belt(id)
-    :wait(seconds) => run_call(edit call, seconds)
-  }
-}
-
-fn meddle(edit call: Call, meddling: Meddling) {
-  match meddling {
-    :switching(switching) => apply(edit call, switching)
-    :pour(hold) => call.request_pour(hold)
-    :pump(section) => call.switch_pump(section, true)
-  }
-}
-
 fn finish(edit call: Call) {
   for id in 0..belt_count {
     if not call.pier.belts[id].is_running { call.switch_belt(id) }
@@ -139,32 +120,32 @@ fn finish(edit call: Call) {
 
 test "however the belts are switched, she ends up full and sound" (
   vessel: Vessel,
-  moves: [Switching; 20],
+  moves: [BeltMove; 20],
 ) {
   set_time_limit(120s)
   var call = sample_call(vessel)
-  for move in moves { apply(edit call, move) }
+  for move in moves { play_in_call(edit call, move) }
   finish(edit call)
   expect call.is_over() and call.is_filled() and call.condition == :sound
 }
 
-test "whatever a person does, the call comes to an end" (vessel: Vessel, moves: [Meddling; 20]) {
+test "whatever a person does, the call comes to an end" (vessel: Vessel, moves: [PierMove; 34]) {
   set_time_limit(120s)
   var call = sample_call(vessel)
-  for move in moves { meddle(edit call, move) }
+  for move in moves { play_in_call(edit call, move) }
   finish(edit call)
   expect call.is_over()
 }
 
 test "she gets what was on the running belts when she closed, and the piles get all the rest" (
   vessel: Vessel,
-  moves: [Meddling; 12],
+  moves: [PierMove; 20],
   stops: [Bool; belt_count],
 ) {
   set_time_limit(120s)
   var call = sample_call(vessel)
   run_call(edit call, 6)
-  for move in moves { meddle(edit call, move) }
+  for move in moves { play_in_call(edit call, move) }
   for id, is_stopped in stops {
     if is_stopped == call.pier.belts[id].is_running { call.switch_belt(id) }
   }
@@ -310,23 +291,15 @@ test "the planner finishes a ship that a person has taken over, leveled and hand
   expect call.is_filled()
 }
 
-type Turn = meddle(Meddling) | wait_without_planner(Seconds)
-
 test "the planner only gives up after twelve seconds on end of being on, with nothing moving" (
-  turns: [Turn; 6],
+  moves: [(PierMove, Bool); 6],
 ) {
   set_time_limit(120s)
   var call = stuck_call(), idle_steps = 10 * steps_per_second
-  for turn in turns[..] + [Turn.meddle(:switching(:wait(6)))] {
-    (seconds, is_planning) = match turn {
-      :wait_without_planner(seconds) => (seconds, false)
-      :meddle(:switching(:wait(seconds))) => (seconds, true)
-      :meddle(meddling) => {
-        meddle(edit call, meddling)
-        (1, true)
-      }
-    }
-
+  for (move, is_planning) in moves[..] + [(PierMove(Move.wait(6)), true)] {
+    // A second follows any move but a wait.
+    if move is not :wait(_) { play_in_call(edit call, move) }
+    seconds = if move is :wait(waited) { waited } else { 1 }
     for _ in 0..seconds * steps_per_second {
       idle_steps = if is_planning and call.pier.is_still() { idle_steps + 1 } else { 0 }
       _ = call.step(is_planning)
@@ -585,12 +558,12 @@ test "a ship that needs trimming sails as she is, once her plan is given up" {
 
 test "however the belts are switched under her plan, she ends up stowed to it, sound and level" (
   vessel: Vessel,
-  moves: [Switching; 20],
+  moves: [BeltMove; 20],
 ) {
   set_time_limit(120s)
   var call = call_under_plan(vessel)
   for move in moves {
-    apply(edit call, move)
+    play_in_call(edit call, move)
     run_call(edit call, 2)
   }
 
@@ -601,7 +574,7 @@ test "however the belts are switched under her plan, she ends up stowed to it, s
 
 test "whatever a person does, each grain that lands is the next in her plan, and the call ends" (
   vessel: Vessel,
-  moves: [Meddling; 40],
+  moves: [PierMove; 68],
 ) {
   set_time_limit(120s)
   var call = call_under_plan(vessel)
@@ -610,8 +583,8 @@ test "whatever a person does, each grain that lands is the next in her plan, and
 
   // Two seconds follow each move, and in a wait the planner is off.
   for move in moves {
-    is_wait = move is :switching(:wait(_))
-    if not is_wait { meddle(edit call, move) }
+    is_wait = move is :wait(_)
+    if not is_wait { play_in_call(edit call, move) }
     for _ in 0..2 * steps_per_second {
       for landing in call.step(not is_wait) {
         for _ in 0..landing.grains {

@@ -1,7 +1,7 @@
 import ./helpers {
-  after_stopping, await_berthing, await_next_ship, awaiting_petrel, finish_call, free_harbor,
-  hand_gates, holding_the_stern, is_stowed_to_plan, load_by_hand, marigold_stowed, run, run_until,
-  tonnes_lacking,
+  Move, OreMove, play, after_stopping, await_berthing, await_next_ship, awaiting_petrel,
+  finish_call, free_harbor, hand_gates, holding_the_stern, is_stowed_to_plan, load_by_hand,
+  marigold_stowed, run, run_until, tonnes_lacking,
 }
 import ./ore { Mix }
 
@@ -176,31 +176,24 @@ test "the planner leaves a held tank alone, even when pumping it would ease her 
   expect freed.call.ship().parts[0].ballast < 2220
 }
 
-type Press = tank(SectionId) | planner | pour(HoldId) | wait(u8)
+type TankMove = Move where it is :pump(_) | :switch_planner | :pour(_) | :wait_steps(_)
 
 test "the held tanks are those of a plain model, and their ballast stays as it was" (
   is_under_plan: Bool,
-  presses: [Press; 40],
+  moves: [TankMove; 40],
 ) {
   set_time_limit(120s)
   var harbor = if is_under_plan { Harbor() } else { free_harbor() }, kept = Map<Int, Int>()
-  for press in presses {
+  for move in moves {
     if not harbor.is_open() { return }
-    match press {
-      :tank(section) => {
-        part = harbor.call.ship().parts[section]
-        _ = kept.swap_remove(section)
-        if part.is_pumping() and harbor.is_planning { kept[section] = part.ballast }
-        harbor.switch_pump(section)
-      }
-      :planner => {
-        kept.clear()
-        harbor.switch_planner()
-      }
-      :pour(hold) => harbor.request_pour(hold)
-      :wait(steps) => for _ in 0..steps { _ = harbor.step() }
+    if move is :switch_planner { kept.clear() }
+    if move is :pump(section) {
+      part = harbor.call.ship().parts[section]
+      _ = kept.swap_remove(section)
+      if part.is_pumping() and harbor.is_planning { kept[section] = part.ballast }
     }
 
+    _ = play(edit harbor, move)
     expect hull.sections.all(section => harbor.call.pier.held[section] == kept.has(section))
     expect kept.all((section, ballast) => harbor.call.ship().parts[section].ballast == ballast)
   }
@@ -480,23 +473,6 @@ test "once a pour that was too large has been cut short, the switch can be tried
   expect harbor.call.ship().is_under_plan()
 }
 
-type Move = stowage | planner | pour(HoldId) | connect(BeltId, Ore) | belt(BeltId) | wait(u8)
-
-// Returns the ore that landed meanwhile.
-fn make_move(edit harbor: Harbor, move: Move) -> List<Landing> {
-  var landings = List<Landing>()
-  match move {
-    :stowage => harbor.switch_stowage()
-    :planner => harbor.switch_planner()
-    :pour(hold) => harbor.request_pour(hold)
-    :connect(id, ore) => harbor.connect(id, ore)
-    :belt(id) => harbor.switch_belt(id)
-    :wait(steps) => for _ in 0..Int(steps) * 2 { landings.append(harbor.step()) }
-  }
-
-  landings
-}
-
 // A plain model, which lists a hold's grains one by one. Those that have landed must be the first
 // of her plan's, and those on their way must be the next, and all of one ore.
 fn fits_plan(call: Call, hold: HoldId, landed: [Ore]) -> Bool {
@@ -513,18 +489,20 @@ fn fits_plan(call: Call, hold: HoldId, landed: [Ore]) -> Bool {
 
 test "the switch puts her under her plan just when a plain model does, and no grain is lost" (
   head_start: u8,
-  moves: [Move; 40],
+  moves: [OreMove; 40],
 ) {
   set_time_limit(120s)
   var harbor = Harbor(), landed = List.filled(8, List<Ore>()), is_under_plan = true
-  for move in List.filled(Int(head_start) % 8, Move.wait(255)) + [Move.planner] + moves {
-    for landing in make_move(edit harbor, move) {
+  for move in List.filled(Int(head_start) % 8, Move.wait_steps(510))
+      + [Move.switch_planner]
+      + moves {
+    for landing in play(edit harbor, move) {
       landed[landing.route.hold].grow_by(landing.grains, landing.route.ore)
     }
 
     if harbor.phase is not :loading { return }
     fits = ship.holds.all(hold => fits_plan(harbor.call, hold, landed[hold]))
-    if move is :stowage { is_under_plan = harbor.is_stowage_on and fits }
+    if move is :switch_stowage { is_under_plan = harbor.is_stowage_on and fits }
     expect harbor.call.ship().is_under_plan() == is_under_plan and (fits or not is_under_plan)
 
     yard = harbor.call.pier.terminal
@@ -534,13 +512,13 @@ test "the switch puts her under her plan just when a plain model does, and no gr
 }
 
 test "whatever else a person does, turning her plan off and straight on again changes nothing" (
-  moves: [Move; 30],
+  moves: [OreMove; 30],
 ) {
   set_time_limit(120s)
   var harbor = Harbor(), untouched = Harbor()
   for move in moves {
-    _ = make_move(edit harbor, move)
-    _ = make_move(edit untouched, move)
+    _ = play(edit harbor, move)
+    _ = play(edit untouched, move)
     if harbor.is_open() and harbor.call.ship().is_under_plan() { turn_off_and_on(edit harbor) }
     expect harbor.call.pier == untouched.call.pier
       and harbor.call.requests == untouched.call.requests
@@ -595,13 +573,13 @@ test "it goes on saying so for three seconds if the layer has simply finished" {
 }
 
 test "whatever happens next, it says so until it lacks that ore, and otherwise for three seconds" (
-  moves: [Move; 12],
+  moves: [OreMove; 12],
 ) {
   set_time_limit(120s)
   var harbor = pressed_again_after(each(5, 12)), has_lacked = false
   for move in moves {
     // A quarter of a second follows each move. A press on hold 4 would start its time again.
-    if move is not :wait(_) | :pour(4) { _ = make_move(edit harbor, move) }
+    if move is not :wait_steps(_) | :pour(4) { _ = play(edit harbor, move) }
     for _ in 0..15 {
       has_lacked = has_lacked or tonnes_lacking(harbor, 4, :hematite) > 0
       expect says_it_lacks_no_more(harbor, 4, :hematite) != has_lacked

@@ -1,9 +1,10 @@
 // What the tests of the rules share. The plain models are beside the tests that use them.
 import ./call { Call, hand_pour_grains, steps_per_second }
 import ./fleet { Vessel }
-import ./harbor { Harbor }
+import ./harbor { Harbor, harbor_with }
+import ./hull { SectionId }
 import ./ore { Mix, Ore }
-import ./pier
+import ./pier { Landing }
 import ./ship { HoldId }
 import ./terminal { BeltId }
 
@@ -35,6 +36,52 @@ pub fn run_call(edit call: Call, seconds: Int, is_planning: Bool = true) {
   for _ in 0..seconds * steps_per_second {
     if not call.is_over() { _ = call.step(is_planning) }
   }
+}
+
+// ## A person's moves
+
+pub type Seconds = Int where 0 <= it <= 6
+pub type Steps = Int where 0 <= it <= 510
+
+// A test that generates moves says with a `where` which kinds it wants.
+pub type Move =
+  | pour(HoldId)
+  | pump(SectionId)
+  | connect(BeltId, Ore)
+  | switch_belt(BeltId)
+  | switch_planner
+  | switch_stowage
+  | wait(Seconds)
+  | wait_steps(Steps)
+
+// Returns the ore that landed meanwhile.
+pub fn play(edit harbor: Harbor, move: Move) -> List<Landing> {
+  var landings = List<Landing>()
+  match move {
+    :pour(hold) => harbor.request_pour(hold)
+    :pump(section) => harbor.switch_pump(section)
+    :connect(id, ore) => harbor.connect(id, ore)
+    :switch_belt(id) => harbor.switch_belt(id)
+    :switch_planner => harbor.switch_planner()
+    :switch_stowage => harbor.switch_stowage()
+    :wait(seconds) => for _ in 0..seconds * steps_per_second { landings.append(harbor.step()) }
+    :wait_steps(steps) => for _ in 0..steps { landings.append(harbor.step()) }
+  }
+
+  landings
+}
+
+// The moves that leave the pumps alone, that leave the switches alone, and that only work the
+// belts.
+pub type OreMove = Move where it is not :pump(_) | :wait(_)
+pub type PierMove = Move where it is not :switch_planner | :switch_stowage | :wait_steps(_)
+pub type BeltMove = Move where it is :connect(_, _) | :switch_belt(_) | :wait(_)
+
+// Makes a move in a call that has no harbor around it, with the planner on.
+pub fn play_in_call(edit call: Call, move: PierMove) {
+  var busy = harbor_with(call)
+  _ = play(edit busy, move)
+  call = busy.call
 }
 
 // ## Places to start from

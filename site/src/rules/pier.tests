@@ -87,12 +87,12 @@ test "under her plan, a pour is cut down to what its layer lacks" {
   expect pier.pour(0, 4, 2700, :hand) and pier.open_pour(0)?.waiting == 700
 }
 
-type Move = pour(BeltId, HoldId, u8) | connect(BeltId, Ore) | toggle(BeltId) | wait(u8)
+type Operation = pour(BeltId, HoldId, u8) | connect(BeltId, Ore) | toggle(BeltId) | wait(u8)
 
-test "ore only ever leaves a belt over its own hold" (moves: List<Move>) {
+test "ore only ever leaves a belt over its own hold" (operations: List<Operation>) {
   var pier = sample_pier()
-  for move in moves + [:wait(255), :wait(255), :wait(255), :wait(255)] {
-    match move {
+  for operation in operations + [:wait(255), :wait(255), :wait(255), :wait(255)] {
+    match operation {
       :pour(id, hold, grains) => _ = pier.pour(id, hold, grains, :hand)
       :connect(id, ore) => pier.connect(id, ore)
       :toggle(id) => pier.set_running(id, not pier.belts[id].is_running)
