@@ -47,6 +47,17 @@ test "a belt says what it's pouring, or why it isn't" {
   expect belt_plan(busy, 0) == "Gate shut" and status(busy) == "Running the belts empty"
 }
 
+test "a belt whose ore is finished says so, until the planner connects the ore that's most wanted" {
+  var busy = free_harbor()
+  run(edit busy, 43)
+  expect busy.call.pier.belts[2].ore == :azurite
+  expect belt_plan(busy, 2) == "Done. Connect another pile"
+
+  run(edit busy, 2)
+  expect Ore.all.max_by(ore => busy.call.pier.wanted(ore)) == :malachite
+  expect busy.call.pier.belts[2].ore == :malachite and belt_plan(busy, 2) == "1,800 t to hold 3"
+}
+
 test "under her plan, a belt whose ore no layer lacks says what it's waiting for" {
   var busy = Harbor()
   busy.switch_planner()

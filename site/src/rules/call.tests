@@ -72,6 +72,24 @@ test "a person's pour takes the planner's belt at once" {
   expect call.pier.open_pour(0).map(pour => (pour.route.hold, pour.route.author)) == (6, :hand)
 }
 
+test "without her plan, presses take the running belts in order, and the rest wait for one" {
+  var call = sample_call()
+  call.switch_belt(0)
+  for hold in [3, 5, 4] { call.request_pour(hold) }
+  for _ in 1..=270 {
+    _ = call.step(false)
+    expect call.requests == [4]
+    if call.steps == 1 { expect hand_gates(call) == [(1, 3, 540), (2, 5, 540)] }
+  }
+
+  _ = call.step(false)
+  expect call.requests.is_empty() and call.pier.open_pour(1)?.route.hold == 4
+  for _ in 272..=25 * steps_per_second { _ = call.step(false) }
+  expect [3, 4, 5].map(hold => call.ship().parts[hold].cargo)
+    == [Mix(limonite: 540), Mix(limonite: 540), Mix(azurite: 540)]
+  expect call.ship().weight() == 55_060
+}
+
 test "no more pours are queued for a hold than it has room for" {
   var call = sample_call()
   for _ in 0..9 { call.request_pour(2) }
@@ -89,6 +107,15 @@ test "a tank's pump is started, stopped and reversed by hand" {
   call.switch_pump(8, false)
   run_call(edit call, 15, is_planning: false)
   expect call.ship().parts[8].ballast == 2400
+}
+
+test "a press drains a tank that's over half full, and fills one that's exactly half full" {
+  (steps, ballast, goal) = each((399, 1203, 0), (400, 1200, 2400))
+  var call = call_under_plan()
+  call.switch_pump(8, false)
+  for _ in 0..steps { _ = call.step(false) }
+  for _ in 0..2 { call.switch_pump(8, false) }
+  expect call.ship().parts[8].ballast == ballast and call.ship().parts[8].ballast_goal == goal
 }
 
 test "she waits for as long as the belts are stopped" {
@@ -215,6 +242,19 @@ test "those four seconds start again when the planner is turned off and on" {
   run_call(edit call, 1, is_planning: false)
   run_call(edit call, 3)
   expect call.pier.belts[2].ore == :azurite
+}
+
+test "a belt's four seconds run on when her plan is turned off" {
+  var call = call_under_plan()
+  while call.pier.wanted(:azurite) > 0 { _ = call.step(true) }
+  id = call.pier.belts.find_where(carrier => carrier.ore == :azurite) else panic("one pours it")
+  while not call.pier.is_free(id) { _ = call.step(true) }
+  run_call(edit call, 2)
+  expect call.pier.belts[id].ore == :azurite
+
+  call.set_under_plan(false)
+  run_call(edit call, 3)
+  expect call.pier.belts[id].ore != :azurite
 }
 
 test "if a person leaves the planner no safe pour, she sails short" {

@@ -46,6 +46,24 @@ test "the next ship finds full piles, and each belt on a different one" {
   expect harbor.tally == Tally { sound: 1, harmed: 0 }
 }
 
+test "each ship comes in with her own piles connected to the belts" {
+  var harbor = Harbor()
+  harbor.switch_planner()
+  for (vessel, piles) in [
+    (Vessel.petrel, [Ore.limonite, :malachite, :azurite]),
+    (Vessel.ferrous, [Ore.malachite, :azurite, :hematite]),
+    (Vessel.patience, [Ore.azurite, :hematite, :limonite]),
+    (Vessel.halcyon, [Ore.hematite, :limonite, :malachite]),
+    (Vessel.marigold, [Ore.hematite, :limonite, :malachite]),
+  ] {
+    harbor.send_off()
+    await_next_ship(edit harbor)
+    await_berthing(edit harbor)
+    expect harbor.call.vessel == vessel
+    expect harbor.call.pier.belts.map(carrier => carrier.ore) == piles
+  }
+}
+
 test "a wreck is counted as harmed, and makes way for the next ship" {
   var harbor = free_harbor()
   harbor.switch_planner()
@@ -388,6 +406,18 @@ test "a pour carries on while her plan is turned off and on" {
   expect harbor.call.pier.is_still() and harbor.call.dropped[5]?.reason == :no_belt(:malachite)
 }
 
+test "a hold stops asking for a belt once a step has passed with her plan off" {
+  var harbor = Harbor()
+  harbor.switch_planner()
+  harbor.request_pour(5)
+  expect harbor.call.dropped[5]?.reason == :no_belt(:malachite)
+
+  harbor.switch_stowage()
+  _ = harbor.step()
+  harbor.switch_stowage()
+  expect harbor.call.ship().is_under_plan() and harbor.call.dropped[5] is none
+}
+
 test "a ship that berthed with the switch off can be put under her plan, and sets a time" {
   var harbor = awaiting_petrel()
   harbor.switch_stowage()
@@ -560,6 +590,16 @@ test "it stops saying so as soon as another hold's press takes its belt" {
   _ = harbor.step()
   expect hand_gates(harbor.call) == [(0, 1, 540)]
   expect tonnes_lacking(harbor, 4, :hematite) == 1708 and harbor.call.dropped[4] is none
+}
+
+test "a hold goes on saying it lacks no more if the planner makes up its cut pour in the same step" {
+  var harbor = Harbor()
+  run(edit harbor, 4)
+  harbor.connect(1, :hematite)
+  for hold in [4, 1] { harbor.request_pour(hold) }
+  _ = harbor.step()
+  expect hand_gates(harbor.call) == [(0, 1, 540)] and harbor.call.pier.open_pour(1)?.route.hold == 4
+  expect says_it_lacks_no_more(harbor, 4, :hematite)
 }
 
 test "it goes on saying so for three seconds if the layer has simply finished" {
