@@ -128,7 +128,6 @@ view Aboard(center: Vec2, size: Vec2, children: view()) {
 view HoldButton(hold: HoldId) {
   live pending = session.harbor.call.hand_pours(hold)
   live loaded = session.harbor.call.ship()
-  live dropped = session.harbor.call.dropped[hold]
 
   // The margin leaves room for the swell to rock her.
   <Aboard center={stage.hold_area(hold).center()} size={stage.hold_size + vec2(0.6, 0.6)}>
@@ -151,8 +150,8 @@ view HoldButton(hold: HoldId) {
       if @pending > 0 { <span class="pending">"+{@pending}"</span> }
     </button>
     <div class="dropped" role="status" aria-label="Hold {hold}">
-      if @loaded.is_under_plan() and @dropped is some(press) {
-        <p>{wording.why_dropped(press.reason)}</p>
+      if session.harbor.call.why_dropped(hold) is some(reason) {
+        <p>{wording.why_dropped(reason)}</p>
       }
     </div>
   </Aboard>

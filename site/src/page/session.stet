@@ -5,10 +5,10 @@ import graphics
 import page
 import shading { Camera2d, vec2 }
 import widgets/toasts
-import ../rules/call { steps_per_second }
 import ../rules/harbor { Harbor }
 import ../rules/hull { SectionId }
 import ../rules/ore { Ore }
+import ../rules/pier { steps_per_second }
 import ../rules/ship { HoldId }
 import ../rules/terminal { BeltId }
 import ../scene/pose { Pose }

@@ -3,7 +3,8 @@ import ../rules/call { Call }
 import ../rules/harbor { Harbor, Tally }
 import ../rules/hull { SectionId }
 import ../rules/ore { Ore }
-import ../rules/pier { Obstacle, Pier }
+import ../rules/pier { Pier }
+import ../rules/presses { Obstacle }
 import ../rules/ship { Author, HoldId, Ship }
 import ../rules/terminal { BeltId }
 

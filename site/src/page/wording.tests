@@ -100,7 +100,7 @@ fn after_pours(holds: [ship.HoldId]) -> Harbor {
   busy.switch_planner()
   for hold in holds { busy.request_pour(hold) }
   run(edit busy, 12)
-  run_until(edit busy, now => now.call.requests.is_empty() and now.call.pier.is_still())
+  run_until(edit busy, now => now.call.presses.waiting.is_empty() and now.call.pier.is_still())
   busy.send_off()
   finish_call(edit busy)
   busy

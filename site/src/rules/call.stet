@@ -2,14 +2,12 @@
 import ./fleet { Vessel }
 import ./hull { SectionId, Weights }
 import ./ore { Ore }
-import ./pier { Belts, Landing, Obstacle, Pier, poured_unsafely }
+import ./pier { Belts, Landing, Pier, poured_unsafely, steps_per_second }
 import ./planner
+import ./presses { Obstacle, Presses }
 import ./ship { HoldId, Ship }
 import ./strain { Condition, Strain }
 import ./terminal { BeltId, belt_count }
-
-pub const steps_per_second = 60
-pub const hand_pour_grains = 540
 
 const planning_interval = 15
 
@@ -19,21 +17,12 @@ const switching_patience = 4 * steps_per_second
 // If the planner can do nothing for this long, she sails as she is.
 const sailing_patience = 12 * steps_per_second
 
-// A layer may finish just after a press was dropped, and a person still needs time to read why.
-const reading_steps = 3 * steps_per_second
-
-pub data DroppedPress { reason: Obstacle, step: Int }
-
-// `requests` are the holds that a person has asked to pour into, which are waiting for a belt.
-// `dropped` has each hold's last press, if that was dropped and the reason is still worth telling.
-// `spent_steps` is how long each belt has had nothing to pour. `loads` is what she weighed
-// when she berthed and after each step since, which only the claims keep. `is_review_owed` is
-// whether the presses were last reviewed without her plan.
+// `spent_steps` is how long each belt has had nothing to pour. `loads` is what she weighed when she
+// berthed and after each step since, which only the claims keep.
 pub type Call {
   pub readonly vessel: Vessel,
   pub readonly pier: Pier,
-  pub readonly requests: List<HoldId> = [],
-  pub readonly dropped: [DroppedPress?; hull.section_count] = [none; hull.section_count],
+  pub readonly presses: Presses = Presses(),
   pub readonly peak: Strain = Strain {},
   pub readonly condition: Condition = :sound,
   pub readonly steps: Int = 0,
@@ -41,7 +30,6 @@ pub type Call {
   pub readonly loads: ProofOnly<List<Weights>>,
   spent_steps: [Int; belt_count] = [0; belt_count],
   stuck_steps: Int = 0,
-  is_review_owed: Bool = false,
 }
   // She's called sound exactly when she has always been within her limits.
   claim (@condition == :sound) == every load in @loads { @ship().limits.bear(load) }
@@ -62,13 +50,14 @@ pub type Call {
   claim @pier.order == @vessel.order
   claim identical(@ship().stowage, @vessel.stowage())
   claim every method except [set_under_plan] { @pier.has_same_plan(old @pier) }
-  claim not (@ship().is_under_plan() and @is_review_owed)
+  // The presses are reviewed as soon as she's back under her plan.
+  claim not (@ship().is_under_plan() and @presses.were_reviewed_freely)
   // Once she's closing, nobody can start anything or stop a belt.
   claim every pub method except [connect, free_tanks, set_under_plan, close, step] {
     if old @is_closing { identical(self, old self) }
   }
   // From then on she gets just what was on the running belts, and nothing from a stopped one.
-  claim if @is_closing { @requests.is_empty() and @pier.is_clearing() }
+  claim if @is_closing { @presses.waiting.is_empty() and @pier.is_clearing() }
   claim every pub method {
     if old @is_closing { @is_closing and @pier.has_same_delivery(old @pier) }
   }
@@ -83,9 +72,7 @@ pub type Call {
   // Only the planner takes the call out of a person's hands.
   claim every method except [plan, step] { @pier.loaded_by == old @pier.loaded_by }
   // Only a pump or a pour by hand can put her in danger.
-  claim every method except [switch_pump, serve_requests, serve_to_plan, step] {
-    @pier.is_as_safe_as(old @pier)
-  }
+  claim every method except [switch_pump, step] { @pier.is_as_safe_as(old @pier) }
 
 pub fn Call.new(vessel: Vessel, belts: Belts) -> Call {
   claim result.is_left_alone() and result.loads == [result.ship().weights()]
@@ -119,8 +106,11 @@ pub fn Call.is_over(self) -> Bool { @is_closing and @pier.is_still() }
 pub fn Call.hand_pours(self, hold: HoldId) -> Int {
   started =
     @pier.terminal.pours.count(pour => pour.route.hold == hold and pour.route.author is :hand)
-  started + @requests.count(other => other == hold)
+  started + @presses.count(hold)
 }
+
+// What a hold says of its last press.
+pub fn Call.why_dropped(self, hold: HoldId) -> Obstacle? { @presses.why_dropped(hold, @ship()) }
 
 // Whether some open layer lacks this ore, while none lacks the belt's own.
 pub fn Call.suggests(self, id: BeltId, ore: Ore) -> Bool {
@@ -128,16 +118,11 @@ pub fn Call.suggests(self, id: BeltId, ore: Ore) -> Bool {
 }
 
 // Whether nobody has overruled her limits, or is waiting to.
-pub spec fn Call.is_left_alone(self) -> Bool { @requests.is_empty() and not @pier.is_overruled() }
-
-// Whether no hold says that it lacks no more of an ore while it lacks some.
-pub spec fn Call.gives_true_reasons(self) -> Bool {
-  every hold in 1..=7 {
-    every ore: Ore {
-      @dropped[hold]?.reason != :lacks_nothing(ore) or @ship().lacking(hold, ore) == 0
-    }
-  }
+pub spec fn Call.is_left_alone(self) -> Bool {
+  @presses.waiting.is_empty() and not @pier.is_overruled()
 }
+
+pub spec fn Call.gives_true_reasons(self) -> Bool { @presses.have_true_reasons(@ship()) }
 
 // ## What a person can do
 
@@ -146,85 +131,29 @@ pub fn Call.set_under_plan(edit self, is_wanted: Bool) {
   claim @ship().is_under_plan() == (is_wanted and old @ship().keeps_to_plan())
 
   // Whatever is under way carries on.
-  claim identical(self, Call {
-    ..old self,
-    pier: @pier,
-    requests: @requests,
-    dropped: @dropped,
-    is_review_owed: @is_review_owed,
-  })
-
-  claim if not is_wanted { @requests == old @requests }
+  claim identical(self, Call { ..old self, pier: @pier, presses: @presses })
+  claim if not is_wanted { @presses.waiting == old @presses.waiting }
   claim @pier.terminal.pours == old @pier.terminal.pours and @pier.belts == old @pier.belts
   claim @ship().parts == old @ship().parts
     and @ship().keeps_to_plan() == old @ship().keeps_to_plan()
 
   @pier.set_under_plan(is_wanted)
-
-  // A review that isn't owed could drop a press that the next step would have served.
-  if replace(edit @is_review_owed, false) { @review_requests() }
-  @forget_false_reasons()
+  @presses.follow_plan_switch(@pier, @steps)
 }
 
 pub fn Call.connect(edit self, id: BeltId, ore: Ore) {
   claim if old @pier.terminal.pours.is_empty() { identical(@pier.terminal, old @pier.terminal) }
 
   @pier.connect(id, ore)
-  @review_requests()
-  @forget_false_reasons()
+  @presses.review(@pier, @steps)
 }
 
 pub fn Call.switch_belt(edit self, id: BeltId) {
   if not @is_closing { @pier.set_running(id, not @pier.belts[id].is_running) }
 }
 
-// Asks for a pour that nothing checks against her limits.
 pub fn Call.request_pour(edit self, hold: HoldId) {
-  if @is_closing { return }
-  asked = @requests.count(other => other == hold) * hand_pour_grains
-  if @ship().is_under_plan() or asked < @ship().parts[hold].room() { @requests.push(hold) }
-  @dropped[hold] = none
-  @review_requests()
-}
-
-// Drops the presses that her plan won't let any belt serve, and forgets the reasons that are over.
-fn Call.review_requests(edit self) {
-  claim identical(self, Call {
-    ..old self,
-    requests: @requests,
-    dropped: @dropped,
-    is_review_owed: @is_review_owed,
-  })
-
-  claim if old @requests.is_empty() { @requests.is_empty() }
-  claim @is_review_owed != @ship().is_under_plan()
-  claim @ship().is_under_plan() or @requests == old @requests
-
-  @is_review_owed = not @ship().is_under_plan()
-  for hold in ship.holds {
-    if @requests.has(hold) and @pier.obstacle(hold) is some(reason) {
-      @requests.retain(other => other != hold)
-      @dropped[hold] = DroppedPress { reason, step: @steps }
-    } else if @dropped[hold] is some(press) and @pier.obstacle(hold) != press.reason {
-      if press.reason is :no_belt(_) or @steps - press.step >= reading_steps {
-        @dropped[hold] = none
-      }
-    }
-  }
-}
-
-// A hold lacks its ore again if a pour is cut short or turned back. It then stops saying that it
-// lacks no more, whether or not there has been time to read that.
-fn Call.forget_false_reasons(edit self) {
-  claim identical(self, Call { ..old self, dropped: @dropped })
-  claim @gives_true_reasons()
-  claim if old @gives_true_reasons() { identical(self, old self) }
-
-  for hold in ship.holds {
-    if @dropped[hold]?.reason is some(:lacks_nothing(ore)) and @ship().lacking(hold, ore) > 0 {
-      @dropped[hold] = none
-    }
-  }
+  if not @is_closing { @presses.add(hold, @pier, @steps) }
 }
 
 // Stops a tank's pump if it's running, which holds the tank if the planner is on. Otherwise it
@@ -255,16 +184,16 @@ pub fn Call.free_tanks(edit self) {
   @pier.free_tanks()
 }
 
-// Shuts the gates and stops the pumps. She can't leave until the running belts have run empty into
-// her, and the stopped ones have taken their ore back.
+// Calls off every press, shuts the gates and stops the pumps. She can't leave until the running
+// belts have run empty into her, and the stopped ones have taken their ore back.
 pub fn Call.close(edit self) {
-  claim @is_closing and @requests.is_empty()
+  claim @is_closing and @presses.waiting.is_empty()
   claim not planner.started_something()
   claim @pier.has_same_delivery(old @pier)
   claim every section in 0..hull.section_count { not @ship().parts[section].is_pumping() }
 
   @is_closing = true
-  @requests.clear()
+  @presses = Presses()
   for id in 0..belt_count { @pier.shut_gate(id) }
   prove every id in 0..belt_count { terminal.open_gates(@pier.terminal.pours, id) == 0 }
   prove every pour in @pier.terminal.pours { pour.waiting == 0 }
@@ -274,16 +203,14 @@ pub fn Call.close(edit self) {
   for section in hull.sections {
     _ = @pier.set_pump(section, @ship().parts[section].ballast, :planner)
   }
-
-  @forget_false_reasons()
 }
 
 // ## Time
 
 pub fn Call.step(edit self, is_planning: Bool) -> List<Landing> {
   // Left to itself, the planner never puts her in danger.
-  claim if old @requests.is_empty() { @pier.is_as_safe_as(old @pier) }
-  claim if old @requests.is_empty() { @requests.is_empty() }
+  claim if old @presses.waiting.is_empty() { @pier.is_as_safe_as(old @pier) }
+  claim if old @presses.waiting.is_empty() { @presses.waiting.is_empty() }
 
   // Nor does a pour by hand, if it's one that the planner could have started.
   claim if poured_unsafely() { @pier.is_overruled() } else { @pier.is_as_safe_as(old @pier) }
@@ -312,11 +239,7 @@ pub fn Call.step(edit self, is_planning: Bool) -> List<Landing> {
   claim planner.is_credited(@pier, old @pier)
   claim if not is_planning { @pier.loaded_by == old @pier.loaded_by }
 
-  if not @requests.is_empty() {
-    if @ship().is_under_plan() { @serve_to_plan() } else { @serve_requests() }
-  }
-
-  @review_requests()
+  @presses.begin_step(edit @pier, @steps)
   if @steps % planning_interval == 0 and not @is_closing {
     if is_planning { @plan() } else { @forget_waits() }
     prove if not poured_unsafely() { @pier.is_as_safe_as(old @pier) }
@@ -330,40 +253,8 @@ pub fn Call.step(edit self, is_planning: Bool) -> List<Landing> {
   prove if @is_closing { may_close }
   prove if not poured_unsafely() { @pier.is_as_safe_as(old @pier) }
   landings = @advance()
-  @forget_false_reasons()
+  @presses.end_step(@pier.terminal.ship)
   landings
-}
-
-// A person's pour takes a belt away from the planner, but waits behind their own.
-fn Call.serve_requests(edit self) {
-  claim not planner.started_something()
-  claim if poured_unsafely() { @pier.is_overruled() } else { @pier.is_as_safe_as(old @pier) }
-
-  for id in 0..belt_count {
-    hold = @requests.first() else return
-    open = @pier.open_pour(id)
-    has_ore = open is not none or @pier.wanted(@pier.belts[id].ore) > 0
-    if @pier.belts[id].is_running and has_ore and open?.route.author != :hand {
-      @pier.shut_gate(id)
-      _ = @pier.pour(id, hold, hand_pour_grains, :hand)
-      _ = @requests.remove(0)
-    }
-  }
-}
-
-// Under her plan each press needs a belt on its own ore, so one that waits holds up no other.
-fn Call.serve_to_plan(edit self) {
-  claim not planner.started_something()
-  claim if poured_unsafely() { @pier.is_overruled() } else { @pier.is_as_safe_as(old @pier) }
-
-  for hold in replace(edit @requests, []) {
-    if @pier.belt_for_press(hold) is some(id) {
-      @pier.shut_gate(id)
-      _ = @pier.pour(id, hold, hand_pour_grains, :hand)
-    } else {
-      @requests.push(hold)
-    }
-  }
 }
 
 fn Call.plan(edit self) {
@@ -422,7 +313,7 @@ fn Call.advance(edit self) -> List<Landing> {
   claim @condition.is_wrecked or @is_closing == old @is_closing
   claim @loads == old @loads + [@ship().weights()]
   claim @condition == (old @condition).after(@strain().condition())
-  claim if old @requests.is_empty() { @requests.is_empty() }
+  claim if old @presses.waiting.is_empty() { @presses.waiting.is_empty() }
   claim every section in 0..hull.section_count {
     (now, then) = (@ship().parts[section], old @ship().parts[section])
     now.ballast == ship.pumped(then.ballast, then.ballast_goal)

@@ -63,39 +63,6 @@ test "whichever tank is held, the planner pumps the others, and fills her order"
   expect call.ship().parts[section].ballast == 2400 and call.ship().ballast() <= 4800
 }
 
-test "a person's pour takes the planner's belt at once" {
-  var call = sample_call()
-  run_call(edit call, 1)
-  call.request_pour(6)
-  _ = call.step(true)
-  expect call.requests.is_empty()
-  expect call.pier.open_pour(0).map(pour => (pour.route.hold, pour.route.author)) == (6, :hand)
-}
-
-test "without her plan, presses take the running belts in order, and the rest wait for one" {
-  var call = sample_call()
-  call.switch_belt(0)
-  for hold in [3, 5, 4] { call.request_pour(hold) }
-  for _ in 1..=270 {
-    _ = call.step(false)
-    expect call.requests == [4]
-    if call.steps == 1 { expect hand_gates(call) == [(1, 3, 540), (2, 5, 540)] }
-  }
-
-  _ = call.step(false)
-  expect call.requests.is_empty() and call.pier.open_pour(1)?.route.hold == 4
-  for _ in 272..=25 * steps_per_second { _ = call.step(false) }
-  expect [3, 4, 5].map(hold => call.ship().parts[hold].cargo)
-    == [Mix(limonite: 540), Mix(limonite: 540), Mix(azurite: 540)]
-  expect call.ship().weight() == 55_060
-}
-
-test "no more pours are queued for a hold than it has room for" {
-  var call = sample_call()
-  for _ in 0..9 { call.request_pour(2) }
-  expect call.requests == [2, 2, 2, 2, 2]
-}
-
 test "a tank's pump is started, stopped and reversed by hand" {
   var call = sample_call()
   call.switch_pump(8, false)
@@ -352,72 +319,7 @@ test "the planner only gives up after twelve seconds on end of being on, with no
   }
 }
 
-// ## Presses under her plan
-
-test "a press pours what the layer lacks, and one that waits holds up no other hold's" {
-  var call = call_under_plan()
-  for hold in [4, 4, 4, 2] { call.request_pour(hold) }
-  _ = call.step(false)
-  expect hand_gates(call) == [(0, 4, 540), (1, 2, 540)] and call.requests == [4, 4]
-
-  run_call(edit call, 5, is_planning: false)
-  expect hand_gates(call) == [(0, 4, 160)] and call.requests.is_empty()
-  expect call.dropped[4]?.reason == :lacks_nothing(:hematite) and call.dropped[2] is none
-
-  run_call(edit call, 20, is_planning: false)
-  expect call.ship().cargo() == 7060 and call.dropped[4] is none
-  expect call.ship().lacking(4, :malachite) * 5 == 4000
-    and call.ship().lacking(2, :limonite) * 4 == 1040
-}
-
-test "a press with no belt on its ore is dropped for good, even if no time passes" {
-  var call = call_under_plan()
-  call.request_pour(5)
-  run_call(edit call, each(0, 20), is_planning: false)
-  expect call.dropped[5]?.reason == :no_belt(:malachite)
-
-  call.connect(1, :malachite)
-  expect call.dropped[5] is none
-  run_call(edit call, 20, is_planning: false)
-  expect call.ship().is_empty()
-
-  call.request_pour(5)
-  _ = call.step(false)
-  expect hand_gates(call) == [(1, 5, 540)]
-}
-
-test "connecting the last belt away cuts its pour short, and drops the presses that waited for it" {
-  var call = call_under_plan()
-  for _ in 0..each(1, 2) { call.request_pour(4) }
-  run_call(edit call, 2, is_planning: false)
-  call.connect(0, :limonite)
-  expect call.requests.is_empty()
-
-  call.request_pour(4)
-  run_call(edit call, 20, is_planning: false)
-  expect call.ship().cargo() == 240 * 7 and call.ship().lacking(4, :hematite) * 7 == 3220
-}
-
-test "a press waits for a stopped belt, and takes the first that can serve it" {
-  var call = call_under_plan()
-  call.switch_belt(0)
-  call.request_pour(4)
-  run_call(edit call, 5, is_planning: false)
-  expect call.requests == [4] and call.ship().is_empty()
-
-  for id in [2, 1] { call.connect(id, :hematite) }
-  _ = call.step(false)
-  expect hand_gates(call) == [(1, 4, 540)]
-}
-
-test "under her plan too, a press takes the planner's belt, and the grains that it hadn't let out" {
-  var call = call_under_plan()
-  _ = call.step(true)
-  expect call.pier.open_pour(0)?.route.hold == 4 and call.ship().lacking(4, :hematite) == 340
-  call.request_pour(4)
-  _ = call.step(true)
-  expect hand_gates(call) == [(0, 4, 540)]
-}
+// ## Layers and marked rings
 
 test "nothing lands on a layer whose last grains are on a stopped belt" {
   var call = call_under_plan()
@@ -430,54 +332,13 @@ test "nothing lands on a layer whose last grains are on a stopped belt" {
   call.connect(1, :malachite)
   call.request_pour(4)
   _ = call.step(false)
-  expect hand_gates(call).is_empty() and call.requests.is_empty()
+  expect hand_gates(call).is_empty() and call.presses.waiting.is_empty()
 
   run_call(edit call, 60)
   call.close()
   run_call(edit call, 20)
   expect call.is_over() and call.condition == :sound
   expect call.ship().parts[4].cargo == Mix(hematite: 80)
-}
-
-test "a press that's dropped just as its layer finishes keeps its reason for three seconds" {
-  var call = call_under_plan()
-  for _ in 0..2 { call.request_pour(4) }
-  while call.ship().aboard(:hematite) < 698 { _ = call.step(false) }
-  call.request_pour(4)
-  run_call(edit call, 3, is_planning: false)
-  expect call.dropped[4]?.reason == :lacks_nothing(:hematite)
-  _ = call.step(false)
-  expect call.dropped[4] is none
-}
-
-test "once her plan is given up, the pours carry on, and a press that waited takes any belt" {
-  var call = call_under_plan()
-  for hold in [4, 4, 5] { call.request_pour(hold) }
-  _ = call.step(false)
-  call.set_under_plan(false)
-  _ = call.step(false)
-  expect hand_gates(call) == [(0, 4, 540), (1, 4, 540)] and call.dropped[5] is none
-}
-
-test "put under her plan, she drops the presses that it can't serve, even if no time passes" {
-  var call = sample_call()
-  for hold in [5, 4] { call.request_pour(hold) }
-  call.set_under_plan(true)
-  expect call.requests == [4] and call.dropped[5]?.reason == :no_belt(:malachite)
-  _ = call.step(false)
-  expect hand_gates(call) == [(0, 4, 540)]
-}
-
-test "turning her plan off and on drops no press, even one whose grains the planner has just taken" {
-  var call = call_under_plan()
-  run_call(edit call, 17)
-  call.switch_belt(0)
-  call.request_pour(1)
-  while call.pier.obstacle(1) is none { _ = call.step(true) }
-  expect call.requests == [1]
-
-  for is_wanted in [false, true] { call.set_under_plan(is_wanted) }
-  expect call.requests == [1]
 }
 
 fn marked_rings(call: Call) -> List<List<Ore>> {
@@ -539,7 +400,7 @@ test "every plan can be loaded soundly by hand, and she then waits to be trimmed
   expect call.condition == :sound and call.needs_trimming() and not call.is_closing
 
   call.request_pour(1)
-  expect call.dropped[1]?.reason == :finished
+  expect call.why_dropped(1) == :finished
 }
 
 test "she doesn't cast off as a running pump takes her through level" {

@@ -1,10 +1,10 @@
 // The harbor, where one ship follows another for ever.
 import ./belt { Belt }
-import ./call { Call, steps_per_second }
+import ./call { Call }
 import ./fleet { Vessel }
 import ./hull { SectionId }
 import ./ore { Ore }
-import ./pier { Belts, Landing }
+import ./pier { Belts, Landing, steps_per_second }
 import ./planner
 import ./ship { Author, HoldId }
 import ./terminal { BeltId }
@@ -52,6 +52,11 @@ pub type Harbor {
   claim @is_stowage_on or not @call.ship().is_under_plan()
   claim every method except [switch_stowage, step] { @call.pier.has_same_plan(old @call.pier) }
   // A hold never says that it lacks no more of an ore while it lacks some.
+  claim every hold in 1..=7 {
+    every ore: Ore {
+      @call.why_dropped(hold) != :lacks_nothing(ore) or @call.ship().lacking(hold, ore) == 0
+    }
+  }
   claim @call.gives_true_reasons()
   // No tank is held while the planner is off, and the ballast in one that's held doesn't change.
   claim @is_planning or @call.pier.holds_nothing()

@@ -79,7 +79,7 @@ test "a ship that's still coming in takes no pour or pump, and can't be sent off
   harbor.request_pour(4)
   harbor.switch_pump(4)
   harbor.send_off()
-  expect harbor.call.requests.is_empty() and harbor.call.pier.is_still()
+  expect harbor.call.presses.waiting.is_empty() and harbor.call.pier.is_still()
   expect not harbor.call.is_closing
 }
 
@@ -403,19 +403,7 @@ test "a pour carries on while her plan is turned off and on" {
   expect aboard(harbor) == [0, 540, 0, 0] and tonnes_lacking(harbor, 2, :limonite) == 1040
   harbor.request_pour(5)
   run(edit harbor, 1)
-  expect harbor.call.pier.is_still() and harbor.call.dropped[5]?.reason == :no_belt(:malachite)
-}
-
-test "a hold stops asking for a belt once a step has passed with her plan off" {
-  var harbor = Harbor()
-  harbor.switch_planner()
-  harbor.request_pour(5)
-  expect harbor.call.dropped[5]?.reason == :no_belt(:malachite)
-
-  harbor.switch_stowage()
-  _ = harbor.step()
-  harbor.switch_stowage()
-  expect harbor.call.ship().is_under_plan() and harbor.call.dropped[5] is none
+  expect harbor.call.pier.is_still() and harbor.call.why_dropped(5) == :no_belt(:malachite)
 }
 
 test "a ship that berthed with the switch off can be put under her plan, and sets a time" {
@@ -551,79 +539,10 @@ test "whatever else a person does, turning her plan off and straight on again ch
     _ = play(edit untouched, move)
     if harbor.is_open() and harbor.call.ship().is_under_plan() { turn_off_and_on(edit harbor) }
     expect harbor.call.pier == untouched.call.pier
-      and harbor.call.requests == untouched.call.requests
+      and harbor.call.presses.waiting == untouched.call.presses.waiting
   }
 
   run(edit harbor, 180)
   run(edit untouched, 180)
   expect harbor.call.pier == untouched.call.pier and harbor.tally == untouched.tally
-}
-
-// ## A hold that says it lacks no more
-
-fn says_it_lacks_no_more(harbor: Harbor, hold: HoldId, ore: Ore) -> Bool {
-  harbor.call.dropped[hold]?.reason == :lacks_nothing(ore)
-}
-
-// With the planner off, hold 4 was pressed twice, and has just been pressed once too often.
-fn pressed_again_after(seconds: Int) -> Harbor {
-  var harbor = Harbor()
-  harbor.switch_planner()
-  for _ in 0..2 { harbor.request_pour(4) }
-  run(edit harbor, seconds)
-  harbor.request_pour(4)
-  expect says_it_lacks_no_more(harbor, 4, :hematite)
-  harbor
-}
-
-test "it stops saying so as soon as its belt is connected away, though no time passes" {
-  var harbor = pressed_again_after(5)
-  harbor.connect(0, :limonite)
-  expect tonnes_lacking(harbor, 4, :hematite) == 868 and harbor.call.dropped[4] is none
-}
-
-test "it stops saying so as soon as another hold's press takes its belt" {
-  var harbor = Harbor()
-  run(edit harbor, 4)
-  for hold in [4, 1] { harbor.request_pour(hold) }
-  expect says_it_lacks_no_more(harbor, 4, :hematite)
-  _ = harbor.step()
-  expect hand_gates(harbor.call) == [(0, 1, 540)]
-  expect tonnes_lacking(harbor, 4, :hematite) == 1708 and harbor.call.dropped[4] is none
-}
-
-test "a hold goes on saying it lacks no more if the planner makes up its cut pour in the same step" {
-  var harbor = Harbor()
-  run(edit harbor, 4)
-  harbor.connect(1, :hematite)
-  for hold in [4, 1] { harbor.request_pour(hold) }
-  _ = harbor.step()
-  expect hand_gates(harbor.call) == [(0, 1, 540)] and harbor.call.pier.open_pour(1)?.route.hold == 4
-  expect says_it_lacks_no_more(harbor, 4, :hematite)
-}
-
-test "it goes on saying so for three seconds if the layer has simply finished" {
-  var harbor = pressed_again_after(12)
-  run(edit harbor, 1)
-  expect tonnes_lacking(harbor, 4, :malachite) == 4000
-  run(edit harbor, 2)
-  expect says_it_lacks_no_more(harbor, 4, :hematite)
-  _ = harbor.step()
-  expect harbor.call.dropped[4] is none
-}
-
-test "whatever happens next, it says so until it lacks that ore, and otherwise for three seconds" (
-  moves: [OreMove; 12],
-) {
-  set_time_limit(120s)
-  var harbor = pressed_again_after(each(5, 12)), has_lacked = false
-  for move in moves {
-    // A quarter of a second follows each move. A press on hold 4 would start its time again.
-    if move is not :wait_steps(_) | :pour(4) { _ = play(edit harbor, move) }
-    for _ in 0..15 {
-      has_lacked = has_lacked or tonnes_lacking(harbor, 4, :hematite) > 0
-      expect says_it_lacks_no_more(harbor, 4, :hematite) != has_lacked
-      _ = harbor.step()
-    }
-  }
 }

@@ -1,10 +1,11 @@
 // What the tests of the rules share. The plain models are beside the tests that use them.
-import ./call { Call, hand_pour_grains, steps_per_second }
+import ./call { Call }
 import ./fleet { Vessel }
 import ./harbor { Harbor, harbor_with }
 import ./hull { SectionId }
 import ./ore { Mix, Ore }
-import ./pier { Landing }
+import ./pier { Landing, steps_per_second }
+import ./presses { hand_pour_grains }
 import ./ship { HoldId }
 import ./terminal { BeltId }
 
@@ -142,7 +143,7 @@ data CarefulPress { belt: BeltId, ore: Ore, hold: HoldId }
 
 // A press that's safe under her plan, for the emptiest hold that has one, and a free belt for it.
 fn careful_press(call: Call) -> CarefulPress? {
-  if not call.requests.is_empty() { return none }
+  if not call.presses.waiting.is_empty() { return none }
   id = try [0, 1, 2].first_where(id => call.pier.is_free(id))
   loaded = call.ship()
   for hold in ship.holds.sorted_by(hold => -loaded.parts[hold].room()) {

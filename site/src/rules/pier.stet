@@ -5,6 +5,8 @@ import ./ore { Grains, Mix, Ore }
 import ./ship { Author, Ballast, HoldId, Ship }
 import ./terminal { BeltId, Pour, Route, Terminal, belt_count }
 
+pub const steps_per_second = 60
+
 pub type Belts = [Belt; belt_count]
 
 // `order` is the cargo that the ship came for. `held` says which tanks a person is keeping from the
@@ -35,9 +37,6 @@ pub type Pier {
 
 // Some grains that have just left a belt, and are now in a hold.
 pub data Landing { route: Route, grains: Grains }
-
-// Why her plan lets no belt pour into a hold, however long a person waits for one.
-pub type Obstacle = no_belt(Ore) | lacks_nothing(Ore) | finished
 
 pub fn Pier.new(take ship: Ship, order: Mix, belts: Belts) -> Pier {
   Pier { terminal: Terminal(ship), belts, order }
@@ -84,24 +83,6 @@ pub fn Pier.is_still(self) -> Bool {
 pub fn Pier.pourable(self, id: BeltId, hold: HoldId, most: Grains) -> Grains {
   ore = @belts[id].ore
   min(most, min(@wanted(ore), @terminal.ship.room_for(hold, ore)))
-}
-
-// The first running belt that has what a hold's open layer lacks, and isn't busy with a pour by
-// hand.
-pub fn Pier.belt_for_press(self, hold: HoldId) -> BeltId? {
-  for id, carrier in @belts {
-    is_ready = carrier.is_running and @open_pour(id)?.route.author != :hand
-    if is_ready and @terminal.ship.lacking(hold, carrier.ore) > 0 { return id }
-  }
-
-  none
-}
-
-pub fn Pier.obstacle(self, hold: HoldId) -> Obstacle? {
-  if not @terminal.ship.is_under_plan() { return none }
-  layer = @terminal.ship.open_layer(hold) else return :finished
-  if @terminal.ship.lacking(hold, layer.ore) == 0 { return :lacks_nothing(layer.ore) }
-  if @belts.any(carrier => carrier.ore == layer.ore) { none } else { :no_belt(layer.ore) }
 }
 
 // The route that a belt's next pour would take to a hold, at the earliest time that it could.

@@ -191,7 +191,10 @@ fn Ship.expects_only_due_ore(self) -> Bool {
   holds.all(hold => Ore.all.all(ore => @parts[hold].expected.of(ore) <= @due(hold, ore)))
 }
 
-fn Ship.due(self, hold: HoldId, ore: Ore) -> Int { @stowage[hold - 1].due(@parts[hold].cargo, ore) }
+// How many more grains of an ore her plan lets land in a hold, before any other does.
+pub fn Ship.due(self, hold: HoldId, ore: Ore) -> Int {
+  @stowage[hold - 1].due(@parts[hold].cargo, ore)
+}
 
 pub fn Ship.is_under_plan(self) -> Bool { @standing is :under_plan }
 

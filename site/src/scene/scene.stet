@@ -2,10 +2,9 @@
 import browser
 import graphics { Frame, RenderPass }
 import shading { Camera2d, transparent }
-import ../rules/call { steps_per_second }
 import ../rules/harbor { Harbor }
 import ../rules/ore { Ore }
-import ../rules/pier { Landing, Pier }
+import ../rules/pier { Landing, Pier, steps_per_second }
 import ../rules/terminal
 import ./berth { Berth }
 import ./bloom
