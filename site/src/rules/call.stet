@@ -3,22 +3,14 @@ import ./fleet { Vessel }
 import ./hull { SectionId, Weights }
 import ./ore { Ore }
 import ./pier { Belts, Landing, Pier, poured_unsafely, steps_per_second }
-import ./planner
+import ./planner { Planner }
 import ./presses { Obstacle, Presses }
 import ./ship { HoldId, Ship }
 import ./strain { Condition, Strain }
 import ./terminal { BeltId, belt_count }
 
-const planning_interval = 15
-
-// The planner switches a belt that has nothing to pour, but gives a person time to do it first.
-const switching_patience = 4 * steps_per_second
-
-// If the planner can do nothing for this long, she sails as she is.
-const sailing_patience = 12 * steps_per_second
-
-// `spent_steps` is how long each belt has had nothing to pour. `loads` is what she weighed when she
-// berthed and after each step since, which only the claims keep.
+// `loads` is what she weighed when she berthed and after each step since, which only the claims
+// keep.
 pub type Call {
   pub readonly vessel: Vessel,
   pub readonly pier: Pier,
@@ -28,8 +20,7 @@ pub type Call {
   pub readonly steps: Int = 0,
   pub readonly is_closing: Bool = false,
   pub readonly loads: ProofOnly<List<Weights>>,
-  spent_steps: [Int; belt_count] = [0; belt_count],
-  stuck_steps: Int = 0,
+  planner: Planner = Planner(),
 }
   // She's called sound exactly when she has always been within her limits.
   claim (@condition == :sound) == every load in @loads { @ship().limits.bear(load) }
@@ -70,7 +61,7 @@ pub type Call {
   // Only a person holds or frees a tank.
   claim every method except [switch_pump, free_tanks] { @pier.held == old @pier.held }
   // Only the planner takes the call out of a person's hands.
-  claim every method except [plan, step] { @pier.loaded_by == old @pier.loaded_by }
+  claim every method except [step] { @pier.loaded_by == old @pier.loaded_by }
   // Only a pump or a pour by hand can put her in danger.
   claim every method except [switch_pump, step] { @pier.is_as_safe_as(old @pier) }
 
@@ -240,8 +231,9 @@ pub fn Call.step(edit self, is_planning: Bool) -> List<Landing> {
   claim if not is_planning { @pier.loaded_by == old @pier.loaded_by }
 
   @presses.begin_step(edit @pier, @steps)
-  if @steps % planning_interval == 0 and not @is_closing {
-    if is_planning { @plan() } else { @forget_waits() }
+  if @steps % planner.steps_between_turns == 0 and not @is_closing {
+    // A planner that's turned on again starts afresh, since a person may have changed anything.
+    if is_planning { @planner.take_turn(edit @pier) } else { @planner = Planner() }
     prove if not poured_unsafely() { @pier.is_as_safe_as(old @pier) }
     prove @is_closing == old @is_closing and @pier.order == old @pier.order
     prove @ship().has_same_load(old @ship()) and @pier.has_same_plan(old @pier)
@@ -257,51 +249,9 @@ pub fn Call.step(edit self, is_planning: Bool) -> List<Landing> {
   landings
 }
 
-fn Call.plan(edit self) {
-  proved require not @is_closing
-  claim planner.is_credited(@pier, old @pier)
-  claim not poured_unsafely()
-
-  planner.plan_pumping(edit @pier)
-  for id in 0..belt_count {
-    if @ship().is_under_plan() { @switch_if_idle(id) } else { @switch_if_spent(id) }
-    planner.plan_pour(edit @pier, id)
-  }
-
-  // It waits for a stopped belt, unless she has all her ore.
-  is_stuck = @pier.is_still() and (@is_filled() or @pier.belts.all(carrier => carrier.is_running))
-  @stuck_steps = if is_stuck { @stuck_steps + planning_interval } else { 0 }
-}
-
-fn Call.switch_if_spent(edit self, id: BeltId) {
-  is_spent = @pier.is_free(id) and @pier.wanted(@pier.belts[id].ore) == 0
-  @spent_steps[id] = if is_spent { @spent_steps[id] + planning_interval } else { 0 }
-  if @spent_steps[id] < switching_patience { return }
-  most_wanted = Ore.all.max_by(ore => @pier.wanted(ore)) else return
-  if @pier.wanted(most_wanted) > 0 { @pier.connect(id, most_wanted) }
-}
-
-// Under her plan, a belt can have nothing safe to pour long before its ore is finished.
-fn Call.switch_if_idle(edit self, id: BeltId) {
-  if not @pier.is_free(id) or planner.has_safe_pour(@ship(), @pier.belts[id].ore) {
-    @spent_steps[id] = 0
-  } else if @spent_steps[id] < switching_patience {
-    @spent_steps[id] += planning_interval
-  } else if planner.best_ore(@pier) is some(ore) {
-    @pier.connect(id, ore)
-    @spent_steps[id] = 0
-  }
-}
-
-// A planner that's turned on again starts afresh, since a person may have changed anything.
-fn Call.forget_waits(edit self) {
-  @spent_steps = [0; belt_count]
-  @stuck_steps = 0
-}
-
 fn Call.is_done(self) -> Bool {
   is_ready = @is_filled() and not @needs_trimming()
-  @pier.is_still() and (is_ready or @stuck_steps >= sailing_patience)
+  @pier.is_still() and (is_ready or @planner.has_given_up())
 }
 
 // Runs the machinery for a step, and surveys her. Damage is never undone, and a wreck takes no more

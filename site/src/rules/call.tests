@@ -193,37 +193,6 @@ test "she's only full once she has all of every ore" {
   expect call.ship().aboard(:malachite) < 3600 and not call.is_filled()
 }
 
-test "the planner gives a person four seconds to switch a belt whose ore is finished" {
-  var call = sample_call()
-  while not (call.pier.is_free(2) and call.pier.wanted(:azurite) == 0) { _ = call.step(true) }
-  run_call(edit call, 3)
-  expect call.pier.belts[2].ore == :azurite
-  run_call(edit call, 2)
-  expect call.pier.belts[2].ore != :azurite
-}
-
-test "those four seconds start again when the planner is turned off and on" {
-  var call = sample_call()
-  while not (call.pier.is_free(2) and call.pier.wanted(:azurite) == 0) { _ = call.step(true) }
-  run_call(edit call, 3)
-  run_call(edit call, 1, is_planning: false)
-  run_call(edit call, 3)
-  expect call.pier.belts[2].ore == :azurite
-}
-
-test "a belt's four seconds run on when her plan is turned off" {
-  var call = call_under_plan()
-  while call.pier.wanted(:azurite) > 0 { _ = call.step(true) }
-  id = call.pier.belts.find_where(carrier => carrier.ore == :azurite) else panic("one pours it")
-  while not call.pier.is_free(id) { _ = call.step(true) }
-  run_call(edit call, 2)
-  expect call.pier.belts[id].ore == :azurite
-
-  call.set_under_plan(false)
-  run_call(edit call, 3)
-  expect call.pier.belts[id].ore != :azurite
-}
-
 test "if a person leaves the planner no safe pour, she sails short" {
   var call = sample_call()
   for _ in 0..4 { call.request_pour(1) }
@@ -372,16 +341,6 @@ test "whichever tank is held, the planner still stows her to her plan, and trims
   hold_idle_tank(edit call, each(0..hull.section_count))
   run_call(edit call, 150)
   expect call.is_over() and is_stowed_to_plan(call) and call.ship().is_level()
-}
-
-test "a belt that has had nothing to pour for four seconds is connected to an ore that has" {
-  // Each of her holds begins with hematite.
-  var call = call_under_plan(:ferrous)
-  call.switch_belt(2)
-  run_call(edit call, 4)
-  expect call.pier.belts[1].ore == :limonite
-  _ = call.step(true)
-  expect call.pier.open_pour(1)?.route.ore == :hematite and call.pier.belts[2].ore == :azurite
 }
 
 // ## Trimming

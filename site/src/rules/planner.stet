@@ -1,11 +1,19 @@
-// The planner, which chooses the next pours and the next pumping. It only ranks its choices and
+// The planner, which chooses the next pours, piles and pumping. It only ranks its choices and
 // offers them best first. The ship turns down any that's unsafe.
 import ./hull { SectionId, Weights }
 import ./limits { Limits }
 import ./ore { Grains, Ore }
-import ./pier { Pier, poured_unsafely }
+import ./pier { Pier, poured_unsafely, steps_per_second }
 import ./ship { Ballast, HoldId, Ship }
-import ./terminal { BeltId }
+import ./terminal { BeltId, belt_count }
+
+pub const steps_between_turns = 15
+
+// It switches a belt that's idle, but gives a person time to do that first.
+const switching_patience = 4 * steps_per_second
+
+// If it can do nothing for this long, she sails as she is.
+const sailing_patience = 12 * steps_per_second
 
 // A small pour is only tried when every large one has been refused.
 const small_pour = 120
@@ -40,10 +48,35 @@ pub spec fn is_credited(pier: Pier, before: Pier) -> Bool {
   pier.loaded_by == if started_something() { :planner } else { before.loaded_by }
 }
 
+// ## Its turn
+
+// `idle_steps` is how long each belt has been idle, which runs on if her plan is turned off or on.
+// `stuck_steps` is how long the planner has found nothing to do.
+pub type Planner { idle_steps: [Int; belt_count] = [0; belt_count], stuck_steps: Int = 0 }
+
+pub fn Planner.new() -> Planner { Planner {} }
+
+pub fn Planner.take_turn(edit self, edit pier: Pier) {
+  claim is_credited(pier, old pier)
+  claim not poured_unsafely()
+
+  start_best_pump(edit pier)
+  for id in 0..belt_count {
+    @switch_if_idle(edit pier, id)
+    start_best_pour(edit pier, id)
+  }
+
+  // It waits for a stopped belt, unless she has all her ore.
+  is_stuck = pier.is_still() and (pier.is_filled() or pier.belts.all(carrier => carrier.is_running))
+  @stuck_steps = if is_stuck { @stuck_steps + steps_between_turns } else { 0 }
+}
+
+pub fn Planner.has_given_up(self) -> Bool { @stuck_steps >= sailing_patience }
+
 // ## Pours
 
 // Starts the best pour that's safe on a belt, if there is one.
-pub fn plan_pour(edit pier: Pier, id: BeltId) {
+fn start_best_pour(edit pier: Pier, id: BeltId) {
   // No pour is started that would leave her past a limit once the belts have emptied.
   claim identical(pier, old pier) or pier.terminal.ship.is_secure()
   claim identical(pier, old pier) or pier.terminal.ship.limits.bear(pier.terminal.ship.forecast())
@@ -98,17 +131,53 @@ fn progress(pier: Pier) -> F64 {
 
 // ## Piles
 
-// Of the ores that have a safe pour under her plan, the one that lacks most for each belt that
-// would then be on it.
-pub fn best_ore(pier: Pier) -> Ore? {
+// Under her plan it waits one turn longer, and then gives the next pile a wait of its own.
+fn Planner.switch_if_idle(edit self, edit pier: Pier, id: BeltId) {
+  @idle_steps[id] = if is_idle(pier, id) { @idle_steps[id] + steps_between_turns } else { 0 }
+  if pier.terminal.ship.is_under_plan() {
+    if @idle_steps[id] > switching_patience and best_ore_to_plan(pier) is some(ore) {
+      pier.connect(id, ore)
+      @idle_steps[id] = 0
+    }
+  } else if @idle_steps[id] >= switching_patience and best_ore_freely(pier) is some(ore) {
+    pier.connect(id, ore)
+  }
+}
+
+// Whether a running belt has nothing to pour. Without her plan that's once its ore is finished, but
+// under it, a belt can have nothing safe to pour long before then.
+fn is_idle(pier: Pier, id: BeltId) -> Bool {
+  if not pier.is_free(id) { return false }
+  (loaded, ore) = (pier.terminal.ship, pier.belts[id].ore)
+  if loaded.is_under_plan() {
+    not has_safe_pour_to_plan(loaded, ore)
+  } else {
+    pier.wanted(ore) == 0
+  }
+}
+
+// The ore that her order wants most, if it wants any.
+fn best_ore_freely(pier: Pier) -> Ore? {
+  most_wanted = try Ore.all.max_by(ore => pier.wanted(ore))
+  if pier.wanted(most_wanted) > 0 { most_wanted } else { none }
+}
+
+// Of the ores that have a safe pour, the one that lacks most for each belt that would then be on
+// it.
+fn best_ore_to_plan(pier: Pier) -> Ore? {
+  proved require pier.terminal.ship.is_under_plan()
+
   loaded = pier.terminal.ship
-  Ore.all.filter(ore => has_safe_pour(loaded, ore)).max_by(ore => {
+  Ore.all.filter(ore => has_safe_pour_to_plan(loaded, ore)).max_by(ore => {
     sharing = pier.belts.count(carrier => carrier.is_running and carrier.ore == ore)
     ship.holds.sum(hold => loaded.lacking(hold, ore)) / (sharing + 1)
   })
 }
 
-pub fn has_safe_pour(loaded: Ship, ore: Ore) -> Bool {
+// Whether some open layer lacks this ore, and could safely have a little of it.
+fn has_safe_pour_to_plan(loaded: Ship, ore: Ore) -> Bool {
+  proved require loaded.is_under_plan()
+
   ship.holds.any(hold => {
     grains = min(small_pour, loaded.lacking(hold, ore))
     if grains == 0 { return false }
@@ -122,7 +191,7 @@ pub fn has_safe_pour(loaded: Ship, ore: Ore) -> Bool {
 data Pumping { section: SectionId, goal: Ballast }
 
 // Starts the pump that would do the most good, if any would.
-pub fn plan_pumping(edit pier: Pier) {
+fn start_best_pump(edit pier: Pier) {
   claim pier.terminal.pours == old pier.terminal.pours and pier.held == old pier.held
   claim Pier.pour never called
   claim is_credited(pier, old pier)
