@@ -191,9 +191,7 @@ pub fn Call.close(edit self) {
   prove @pier.is_as_safe_as(old @pier)
   @pier.turn_back_stopped()
   prove @pier.is_clearing() and @pier.is_as_safe_as(old @pier)
-  for section in hull.sections {
-    _ = @pier.set_pump(section, @ship().parts[section].ballast, :planner)
-  }
+  @pier.stop_pumps()
 }
 
 // ## Time

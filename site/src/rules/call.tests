@@ -104,6 +104,15 @@ test "closing early clears every belt, and the planner's ore on a stopped one go
   expect Ore.all.all(ore => call.pier.terminal.piles.of(ore) + call.ship().aboard(ore) == 6000)
 }
 
+test "closing stops a person's pump, and leaves the call by hand, with no tank held" {
+  var call = sample_call()
+  call.switch_pump(0, false)
+  run_call(edit call, 1, is_planning: false)
+  call.close()
+  expect call.is_over() and call.ship().parts[0].ballast == 2220
+  expect call.pier.loaded_by == :hand and not call.pier.held[0]
+}
+
 fn finish(edit call: Call) {
   for id in 0..belt_count {
     if not call.pier.belts[id].is_running { call.switch_belt(id) }

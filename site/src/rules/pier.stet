@@ -21,7 +21,9 @@ pub type Pier {
   claim every method { @terminal.ship.has_same_hull(old @terminal.ship) }
   claim every method except [set_under_plan] { @has_same_plan(old self) }
   claim every method except [step] { @terminal.ship.has_same_ballast(old @terminal.ship) }
-  claim every method except [set_pump] { @terminal.ship.has_same_pumps(old @terminal.ship) }
+  claim every method except [set_pump, stop_pumps] {
+    @terminal.ship.has_same_pumps(old @terminal.ship)
+  }
   claim every method except [step, move_ore] { @terminal.ship.has_same_cargo(old @terminal.ship) }
   claim every method except [pour, set_pump] { @is_as_safe_as(old self) }
   claim every method except [set_running] { @has_same_belts_running(old self) }
@@ -142,6 +144,17 @@ pub fn Pier.set_pump(edit self, section: SectionId, goal: Ballast, author: Autho
   if is_start { @held[section] = false }
   if is_start and author is :planner { @loaded_by = :planner }
   true
+}
+
+// A stop is nobody's doing, so it holds no tank, and a call by hand stays so. The ship is asked as
+// the planner would ask, since that can never overrule her, and she refuses nobody a stop.
+pub fn Pier.stop_pumps(edit self) {
+  claim every section in 0..hull.section_count { not @terminal.ship.parts[section].is_pumping() }
+  claim @terminal.pours == old @terminal.pours
+
+  for section in hull.sections {
+    _ = @terminal.set_pump(section, @terminal.ship.parts[section].ballast, :planner)
+  }
 }
 
 pub fn Pier.hold_tank(edit self, section: SectionId) {
