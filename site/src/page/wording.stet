@@ -149,7 +149,7 @@ pub fn belt_plan(harbor: Harbor, id: BeltId) -> Text {
   if call.pier.is_returning(id) { return "Taking its ore back" }
   if not carrier.is_running { return "Stopped" }
   if call.pier.open_pour(id) is some(pour) {
-    weight = (pour.waiting + pour.riding + pour.landed) * pour.route.ore.tonnes
+    weight = pour.grains() * pour.route.ore.tonnes
     by = if pour.route.author is :hand { ", by hand" } else { "" }
     return "{tonnes(weight)} to hold {pour.route.hold}{by}"
   }

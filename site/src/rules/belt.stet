@@ -50,8 +50,7 @@ fn arrival(route: Route) -> Int { route.opened_at + journey(route.ore, route.hol
 // then reach this hold in time.
 pub fn Belt.earliest_opening(self, hold: HoldId, ahead: Pour?) -> Int {
   (free_at, from) = if ahead is some(pour) {
-    grains = pour.waiting + pour.riding + pour.landed
-    (arrival(pour.route) + grains.ceil_div(grains_per_step), loader_place(pour.route.hold))
+    (arrival(pour.route) + pour.grains().ceil_div(grains_per_step), loader_place(pour.route.hold))
   } else {
     (@run, @loader)
   }

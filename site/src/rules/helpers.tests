@@ -187,9 +187,7 @@ pub fn load_by_hand(edit harbor: Harbor, idle_seconds: Int = 0) {
 pub fn hand_gates(call: Call) -> List<(Int, Int, Int)> {
   call.pier.terminal.pours
     .filter(pour => pour.waiting > 0 and pour.route.author is :hand)
-    .map(
-      pour => (Int(pour.route.belt), Int(pour.route.hold), pour.waiting + pour.riding + pour.landed)
-    )
+    .map(pour => (Int(pour.route.belt), Int(pour.route.hold), pour.grains()))
 }
 
 // Whether each hold has just the layers of her plan.

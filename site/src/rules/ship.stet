@@ -210,8 +210,7 @@ pub fn Ship.open_layer(self, hold: HoldId) -> Layer? {
 
 // How many grains of this ore a hold's open layer lacks: those neither aboard nor on their way.
 pub fn Ship.lacking(self, hold: HoldId, ore: Ore) -> Int {
-  (layer, part) = (@open_layer(hold) else return 0, @parts[hold])
-  if layer.ore == ore { layer.grains - part.cargo.of(ore) - part.expected.of(ore) } else { 0 }
+  if @is_under_plan() { @due(hold, ore) - @parts[hold].expected.of(ore) } else { 0 }
 }
 
 pub fn Ship.lacks(self, ore: Ore) -> Bool { holds.any(hold => @lacking(hold, ore) > 0) }

@@ -19,6 +19,8 @@ pub data Route { ore: Ore, belt: BeltId, hold: HoldId, opened_at: Int, author: A
 // have landed.
 pub data Pour { route: Route, waiting: Grains, riding: Grains = 0, landed: Grains = 0 }
 
+pub fn Pour.grains(self) -> Int { @waiting + @riding + @landed }
+
 // `returns` are the pours that were turned back, whose grains are riding to their piles.
 pub type Terminal {
   pub readonly piles: Mix,

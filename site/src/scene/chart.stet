@@ -11,10 +11,9 @@ import ./light { Light }
 import ./pieces { Piece, bar, box }
 import ./piles { ore_color }
 import ./plating { ballast_water }
-import ./stage { bending_chart_y, limit_height, load_chart_y, section_length }
+import ./stage { bending_chart_y, half_length, limit_height, load_chart_y, section_length }
 
 const tonnes_per_unit: F32 = 1650
-const half_length: F32 = 108
 const bar_half_width: F32 = 8
 const steel = rgb(0.12, 0.15, 0.2)
 

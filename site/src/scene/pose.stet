@@ -4,9 +4,8 @@ import shading { Vec2, abs, cos, direction, sin, vec2 }
 import ../rules/ship { Ship }
 import ../rules/strain
 import ./heat
-import ./stage
+import ./stage { half_length }
 
-const half_length: F32 = 108
 const sag_at_limit: F32 = 3.2
 
 // Past this share of her limit, she folds and curves no further.

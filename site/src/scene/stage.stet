@@ -41,6 +41,7 @@ pub fn switch_at(ore: Ore, belt: BeltId) -> Vec2 { vec2(pile_x(ore), yard_y(belt
 // ## The ship
 
 pub const section_length: F32 = 24
+pub const half_length = section_length * hull.section_count / 2
 
 // The middle of a section. It may be fractional, for a place between two.
 pub fn section_x(section: F32) -> F32 { (section - hull.midship) * section_length }
