@@ -9,8 +9,7 @@ import ./ship { HoldId, Ship }
 import ./strain { Condition, Strain }
 import ./terminal { BeltId, belt_count }
 
-// `loads` is what she weighed when she berthed and after each step since, which only the claims
-// keep.
+// `loads` is what she weighed when she berthed and after each step since. Only the claims keep it.
 pub type Call {
   pub readonly vessel: Vessel,
   pub readonly pier: Pier,
@@ -228,13 +227,14 @@ pub fn Call.step(edit self, is_planning: Bool) -> List<Landing> {
   claim planner.is_credited(@pier, old @pier)
   claim if not is_planning { @pier.loaded_by == old @pier.loaded_by }
 
-  @presses.begin_step(edit @pier, @steps)
+  @presses.serve(edit @pier, @steps)
   if @steps % planner.steps_between_turns == 0 and not @is_closing {
     // A planner that's turned on again starts afresh, since a person may have changed anything.
     if is_planning { @planner.take_turn(edit @pier) } else { @planner = Planner() }
     prove if not poured_unsafely() { @pier.is_as_safe_as(old @pier) }
     prove @is_closing == old @is_closing and @pier.order == old @pier.order
     prove @ship().has_same_load(old @ship()) and @pier.has_same_plan(old @pier)
+    prove every ore: Ore { @ship().aboard(ore) == old @ship().aboard(ore) }
     prove @is_filled() == old @is_filled() and @ship().is_level() == old @ship().is_level()
     prove if @is_done() { may_close }
     if @is_done() { @close() }
@@ -243,7 +243,7 @@ pub fn Call.step(edit self, is_planning: Bool) -> List<Landing> {
   prove if @is_closing { may_close }
   prove if not poured_unsafely() { @pier.is_as_safe_as(old @pier) }
   landings = @advance()
-  @presses.end_step(@pier.terminal.ship)
+  @presses.finish_review(@pier.terminal.ship)
   landings
 }
 

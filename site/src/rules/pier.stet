@@ -187,6 +187,16 @@ pub spec fn Pier.has_same_belts_running(self, before: Pier) -> Bool {
   every id in 0..belt_count { @belts[id].is_running == before.belts[id].is_running }
 }
 
+// Pours and pumps may have been started, and gates shut. But nothing has moved, and what only a
+// person may change is as they left it.
+pub spec fn Pier.has_same_setting(self, before: Pier) -> Bool {
+  @terminal.ship.has_same_load(before.terminal.ship)
+    and @has_same_plan(before)
+    and @has_same_belts_running(before)
+    and @held == before.held
+    and @order == before.order
+}
+
 // The grains of an ore that are aboard, or are riding a running belt toward her.
 pub spec fn Pier.delivery(self, ore: Ore) -> Int {
   @terminal.ship.aboard(ore) + @terminal.pours.sum(pour => {

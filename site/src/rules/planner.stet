@@ -57,11 +57,14 @@ pub type Planner { idle_steps: [Int; belt_count] = [0; belt_count], stuck_steps:
 pub fn Planner.new() -> Planner { Planner {} }
 
 pub fn Planner.take_turn(edit self, edit pier: Pier) {
+  claim pier.has_same_setting(old pier) and pier.is_as_safe_as(old pier)
   claim is_credited(pier, old pier)
   claim not poured_unsafely()
 
   start_best_pump(edit pier)
   for id in 0..belt_count {
+    invariant pier.has_same_setting(old pier) and pier.is_as_safe_as(old pier)
+
     @switch_if_idle(edit pier, id)
     start_best_pour(edit pier, id)
   }
@@ -81,8 +84,7 @@ fn start_best_pour(edit pier: Pier, id: BeltId) {
   claim identical(pier, old pier) or pier.terminal.ship.is_secure()
   claim identical(pier, old pier) or pier.terminal.ship.limits.bear(pier.terminal.ship.forecast())
   claim pier.is_as_safe_as(old pier)
-  claim pier.terminal.ship.has_same_load(old pier.terminal.ship)
-  claim pier.held == old pier.held
+  claim pier.has_same_setting(old pier)
   claim is_credited(pier, old pier)
   claim before Pier.pour(_, _, _, _, author) { author is :planner }
   claim not poured_unsafely()
@@ -133,6 +135,9 @@ fn progress(pier: Pier) -> F64 {
 
 // Under her plan it waits one turn longer, and then gives the next pile a wait of its own.
 fn Planner.switch_if_idle(edit self, edit pier: Pier, id: BeltId) {
+  claim pier.has_same_setting(old pier) and pier.is_as_safe_as(old pier)
+  claim pier.loaded_by == old pier.loaded_by
+
   @idle_steps[id] = if is_idle(pier, id) { @idle_steps[id] + steps_between_turns } else { 0 }
   if pier.terminal.ship.is_under_plan() {
     if @idle_steps[id] > switching_patience and best_ore_to_plan(pier) is some(ore) {
@@ -192,11 +197,11 @@ data Pumping { section: SectionId, goal: Ballast }
 
 // Starts the pump that would do the most good, if any would.
 fn start_best_pump(edit pier: Pier) {
-  claim pier.terminal.pours == old pier.terminal.pours and pier.held == old pier.held
+  claim pier.terminal.pours == old pier.terminal.pours
   claim Pier.pour never called
   claim is_credited(pier, old pier)
   claim pier.is_as_safe_as(old pier)
-  claim pier.terminal.ship.has_same_load(old pier.terminal.ship)
+  claim pier.has_same_setting(old pier)
 
   if pier.terminal.ship.parts.count(part => part.is_pumping()) >= most_pumps { return }
   choices = if pier.terminal.ship.is_under_plan() and pier.is_filled() {

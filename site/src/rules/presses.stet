@@ -25,6 +25,10 @@ pub type Presses {
   dropped: [DroppedPress?; hull.section_count] = [none; hull.section_count],
   pub readonly were_reviewed_freely: Bool = false,
 }
+  // Nothing but a person makes a press.
+  claim every method except [add] {
+    if old @waiting.is_empty() { @waiting.is_empty() }
+  }
 
 pub fn Presses.new() -> Presses { Presses {} }
 
@@ -41,42 +45,14 @@ pub fn Presses.add(edit self, hold: HoldId, pier: Pier, step: Int) {
 
 pub fn Presses.count(self, hold: HoldId) -> Int { @waiting.count(other => other == hold) }
 
-// Brings the presses up to date with what a person has just done.
-pub fn Presses.review(edit self, pier: Pier, step: Int) {
-  @drop_blocked(pier, step)
-  @forget_old_reasons(pier, step)
-  @forget_false_reasons(pier.terminal.ship)
-}
-
-// Turning her plan off and straight on again has to change nothing, but a review could. It would
-// drop a press whose grains the planner has just taken, which the next step may yet serve. So her
-// plan's switch only leads to a review if the last one was made without her plan.
-pub fn Presses.follow_plan_switch(edit self, pier: Pier, step: Int) {
-  if @were_reviewed_freely { @review(pier, step) }
-}
-
-// Each step begins with this, so that presses come before the planner.
-pub fn Presses.begin_step(edit self, edit pier: Pier, step: Int) {
-  if not @waiting.is_empty() {
-    if pier.terminal.ship.is_under_plan() {
-      @serve_to_plan(edit pier)
-    } else {
-      @serve_freely(edit pier)
-    }
-  }
-
-  @drop_blocked(pier, step)
-  @forget_old_reasons(pier, step)
-}
-
-// A reason is only judged false once the step is over, since the planner may at once make up a pour
-// that a press has cut short.
-pub fn Presses.end_step(edit self, loaded: Ship) { @forget_false_reasons(loaded) }
-
 // ## Being served
 
 // Without her plan, the oldest press takes the first belt that has any ore to give.
 fn Presses.serve_freely(edit self, edit pier: Pier) {
+  claim pier.has_same_setting(old pier) and pier.loaded_by == old pier.loaded_by
+  claim not planner.started_something()
+  claim if poured_unsafely() { pier.is_overruled() } else { pier.is_as_safe_as(old pier) }
+
   for id in 0..belt_count {
     hold = @waiting.first() else return
     has_ore = pier.open_pour(id) is not none or pier.wanted(pier.belts[id].ore) > 0
@@ -89,6 +65,10 @@ fn Presses.serve_freely(edit self, edit pier: Pier) {
 
 // Under her plan each press needs a belt on its own ore, so one that waits holds up no other.
 fn Presses.serve_to_plan(edit self, edit pier: Pier) {
+  claim pier.has_same_setting(old pier) and pier.loaded_by == old pier.loaded_by
+  claim not planner.started_something()
+  claim if poured_unsafely() { pier.is_overruled() } else { pier.is_as_safe_as(old pier) }
+
   for hold in replace(edit @waiting, []) {
     if belt_for(pier, hold) is some(id) {
       take_belt(edit pier, id, hold)
@@ -120,7 +100,8 @@ fn take_belt(edit pier: Pier, id: BeltId, hold: HoldId) {
 // ## Being dropped
 
 fn Presses.drop_blocked(edit self, pier: Pier, step: Int) {
-  @were_reviewed_freely = not pier.terminal.ship.is_under_plan()
+  claim pier.terminal.ship.is_under_plan() or @waiting == old @waiting
+
   for hold in ship.holds {
     if @waiting.has(hold) and obstacle(pier, hold) is some(reason) {
       @waiting.retain(other => other != hold)
@@ -140,8 +121,7 @@ fn obstacle(pier: Pier, hold: HoldId) -> Obstacle? {
 
 // ## Saying why
 
-// A hold says nothing while her plan is off, but keeps its reason in case that's turned straight
-// on.
+// A hold says nothing while her plan is off, but keeps its reason in case that's soon on again.
 pub fn Presses.why_dropped(self, hold: HoldId, loaded: Ship) -> Obstacle? {
   if loaded.is_under_plan() { @dropped[hold]?.reason } else { none }
 }
@@ -149,6 +129,8 @@ pub fn Presses.why_dropped(self, hold: HoldId, loaded: Ship) -> Obstacle? {
 // A reason lasts as long as its obstacle. Unless that was the want of a belt, it also lasts until
 // there has been time to read it.
 fn Presses.forget_old_reasons(edit self, pier: Pier, step: Int) {
+  claim identical(self, Presses { ..old self, dropped: @dropped })
+
   for hold in ship.holds {
     press = @dropped[hold] else continue
     is_unread = press.reason is not :no_belt(_) and step - press.step < reading_steps
@@ -159,6 +141,9 @@ fn Presses.forget_old_reasons(edit self, pier: Pier, step: Int) {
 // A hold lacks its ore again if a pour is cut short. It then stops saying that it lacks no more,
 // whether or not there has been time to read that.
 fn Presses.forget_false_reasons(edit self, loaded: Ship) {
+  claim identical(self, Presses { ..old self, dropped: @dropped })
+  claim if loaded.is_under_plan() { @have_true_reasons(loaded) }
+
   for hold in ship.holds {
     if @dropped[hold]?.reason is some(:lacks_nothing(ore)) and loaded.lacking(hold, ore) > 0 {
       @dropped[hold] = none
@@ -166,8 +151,8 @@ fn Presses.forget_false_reasons(edit self, loaded: Ship) {
   }
 }
 
-// Whether no hold says that it lacks no more of an ore while it lacks some, or could come to by her
-// being put back under her plan with no review.
+// Whether no hold says that it lacks no more of an ore while it lacks some, or would if she were
+// put back under her plan with no review.
 pub spec fn Presses.have_true_reasons(self, loaded: Ship) -> Bool {
   @were_reviewed_freely or every hold in 1..=7 {
     every ore: Ore {
@@ -175,4 +160,50 @@ pub spec fn Presses.have_true_reasons(self, loaded: Ship) -> Bool {
         or loaded.due(hold, ore) <= loaded.parts[hold].expected.of(ore)
     }
   }
+}
+
+// ## When each rule is applied
+
+// Brings the presses up to date, after a person has pressed a hold or a ring.
+pub fn Presses.review(edit self, pier: Pier, step: Int) {
+  @drop_blocked(pier, step)
+  @forget_old_reasons(pier, step)
+  @finish_review(pier.terminal.ship)
+}
+
+// Each step serves the presses, and reviews those that are left, before the planner has its turn.
+pub fn Presses.serve(edit self, edit pier: Pier, step: Int) {
+  claim if old @waiting.is_empty() { identical(pier, old pier) }
+  claim @were_reviewed_freely == old @were_reviewed_freely
+  claim pier.is_overruled() or not old pier.is_overruled()
+  claim pier.has_same_setting(old pier) and pier.loaded_by == old pier.loaded_by
+  claim not planner.started_something()
+  claim if poured_unsafely() { pier.is_overruled() } else { pier.is_as_safe_as(old pier) }
+
+  if not @waiting.is_empty() {
+    if pier.terminal.ship.is_under_plan() {
+      @serve_to_plan(edit pier)
+    } else {
+      @serve_freely(edit pier)
+    }
+  }
+
+  @drop_blocked(pier, step)
+  @forget_old_reasons(pier, step)
+}
+
+// A step leaves this part of its review to the end, since the planner may at once make up a pour
+// that a press has cut short.
+pub fn Presses.finish_review(edit self, loaded: Ship) {
+  claim @have_true_reasons(loaded) and @were_reviewed_freely != loaded.is_under_plan()
+
+  @forget_false_reasons(loaded)
+  @were_reviewed_freely = not loaded.is_under_plan()
+}
+
+// Turning her plan off and straight on again has to change nothing, but a review could. It would
+// drop a press whose grains the planner has just taken, which the next step may yet serve. So her
+// plan's switch only leads to a review if the last one was made without her plan.
+pub fn Presses.follow_plan_switch(edit self, pier: Pier, step: Int) {
+  if @were_reviewed_freely { @review(pier, step) }
 }
