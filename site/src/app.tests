@@ -1,16 +1,11 @@
-import test_tabs { BrowserTab, TestColor, becomes_true, css, open_blank_tab, open_tab, wait }
+import test_tabs { BrowserTab, TestColor, becomes_true, css, wait }
+import ./helpers { Placing, open_page, status }
 import ./rules/ore { Ore }
-import ./scene/stage
 
 with test_tabs
 
-// The GPU is drawn in software, so these tabs only draw when a test looks.
 fn open_with_gpu() -> BrowserTab {
-  tab = open_blank_tab()
-  tab.add_gpu()
-  tab.resize(960, 660)
-  tab.visit("/")
-  tab.set_gpu_drawing(false)
+  tab = open_page(width: 960, height: 660, has_gpu: true, run_for: 0s)
   look_after(tab, 100ms)
   tab
 }
@@ -27,10 +22,8 @@ fn look_after(tab: BrowserTab, time: Duration) {
 
 // The color that was last drawn at a place in the world.
 fn seen(tab: BrowserTab, x: F64, y: F64) -> TestColor {
-  box = tab.bounding_box(css("#stage"))
-  scale = box.width / F64(stage.size.x)
-  (across, down) = (x - F64(stage.top_left.x), y - F64(stage.top_left.y))
-  tab.color_at(css("canvas"), box.x + across * scale, box.y + down * scale)
+  (across, down) = Placing.of(tab).to_window(x, y)
+  tab.color_at(css("canvas"), across, down)
 }
 
 fn brightness(color: TestColor) -> Int { color.r + color.g + color.b }
@@ -58,8 +51,7 @@ test "the picture comes back after the GPU is lost" {
 }
 
 test "a browser with no GPU is told why there's no picture" {
-  tab = open_tab("/")
-  wait(100ms)
+  tab = open_page()
   expect tab.is_visible("This page needs WebGPU to draw the harbor.")
 }
 
@@ -196,13 +188,12 @@ test "a switch connects a pile to a belt, which then carries that ore" {
 }
 
 test "each pile says how much of it the order still needs" {
-  tab = open_tab("/")
-  wait(100ms)
+  tab = open_page()
   expect tab.texts(css(".pile"))[2] == "Malachite 18,000 t to go"
 }
 
 test "each hold names its open layer's ore and what that lacks, to a screen reader too" {
-  tab = open_plain()
+  tab = open_page()
   tab.click("Planner")
   wait(15s)
   expect tab.texts(css(".lack")) == [
@@ -223,7 +214,7 @@ test "each hold names its open layer's ore and what that lacks, to a screen read
 }
 
 test "a hold says why its press was dropped, until that's no longer so" {
-  tab = open_plain()
+  tab = open_page()
   tab.click("Planner")
   tab.click("Pour into hold 5, which lacks 3,500 t of malachite")
   wait(10s)
@@ -240,7 +231,7 @@ test "a hold says why its press was dropped, until that's no longer so" {
 }
 
 test "a hold that lacks its ore again stops saying that it doesn't, even while the game is paused" {
-  tab = open_plain()
+  tab = open_page()
   tab.click("Planner")
   tab.click("Connect Malachite to belt B")
   for _ in 0..2 { tab.press("5") }
@@ -255,7 +246,7 @@ test "a hold that lacks its ore again stops saying that it doesn't, even while t
 }
 
 test "a hold only says why a press was dropped while she's under her plan" {
-  tab = open_plain()
+  tab = open_page()
   tab.click("Pause")
   tab.press("5")
   tab.click("Stowage plan")
@@ -265,7 +256,7 @@ test "a hold only says why a press was dropped while she's under her plan" {
 }
 
 test "a belt whose ore no layer lacks has its other rings marked, until one is pressed" {
-  tab = open_plain()
+  tab = open_page()
 
   // Only limonite and malachite are lacking, and neither A nor C is on them.
   expect tab.count(css(".marked")) == 4
@@ -276,8 +267,7 @@ test "a belt whose ore no layer lacks has its other rings marked, until one is p
 }
 
 test "a hold counts the pours that were asked for by hand" {
-  tab = open_tab("/")
-  wait(100ms)
+  tab = open_page()
   tab.click("Stowage plan")
   tab.click("Pour into hold 1")
   tab.click("Pour into hold 1")
@@ -294,14 +284,15 @@ fn hold_key(tab: BrowserTab, key: Str, repeats: Int) {
 }
 
 test "a hold's key that's held down pours just once" {
-  tab = open_free()
+  tab = open_page()
+  tab.click("Stowage plan")
   hold_key(tab, "1", 6)
   expect tab.texts(css(".pending")) == ["+1"]
 }
 
 test "any key that's held down does just what one press of it does" {
-  (tapped, held) = (open_tab("/"), open_tab("/", browser: "another"))
-  wait(100ms)
+  (tapped, held) = (open_page(run_for: 0s), open_page(browser: "another", run_for: 0s))
+  wait(600ms)
 
   // S comes last, since little else works once she has been sent off.
   for key in "0123456789abcdefghijklmnopqrtuvwxyzs".chars {
@@ -317,31 +308,14 @@ fn numbers_in(text: Str) -> List<Int> {
 }
 
 test "the weight that's shown is her hull, her cargo and her ballast" {
-  tab = open_tab("/")
-  wait(100ms)
+  tab = open_page()
   [total, parts] = tab.texts(css(".weight dd")).map(numbers_in) else panic("there are two lines")
   expect parts.size == 3 and parts[0] == 25_900 and parts[1] > 10_000
   expect total == [parts.sum()]
 }
 
-fn status(tab: BrowserTab) -> Text { tab.texts(css(".vessel")).join("") }
-
-fn open_plain() -> BrowserTab {
-  tab = open_tab("/")
-  tab.set_frame_rate(4)
-  wait(600ms)
-  tab
-}
-
-// Marigold has given up her plan.
-fn open_free() -> BrowserTab {
-  tab = open_plain()
-  tab.click("Stowage plan")
-  tab
-}
-
 test "time can be stopped, and run at three times the pace" {
-  tab = open_plain()
+  tab = open_page()
   tab.click("Pause")
   wait(5s)
   expect status(tab).ends_with("loaded in 0:19")
@@ -353,7 +327,7 @@ test "time can be stopped, and run at three times the pace" {
 }
 
 test "a ship that's left to the planner sails full and sound" {
-  tab = open_plain()
+  tab = open_page()
   expect becomes_true(80s, () => status(tab) == "Marigold · Sailing")
   expect tab.has_text(css(".toast"), "Marigold sails full, sound and level after 1:")
   expect tab.texts(css(".tally")) == ["Ships so far: 1 sound, 0 harmed"]
@@ -364,7 +338,7 @@ test "a ship that's left to the planner sails full and sound" {
 
 test "the page says that she needs trimming until the needle is in the gauge's level zone" {
   set_time_limit(240s)
-  tab = open_plain()
+  tab = open_page()
   zone = tab.bounding_box(css(".zone"))
   wait(65s)
   expect becomes_true(20s, () => status(tab).contains("Needs trimming"))
@@ -381,7 +355,7 @@ test "the page says that she needs trimming until the needle is in the gauge's l
 
 test "each ship comes in showing her own times, and the verdict says when she beats one" {
   set_time_limit(240s)
-  tab = open_plain()
+  tab = open_page()
   tab.click("Run fast")
   for (name, shown, outcome) in [
     ("Marigold", "–", "1:35"),
@@ -401,7 +375,8 @@ test "each ship comes in showing her own times, and the verdict says when she be
 
 test "each gauge turns red just when it reads over 100%, and she's then counted as harmed" {
   (gauge, keys) = each(("Trim", "11111222"), ("Bending", "45454545"))
-  tab = open_free()
+  tab = open_page()
+  tab.click("Stowage plan")
   tab.click("Planner")
   for key in keys.chars { tab.press("{key}") }
   var were_red = Set<Text>()
@@ -420,7 +395,8 @@ test "each gauge turns red just when it reads over 100%, and she's then counted 
 }
 
 test "with the planner off, the belts wait for a person" {
-  tab = open_free()
+  tab = open_page()
+  tab.click("Stowage plan")
   tab.click("Planner")
   wait(20s)
   expect tab.texts(css(".plan"))[0] == "A · Hematite Press a hold to pour"
@@ -438,7 +414,7 @@ test "with the planner off, the belts wait for a person" {
 }
 
 test "the stowage plan starts on, and turning it off and on again costs her nothing" {
-  tab = open_plain()
+  tab = open_page()
   expect tab.is_checked("Stowage plan")
   tab.click("Pause")
   before = tab.screen()
@@ -454,7 +430,8 @@ test "the stowage plan starts on, and turning it off and on again costs her noth
 }
 
 test "once she has cast off, the page says that the plan applies from the next berthing" {
-  tab = open_free()
+  tab = open_page()
+  tab.click("Stowage plan")
   tab.click("Send her off")
   expect becomes_true(15s, () => status(tab) == "Marigold · Sailing")
   tab.click("Stowage plan")
@@ -466,7 +443,8 @@ test "once she has cast off, the page says that the plan applies from the next b
 }
 
 test "so it does once the planner has poured off her plan" {
-  tab = open_free()
+  tab = open_page()
+  tab.click("Stowage plan")
   wait(10s)
   tab.click("Stowage plan")
   expect tab.is_checked("Stowage plan") and tab.is_visible("From the next berthing")
@@ -478,7 +456,7 @@ test "so it does once the planner has poured off her plan" {
 }
 
 test "a held tank is marked and named, until it's pressed again or the planner is turned off" {
-  tab = open_plain()
+  tab = open_page()
   tab.click("Pump the stern tank")
   wait(2s)
   expect tab.count(css(".held")) == 1 and tab.has_text("Pump the stern tank, which is held", "Held")
@@ -506,7 +484,7 @@ test "a held tank has an amber rim in the picture" {
 }
 
 test "a ship can be sent off short, once the belts have run empty" {
-  tab = open_plain()
+  tab = open_page()
   tab.click("Send her off")
   expect status(tab) == "Marigold · Running the belts empty" and tab.is_disabled("Send her off")
   expect becomes_true(15s, () => tab.has_text(css("body"), "of the 79,900 t she came for."))
@@ -514,7 +492,7 @@ test "a ship can be sent off short, once the belts have run empty" {
 }
 
 test "sending her off takes a stopped belt's ore back, as its tooltip and the help say" {
-  tab = open_plain()
+  tab = open_page()
   tab.click("Help")
   expect tab.has_text(css(".help"), "The ore on a stopped belt goes back to its pile.")
   tab.click("Back to the pier")
@@ -535,7 +513,7 @@ test "sending her off takes a stopped belt's ore back, as its tooltip and the he
 }
 
 test "the help explains the plan, presses, marked rings, level and free loading" {
-  tab = open_plain()
+  tab = open_page()
   tab.click("Help")
   for words in ["two or three layers", "540 grains", "are marked", "within 5%", "next berthing"] {
     expect tab.has_text(css(".help"), words)
@@ -543,7 +521,7 @@ test "the help explains the plan, presses, marked rings, level and free loading"
 }
 
 test "the help and the switch's tip say that her plan can be turned back on" {
-  tab = open_plain()
+  tab = open_page()
   expect tab.attribute(css("label", text: "Stowage plan"), "data-tip")
     == "Without it she loads freely, and sets no time. Turn it back on before any ore goes off her plan"
   tab.click("Help")
@@ -554,7 +532,7 @@ test "the help and the switch's tip say that her plan can be turned back on" {
 fn connected_piles(tab: BrowserTab) -> List<Text> { tab.texts(css(".plan:not(.pumps) b")) }
 
 test "rings count while a ship is coming in, and not while the last is sailing, as the help says" {
-  tab = open_plain()
+  tab = open_page()
   expect becomes_true(80s, () => status(tab) == "Marigold · Sailing")
   for belt in ["A", "B", "C"] { tab.click("Connect Azurite to belt {belt}") }
   expect becomes_true(15s, () => status(tab) == "Storm Petrel · Coming in")
@@ -570,7 +548,7 @@ test "rings count while a ship is coming in, and not while the last is sailing, 
 }
 
 test "the hint goes once it's followed, and the help opens and closes" {
-  tab = open_plain()
+  tab = open_page()
   expect tab.count(css(".hint")) == 1
   tab.click("Connect Azurite to belt B")
   expect tab.count(css(".hint")) == 0
@@ -581,7 +559,7 @@ test "the hint goes once it's followed, and the help opens and closes" {
   expect not tab.is_visible("How to load her")
 }
 
-test "pressing things at random does no harm to the page" { open_plain().run_random_steps(30) }
+test "pressing things at random does no harm to the page" { open_page().run_random_steps(30) }
 
 test "too much ore amidships breaks her back, and she goes down" {
   set_time_limit(1920s)
@@ -609,9 +587,7 @@ test "too much ore amidships breaks her back, and she goes down" {
 }
 
 test "on a phone the stage scrolls, and nothing else runs off the screen" {
-  tab = open_blank_tab()
-  tab.resize(390, 800)
-  tab.visit("/")
+  tab = open_page(width: 390, has_touch: false)
   expect tab.overflows_horizontally(css(".berth"))
   for part in [".gauges", ".tools", ".hint", "footer"] {
     box = tab.bounding_box(css(part))
@@ -630,35 +606,36 @@ test "a running pump blows bubbles, and ore on the belts shades the bending char
   expect brightness(seen(tab, 12, 42.7)) > brightness(seen(tab, -100, 42.5)) + 60
 }
 
+// The place in the world that's under the middle of a part of the page.
+fn place_of(tab: BrowserTab, target: Str) -> (F64, F64) {
+  box = tab.bounding_box(target)
+  Placing.of(tab).to_world(box.x + box.width / 2.0, box.y + box.height / 2.0)
+}
+
 test "each control lies over the thing that it works" {
-  tab = open_plain()
-  stage_box = tab.bounding_box(css("#stage"))
-  scale = stage_box.width / 264.0
+  tab = open_page()
   for (name, x, y) in [
     ("Connect Malachite to belt C", 24.0, -49.0),
     ("Pour into hold 7, which lacks 0 t of azurite", 72.0, -6.0),
     ("Pump tank 2", -48.0, 7.5),
   ] {
-    box = tab.bounding_box(name)
-    expect ((box.x + box.width / 2.0 - stage_box.x) / scale - 132.0).is_near(x, 1.0)
-    expect ((box.y + box.height / 2.0 - stage_box.y) / scale - 84.0).is_near(y, 1.0)
+    place = place_of(tab, name)
+    expect place.0.is_near(x, 1.0) and place.1.is_near(y, 1.0)
   }
 }
 
 test "each loader carries its belt's letter" {
-  tab = open_plain()
-  stage_box = tab.bounding_box(css("#stage"))
+  tab = open_page()
 
   // They stand over holds 1, 6 and 7, and a carriage is over six units long.
   for (letter, x, y) in [("A", -76.6, -31.0), ("B", 48.0, -36.0), ("C", 76.6, -41.0)] {
-    (box, scale) = (tab.bounding_box(css(".letter", text: letter)), stage_box.width / 264.0)
-    expect ((box.x + box.width / 2.0 - stage_box.x) / scale - 132.0).is_near(x, 2.0)
-    expect ((box.y + box.height / 2.0 - stage_box.y) / scale - 84.0).is_near(y, 1.0)
+    place = place_of(tab, css(".letter", text: letter))
+    expect place.0.is_near(x, 2.0) and place.1.is_near(y, 1.0)
   }
 }
 
 test "the pumps' line shows in full, with all nine running" {
-  tab = open_plain()
+  tab = open_page()
   tab.resize(each(390, 800, 1280), 800)
   tab.click("Pause")
   for section in 2..=7 { tab.click("Pump tank {section}") }
@@ -670,7 +647,7 @@ test "the pumps' line shows in full, with all nine running" {
 }
 
 test "a ring can be pressed through its neighbor's tooltip" {
-  tab = open_plain()
+  tab = open_page()
   below = tab.bounding_box("Connect Azurite to belt B")
   tab.hover("Connect Azurite to belt A")
   wait(1s)
@@ -684,9 +661,7 @@ test "a ring can be pressed through its neighbor's tooltip" {
 
 test "the help opens at its top, however short the window" {
   (width, height) = each((390, 700), (740, 340), (1280, 600))
-  tab = open_blank_tab()
-  tab.resize(width, height)
-  tab.visit("/")
+  tab = open_page(width: width, height: height, has_touch: false)
   tab.click("Help")
   wait(500ms)
   expect tab.bounding_box(css(".help h2")).y > tab.bounding_box(css(".help")).y

@@ -1,6 +1,7 @@
 // Where the page takes a press, and what can be seen and read, in windows of all sizes.
 import shading { vec2 }
-import test_tabs { BoundingBox, BrowserTab, becomes_true, css, open_blank_tab, wait }
+import test_tabs { BoundingBox, BrowserTab, becomes_true, css, wait }
+import ./helpers { Placing, open_page, status }
 import ./rules/harbor { Harbor }
 import ./rules/ore { Ore }
 import ./rules/fleet { Vessel }
@@ -12,19 +13,6 @@ import ./rules/hull
 import ./page/wording
 
 with test_tabs
-
-// A phone's window always has a touch screen.
-fn open_at(width: Int, height: Int, has_touch: Bool = false) -> BrowserTab {
-  tab = open_blank_tab()
-  if has_touch or min(width, height) < 600 { tab.add_touch_screen() }
-  tab.resize(width, height)
-  tab.visit("/")
-  tab.set_frame_rate(4)
-  wait(600ms)
-  tab
-}
-
-fn status(tab: BrowserTab) -> Text { tab.texts(css(".vessel")).join("") }
 
 const tanks: List<Text> = hull.sections.map(wording.tank_name)
 
@@ -64,7 +52,7 @@ fn press_at(tab: BrowserTab, x: F64, y: F64, is_tap: Bool) {
 test "a deep ship that needs trimming takes a press at the top, middle or foot of any tank" {
   set_time_limit(480s)
   width = each(1280, 390)
-  tab = open_at(width, 800)
+  tab = open_page(width: width)
   deepen_ferrous_belle(tab)
   expect tab.texts(css(".gauge dd:not(.scale)"))[1] == "12% stern down"
 
@@ -99,11 +87,10 @@ fn point_all_over_her(tab: BrowserTab, pose: Pose) {
     + hull.sections.map(section => ("Pump {tanks[section]}", stage.tank_area(section)))
   for (name, area) in parts {
     control = css("[aria-label^='{name}']")
-    (box, stage_box) = (tab.bounding_box(control), tab.bounding_box(css("#stage")))
-    scale = stage_box.width / F64(stage.size.x)
+    (box, placing) = (tab.bounding_box(control), Placing.of(tab))
     for corner in [vec2(-1, -1), vec2(1, -1), vec2(0, 0), vec2(-1, 1), vec2(1, 1)] {
-      at = pose.to_world(area.center() + area.size * corner * 0.48) - stage.top_left
-      (x, y) = (stage_box.x + F64(at.x) * scale, stage_box.y + F64(at.y) * scale)
+      at = pose.to_world(area.center() + area.size * corner * 0.48)
+      (x, y) = placing.to_window(F64(at.x), F64(at.y))
       expect tab.point_at(control, x - box.x, y - box.y) succeeds
     }
   }
@@ -111,7 +98,7 @@ fn point_all_over_her(tab: BrowserTab, pose: Pose) {
 
 test "a deep ship's holds and tanks take a press wherever they're drawn" {
   set_time_limit(480s)
-  tab = open_at(each(1280, 320), 800)
+  tab = open_page(width: each(1280, 320))
   deepen_ferrous_belle(tab)
 
   var deep = Vessel.ferrous.ship()
@@ -136,10 +123,7 @@ test "so do those of a ship that's tipping or bending, as the ore pours in" {
     (1920, [4, 5, 4, 5, 4, 5, 4, 5, 4, 5], 16),
   )
 
-  tab = open_blank_tab()
-  tab.resize(width, 800)
-  tab.visit("/")
-  tab.set_frame_rate(4)
+  tab = open_page(width: width, run_for: 0s)
   for name in ["Pause", "Planner", "Stowage plan"] { tab.click(name) }
   for hold in presses { tab.press("{hold}") }
   wait(1s)
@@ -167,7 +151,7 @@ fn run(edit busy: Harbor, edit berth: Berth, seconds: Int) {
 
 test "each ring and each belt's button takes a press all over" {
   set_time_limit(480s)
-  tab = open_at(each(320, 1280), 800)
+  tab = open_page(width: each(320, 1280))
   for belt in ["A", "B", "C"] {
     point_all_over(tab, "Stop belt {belt}")
     for ore in Ore.all { point_all_over(tab, "Connect {ore.label} to belt {belt}") }
@@ -176,7 +160,7 @@ test "each ring and each belt's button takes a press all over" {
 
 test "the verdict takes no press from the picture around it" {
   set_time_limit(240s)
-  tab = open_at(1280, 800)
+  tab = open_page()
   tab.click("Send her off")
   expect becomes_true(15s, () => tab.is_visible(css(".toast")))
   wait(1s)
@@ -190,7 +174,7 @@ test "the verdict takes no press from the picture around it" {
 
 test "on the narrowest phone, a tap low on Pause pauses, and one on the word plan turns that off" {
   set_time_limit(240s)
-  tab = open_at(320, 568)
+  tab = open_page(width: 320, height: 568)
   pause = tab.bounding_box("Pause")
   press_at(tab, pause.x + pause.width / 2.0, pause.y + pause.height / 2.0 + 7.0, is_tap: true)
   expect tab.attribute("Pause", "aria-pressed") == "true"
@@ -218,7 +202,7 @@ fn are_apart(boxes: [BoundingBox]) -> Bool {
 
 test "in any window, the switches and buttons are all in it, with none over another" {
   set_time_limit(480s)
-  tab = open_at(1280, 800, has_touch: each(true, false))
+  tab = open_page(has_touch: each(true, false))
   tab.click("Pause")
   in_every_window(tab, width => {
     boxes = tab.bounding_boxes(css(".tools label, .tools button"))
@@ -231,7 +215,7 @@ test "in any window, the switches and buttons are all in it, with none over anot
 test "each of them takes a press all over, whatever is said of her plan" {
   set_time_limit(480s)
   (width, height) = each((320, 568), (844, 390), (1280, 800))
-  tab = open_at(width, height)
+  tab = open_page(width: width, height: height)
   tab.click("Stowage plan")
   for name in ["Planner", "Stowage plan"] { point_all_over(tab, css("label", text: name)) }
   for name in ["Pause", "Run fast", "Send her off", "Help"] { point_all_over(tab, name) }
@@ -241,15 +225,14 @@ test "each of them takes a press all over, whatever is said of her plan" {
 
 test "the call to trim a deep ship lies clear of her tanks and her weight chart" {
   set_time_limit(480s)
-  tab = open_at(1280, 800)
+  tab = open_page()
   deepen_ferrous_belle(tab)
   expect tab.has_text(css(".hint"), "She needs trimming.")
 
   // Her tallest bar stands for 20,900 t, and so rises nearly 13 units from the axis.
-  stage_box = tab.bounding_box(css("#stage"))
-  scale = stage_box.width / F64(stage.size.x)
-  axis = stage_box.y + F64(stage.load_chart_y - stage.top_left.y) * scale
-  chart = BoundingBox { ..stage_box, y: axis - 13.0 * scale, height: 13.0 * scale }
+  placing = Placing.of(tab)
+  (_, top) = placing.to_window(0.0, F64(stage.load_chart_y) - 13.0)
+  chart = BoundingBox { ..tab.bounding_box(css("#stage")), y: top, height: 13.0 * placing.scale }
   hint = tab.bounding_box(css(".hint"))
   expect not hint.overlaps(chart)
   expect not tab.bounding_boxes(css(".tank, .legend")).any(box => box.overlaps(hint))
@@ -257,7 +240,7 @@ test "the call to trim a deep ship lies clear of her tanks and her weight chart"
 
 test "the note that free loading sets no time lies clear of azurite's label" {
   set_time_limit(240s)
-  tab = open_at(1280, 800)
+  tab = open_page()
   tab.click("Stowage plan")
   note = tab.bounding_box(css("p", text: "Free loading sets no time"))
   expect not note.overlaps(tab.bounding_box(css(".pile", showing: "Azurite")))
@@ -266,7 +249,7 @@ test "the note that free loading sets no time lies clear of azurite's label" {
 test "in any window, a hint or a note is whole, and lies over no picture, figure or control" {
   set_time_limit(960s)
   is_deep = each(false, true)
-  tab = open_at(1280, 800, has_touch: is_deep)
+  tab = open_page(has_touch: is_deep)
   if is_deep {
     deepen_ferrous_belle(tab)
   } else {
@@ -287,7 +270,7 @@ test "in any window, a hint or a note is whole, and lies over no picture, figure
 
 test "no control moves as a hint or a note comes and goes" {
   set_time_limit(480s)
-  tab = open_at(1280, 800)
+  tab = open_page()
   for name in ["Pause", "Stowage plan"] { tab.click(name) }
   controls = css(".tools button, .tank")
   var places = List<List<BoundingBox>>(), later = List<List<BoundingBox>>()
@@ -322,7 +305,7 @@ fn expect_her_in_half_the_window(tab: BrowserTab) {
 
 test "a phone on its side opens on the whole ship and both gauges, and scrolls up to the rings" {
   set_time_limit(240s)
-  tab = open_at(844, 390)
+  tab = open_page(width: 844, height: 390)
   expect_her_in_half_the_window(tab)
 
   hold = tab.bounding_boxes(css(".hold"))[3]
@@ -338,7 +321,7 @@ test "a phone on its side opens on the whole ship and both gauges, and scrolls u
 
 test "it still shows all of her once she's deep, with all nine pumps named" {
   set_time_limit(480s)
-  tab = open_at(844, 390)
+  tab = open_page(width: 844, height: 390)
   deepen_ferrous_belle(tab)
   expect_her_in_half_the_window(tab)
   for tank in tanks { tab.click("Pump {tank}, which is held") }
@@ -357,7 +340,7 @@ fn expect_her_in_view(tab: BrowserTab) {
 test "any short window opens on the ship, and can be scrolled to every control and figure" {
   set_time_limit(960s)
   (width, height) = each((320, 240), (320, 568), (568, 320), (740, 360), (1280, 200), (1280, 500))
-  tab = open_at(width, height)
+  tab = open_page(width: width, height: height)
   expect_her_in_view(tab)
 
   // Only the wheel is used, since a test's pointer would scroll what a person can't.
@@ -377,7 +360,7 @@ test "any short window opens on the ship, and can be scrolled to every control a
 
 test "a window that's turned or resized comes back to the ship" {
   set_time_limit(480s)
-  tab = open_at(390, 844)
+  tab = open_page(width: 390, height: 844)
   tab.click("Pause")
   in_every_window(tab, _ => {
     wait(250ms)
