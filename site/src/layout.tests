@@ -69,6 +69,36 @@ test "a deep ship that needs trimming takes a press at the top, middle or foot o
   }
 }
 
+// ## Where the controls lie
+
+// The place in the world that's under the middle of a part of the page.
+fn place_of(tab: BrowserTab, target: Str) -> (F64, F64) {
+  box = tab.bounding_box(target)
+  Placing.of(tab).to_world(box.x + box.width / 2.0, box.y + box.height / 2.0)
+}
+
+test "each control lies over the thing that it works" {
+  tab = open_page()
+  for (name, x, y) in [
+    ("Connect Malachite to belt C", 24.0, -49.0),
+    ("Pour into hold 7, which lacks 0 t of azurite", 72.0, -6.0),
+    ("Pump tank 2", -48.0, 7.5),
+  ] {
+    place = place_of(tab, name)
+    expect place.0.is_near(x, 1.0) and place.1.is_near(y, 1.0)
+  }
+}
+
+test "each loader carries its belt's letter" {
+  tab = open_page()
+
+  // They stand over holds 1, 6 and 7, and a carriage is over six units long.
+  for (letter, x, y) in [("A", -76.6, -31.0), ("B", 48.0, -36.0), ("C", 76.6, -41.0)] {
+    place = place_of(tab, css(".letter", text: letter))
+    expect place.0.is_near(x, 2.0) and place.1.is_near(y, 1.0)
+  }
+}
+
 // ## Every part of every control
 
 // Fails if anything else would take a press at the middle, an edge or a corner of a control. The
@@ -113,7 +143,7 @@ test "a deep ship's holds and tanks take a press wherever they're drawn" {
   point_all_over_her(tab, Pose.at_rest(deep))
 }
 
-test "so do those of a ship that's tipping or bending, as the ore pours in" {
+test "a tipping or bending ship's holds and tanks take a press wherever they're drawn" {
   set_time_limit(480s)
 
   // She's moments from being a wreck: by the stern, by the bow, and amidships.
@@ -156,6 +186,17 @@ test "each ring and each belt's button takes a press all over" {
     point_all_over(tab, "Stop belt {belt}")
     for ore in Ore.all { point_all_over(tab, "Connect {ore.label} to belt {belt}") }
   }
+}
+
+test "a ring can be pressed through its neighbor's tooltip" {
+  tab = open_page()
+  below = tab.bounding_box("Connect Azurite to belt B")
+  tab.hover("Connect Azurite to belt A")
+  wait(1s)
+  expect tab.bounding_box(css(".floating-panel")).overlaps(below)
+
+  press_at(tab, below.x + below.width / 2.0, below.y + below.height / 2.0, is_tap: false)
+  expect tab.attribute("Connect Azurite to belt B", "aria-pressed") == "true"
 }
 
 test "the verdict takes no press from the picture around it" {
@@ -212,7 +253,7 @@ test "in any window, the switches and buttons are all in it, with none over anot
   })
 }
 
-test "each of them takes a press all over, whatever is said of her plan" {
+test "each switch and button of the toolbar takes a press all over, whatever is said of her plan" {
   set_time_limit(480s)
   (width, height) = each((320, 568), (844, 390), (1280, 800))
   tab = open_page(width: width, height: height)
@@ -282,7 +323,36 @@ test "no control moves as a hint or a note comes and goes" {
   expect later == places
 }
 
-// ## Short windows
+test "the pumps' line shows in full, with all nine running" {
+  tab = open_page()
+  tab.resize(each(390, 800, 1280), 800)
+  tab.click("Pause")
+  for section in 2..=7 { tab.click("Pump tank {section}") }
+  tab.click("Pump the bow tank")
+  expect tab.texts(css(".pumps"))[0].split(',').list().size == 9
+
+  box = tab.bounding_box(css(".pumps"))
+  expect not tab.overflows_horizontally(css(".pumps")) and box.y + box.height <= 800.0
+}
+
+// ## Small windows
+
+test "on a phone the stage scrolls, and nothing else runs off the screen" {
+  tab = open_page(width: 390, has_touch: false)
+  expect tab.overflows_horizontally(css(".berth"))
+  for part in [".gauges", ".tools", ".hint", "footer"] {
+    box = tab.bounding_box(css(part))
+    expect box.x + box.width <= 390.0 and box.y + box.height <= 800.0
+  }
+}
+
+test "the help opens at its top, however short the window" {
+  (width, height) = each((390, 700), (740, 340), (1280, 600))
+  tab = open_page(width: width, height: height, has_touch: false)
+  tab.click("Help")
+  wait(500ms)
+  expect tab.bounding_box(css(".help h2")).y > tab.bounding_box(css(".help")).y
+}
 
 fn lies_within(inner: BoundingBox, outer: BoundingBox) -> Bool {
   outer.x <= inner.x
@@ -319,7 +389,7 @@ test "a phone on its side opens on the whole ship and both gauges, and scrolls u
   expect tab.attribute("Connect Malachite to belt A", "aria-pressed") == "true"
 }
 
-test "it still shows all of her once she's deep, with all nine pumps named" {
+test "a phone on its side shows all of a deep ship, with all nine pumps named" {
   set_time_limit(480s)
   tab = open_page(width: 844, height: 390)
   deepen_ferrous_belle(tab)

@@ -166,7 +166,7 @@ test "the verdict on a full ship that sets no time says what was missing" {
   expect verdict_if_sent_off(busy).contains("She isn't under her plan, so she sets no time.")
 }
 
-test "so does the verdict on a ship that sails short" {
+test "the verdict on a ship that sails short says all that was missing" {
   expect verdict_if_sent_off(free_harbor())
     .ends_with("She isn't under her plan, isn't full and isn't level, so she sets no time.")
 

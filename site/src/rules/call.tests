@@ -5,6 +5,8 @@ import ./helpers {
 }
 import ./ore { Mix }
 
+// ## Loading without her plan
+
 test "the planner fills every ship's order, and leaves her level and mostly dry" {
   var call = sample_call(Vessel.all[each(0..Vessel.all.size)])
   run_call(edit call, 100)
@@ -43,7 +45,7 @@ fn hold_idle_tank(edit call: Call, section: SectionId) {
   for _ in 0..2 { call.switch_pump(section, true) }
 }
 
-test "with its tanks held, the same ship has no safe pour, and sails short after the usual wait" {
+test "a strained ship with every tank held has no safe pour, and sails short after twelve seconds" {
   var call = sample_call()
   for _ in 0..2 { call.request_pour(1) }
   run_call(edit call, 15, is_planning: false)
@@ -201,6 +203,8 @@ test "she's only full once she has all of every ore" {
   while call.ship().aboard(:azurite) < 2900 { _ = call.step(true) }
   expect call.ship().aboard(:malachite) < 3600 and not call.is_filled()
 }
+
+// ## The planner after a slip by hand
 
 test "if a person leaves the planner no safe pour, she sails short" {
   var call = sample_call()

@@ -10,6 +10,8 @@ pub fn harbor_with(take call: Call) -> Harbor {
   Harbor { is_stowage_on: call.ship().is_under_plan(), call }
 }
 
+// ## One ship after another
+
 test "left alone without plans, the harbor loads ship after ship, harms none and sets no time" {
   var harbor = free_harbor()
   run(edit harbor, 30 * 60)
@@ -17,7 +19,7 @@ test "left alone without plans, the harbor loads ship after ship, harms none and
   expect times_set(harbor).is_empty()
 }
 
-test "without a plan, each ship takes as long as she always has, and is stowed just the same" {
+test "left alone without plans, each ship takes these steps, and ends with these weights" {
   var harbor = free_harbor()
   for (steps, weights) in [
     (5041, [2800, 15_880, 13_640, 16_240, 11_240, 11_120, 16_880, 18_100, 1500]),
@@ -172,7 +174,7 @@ test "turning the planner off and on frees every tank, though no time has passed
   expect harbor.call.ship().parts[0].ballast < 2220
 }
 
-test "stopping a person's own pump holds its tank too, but only while the planner is on" {
+test "stopping a person's own pump holds its tank, but only while the planner is on" {
   var harbor = free_harbor()
   is_planning = each(true, false)
   if not is_planning { harbor.switch_planner() }
@@ -303,7 +305,7 @@ test "a ship that's stowed by hand waits until she's trimmed, and then sets her 
   expect times_set(harbor) == [(:marigold, :hand)]
 }
 
-test "sent off untrimmed, she sails sound and sets no time" {
+test "a full ship that's sent off untrimmed sails sound and sets no time" {
   var harbor = marigold_stowed()
   harbor.send_off()
   finish_call(edit harbor)
@@ -425,7 +427,7 @@ test "a ship that berthed with the switch off can be put under her plan, and set
   expect harbor.tally.best.of(:petrel, :planner) == prompt.call.seconds() + 10
 }
 
-test "a ship that's stowed by hand still waits to be trimmed, and sets her time by hand" {
+test "with her plan turned off and on, a full ship waits to be trimmed, and sets her time by hand" {
   var harbor = marigold_stowed()
   turn_off_and_on(edit harbor)
   run(edit harbor, 60)
@@ -464,7 +466,7 @@ test "once she has cast off, the switch applies from the next berthing" {
   expect times_set(harbor).is_empty()
 }
 
-test "so it does for a ship that has left her plan, who loads on freely and sets no time" {
+test "a ship that has left her plan loads on freely, and the switch applies from the next berthing" {
   var harbor = free_harbor()
   run(edit harbor, each(1, 40, 83))
   harbor.switch_stowage()
