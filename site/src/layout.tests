@@ -16,27 +16,6 @@ with test_tabs
 
 const tanks: List<Text> = hull.sections.map(wording.tank_name)
 
-// Ferrous Belle has settled with her whole order and all nine tanks held full. The game is paused.
-fn deepen_ferrous_belle(tab: BrowserTab) {
-  tab.click("Planner")
-  for next in ["Storm Petrel", "Ferrous Belle"] {
-    tab.click("Send her off")
-    expect becomes_true(40s, () => status(tab).starts_with("{next} · 0% loaded"))
-  }
-
-  tab.click("Pause")
-  tab.click("Planner")
-  for tank in tanks {
-    for _ in 0..2 { tab.click("Pump {tank}") }
-  }
-
-  tab.click("Pause")
-  wait(95s)
-  expect becomes_true(15s, () => status(tab).contains("Needs trimming"))
-  wait(3s)
-  tab.click("Pause")
-}
-
 // Presses whatever is at a place in the window, with a finger or the mouse.
 fn press_at(tab: BrowserTab, x: F64, y: F64, is_tap: Bool) {
   if is_tap {
@@ -46,26 +25,6 @@ fn press_at(tab: BrowserTab, x: F64, y: F64, is_tap: Bool) {
     tab.point_at(css(".harbor"), x, y)
     tab.pointer_down()
     tab.pointer_up()
-  }
-}
-
-test "a deep ship that needs trimming takes a press at the top, middle or foot of any tank" {
-  set_time_limit(480s)
-  width = each(1280, 390)
-  tab = open_page(width: width)
-  deepen_ferrous_belle(tab)
-  expect tab.texts(css(".gauge dd:not(.scale)"))[1] == "12% stern down"
-
-  for tank in tanks {
-    // This scrolls to it. With no wait, a tap where the last tank was would be a double tap.
-    tab.hover("Pump {tank}, which is held")
-    wait(1s)
-    for share in [0.75, 0.1, 0.5, 0.9] {
-      box = tab.bounding_box("Pump {tank}, which is held")
-      press_at(tab, box.x + box.width / 2.0, box.y + box.height * share, is_tap: width == 390)
-      expect tab.count(css(".held")) == 8 and tab.has_text(css(".pumps"), "draining {tank}")
-      tab.click("Pump {tank}")
-    }
   }
 }
 
@@ -124,23 +83,6 @@ fn point_all_over_her(tab: BrowserTab, pose: Pose) {
       expect tab.point_at(control, x - box.x, y - box.y) succeeds
     }
   }
-}
-
-test "a deep ship's holds and tanks take a press wherever they're drawn" {
-  set_time_limit(480s)
-  tab = open_page(width: each(1280, 320))
-  deepen_ferrous_belle(tab)
-
-  var deep = Vessel.ferrous.ship()
-  for hold in ship.holds {
-    for layer in Vessel.ferrous.stowage()[hold - 1].layers {
-      expect deep.expect_ore(hold, layer.ore, layer.grains, :hand)
-      deep.receive(hold, layer.ore, layer.grains)
-    }
-  }
-
-  expect tab.has_text(css(".weight"), wording.weight_parts(deep))
-  point_all_over_her(tab, Pose.at_rest(deep))
 }
 
 test "a tipping or bending ship's holds and tanks take a press wherever they're drawn" {
@@ -264,21 +206,6 @@ test "each switch and button of the toolbar takes a press all over, whatever is 
 
 // ## Messages
 
-test "the call to trim a deep ship lies clear of her tanks and her weight chart" {
-  set_time_limit(480s)
-  tab = open_page()
-  deepen_ferrous_belle(tab)
-  expect tab.has_text(css(".hint"), "She needs trimming.")
-
-  // Her tallest bar stands for 20,900 t, and so rises nearly 13 units from the axis.
-  placing = Placing.of(tab)
-  (_, top) = placing.to_window(0.0, F64(stage.load_chart_y) - 13.0)
-  chart = BoundingBox { ..tab.bounding_box(css("#stage")), y: top, height: 13.0 * placing.scale }
-  hint = tab.bounding_box(css(".hint"))
-  expect not hint.overlaps(chart)
-  expect not tab.bounding_boxes(css(".tank, .legend")).any(box => box.overlaps(hint))
-}
-
 test "the note that free loading sets no time lies clear of azurite's label" {
   set_time_limit(240s)
   tab = open_page()
@@ -287,16 +214,7 @@ test "the note that free loading sets no time lies clear of azurite's label" {
   expect not note.overlaps(tab.bounding_box(css(".pile", showing: "Azurite")))
 }
 
-test "in any window, a hint or a note is whole, and lies over no picture, figure or control" {
-  set_time_limit(960s)
-  is_deep = each(false, true)
-  tab = open_page(has_touch: is_deep)
-  if is_deep {
-    deepen_ferrous_belle(tab)
-  } else {
-    for name in ["Pause", "Stowage plan"] { tab.click(name) }
-  }
-
+fn expect_messages_clear_in_every_window(tab: BrowserTab) {
   messages = css(".hint, .stowage-note")
   in_every_window(tab, width => {
     others = tab.bounding_boxes(css(".berth, hgroup, .gauges, .tools label, .tools button, .plan"))
@@ -307,6 +225,13 @@ test "in any window, a hint or a note is whole, and lies over no picture, figure
 
     expect not tab.overflows_horizontally(messages)
   })
+}
+
+test "in any window, a hint or a note is whole, and lies over no picture, figure or control" {
+  set_time_limit(960s)
+  tab = open_page()
+  for name in ["Pause", "Stowage plan"] { tab.click(name) }
+  expect_messages_clear_in_every_window(tab)
 }
 
 test "no control moves as a hint or a note comes and goes" {
@@ -389,15 +314,6 @@ test "a phone on its side opens on the whole ship and both gauges, and scrolls u
   expect tab.attribute("Connect Malachite to belt A", "aria-pressed") == "true"
 }
 
-test "a phone on its side shows all of a deep ship, with all nine pumps named" {
-  set_time_limit(480s)
-  tab = open_page(width: 844, height: 390)
-  deepen_ferrous_belle(tab)
-  expect_her_in_half_the_window(tab)
-  for tank in tanks { tab.click("Pump {tank}, which is held") }
-  expect_her_in_half_the_window(tab)
-}
-
 fn expect_her_in_view(tab: BrowserTab) {
   (window, berth) = (tab.bounding_box(css("canvas")), tab.bounding_box(css(".berth")))
   parts = tab.bounding_boxes(css(".hold, .tank"))
@@ -437,4 +353,103 @@ test "a window that's turned or resized comes back to the ship" {
     expect_her_in_view(tab)
     tab.scroll_by(css(".berth"), 0.0, -1000.0)
   })
+}
+
+// ## A deep ship
+
+// Loading her is slow, so she's loaded once for each kind of window, which then gets all its
+// checks.
+
+// Ferrous Belle has settled with her whole order and all nine tanks held full. The game is paused.
+fn deepen_ferrous_belle(tab: BrowserTab) {
+  tab.click("Planner")
+  for next in ["Storm Petrel", "Ferrous Belle"] {
+    tab.click("Send her off")
+    expect becomes_true(40s, () => status(tab).starts_with("{next} · 0% loaded"))
+  }
+
+  tab.click("Pause")
+  tab.click("Planner")
+  for tank in tanks {
+    for _ in 0..2 { tab.click("Pump {tank}") }
+  }
+
+  tab.click("Pause")
+  wait(95s)
+  expect becomes_true(15s, () => status(tab).contains("Needs trimming"))
+  wait(3s)
+  tab.click("Pause")
+  expect tab.texts(css(".gauge dd:not(.scale)"))[1] == "12% stern down"
+}
+
+fn point_all_over_deep_ship(tab: BrowserTab) {
+  var deep = Vessel.ferrous.ship()
+  for hold in ship.holds {
+    for layer in Vessel.ferrous.stowage()[hold - 1].layers {
+      expect deep.expect_ore(hold, layer.ore, layer.grains, :hand)
+      deep.receive(hold, layer.ore, layer.grains)
+    }
+  }
+
+  expect tab.has_text(css(".weight"), wording.weight_parts(deep))
+  point_all_over_her(tab, Pose.at_rest(deep))
+}
+
+// Frees each tank by a press at its top, middle and foot, and holds it again after each.
+fn press_down_each_tank(tab: BrowserTab, is_tap: Bool) {
+  for tank in tanks {
+    // This scrolls to it. With no wait, a tap where the last tank was would be a double tap.
+    tab.hover("Pump {tank}, which is held")
+    wait(1s)
+    for share in [0.75, 0.1, 0.5, 0.9] {
+      box = tab.bounding_box("Pump {tank}, which is held")
+      press_at(tab, box.x + box.width / 2.0, box.y + box.height * share, is_tap)
+      expect tab.count(css(".held")) == 8 and tab.has_text(css(".pumps"), "draining {tank}")
+      tab.click("Pump {tank}")
+    }
+  }
+}
+
+fn expect_hint_clear_of_tanks_and_chart(tab: BrowserTab) {
+  expect tab.has_text(css(".hint"), "She needs trimming.")
+
+  // Her tallest bar stands for 20,900 t, and so rises nearly 13 units from the axis.
+  placing = Placing.of(tab)
+  (_, top) = placing.to_window(0.0, F64(stage.load_chart_y) - 13.0)
+  chart = BoundingBox { ..tab.bounding_box(css("#stage")), y: top, height: 13.0 * placing.scale }
+  hint = tab.bounding_box(css(".hint"))
+  expect not hint.overlaps(chart)
+  expect not tab.bounding_boxes(css(".tank, .legend")).any(box => box.overlaps(hint))
+}
+
+test "with a mouse, a deep ship takes a press wherever she's drawn, and the hint lies clear of her" {
+  set_time_limit(960s)
+  tab = open_page()
+  deepen_ferrous_belle(tab)
+  expect_hint_clear_of_tanks_and_chart(tab)
+  point_all_over_deep_ship(tab)
+  press_down_each_tank(tab, is_tap: false)
+}
+
+test "on an upright phone, a deep ship takes a tap wherever she's drawn" {
+  set_time_limit(960s)
+  tab = open_page(width: 320)
+  deepen_ferrous_belle(tab)
+  point_all_over_deep_ship(tab)
+  tab.resize(390, 800)
+  press_down_each_tank(tab, is_tap: true)
+}
+
+test "a phone on its side shows all of a deep ship, and the hint to trim her is clear in any window" {
+  set_time_limit(960s)
+  tab = open_page(width: 844, height: 390)
+  deepen_ferrous_belle(tab)
+  expect_her_in_half_the_window(tab)
+
+  // The pumps' line is at its longest with all nine running.
+  for tank in tanks { tab.click("Pump {tank}, which is held") }
+  expect_her_in_half_the_window(tab)
+
+  for tank in tanks { tab.click("Pump {tank}") }
+  expect_messages_clear_in_every_window(tab)
 }
