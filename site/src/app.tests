@@ -120,6 +120,19 @@ test "a hold only says why a press was dropped while she's under her plan" {
   expect tab.texts(css(".dropped p")) == ["Needs a belt on malachite"]
 }
 
+test "a hold that has all its layers says so when it's pressed, and keeps no press waiting" {
+  tab = open_page()
+  expect becomes_true(80s, () => status(tab).contains("Needs trimming"))
+  tab.click("Pause")
+  expect tab.texts(css(".lack")) == List.filled(7, Text("Full"))
+  expect tab.texts(css(".plan:not(.pumps)")).map(line => line.ends_with(" Done"))
+    == [true, true, true]
+
+  tab.press("1")
+  expect tab.texts(css(".dropped")) == ["Has all its layers", "", "", "", "", "", ""]
+  expect tab.count(css(".pending")) == 0
+}
+
 // ## Rings and belts
 
 test "a belt whose ore no layer lacks has its other rings marked, until one is pressed" {
@@ -318,6 +331,13 @@ test "time can be stopped, and run at three times the pace" {
   tab.click("Run fast")
   wait(2s)
   expect status(tab).ends_with("loaded in 0:25")
+}
+
+test "the keys m, f and c turn the planner off, run fast, and stop belt C" {
+  tab = open_page()
+  for key in ["m", "f", "c"] { tab.press(key) }
+  expect not tab.is_checked("Planner") and tab.attribute("Run fast", "aria-pressed") == "true"
+  expect tab.texts(css(".plan"))[2] == "C · Azurite Stopped"
 }
 
 // Holds a key down for long enough that the keyboard repeats it.
