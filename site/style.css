@@ -18,7 +18,7 @@ canvas { position: fixed; inset: 0; z-index: -1; width: 100%; height: 100%; }
 
 /* The stage is as large as will fit. In a small window it keeps a usable size, and scrolls. */
 .picture { grid-area: picture; container-type: size; }
-.berth { height: 100%; display: grid; overflow: auto; container-type: size; scrollbar-width: thin; }
+.scroller { height: 100%; display: grid; overflow: auto; container-type: size; scrollbar-width: thin; }
 
 #stage {
   position: relative;
@@ -47,9 +47,9 @@ canvas { position: fixed; inset: 0; z-index: -1; width: 100%; height: 100%; }
   text-shadow: 0 1px 3px #0008;
 }
 
-/* What has scrolled out of the berth takes no press, so it mustn't show through the text. */
+/* What has scrolled out of the scroller takes no press, so it mustn't show through the text. */
 @container (height < 450px) {
-  .berth { box-shadow: 0 0 0 100vmax #070b1c; }
+  .scroller { box-shadow: 0 0 0 100vmax #070b1c; }
 }
 
 .harbor > :is(header, footer) { position: relative; z-index: 1; } /* They're over that shadow. */

@@ -11,8 +11,8 @@ FRAME = """<body style="margin: 0; background: black">
 page.onload = () => setTimeout(() => {
   const find = selector => page.contentDocument.querySelector(selector);
   find("canvas").style.background = "magenta";
-  find(".berth").style.background = "black";
-  find(".berth").scrollBy(0, %(scroll)d);
+  find(".scroller").style.background = "black";
+  find(".scroller").scrollBy(0, %(scroll)d);
 }, 500);
 </script>"""
 

@@ -3,7 +3,7 @@ import browser
 import widgets/toasts
 import widgets/tooltips
 import ./page/controls { Controls }
-import ./page/readouts { Gauges, Heading, Plans }
+import ./page/readouts { Footer, Gauges, Heading }
 import ./page/session
 import ./page/toolbar
 import ./rules/call { Call }
@@ -25,11 +25,11 @@ view Page() {
       <toolbar.Toolbar/>
     </header>
     <div class="picture">
-      <div class="berth">
+      <div class="scroller">
         <div id="stage"><Controls/></div>
       </div>
     </div>
-    <Plans/>
+    <Footer/>
     if session.has_gpu == false {
       <p class="alert" role="alert">"This page needs WebGPU to draw the harbor."</p>
     }

@@ -125,7 +125,7 @@ test "a hold that has all its layers says so when it's pressed, and keeps no pre
   expect becomes_true(80s, () => status(tab).contains("Needs trimming"))
   tab.click("Pause")
   expect tab.texts(css(".lack")) == List.filled(7, Text("Full"))
-  expect tab.texts(css(".plan:not(.pumps)")).map(line => line.ends_with(" Done"))
+  expect tab.texts(css(".line:not(.pumps)")).map(line => line.ends_with(" Done"))
     == [true, true, true]
 
   tab.press("1")
@@ -151,13 +151,13 @@ test "with the planner off, the belts wait for a person" {
   tab.click("Stowage plan")
   tab.click("Planner")
   wait(20s)
-  expect tab.texts(css(".plan"))[0] == "A · Hematite Press a hold to pour"
+  expect tab.texts(css(".line"))[0] == "A · Hematite Press a hold to pour"
 
   tab.press("3")
   tab.click("Pump tank 2")
   tab.press("b")
   wait(500ms)
-  expect tab.texts(css(".plan")) == [
+  expect tab.texts(css(".line")) == [
     "A · Hematite 3,780 t to hold 3, by hand",
     "B · Limonite Stopped",
     "C · Azurite Press a hold to pour",
@@ -165,7 +165,7 @@ test "with the planner off, the belts wait for a person" {
   ]
 }
 
-fn connected_piles(tab: BrowserTab) -> List<Text> { tab.texts(css(".plan:not(.pumps) b")) }
+fn connected_piles(tab: BrowserTab) -> List<Text> { tab.texts(css(".line:not(.pumps) b")) }
 
 test "rings count while a ship is coming in, and not while the last is sailing, as the help says" {
   tab = open_page()
@@ -309,7 +309,7 @@ test "sending her off takes a stopped belt's ore back, as its tooltip and the he
   tab.click("Stop belt A")
   to_go = numbers_in(tab.texts(css(".pile"))[0])[0]
   tab.click("Send her off")
-  expect tab.texts(css(".plan"))[..2]
+  expect tab.texts(css(".line"))[..2]
     == ["A · Hematite Taking its ore back", "B · Limonite Gate shut"]
   expect tab.is_disabled("Start belt A")
 
@@ -337,7 +337,7 @@ test "the keys m, f and c turn the planner off, run fast, and stop belt C" {
   tab = open_page()
   for key in ["m", "f", "c"] { tab.press(key) }
   expect not tab.is_checked("Planner") and tab.attribute("Run fast", "aria-pressed") == "true"
-  expect tab.texts(css(".plan"))[2] == "C · Azurite Stopped"
+  expect tab.texts(css(".line"))[2] == "C · Azurite Stopped"
 }
 
 // Holds a key down for long enough that the keyboard repeats it.

@@ -6,7 +6,7 @@ import ./rules/harbor { Harbor }
 import ./rules/ore { Ore }
 import ./rules/fleet { Vessel }
 import ./rules/ship
-import ./scene/berth { Berth }
+import ./scene/drawn_ship { DrawnShip }
 import ./scene/pose { Pose }
 import ./scene/stage
 import ./rules/hull
@@ -104,20 +104,20 @@ test "a tipping or bending ship's holds and tanks take a press wherever they're 
   tab.click("Pause")
 
   // The same game, played beside the page's, says where the picture has her.
-  var busy = Harbor(), berth = Berth(busy)
-  run(edit busy, edit berth, 19)
+  var busy = Harbor(), drawn = DrawnShip(busy)
+  run_drawn(edit busy, edit drawn, 19)
   busy.switch_planner()
   busy.switch_stowage()
   for hold in presses { busy.request_pour(hold) }
-  run(edit busy, edit berth, seconds)
+  run_drawn(edit busy, edit drawn, seconds)
   expect tab.has_text(css(".weight"), wording.weight_parts(busy.call.ship()))
-  point_all_over_her(tab, berth.pose.rocked(F32(19 + seconds)))
+  point_all_over_her(tab, drawn.pose.rocked(F32(19 + seconds)))
 }
 
-fn run(edit busy: Harbor, edit berth: Berth, seconds: Int) {
+fn run_drawn(edit busy: Harbor, edit drawn: DrawnShip, seconds: Int) {
   for _ in 0..seconds * 60 {
     landings = busy.step()
-    berth.step(busy, landings)
+    drawn.step(busy, landings)
   }
 }
 
@@ -147,10 +147,10 @@ test "the verdict takes no press from the picture around it" {
   tab.click("Send her off")
   expect becomes_true(15s, () => tab.is_visible(css(".toast")))
   wait(1s)
-  (toast, berth) = (tab.bounding_box(css(".toast")), tab.bounding_box(css(".berth")))
-  (x, y) = (toast.x - berth.x, toast.y - berth.y)
-  expect tab.point_at(css(".berth"), x - 3.0, y + toast.height / 2.0) succeeds
-  expect tab.point_at(css(".berth"), x + toast.width / 2.0, y - 3.0) succeeds
+  (toast, scroller) = (tab.bounding_box(css(".toast")), tab.bounding_box(css(".scroller")))
+  (x, y) = (toast.x - scroller.x, toast.y - scroller.y)
+  expect tab.point_at(css(".scroller"), x - 3.0, y + toast.height / 2.0) succeeds
+  expect tab.point_at(css(".scroller"), x + toast.width / 2.0, y - 3.0) succeeds
 }
 
 // ## The toolbar
@@ -217,7 +217,8 @@ test "the note that free loading sets no time lies clear of azurite's label" {
 fn expect_messages_clear_in_every_window(tab: BrowserTab) {
   messages = css(".hint, .stowage-note")
   in_every_window(tab, width => {
-    others = tab.bounding_boxes(css(".berth, hgroup, .gauges, .tools label, .tools button, .plan"))
+    others =
+      tab.bounding_boxes(css(".scroller, hgroup, .gauges, .tools label, .tools button, .line"))
     for message in tab.bounding_boxes(messages) {
       expect not others.any(box => box.overlaps(message))
       expect message.x >= 0.0 and message.x + message.width <= width
@@ -264,7 +265,7 @@ test "the pumps' line shows in full, with all nine running" {
 
 test "on a phone the stage scrolls, and nothing else runs off the screen" {
   tab = open_page(width: 390, has_touch: false)
-  expect tab.overflows_horizontally(css(".berth"))
+  expect tab.overflows_horizontally(css(".scroller"))
   for part in [".gauges", ".tools", ".hint", "footer"] {
     box = tab.bounding_box(css(part))
     expect box.x + box.width <= 390.0 and box.y + box.height <= 800.0
@@ -291,10 +292,10 @@ fn lies_level_with(inner: BoundingBox, outer: BoundingBox) -> Bool {
 }
 
 fn expect_her_in_half_the_window(tab: BrowserTab) {
-  (window, berth) = (tab.bounding_box(css("canvas")), tab.bounding_box(css(".berth")))
-  expect berth.height * 2.0 >= window.height and lies_within(berth, window)
-  expect not tab.bounding_boxes(css("header, footer")).any(panel => panel.overlaps(berth))
-  expect tab.bounding_boxes(css(".hold, .tank")).count(box => lies_within(box, berth)) == 16
+  (window, scroller) = (tab.bounding_box(css("canvas")), tab.bounding_box(css(".scroller")))
+  expect scroller.height * 2.0 >= window.height and lies_within(scroller, window)
+  expect not tab.bounding_boxes(css("header, footer")).any(panel => panel.overlaps(scroller))
+  expect tab.bounding_boxes(css(".hold, .tank")).count(box => lies_within(box, scroller)) == 16
   expect tab.bounding_boxes(css(".gauge")).count(box => lies_within(box, window)) == 2
 }
 
@@ -307,7 +308,7 @@ test "a phone on its side opens on the whole ship and both gauges, and scrolls u
   press_at(tab, hold.x + hold.width / 2.0, hold.y + hold.height / 2.0, is_tap: true)
   expect tab.texts(css(".dropped"))[3] == "Needs a belt on malachite"
 
-  tab.scroll_by(css(".berth"), 0.0, -500.0)
+  tab.scroll_by(css(".scroller"), 0.0, -500.0)
   wait(1s)
   ring = tab.bounding_box("Connect Malachite to belt A")
   press_at(tab, ring.x + ring.width / 2.0, ring.y + ring.height / 2.0, is_tap: true)
@@ -315,12 +316,13 @@ test "a phone on its side opens on the whole ship and both gauges, and scrolls u
 }
 
 fn expect_her_in_view(tab: BrowserTab) {
-  (window, berth) = (tab.bounding_box(css("canvas")), tab.bounding_box(css(".berth")))
+  (window, scroller) = (tab.bounding_box(css("canvas")), tab.bounding_box(css(".scroller")))
   parts = tab.bounding_boxes(css(".hold, .tank"))
-  expect parts.all(box => lies_level_with(box, berth) and lies_level_with(box, window))
+  expect parts.all(box => lies_level_with(box, scroller) and lies_level_with(box, window))
 
   // A narrow window shows as much of her as it has room for.
-  expect parts.count(box => lies_within(box, berth)) >= if berth.width >= 700.0 { 16 } else { 6 }
+  expect parts.count(box => lies_within(box, scroller))
+    >= if scroller.width >= 700.0 { 16 } else { 6 }
 }
 
 test "any short window opens on the ship, and can be scrolled to every control and figure" {
@@ -334,12 +336,12 @@ test "any short window opens on the ship, and can be scrolled to every control a
   for (way, outside, inside) in [(1.0, ".pumps", ".limit"), (-1.0, "h1", ".pile")] {
     for _ in 0..2 {
       tab.scroll_by(css(".harbor"), 0.0, way * 1000.0)
-      tab.scroll_by(css(".berth"), 0.0, way * 1000.0)
+      tab.scroll_by(css(".scroller"), 0.0, way * 1000.0)
       wait(1s)
     }
 
-    berth = tab.bounding_box(css(".berth"))
-    expect tab.bounding_boxes(css(inside)).all(box => lies_level_with(box, berth))
+    scroller = tab.bounding_box(css(".scroller"))
+    expect tab.bounding_boxes(css(inside)).all(box => lies_level_with(box, scroller))
     expect lies_within(tab.bounding_box(css(outside)), window)
   }
 }
@@ -351,7 +353,7 @@ test "a window that's turned or resized comes back to the ship" {
   in_every_window(tab, _ => {
     wait(250ms)
     expect_her_in_view(tab)
-    tab.scroll_by(css(".berth"), 0.0, -1000.0)
+    tab.scroll_by(css(".scroller"), 0.0, -1000.0)
   })
 }
 

@@ -25,7 +25,7 @@
 .spot .pile { justify-self: center; padding: 0.15em 0.7em; border-radius: 1em; background: #0a0e2099; white-space: nowrap; }
 .pile.done { color: #b4bdd0; }
 
-.switch::before {
+.ring::before {
   content: "";
   box-sizing: border-box;
   width: 1.25cqw;
@@ -36,10 +36,10 @@
   transition: scale 0.15s, opacity 0.15s;
 }
 
-.switch.marked::before { opacity: 1; outline: 2px dotted white; outline-offset: 1px; box-shadow: 0 0 0.8cqw 0.2cqw var(--ore); }
-.switch:hover::before { scale: 1.3; opacity: 1; }
+.ring.marked::before { opacity: 1; outline: 2px dotted white; outline-offset: 1px; box-shadow: 0 0 0.8cqw 0.2cqw var(--ore); }
+.ring:hover::before { scale: 1.3; opacity: 1; }
 
-.switch[aria-pressed="true"]::before {
+.ring[aria-pressed="true"]::before {
   scale: 1.25;
   opacity: 1;
   border-color: white;

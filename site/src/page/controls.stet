@@ -22,7 +22,7 @@ pub view Controls() {
   <Spot center={stage.ship_area.center()} size={stage.ship_area.size}><div id="ship"></div></Spot>
   for ore in Ore.all { <PileLabel ore={ore}/> }
   for id in 0..belt_count {
-    for ore in Ore.all { <Switch ore={ore} id={id}/> }
+    for ore in Ore.all { <Ring ore={ore} id={id}/> }
     <BeltButton id={id}/>
     <LoaderLetter id={id}/>
   }
@@ -67,13 +67,13 @@ view PileLabel(ore: Ore) {
   </Spot>
 }
 
-view Switch(ore: Ore, id: BeltId) {
+view Ring(ore: Ore, id: BeltId) {
   live name = "Connect {ore.label} to belt {belt_name(id)}"
   live is_marked = session.harbor.call.suggests(id, ore)
 
-  <Spot center={stage.switch_at(ore, id)} size={vec2(9, 5)}>
+  <Spot center={stage.ring_at(ore, id)} size={vec2(9, 5)}>
     <button
-      class="plain switch ore-{ore.name}"
+      class="plain ring ore-{ore.name}"
       class.marked={@is_marked}
       aria-label={@name}
       aria-description={

@@ -46,7 +46,7 @@ footer {
 .hint { margin: 0; color: #d5ecf5; text-align: center; }
 .narrow { display: none; }
 
-.plan {
+.line {
   margin: 0;
   padding: 0.1rem 0.7rem;
   overflow: hidden;
@@ -58,13 +58,13 @@ footer {
   text-overflow: ellipsis;
 }
 
-.plan b { margin-right: 0.3em; color: var(--ore); }
+.line b { margin-right: 0.3em; color: var(--ore); }
 
 /* It has a row to itself, so that it seldom wraps and moves the stage. */
 .pumps { --ore: #58c4e0; grid-column: 1 / -1; white-space: normal; }
 
 @media (max-width: 1100px) {
-  .plan, .hint-line { font-size: 0.76rem; }
+  .line, .hint-line { font-size: 0.76rem; }
 }
 
 @media (max-width: 700px) {
@@ -72,7 +72,7 @@ footer {
 }
 
 @media (640px < width <= 860px) {
-  .plan:not(.pumps) b { display: block; }
+  .line:not(.pumps) b { display: block; }
 }
 
 @media (max-width: 640px) {

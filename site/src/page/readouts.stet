@@ -1,4 +1,4 @@
-// The figures, hints and plans that are written above and below the picture.
+// What's written above and below the picture.
 import ../rules/ship
 import ../rules/terminal { belt_count }
 import ./session
@@ -87,16 +87,17 @@ view Hint() {
   </div>
 }
 
-pub view Plans() {
+// The hint, and a line each for the belts and the pumps.
+pub view Footer() {
   <footer>
     <Hint/>
     for id in 0..belt_count {
       ore = session.harbor.call.pier.belts[id].ore
-      <p class="plan ore-{ore.name}">
+      <p class="line ore-{ore.name}">
         <b>"{wording.belt_name(id)} · {ore.label}"</b>
-        " {wording.belt_plan(session.harbor, id)}"
+        " {wording.belt_line(session.harbor, id)}"
       </p>
     }
-    <p class="plan pumps"><b>"Pumps"</b>" {wording.pump_plan(session.harbor.call.pier)}"</p>
+    <p class="line pumps"><b>"Pumps"</b>" {wording.pumps_line(session.harbor.call.pier)}"</p>
   </footer>
 }

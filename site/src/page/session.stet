@@ -98,7 +98,7 @@ fn step(edit scene: Scene) {
   was_loading = @harbor.phase is :loading
   landings = @harbor.step()
   scene.step(@harbor, landings)
-  @pose = scene.berth.pose
+  @pose = scene.drawn_ship.pose
   if was_loading and @harbor.phase is not :loading {
     kind: toasts.Kind = if @harbor.call.condition is :sound { :success } else { :warning }
     toasts.show(wording.verdict(@harbor), kind: kind, duration: 9s)

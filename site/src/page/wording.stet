@@ -144,7 +144,7 @@ pub fn why_dropped(reason: Obstacle) -> Text {
 }
 
 // What a belt is doing, or why it's idle.
-pub fn belt_plan(harbor: Harbor, id: BeltId) -> Text {
+pub fn belt_line(harbor: Harbor, id: BeltId) -> Text {
   (call, carrier) = (harbor.call, harbor.call.pier.belts[id])
   if call.pier.is_returning(id) { return "Taking its ore back" }
   if not carrier.is_running { return "Stopped" }
@@ -155,7 +155,7 @@ pub fn belt_plan(harbor: Harbor, id: BeltId) -> Text {
   }
 
   if harbor.phase is not :loading or call.is_closing { return "Gate shut" }
-  if call.pier.wanted(carrier.ore) == 0 { return spent_plan(call) }
+  if call.pier.wanted(carrier.ore) == 0 { return done_line(call) }
   if call.ship().is_under_plan() and not call.ship().lacks(carrier.ore) {
     has_choice = Ore.all.any(ore => call.suggests(id, ore))
     return if has_choice { "Connect a marked ring" } else { "Waiting for a layer to land" }
@@ -169,11 +169,11 @@ pub fn belt_plan(harbor: Harbor, id: BeltId) -> Text {
   }
 }
 
-fn spent_plan(call: Call) -> Text {
+fn done_line(call: Call) -> Text {
   if Ore.all.any(ore => call.pier.wanted(ore) > 0) { "Done. Connect another pile" } else { "Done" }
 }
 
-pub fn pump_plan(pier: Pier) -> Text {
+pub fn pumps_line(pier: Pier) -> Text {
   var jobs = List<Text>()
   held = hull.sections.filter(section => pier.held[section]).map(tank_name)
   if not held.is_empty() { jobs.push("holding {held.join(" and ")}") }

@@ -31,31 +31,31 @@ test "a gauge reads the least whole percentage that her reading doesn't pass" {
 test "a belt says what it's pouring, or why it isn't" {
   var busy = free_harbor()
   busy.switch_planner()
-  expect belt_plan(busy, 0) == "Press a hold to pour"
+  expect belt_line(busy, 0) == "Press a hold to pour"
 
   busy.switch_belt(1)
   busy.request_pour(1)
   busy.request_pour(1)
   run(edit busy, 1)
-  expect belt_plan(busy, 0) == "3,780 t to hold 1, by hand" and belt_plan(busy, 1) == "Stopped"
+  expect belt_line(busy, 0) == "3,780 t to hold 1, by hand" and belt_line(busy, 1) == "Stopped"
 
   busy.switch_planner()
   busy.switch_belt(1)
-  expect belt_plan(busy, 1) == "Waiting: she could pass a limit"
+  expect belt_line(busy, 1) == "Waiting: she could pass a limit"
 
   busy.send_off()
-  expect belt_plan(busy, 0) == "Gate shut" and status(busy) == "Running the belts empty"
+  expect belt_line(busy, 0) == "Gate shut" and status(busy) == "Running the belts empty"
 }
 
 test "a belt whose ore is finished says so, until the planner connects the ore that's most wanted" {
   var busy = free_harbor()
   run(edit busy, 43)
   expect busy.call.pier.belts[2].ore == :azurite
-  expect belt_plan(busy, 2) == "Done. Connect another pile"
+  expect belt_line(busy, 2) == "Done. Connect another pile"
 
   run(edit busy, 2)
   expect Ore.all.max_by(ore => busy.call.pier.wanted(ore)) == :malachite
-  expect busy.call.pier.belts[2].ore == :malachite and belt_plan(busy, 2) == "1,800 t to hold 3"
+  expect busy.call.pier.belts[2].ore == :malachite and belt_line(busy, 2) == "1,800 t to hold 3"
 }
 
 test "under her plan, a belt whose ore no layer lacks says what it's waiting for" {
@@ -63,8 +63,8 @@ test "under her plan, a belt whose ore no layer lacks says what it's waiting for
   busy.switch_planner()
   for hold in [3, 3, 7, 7] { busy.request_pour(hold) }
   run(edit busy, 40)
-  expect belt_plan(busy, 2) == "Connect a marked ring"
-    and belt_plan(busy, 0) == "Press a hold to pour"
+  expect belt_line(busy, 2) == "Connect a marked ring"
+    and belt_line(busy, 0) == "Press a hold to pour"
 
   busy.switch_planner()
   run_until(edit busy, now => {
@@ -72,26 +72,26 @@ test "under her plan, a belt whose ore no layer lacks says what it's waiting for
   })
 
   busy.connect(0, Ore.all.max_by(ore => busy.call.pier.wanted(ore)) else :hematite)
-  expect belt_plan(busy, 0) == "Waiting for a layer to land"
+  expect belt_line(busy, 0) == "Waiting for a layer to land"
 }
 
 test "the pumps say which way each is running" {
   var busy = Harbor()
   busy.switch_planner()
-  expect pump_plan(busy.call.pier) == "idle"
+  expect pumps_line(busy.call.pier) == "idle"
 
   busy.switch_pump(3)
   run(edit busy, 14)
   busy.switch_pump(3)
   busy.switch_pump(8)
-  expect pump_plan(busy.call.pier) == "filling tank 3, draining the bow tank"
+  expect pumps_line(busy.call.pier) == "filling tank 3, draining the bow tank"
 }
 
 test "the pumps name each held tank" {
   var busy = holding_the_stern()
-  expect pump_plan(busy.call.pier) == "holding the stern tank, draining tank 1"
+  expect pumps_line(busy.call.pier) == "holding the stern tank, draining tank 1"
   busy.switch_pump(1)
-  expect pump_plan(busy.call.pier) == "holding the stern tank and tank 1"
+  expect pumps_line(busy.call.pier) == "holding the stern tank and tank 1"
 }
 
 // A harbor whose ship has just cast off, after these pours by hand and no others.

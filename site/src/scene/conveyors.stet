@@ -25,7 +25,7 @@ pub fn build() -> List<Piece> {
   var parts = List<Piece>()
   for ore in Ore.all {
     x = stage.pile_x(ore)
-    parts.push(bar(vec2(x, deck_y + 2), stage.switch_at(ore, belt_count - 1), 2.6, casing))
+    parts.push(bar(vec2(x, deck_y + 2), stage.ring_at(ore, belt_count - 1), 2.6, casing))
   }
 
   for id in 0..belt_count {
@@ -103,14 +103,14 @@ pub fn riding_grains(pier: Pier) -> List<Grain> {
 
 // Where a grain is, this many steps after it left its pile.
 fn along(route: Route, steps: F32) -> Vec2 {
-  switch = stage.switch_at(route.ore, route.belt)
+  ring = stage.ring_at(route.ore, route.belt)
   if steps < chute_steps {
-    return vec2(switch.x, mix(deck_y + 2, switch.y, steps / chute_steps))
+    return vec2(ring.x, mix(deck_y + 2, ring.y, steps / chute_steps))
   }
 
   (in_yard, yard) = (steps - chute_steps, F32(belt.yard_steps(route.ore)))
   if in_yard < yard {
-    return vec2(mix(switch.x, turn_center.x, in_yard / yard), switch.y)
+    return vec2(mix(ring.x, turn_center.x, in_yard / yard), ring.y)
   }
 
   in_turn = in_yard - yard

@@ -2,7 +2,7 @@ import ./motes { Kind }
 
 // The kinds of mote that are about after some seconds.
 fn kinds_after(take busy: Harbor, seconds: Int) -> List<Kind> {
-  var running = busy, seen = Berth(running), air = Motes()
+  var running = busy, seen = DrawnShip(running), air = Motes()
   for _ in 0..seconds * 60 {
     landings = running.step()
     seen.step(running, landings)

@@ -6,10 +6,10 @@ import ../rules/harbor { Harbor }
 import ../rules/ore { Ore }
 import ../rules/pier { Landing, Pier, steps_per_second }
 import ../rules/terminal
-import ./berth { Berth }
 import ./bloom
 import ./chart
 import ./conveyors
+import ./drawn_ship { DrawnShip }
 import ./effects
 import ./floodlights
 import ./grains
@@ -30,7 +30,7 @@ pub type Scene {
   steps: Int = 0,
   steelwork: List<Piece>,
   stocks: [F32; 4],
-  pub readonly berth: Berth,
+  pub readonly drawn_ship: DrawnShip,
   motes: Motes = Motes(),
 }
 
@@ -38,7 +38,7 @@ pub fn Scene.new(harbor: Harbor) -> Scene {
   Scene {
     steelwork: trestle.build() + conveyors.build(),
     stocks: [F32(terminal.stock); 4],
-    berth: Berth(harbor),
+    drawn_ship: DrawnShip(harbor),
   }
 }
 
@@ -46,9 +46,9 @@ fn Scene.time(self) -> F32 { F32(@steps) / steps_per_second }
 
 pub fn Scene.step(edit self, harbor: Harbor, landings: [Landing]) {
   @steps += 1
-  if @berth.vessel != harbor.call.vessel { @berth = Berth(harbor) }
-  @berth.step(harbor, landings)
-  effects.add_all(edit @motes, @berth, harbor, landings)
+  if @drawn_ship.vessel != harbor.call.vessel { @drawn_ship = DrawnShip(harbor) }
+  @drawn_ship.step(harbor, landings)
+  effects.add_all(edit @motes, @drawn_ship, harbor, landings)
   @motes.step()
   for ore in Ore.all {
     grains = F32(harbor.call.pier.terminal.piles.of(ore))
@@ -63,10 +63,10 @@ pub fn Scene.draw(self, harbor: Harbor, canvas: HTMLCanvasElement, camera: Camer
     pass.camera = camera
     pass.fill(pixel => sea.backdrop(pixel.position_2d(), light))
     @draw_pier(edit pass, harbor.call.pier, light)
-    @berth.draw(edit pass, harbor.call.pier, light)
+    @drawn_ship.draw(edit pass, harbor.call.pier, light)
     @motes.draw(edit pass, light)
     pass.fill_with_alpha(:alpha, pixel => sea.veil(pixel.position_2d(), light))
-    chart.draw(edit pass, harbor.call.ship(), @berth.presence(), light)
+    chart.draw(edit pass, harbor.call.ship(), @drawn_ship.presence(), light)
   })
 
   bloom.show(frame, picture)

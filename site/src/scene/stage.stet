@@ -35,8 +35,8 @@ pub fn turn_radius(belt: BeltId) -> F32 { 14 - F32(belt) * 5 }
 pub fn yard_y(belt: BeltId) -> F32 { turn_center.y - turn_radius(belt) }
 pub fn pier_y(belt: BeltId) -> F32 { turn_center.y + turn_radius(belt) }
 
-// Where a pile's chute crosses a belt.
-pub fn switch_at(ore: Ore, belt: BeltId) -> Vec2 { vec2(pile_x(ore), yard_y(belt)) }
+// A ring is where a pile's chute crosses a belt.
+pub fn ring_at(ore: Ore, belt: BeltId) -> Vec2 { vec2(pile_x(ore), yard_y(belt)) }
 
 // ## The ship
 

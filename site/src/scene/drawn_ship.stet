@@ -1,4 +1,4 @@
-// The ship that's at the berth, as she's seen. She trails the rules a little, so that she moves
+// The ship that's at the berth, as she's drawn. She trails the rules a little, so that she moves
 // smoothly.
 import graphics { RenderPass }
 import shading { Rgb, Vec2, mix, rgb, random, saturate, sin, smoothstep, vec2 }
@@ -37,7 +37,7 @@ const seabed: F32 = 100
 const settling: F32 = 0.035
 
 // `scar` is the most that she has been bent, as a share of her limit, and `scar_x` is where.
-pub type Berth {
+pub type DrawnShip {
   pub readonly vessel: Vessel,
   pub readonly pose: Pose,
   hatch_opening: F32,
@@ -47,13 +47,13 @@ pub type Berth {
   pub readonly scar_x: F32 = 0,
 }
 
-pub fn Berth.new(harbor: Harbor) -> Berth {
+pub fn DrawnShip.new(harbor: Harbor) -> DrawnShip {
   pose = Pose { ..Pose.at_rest(harbor.call.ship()), offset: offset_of(harbor) }
   heaps = ship.holds.map(hold => OreHeap(stage.hold_area(hold)))
-  Berth { vessel: harbor.call.vessel, pose, hatch_opening: 0, heaps }
+  DrawnShip { vessel: harbor.call.vessel, pose, hatch_opening: 0, heaps }
 }
 
-pub fn Berth.step(edit self, harbor: Harbor, landings: [Landing]) {
+pub fn DrawnShip.step(edit self, harbor: Harbor, landings: [Landing]) {
   @note_scar(harbor.call)
   @pose += (@resting_pose(harbor.call) - @pose) * settling
   (@pose.offset, @pose.fold_x) = (offset_of(harbor), @scar_x)
@@ -63,7 +63,7 @@ pub fn Berth.step(edit self, harbor: Harbor, landings: [Landing]) {
 }
 
 // The stream swings slowly from side to side, which spreads each layer.
-fn Berth.drop_from_spout(edit self, landing: Landing, steps: Int) {
+fn DrawnShip.drop_from_spout(edit self, landing: Landing, steps: Int) {
   route = landing.route
   nozzle = @pose.to_ship(loaders.nozzle(route.belt, F32(route.hold)))
   swing = sin(F32(steps) * 0.035 + F32(route.belt) * 2) * 0.045
@@ -77,7 +77,7 @@ fn Berth.drop_from_spout(edit self, landing: Landing, steps: Int) {
 }
 
 // A crack stays where it began.
-fn Berth.note_scar(edit self, call: Call) {
+fn DrawnShip.note_scar(edit self, call: Call) {
   if @scar <= 1 and call.peak.bending > 1.0 {
     shares = heat.shares_of(call.ship())
     @scar_x = heat.bulkhead_x(hull.sections.max_by(bulkhead => shares[bulkhead].abs()) else 0)
@@ -86,7 +86,7 @@ fn Berth.note_scar(edit self, call: Call) {
   @scar = F32(call.peak.bending)
 }
 
-fn Berth.resting_pose(self, call: Call) -> Pose {
+fn DrawnShip.resting_pose(self, call: Call) -> Pose {
   pose = Pose.at_rest(call.ship())
   if call.condition is not :broken { return pose }
   Pose { ..pose, fold: shading.sign(pose.sag) * 0.075, draft: pose.draft + 3 }
@@ -103,14 +103,14 @@ fn offset_of(harbor: Harbor) -> Vec2 {
 }
 
 // The place in the world where a hold's heap has reached, at some distance along her.
-pub fn Berth.surface_under(self, hold: HoldId, x: F32) -> Vec2 {
+pub fn DrawnShip.surface_under(self, hold: HoldId, x: F32) -> Vec2 {
   @pose.to_world(@heaps[hold - 1].surface_at(x))
 }
 
 // This is 1.0 while she's at the berth, and falls to 0.0 as she leaves it.
-pub fn Berth.presence(self) -> F32 { smoothstep(25, 0, @pose.offset.length()) }
+pub fn DrawnShip.presence(self) -> F32 { smoothstep(25, 0, @pose.offset.length()) }
 
-pub fn Berth.draw(self, edit pass: RenderPass, pier: Pier, light: Light) {
+pub fn DrawnShip.draw(self, edit pass: RenderPass, pier: Pier, light: Light) {
   loaded = pier.terminal.ship
   pose = @pose.rocked(light.time)
   parts =
