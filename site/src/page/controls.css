@@ -1,10 +1,13 @@
 /* Sizes are in cqw, so that they grow with the stage. One unit of the world is about 0.38cqw. */
-.spot { position: absolute; display: grid; font-size: max(10px, 0.85cqw); line-height: 1.2; }
-.spot p { margin: 0; align-self: center; }
+.spot {
+  position: absolute;
+  display: grid;
+  font-size: max(10px, 0.85cqw);
+  line-height: 1.2;
+  pointer-events: none; /* Spots may overlap, so only their buttons take a press. */
+}
 
-/* Spots may overlap, so only their buttons take a press. */
-.spot { pointer-events: none; }
-.spot button { pointer-events: auto; }
+.spot p { margin: 0; align-self: center; }
 
 .spot button {
   display: flex;
@@ -18,6 +21,7 @@
   font: inherit;
   font-weight: 700;
   cursor: pointer;
+  pointer-events: auto;
 }
 
 .spot :global(svg) { width: 1.1em; height: 1.1em; }

@@ -62,39 +62,3 @@ footer {
 
 /* It has a row to itself, so that it seldom wraps and moves the stage. */
 .pumps { --ore: #58c4e0; grid-column: 1 / -1; white-space: normal; }
-
-@media (max-width: 1100px) {
-  .line, .hint-line { font-size: 0.76rem; }
-}
-
-@media (max-width: 700px) {
-  .narrow { display: inline; }
-}
-
-@media (640px < width <= 860px) {
-  .line:not(.pumps) b { display: block; }
-}
-
-@media (max-width: 640px) {
-  footer { grid-template-columns: minmax(0, 1fr); }
-}
-
-@media (max-width: 560px) {
-  .hint-line { min-height: 2rem; }
-}
-
-@media (max-width: 400px) {
-  .gauges { column-gap: 0.7rem; }
-}
-
-/* A phone on its side has no height to spare, so the figures are smaller and share one row. */
-@media (max-height: 560px) and (min-width: 480px) {
-  h1 { font-size: 1rem; }
-  hgroup p { font-size: 0.8rem; }
-  .gauges { width: 15rem; gap: 0.2rem 0.6rem; font-size: 0.8rem; line-height: 1.15; }
-  .gauges .scale { margin-top: 3px; }
-  .gauge { width: 7.2rem; }
-  .weight { display: flex; flex-wrap: wrap; align-items: baseline; column-gap: 0.4rem; }
-  .weight .parts { width: 100%; }
-  footer { gap: 0.15rem 0.4rem; padding: 0.2rem 0.7rem; }
-}

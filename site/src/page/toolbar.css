@@ -25,22 +25,7 @@
   white-space: nowrap;
 }
 
-/* Here the tools have a row of their own, with room to spare. */
-@media (480px < width < 1180px) {
-  .switches { display: flex; }
-}
-
 .help { width: min(40rem, 100vw - 2rem); font-size: 0.92rem; text-shadow: none; }
 .help h2 { outline: none; }
 .help ul { display: grid; gap: 0.35rem; padding-left: 1.2rem; }
 .help :global(dl.shortcuts) { font-size: 0.82rem; }
-
-/* On a phone that's on its side, they fit beside the gauges. */
-@media (max-height: 560px) and (min-width: 480px) {
-  .tools { grid-template-columns: max-content repeat(4, 2.25rem); }
-  .tools label { font-size: 0.85rem; }
-}
-
-@media (max-height: 560px) and (min-width: 800px) {
-  .switches { display: grid; }
-}

@@ -6,7 +6,8 @@ import ../rules/ore { Ore }
 import ../rules/ship { HoldId }
 import ../rules/terminal { BeltId }
 
-// This much of the world is always in view. The stage's aspect ratio in style.css has to match.
+// The stage is this much of the world. A large window shows all of it, and a small one scrolls over
+// it. Its aspect ratio in style.css has to match.
 pub const top_left = vec2(-132, -84)
 pub const size = vec2(264, 135)
 
