@@ -10,6 +10,30 @@ fn numbers_in(text: Str) -> List<Int> {
   text.replace(",", "").split(' ').list().filter_map(word => word.to_int())
 }
 
+test "the README's example runs as shown" {
+  tab = open_page()
+  for key in ["m", "s"] { tab.press(key) }
+  expect becomes_true(40s, () => status(tab).starts_with("Storm Petrel · 0% loaded"))
+  expect tab.texts(css(".lack"))[3] == "Azurite lacks 4,200 t"
+
+  hold = css("[aria-label^='Pour into hold 4']")
+  tab.click(hold)
+  wait(1s)
+  expect tab.texts(css(".line"))[2] == "C · Azurite 3,240 t to hold 4, by hand"
+  expect tab.texts(css(".lack"))[3] == "Azurite lacks 960 t"
+
+  tab.click(hold)
+  expect becomes_true(30s, () => tab.texts(css(".lack"))[3] == "Malachite lacks 4,500 t")
+
+  tab.click("Connect Hematite to belt B")
+  tab.click(hold)
+  expect tab.texts(css(".dropped p")) == ["Needs a belt on malachite"]
+
+  tab.press("m")
+  expect becomes_true(120s, () => status(tab) == "Storm Petrel · Sailing")
+  expect tab.has_text(css(".toast"), "Storm Petrel sails full, sound and level after ")
+}
+
 // ## Gauges and figures
 
 test "the weight that's shown is her hull, her cargo and her ballast" {
