@@ -226,6 +226,7 @@ pub fn Call.step(edit self, is_planning: Bool) -> List<Landing> {
   claim @pier.keeps_held_ballast(old @pier)
   claim planner.is_credited(@pier, old @pier)
   claim if not is_planning { @pier.loaded_by == old @pier.loaded_by }
+  claim if old @is_closing { Planner.take_turn never called }
 
   @presses.serve(edit @pier, @steps)
   if @steps % planner.steps_between_turns == 0 and not @is_closing {

@@ -143,6 +143,13 @@ fn Presses.forget_old_reasons(edit self, pier: Pier, step: Int) {
 fn Presses.forget_false_reasons(edit self, loaded: Ship) {
   claim identical(self, Presses { ..old self, dropped: @dropped })
   claim if loaded.is_under_plan() { @have_true_reasons(loaded) }
+  claim every hold in 0..hull.section_count {
+    then = old @dropped[hold]
+    identical(@dropped[hold], then)
+      or (1 <= hold <= 7
+        and then?.reason is some(:lacks_nothing(ore))
+        and loaded.lacking(hold, ore) > 0)
+  }
 
   for hold in ship.holds {
     if @dropped[hold]?.reason is some(:lacks_nothing(ore)) and loaded.lacking(hold, ore) > 0 {
