@@ -193,9 +193,10 @@ pub fn Presses.serve(edit self, edit pier: Pier, step: Int) {
     } else {
       @serve_freely(edit pier)
     }
+
+    @drop_blocked(pier, step)
   }
 
-  @drop_blocked(pier, step)
   @forget_old_reasons(pier, step)
 }
 
